@@ -1,0 +1,66 @@
+// The disease's timings, and the days on which they make a dog count as infectious.
+import ./calendar { Day, Span }
+import ./sheet { Mistake }
+
+// Exposure is traced a day at a time, so a slip of the keyboard mustn't ask for centuries of it.
+const max_days = 365
+
+pub type Days = Int where 0 <= it <= max_days
+
+pub data Timings {
+  before_positive: Days,
+  after_positive: Days,
+  from_exposure: Days,
+  through_exposure: Days,
+  quarantine: Days,
+} where from_exposure <= through_exposure
+
+pub fn Timings.infectious_around(self, positive: Day) -> Span {
+  Span { first: positive - @before_positive, last: positive + @after_positive }
+}
+
+pub fn Timings.infectious_after(self, exposure: Day) -> Span {
+  Span { first: exposure + @from_exposure, last: exposure + @through_exposure }
+}
+
+// The rows of the disease file.
+type Timing =
+  | infectious_before_positive
+  | infectious_after_positive
+  | infectious_from_exposure
+  | infectious_through_exposure
+  | quarantine
+
+pub fn read_timings(text: Str) -> Timings {
+  var given = Map<Timing, Days>()
+  for row in sheet.read_rows(text, ["timing", "days"]) {
+    (name, number) = (row.cells[0], row.cells[1])
+    timing = Timing.from_name(name.lower_ascii()) else fail row.mistake(
+      "\"{name}\" isn't one of {Timing.all.map(known => known.name).join(", ")}"
+    )
+    if given.has(timing) { fail row.mistake("{timing.name} is given twice") }
+    given[timing] = parse_days(number)
+      else fail row.mistake("\"{number}\" isn't a whole number of days from 0 to {max_days}")
+  }
+
+  from_exposure = required(given, :infectious_from_exposure)
+  through_exposure = required(given, :infectious_through_exposure)
+  if from_exposure > through_exposure {
+    message = "infectious_from_exposure is later than infectious_through_exposure"
+    fail Mistake { line: none, message }
+  }
+
+  Timings {
+    before_positive: required(given, :infectious_before_positive),
+    after_positive: required(given, :infectious_after_positive),
+    from_exposure,
+    through_exposure,
+    quarantine: required(given, :quarantine),
+  }
+}
+
+fn parse_days(text: Str) -> Days? { Days.of(try text.to_int()) }
+
+fn required(given: Map<Timing, Days>, timing: Timing) -> Days {
+  given.get(timing) else fail Mistake { line: none, message: "there's no row for {timing.name}" }
+}

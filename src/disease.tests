@@ -1,0 +1,34 @@
+const sample = """
+  timing,days
+  infectious_before_positive,1
+  infectious_after_positive,2
+  infectious_from_exposure,3
+  infectious_through_exposure,4
+  quarantine,5
+  """
+
+fn refusal(text: Str) -> Mistake? {
+  _ = read_timings(text) catch mistake { return mistake }
+  none
+}
+
+test "each timing is read from its own row" {
+  timings = read_timings(sample)
+  expect timings.infectious_around(100) == Span { first: 99, last: 102 }
+  expect timings.infectious_after(100) == Span { first: 103, last: 104 }
+  expect timings.quarantine == 5
+}
+
+test "days are a whole number, up to a year" {
+  days = each("", "-1", "366", "1.5", "99999999999999999999")
+  expect refusal(sample.replace(",5", ",{days}"))
+    == Mistake { line: 6, message: "\"{days}\" isn't a whole number of days from 0 to 365" }
+}
+
+test "no timing may be missing, repeated, unknown or back to front" {
+  expect refusal(sample.replace("quarantine,5", ""))?.message == "there's no row for quarantine"
+  expect refusal(sample + "\nquarantine,6")?.message == "quarantine is given twice"
+  expect refusal(sample + "\nincubation,6") is some(Mistake { line: some(7), .. })
+  expect refusal(sample.replace(",3", ",5"))?.message
+    == "infectious_from_exposure is later than infectious_through_exposure"
+}
