@@ -1,0 +1,81 @@
+// The rows of the move log and of the test results.
+import unicode
+import ./calendar { Day, When, day_text }
+import ./sheet { Row }
+
+// The name of a dog or a pen. Names with the same key are the same, whatever their capitals.
+pub data Name { key: Text, text: Text }
+
+pub fn Name.new(text: Str) -> Name { Name { key: unicode.name_key(text), text } }
+
+pub type Place = pen(Name) | outside | unknown
+
+pub fn Place.text(self) -> Text {
+  match self {
+    :pen(name) => name.text
+    :outside => "outside"
+    :unknown => "unknown"
+  }
+}
+
+// An unknown place can't be shown to be the same as any place, even another unknown one.
+pub fn Place.is_same(self, other: Place) -> Bool {
+  match self {
+    :pen(name) => other is :pen(other_name) and name.key == other_name.key
+    :outside => other is :outside
+    :unknown => false
+  }
+}
+
+pub data Move { line: Int, when: When, dog: Name, from: Place, to: Place }
+pub data TestResult { day: Day, dog: Name, is_positive: Bool }
+
+pub fn read_moves(text: Str, today: Day) -> List<Move> {
+  sheet.read_rows(text, ["date", "dog", "from", "to"]).map(row => Move {
+    line: row.line,
+    when: read_when(row, row.cells[0], today),
+    dog: read_dog(row, row.cells[1]),
+    from: read_place(row.cells[2]),
+    to: read_place(row.cells[3]),
+  })
+}
+
+pub fn read_results(text: Str, today: Day) -> List<TestResult> {
+  sheet.read_rows(text, ["date", "dog", "result"]).map(row => TestResult {
+    day: read_when(row, row.cells[0], today).day,
+    dog: read_dog(row, row.cells[1]),
+    is_positive: read_is_positive(row, row.cells[2]),
+  })
+}
+
+// A date in the future is most likely a slip, and a positive test with one would expose nobody.
+fn read_when(row: Row, cell: Str, today: Day) -> When {
+  when = When.parse(cell)
+    else fail row.mistake("\"{cell}\" isn't a date such as 2027-01-06 or 2027-01-06 14:30")
+  if when.day > today {
+    fail row.mistake("{cell} is after the report's date, {day_text(today)}")
+  }
+
+  when
+}
+
+fn read_dog(row: Row, cell: Str) -> Name {
+  if cell.is_empty() { fail row.mistake("the dog has no name") }
+  Name(cell)
+}
+
+fn read_place(cell: Str) -> Place {
+  match cell.lower_ascii() {
+    "outside" => :outside
+    "unknown" | "?" | "" => :unknown
+    else => :pen(Name(cell))
+  }
+}
+
+fn read_is_positive(row: Row, cell: Str) -> Bool {
+  match cell.lower_ascii() {
+    "positive" => true
+    "negative" => false
+    else => fail row.mistake("the result is \"{cell}\", but has to be positive or negative")
+  }
+}

@@ -1,0 +1,41 @@
+import ./sheet { Mistake }
+
+const today = 9  // 1970-01-10
+
+test "a move has a date, a dog and two places" {
+  log = "date,dog,from,to\n1970-01-02,Rex,Outside,A\n1970-01-10 00:01,Bo,,UNKNOWN\n"
+  expect read_moves(log, today) == [
+    Move { line: 2, when: When { day: 1 }, dog: Name("Rex"), from: :outside, to: :pen(Name("A")) },
+    Move {
+      line: 3,
+      when: When { day: 9, second: 777_660 },
+      dog: Name("Bo"),
+      from: :unknown,
+      to: :unknown,
+    },
+  ]
+}
+
+test "capitals don't make a different dog or pen" {
+  expect Name("ZOË").key == Name("zoë").key
+  expect read_place("Run 1").is_same(read_place("RUN 1"))
+  expect not read_place("Run 1").is_same(read_place("Run 2"))
+}
+
+test "a result is positive or negative" {
+  expect read_results("date,dog,result\n1970-01-02,Rex,Positive\n1970-01-03,Bo,negative", today)
+    == [
+      TestResult { day: 1, dog: Name("Rex"), is_positive: true },
+      TestResult { day: 2, dog: Name("Bo"), is_positive: false },
+    ]
+}
+
+test "a row that can't be understood is refused, and not skipped" {
+  (row, message) = each(
+    ("1970-01-02,Rex,pos", "the result is \"pos\", but has to be positive or negative"),
+    ("1970-01-02, ,positive", "the dog has no name"),
+    ("2/1/70,Rex,positive", "\"2/1/70\" isn't a date such as 2027-01-06 or 2027-01-06 14:30"),
+    ("1970-01-11,Rex,positive", "1970-01-11 is after the report's date, 1970-01-10"),
+  )
+  expect read_results("date,dog,result\n{row}", today) fails Mistake { line: 2, message }
+}
