@@ -1,0 +1,69 @@
+const today = 19  // 1970-01-20
+
+// Each row is a day of January 1970, perhaps with a time, and then two places.
+fn housing_of(rows: [Str]) -> Housing {
+  log = "dog,date,from,to\n" + rows.map(row => "Rex,1970-01-{row}").join("\n")
+  Housing(records.read_moves(log, today), today)
+}
+
+fn day_number(second: Second) -> Text {
+  if second == always_before or second == from_now_on { return "" }
+  "{calendar.day_of(second) + 1}"
+}
+
+// Writes a stay as "A 1-5", with a question mark if it's doubtful.
+fn Housing.summary(self) -> Text {
+  @stays
+    .map(stay => {
+      doubt = if stay.is_doubtful { "?" } else { "" }
+      "{stay.pen.text}{doubt} {day_number(stay.seconds.first)}-{day_number(stay.seconds.last)}"
+    })
+    .join(", ")
+}
+
+test "a whole history has no flags, even with time away, and in any order" {
+  rows: List<Str> = ["01,outside,A", "05,a,B", "07,B,outside", "09,outside,A"]
+  housing = housing_of(each(rows, rows.reversed()))
+  expect housing.summary() == "A 1-5, B 5-7, A 9-"
+  expect housing.flags.is_empty() and housing.place.text() == "A"
+}
+
+test "a day's moves go by their times, and otherwise by their lines" {
+  housing = housing_of(["01 15:00,C,D", "01 09:00,outside,A", "01,A,B", "01,B,C"])
+  expect housing.flags.is_empty() and housing.place.text() == "D"
+}
+
+test "a visit that takes no time still counts" {
+  housing = housing_of(["01 00:01,outside,A", "01 00:01,A,outside"])
+  expect housing.stays.map(stay => stay.seconds) == [Span { first: 60, last: 60 }]
+}
+
+test "a dog with no moves is flagged" { expect housing_of([]).flags == [:no_moves] }
+
+test "a dog with no arrival may have been in its first pen all along" {
+  housing = housing_of(["05,A,B"])
+  expect housing.flags is [:no_arrival(_)] and housing.summary() == "A? -5, B 5-"
+}
+
+test "a dog that leaves the wrong pen may have been in either" {
+  housing = housing_of(["01,outside,A", "05,B,C"])
+  expect housing.flags is [:broken(_, _)] and housing.summary() == "A? 1-5, B? 1-5, C 5-"
+}
+
+test "arriving twice, moving after leaving and time in an unknown place are flagged" {
+  (to, from) = each(("A", "outside"), ("outside", "A"), ("unknown", "unknown"), ("A", ""))
+  expect housing_of(["01,outside,{to}", "05,{from},C"]).flags is [:broken(_, _)]
+}
+
+test "a dog that was last moved to an unknown place is flagged" {
+  housing = housing_of(["01,outside,A", "05,A,"])
+  expect housing.flags is [:lost(_)] and housing.summary() == "A 1-5"
+}
+
+test "a dog that's sent to two pens at once may be in either until its next move" {
+  when = each("05", "05 12:00")
+  rows = ["01,outside,A", "{when},A,B", "{when},A,C"]
+  expect housing_of([rows[0], rows[1], rows[2]]).summary() == "A 1-5, B? 5-20, A? 5-5, C 5-"
+  expect housing_of([rows[0], rows[1], rows[2], "09,C,D"]).summary()
+    == "A 1-5, B? 5-9, A? 5-5, C 5-9, D 9-"
+}
