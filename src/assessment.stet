@@ -1,0 +1,82 @@
+// Everything that follows from the manager's files.
+import ./calendar { Day }
+import ./contacts { Contact, DogId, find_contacts }
+import ./disease { Timings }
+import ./exposure { Link, Positive, trace_exposures }
+import ./housing { Housing }
+import ./records { Move, Name, TestResult }
+import ./release { Release, Status, day_after_test, find_releases, status_of }
+
+pub data Facts { moves: List<Move>, results: List<TestResult>, timings: Timings, today: Day }
+
+pub type Assessment {
+  pub readonly timings: Timings,
+  pub readonly today: Day,
+  pub readonly positives: List<Positive>,
+  pub readonly links: List<Link>,
+
+  // These have an item for each dog, in order of their names.
+  pub readonly names: List<Name>,
+  pub readonly housings: List<Housing>,
+  pub readonly contacts: List<List<Contact>>,
+  pub readonly releases: List<Release?>,
+}
+
+pub fn Assessment.new(facts: Facts) -> Assessment {
+  names = all_dogs(facts)
+  var moves = List.filled(names.size, List<Move>())
+  for move in facts.moves { moves[id_of(names, move.dog)].push(move) }
+
+  housings = moves.map(logged => Housing(logged, facts.today))
+  contacts = find_contacts(housings)
+  positives = find_positives(names, facts.results)
+  links = trace_exposures(contacts, positives, facts.timings)
+  releases = find_releases(names.size, positives, links, facts.timings)
+  Assessment {
+    timings: facts.timings,
+    today: facts.today,
+    positives,
+    links,
+    names,
+    housings,
+    contacts,
+    releases,
+  }
+}
+
+pub fn Assessment.name(self, dog: DogId) -> Str { @names[dog].text }
+pub fn Assessment.find(self, name: Name) -> DogId? { find_dog(@names, name) }
+pub fn Assessment.is_flagged(self, dog: DogId) -> Bool { not @housings[dog].flags.is_empty() }
+
+pub fn Assessment.status(self, dog: DogId) -> Status {
+  is_ill = @positives.any(test => test.dog == dog and @today < day_after_test(@timings, test.day))
+  status_of(@releases[dog], @is_flagged(dog), is_ill, @today)
+}
+
+// A dog that's only in the test results is included, so that a misspelled name gets flagged.
+fn all_dogs(facts: Facts) -> List<Name> {
+  var names = facts.moves.map(move => move.dog) + facts.results.map(row => row.dog)
+  names.sort_by(name => name.key[..])
+  names.dedup_by(name => name.key[..])
+  names
+}
+
+fn find_positives(names: [Name], results: [TestResult]) -> List<Positive> {
+  var positives = Set<Positive>()
+  for row in results.sorted_by(each => each.day) {
+    if row.is_positive {
+      positives.add(Positive { dog: id_of(names, row.dog), day: row.day })
+    }
+  }
+
+  positives.into_list()
+}
+
+fn find_dog(names: [Name], wanted: Name) -> DogId? {
+  at = names.partition_point(name => name.key < wanted.key)
+  if (try names.get(at)).key == wanted.key { at } else { none }
+}
+
+fn id_of(names: [Name], name: Name) -> DogId {
+  find_dog(names, name) else panic("every dog in the files is among the names")
+}

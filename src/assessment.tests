@@ -1,0 +1,51 @@
+import ./samples { facts_of, january }
+
+const pen_mates: List<Str> = ["01,Rex,outside,A", "01,Bo,outside,A", "01,Ann,outside,B"]
+
+// Lists each dog with its status, and the day of January on which it may leave.
+fn standings(facts: Facts) -> Text {
+  found = Assessment(facts)
+  List
+    .filled_by(found.names.size, dog => {
+      day = found.releases[dog].map(release => " {release.day - january(0)}") else ""
+      "{found.name(dog)} {found.status(dog).text}{day}"
+    })
+    .join(", ")
+}
+
+test "a dog is cleared on the day after its time has run, and no sooner" {
+  (on, expected) = each(
+    (12, "Bo quarantine 20, Rex positive 13"),
+    (13, "Bo quarantine 20, Rex cleared 13"),
+    (19, "Bo quarantine 20, Rex cleared 13"),
+    (20, "Bo cleared 20, Rex cleared 13"),
+  )
+  expect standings(facts_of(pen_mates, ["10,REX,positive"], on)) == "Ann not exposed, {expected}"
+}
+
+test "a negative result shortens nothing" {
+  results: List<Str> = ["10,Rex,positive", "10,Rex,negative", "12,Bo,negative"]
+  expect standings(facts_of(pen_mates, results, on: 12))
+    == "Ann not exposed, Bo quarantine 20, Rex positive 13"
+}
+
+test "a short quarantine doesn't release a dog that may be infectious" {
+  var facts = facts_of(pen_mates, ["10,Rex,positive"], on: 17)
+  facts.timings.quarantine = 0
+  expect standings(facts) == "Ann not exposed, Bo quarantine 18, Rex cleared 13"
+}
+
+test "two positive dogs in a pen expose each other" {
+  expect standings(facts_of(pen_mates, ["10,Rex,positive", "11,Bo,positive"]))
+    == "Ann not exposed, Bo cleared 20, Rex quarantine 21"
+}
+
+test "a flagged dog is held, whether its quarantine is over or it had none" {
+  moves = pen_mates + ["15,Bo,C,D", "15,Ann,B,unknown"]
+  expect standings(facts_of(moves, ["10,Rex,positive"], on: 30))
+    == "Ann HOLD, Bo HOLD 20, Rex cleared 13"
+}
+
+test "a tested dog that isn't in the log is held" {
+  expect standings(facts_of([], ["10,Rx,positive", "10,Zed,negative"])) == "Rx HOLD 13, Zed HOLD"
+}

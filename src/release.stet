@@ -1,0 +1,57 @@
+// When each dog may leave, and where it stands today.
+import ./calendar { Day }
+import ./disease { Timings }
+import ./exposure { Cause, Link, Positive }
+
+// The first day on which a dog may leave, and the test or the exposure that keeps it until then.
+pub data Release { day: Day, cause: Cause }
+
+pub fn day_after_test(timings: Timings, positive: Day) -> Day {
+  timings.infectious_around(positive).last + 1
+}
+
+// A dog stays for as long as it may be infectious, even if its quarantine is shorter than that.
+pub fn day_after_exposure(timings: Timings, exposed: Day) -> Day {
+  max(exposed + timings.quarantine, timings.infectious_after(exposed).last) + 1
+}
+
+// Returns each dog's release, which is none if it was neither positive nor exposed.
+pub fn find_releases(
+  dog_count: Size,
+  positives: [Positive],
+  links: [Link],
+  timings: Timings,
+) -> List<Release?> {
+  var releases = List<Release?>.filled(dog_count, none)
+  for positive in positives {
+    day = day_after_test(timings, positive.day)
+    keep_later(edit releases[positive.dog], Release { day, cause: :tested(positive) })
+  }
+
+  for position, link in links {
+    day = day_after_exposure(timings, link.exposure.day)
+    keep_later(edit releases[link.exposure.dog], Release { day, cause: :exposed(position) })
+  }
+
+  releases
+}
+
+fn keep_later(edit kept: Release?, candidate: Release) {
+  if kept is some(current) and current.day >= candidate.day { return }
+  kept = candidate
+}
+
+// In order of urgency.
+pub table Status | text: Str {
+  held           | "HOLD"
+  positive       | "positive"
+  quarantined    | "quarantine"
+  cleared        | "cleared"
+  not_exposed    | "not exposed"
+}
+
+pub fn status_of(release: Release?, is_flagged: Bool, is_ill: Bool, today: Day) -> Status {
+  if is_flagged { return :held }
+  due = release else return :not_exposed
+  if due.day <= today { :cleared } else if is_ill { :positive } else { :quarantined }
+}

@@ -1,0 +1,31 @@
+// Builds facts for the tests, from rows whose dates are days of January 2027.
+import ./assessment { Facts }
+import ./calendar { Day, When }
+import ./disease { Timings }
+import ./records
+
+pub const timings = Timings {
+  before_positive: 1,
+  after_positive: 2,
+  from_exposure: 3,
+  through_exposure: 5,
+  quarantine: 7,
+}
+
+pub fn january(day: Int) -> Day {
+  (When.parse("2027-01-01") else panic("that's a date")).day + day - 1
+}
+
+pub fn facts_of(moves: [Str], results: [Str], on: Int = 20) -> Facts {
+  today = january(on)
+  Facts {
+    moves: records.read_moves(sheet_of("date,dog,from,to", moves), today),
+    results: records.read_results(sheet_of("date,dog,result", results), today),
+    timings,
+    today,
+  }
+}
+
+fn sheet_of(header: Str, rows: [Str]) -> Text {
+  "{header}\n{rows.map(row => "2027-01-{row}").join("\n")}"
+}
