@@ -1,0 +1,110 @@
+// Puts into words the flags, contacts and chains behind a dog's release date.
+import ./assessment { Assessment }
+import ./calendar { Day, Span, day_text, days_text }
+import ./contacts { DogId }
+import ./exposure { Cause, Exposure, Link, Positive, chain_to }
+import ./housing { Flag }
+import ./records { Move }
+
+pub fn flag_text(flag: Flag) -> Text {
+  match flag {
+    :no_moves => "Gap: it has a test result, but isn't in the move log. Is its name misspelled?"
+    :no_arrival(first) => "Gap: its first move is from {first.from.text()} {source(first)}, with no arrival from outside."
+    :broken(earlier, later) => {
+      kind = if earlier.to is :unknown or later.from is :unknown { "Gap" } else { "Contradiction" }
+      "{kind}: it went to {earlier.to.text()} {source(earlier)}, "
+        + "but next came from {later.from.text()} {source(later)}."
+    }
+    :lost(last) => "Gap: its last move is to an unknown place {source(last)}."
+  }
+}
+
+fn source(move: Move) -> Text { "({day_text(move.when.day)}, line {move.line})" }
+
+// Returns the positive test that the cause goes back to, and the exposures that lead from it.
+pub fn origin(found: Assessment, cause: Cause) -> (Positive, List<Exposure>) {
+  match cause {
+    :tested(positive) => (positive, [])
+    :exposed(position) => chain_to(found.links, position)
+  }
+}
+
+// Returns a line for the test, and one for each exposure after it.
+pub fn chain_lines(found: Assessment, cause: Cause) -> List<Text> {
+  (positive, chain) = origin(found, cause)
+  var lines: List<Text> = ["{day_text(positive.day)}  {found.name(positive.dog)} tested positive"]
+  for step in chain {
+    contact = found.contacts[step.dog]
+        .filter(each => each.companion == step.giver and each.days.has(step.day))
+        .min_by(each => each.is_doubtful)
+      else panic("every exposure comes from a contact")
+    who = "{found.name(step.giver)} exposed {found.name(step.dog)}"
+    notes = remarks(contact.is_doubtful, step.day > found.today)
+    lines.push("{day_text(step.day)}  {who} in {contact.pen}{notes}")
+  }
+
+  lines
+}
+
+// Days of exposure go on one line if they're consecutive and have all of this in common.
+data Occasion { giver: DogId, is_positive: Bool, pen: Text, is_doubtful: Bool, is_expected: Bool }
+
+// Lists every contact that exposed the dog, in order of date. `links` are the dog's own.
+pub fn contact_lines(found: Assessment, dog: DogId, links: [Link]) -> List<Text> {
+  // For each giver, the days of exposure and whether the giver was infectious by its own test.
+  var exposures = Map<DogId, Map<Day, Bool>>()
+  for link in links {
+    edit days = exposures.get_or_insert(link.exposure.giver, Map())
+    edit is_positive = days.get_or_insert(link.exposure.day, false)
+    if link.cause is :tested(_) { is_positive = true }
+  }
+
+  var occasions = Map<Occasion, List<Day>>()
+  for contact in found.contacts[dog] {
+    for day, is_positive in exposures.get(contact.companion) else continue {
+      if not contact.days.has(day) { continue }
+      occasion = Occasion {
+        giver: contact.companion,
+        is_positive,
+        pen: contact.pen,
+        is_doubtful: contact.is_doubtful,
+        is_expected: day > found.today,
+      }
+
+      occasions.get_or_insert(occasion, []).push(day)
+    }
+  }
+
+  var lines = List<(Day, Text)>()
+  for occasion, days in occasions {
+    for run in runs_of(days) { lines.push((run.first, contact_line(found, occasion, run))) }
+  }
+
+  lines.sorted().map(line => line.1)
+}
+
+fn contact_line(found: Assessment, occasion: Occasion, days: Span) -> Text {
+  why = if occasion.is_positive { "positive" } else { "exposed earlier" }
+  notes = remarks(occasion.is_doubtful, occasion.is_expected)
+  "{days_text(days)}  in {occasion.pen} with {found.name(occasion.giver)} ({why}){notes}"
+}
+
+fn runs_of(days: [Day]) -> List<Span> {
+  var runs = List<Span>()
+  for day in days.sorted() {
+    if runs.last() is some(run) and day <= run.last + 1 {
+      runs[runs.size - 1].last = day
+    } else {
+      runs.push(Span { first: day, last: day })
+    }
+  }
+
+  runs
+}
+
+fn remarks(is_doubtful: Bool, is_expected: Bool) -> Text {
+  var notes = ""
+  if is_doubtful { notes.add(" [housing in doubt]") }
+  if is_expected { notes.add(" [expected]") }
+  notes
+}
