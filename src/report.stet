@@ -1,0 +1,145 @@
+// Lays out the report.
+import unicode
+import ./assessment { Assessment }
+import ./calendar { Day, day_text, days_text }
+import ./contacts { DogId }
+import ./disease { Timings }
+import ./explain { chain_lines, contact_lines, flag_text }
+import ./exposure { Link }
+import ./release { day_after_exposure, day_after_test }
+
+pub fn render(found: Assessment) -> Text {
+  dogs =
+    List.filled_by(found.names.size, dog => DogId(dog)).sorted_by(dog => Int(found.status(dog)))
+  var links = List.filled(dogs.size, List<Link>())
+  for link in found.links { links[link.exposure.dog].push(link) }
+
+  var text = "Kennel exposure report for {day_text(found.today)}\n"
+  text.add(section("TIMINGS", timing_lines(found.timings)))
+  text.add(section("WARNINGS", warnings(found)))
+  text.add(section("RELEASE DATES", table_lines(found, dogs, links)))
+  for dog in dogs {
+    text.add(section("{found.name(dog)}: {verdict(found, dog)}", details(found, dog, links[dog])))
+  }
+
+  text
+}
+
+// A section with no lines is left out.
+fn section(title: Str, lines: [Text]) -> Text {
+  if lines.is_empty() { return "" }
+  "\n{title}\n{indented(lines).join("\n")}\n"
+}
+
+fn indented(lines: [Text]) -> List<Text> { lines.map(line => "  {line}") }
+
+fn days(count: Int) -> Text { count.with_noun("day", "days") }
+
+fn timing_lines(timings: Timings) -> List<Text> {
+  (before, after) = (days(timings.before_positive), days(timings.after_positive))
+  (from, through) = (timings.from_exposure, timings.through_exposure)
+  var lines: List<Text> = [
+    "A dog is infectious from {before} before a positive test to {after} after it.",
+    "It may be infectious from day {from} to day {through} after an exposure.",
+    "Quarantine runs for {days(timings.quarantine)} after the last exposure.",
+  ]
+  if timings.quarantine < through {
+    lines.push("That would end while a dog may be infectious, so it's kept for {days(through)}.")
+  }
+
+  lines
+}
+
+fn warnings(found: Assessment) -> List<Text> {
+  var lines = List<Text>()
+  for positive in found.positives {
+    if not found.housings[positive.dog].is_in_a_pen_on(positive.day) {
+      (name, day) = (found.name(positive.dog), day_text(positive.day))
+      lines.push("{name} tested positive on {day}, when the log has it in no pen. Check the row.")
+    }
+  }
+
+  for dog, release in found.releases {
+    due = release else continue
+    name = found.name(dog)
+    if found.is_flagged(dog) {
+      lines.push("{name} has a flagged history, and may have exposed dogs that the log can't show.")
+    }
+
+    if found.housings[dog].place is :outside and found.today < due.day {
+      lines.push("{name} has left the shelter, but should be kept apart until {day_text(due.day)}.")
+    }
+  }
+
+  lines
+}
+
+fn table_lines(found: Assessment, dogs: [DogId], links: [List<Link>]) -> List<Text> {
+  var rows: List<List<Text>> = [["Dog", "Place", "Status", "Last exposure", "Release"]]
+  for dog in dogs {
+    last_exposure = links[dog].map(link => link.exposure.day).max()
+    rows.push([
+      found.name(dog),
+      found.housings[dog].place.text(),
+      found.status(dog).text,
+      last_exposure.map(day => exposure_text(day, found.today)) else "-",
+      release_text(found, dog),
+    ])
+  }
+
+  unicode.format_table(rows, []).lines().map(line => "{line}")
+}
+
+fn exposure_text(day: Day, today: Day) -> Text {
+  if day > today { "{day_text(day)} [expected]" } else { day_text(day) }
+}
+
+fn release_text(found: Assessment, dog: DogId) -> Text {
+  date = found.releases[dog].map(release => day_text(release.day))
+  if not found.is_flagged(dog) { return date else "no quarantine" }
+  date.map(earliest => "unknown, {earliest} or later") else "unknown"
+}
+
+fn verdict(found: Assessment, dog: DogId) -> Text {
+  match found.status(dog) {
+    :held => "HOLD until its housing history is corrected"
+    :positive | :quarantined => "may leave on {release_text(found, dog)}"
+    :cleared => "cleared since {release_text(found, dog)}"
+    :not_exposed => "not exposed"
+  }
+}
+
+// `links` are the dog's own.
+fn details(found: Assessment, dog: DogId, links: [Link]) -> List<Text> {
+  var lines = found.housings[dog].flags.map(flag_text)
+  tests = found.positives.filter(positive => positive.dog == dog).map(positive => positive.day)
+  for day in tests {
+    infectious = days_text(found.timings.infectious_around(day))
+    lines.push("Tested positive on {day_text(day)}, so infectious {infectious}.")
+  }
+
+  if not links.is_empty() {
+    lines.push("Contacts:")
+    lines.append(indented(contact_lines(found, dog, links)))
+  }
+
+  if found.releases[dog] is some(release) and release.cause is :exposed(_) {
+    lines.push("The chain that sets its date:")
+    lines.append(indented(chain_lines(found, release.cause)))
+  }
+
+  if not found.is_flagged(dog) and links.any(link => link.exposure.day > found.today) {
+    lines.push(if_separated(found, tests, links))
+  }
+
+  lines
+}
+
+// Says what could be gained by preventing the exposures that haven't happened yet.
+fn if_separated(found: Assessment, tests: [Day], links: [Link]) -> Text {
+  so_far = links.map(link => link.exposure.day).filter(day => day <= found.today)
+  dates = so_far.map(day => day_after_exposure(found.timings, day))
+    + tests.map(day => day_after_test(found.timings, day))
+  outcome = dates.max().map(day => "its date is {day_text(day)}") else "it needs no quarantine"
+  "Expected contacts assume that nobody is moved. If it's housed alone from today, {outcome}."
+}

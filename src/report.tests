@@ -1,0 +1,47 @@
+import ./samples { facts_of }
+
+const pen_mates: List<Str> = ["01,Rex,outside,A", "01,Bo,outside,A"]
+
+fn report_of(moves: [Str], results: [Str], on: Int = 20) -> Text {
+  render(Assessment(facts_of(moves, results, on)))
+}
+
+test "a flagged dog is given no date to leave on" {
+  text = report_of(pen_mates + ["15,Bo,B,C", "02,Ann,D,E"], ["10,Rex,positive"], on: 30)
+  expect text.contains("""
+      Dog  Place  Status   Last exposure  Release
+      Ann  E      HOLD     -              unknown
+      Bo   C      HOLD     2027-01-12     unknown, 2027-01-20 or later
+      Rex  A      cleared  -              2027-01-13
+    """)
+  expect text.contains("Bo has a flagged history, and may have exposed dogs")
+  expect text.contains("Bo: HOLD until its housing history is corrected\n  Contradiction:")
+}
+
+test "an exposed dog that has left is pointed out until its date" {
+  moves = pen_mates + ["11,Bo,A,outside"]
+  warning = "Bo has left the shelter, but should be kept apart until 2027-01-19."
+  expect report_of(moves, ["10,Rex,positive"], on: 18).contains(warning)
+  expect not report_of(moves, ["10,Rex,positive"], on: 19).contains("WARNINGS")
+}
+
+test "a positive test after a dog has left still reaches back, and is pointed out" {
+  text = report_of(pen_mates + ["09,Rex,A,outside"], ["10,Rex,positive"])
+  expect text.contains("Rex tested positive on 2027-01-10, when the log has it in no pen.")
+  expect text.contains("Bo: cleared since 2027-01-17")
+}
+
+test "the report says what separating a dog would gain" {
+  text = report_of(pen_mates + ["01,Ann,outside,B", "10,Bo,A,B"], ["10,Rex,positive"], on: 11)
+  expect text.contains("Ann: may leave on 2027-01-23")
+  expect text.contains("If it's housed alone from today, it needs no quarantine.")
+  expect report_of(pen_mates, ["10,Rex,positive"], on: 10)
+    .contains("If it's housed alone from today, its date is 2027-01-18.")
+}
+
+test "the report says when it keeps dogs for longer than the quarantine" {
+  var facts = facts_of([], [])
+  facts.timings.quarantine = each(4, 5)
+  expect render(Assessment(facts)).contains("so it's kept for 5 days.")
+    == (facts.timings.quarantine == 4)
+}
