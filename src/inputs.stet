@@ -1,0 +1,25 @@
+// What a report is made from, as the manager gave it.
+import time
+import ./assessment { Facts }
+import ./disease
+import ./records
+import ./sheet { Mistake }
+
+pub data Inputs { moves: Text, tests: Text, disease: Text, date: time.Date }
+
+pub type Source = moves | tests | disease
+pub data BadInput { source: Source, mistake: Mistake }
+
+pub fn Inputs.facts(self) -> Facts {
+  today = @date.day_number()
+  moves = records.read_moves(@moves, today) catch e { fail BadInput { source: :moves, mistake: e } }
+  results = records.read_results(@tests, today) catch e {
+    fail BadInput { source: :tests, mistake: e }
+  }
+
+  timings = disease.read_timings(@disease) catch e {
+    fail BadInput { source: :disease, mistake: e }
+  }
+
+  Facts { moves, results, timings, today }
+}
