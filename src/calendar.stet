@@ -61,3 +61,10 @@ pub fn days_text(days: Span) -> Text {
   if days.first == days.last { return day_text(days.first) }
   "{day_text(days.first)} to {day_text(days.last)}"
 }
+
+pub fn When.text(self) -> Text {
+  second = @second else return day_text(@day)
+  since_midnight = second - seconds_of(@day).first
+  clock = "{(since_midnight / 3600).zero_pad(2)}:{(since_midnight / 60 % 60).zero_pad(2)}"
+  "{day_text(@day)} {clock}:{(since_midnight % 60).zero_pad(2)}".trim_suffix(":00")
+}

@@ -19,3 +19,8 @@ test "a time splits its day, and a bare date leaves all of it open" {
 test "dates and times that don't exist are refused" {
   expect When.parse(each("", "2027-02-30", "6/1/2027", "2027-01-06 24:00", "2027-01-06 x")) is none
 }
+
+test "a time is written as it was read" {
+  text = each("2027-01-06", "2027-01-06 00:00", "1969-12-31 23:59:07")
+  expect When.parse(text).map(when => when.text()) == text
+}

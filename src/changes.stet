@@ -1,0 +1,165 @@
+// Finds which release dates have moved since an earlier report, and why.
+//
+// Several files can change between two reports. To blame the right one, the old facts are turned
+// into the new ones a part at a time, and a dog is given a reason at each step that moves it.
+import ./assessment { Assessment, Facts }
+import ./calendar { Day, day_text }
+import ./explain { chain_lines, origin }
+import ./exposure { Positive }
+import ./records { Move, Name }
+import ./release { Release }
+
+pub data Outcome { release: Day? = none, is_flagged: Bool = false }
+
+// `chain` is the one that sets the new date.
+pub data Change {
+  dog: Text,
+  before: Outcome,
+  after: Outcome,
+  reasons: List<Text>,
+  chain: List<Text>,
+}
+
+// `news` has the positive results that were added or withdrawn, even if they moved nothing.
+pub data Changes { since: Day, news: List<Text>, dogs: List<Change> }
+
+type Step = new_date | new_timings | new_moves | new_results
+
+// `latest` is the assessment of `facts`.
+pub fn compare(old_facts: Facts, facts: Facts, latest: Assessment) -> Changes {
+  earliest = Assessment(old_facts)
+  dogs = (latest.names + earliest.names.filter(name => latest.find(name) is none)).filter(
+    name => outcome(earliest, name) != outcome(latest, name)
+  )
+  edits = move_edits(old_facts.moves, facts.moves)
+
+  var reasons = List.filled(dogs.size, List<Text>())
+  var facts_so_far = old_facts, before = earliest
+  for step in Step.all {
+    next_facts = with_step(facts_so_far, step, facts)
+    if dogs.is_empty() or next_facts == facts_so_far { continue }
+
+    after = if next_facts == facts { latest } else { Assessment(next_facts) }
+    for i, name in dogs {
+      if outcome(before, name) == outcome(after, name) { continue }
+      reasons[i].append(match step {
+        :new_date => ["A housing history has stayed in doubt for longer."]
+        :new_timings => ["The disease's timings changed."]
+        :new_moves => move_reasons(before, after, name, edits)
+        :new_results => [result_reason(before, after, name)]
+      })
+    }
+
+    (facts_so_far, before) = (next_facts, after)
+  }
+
+  Changes {
+    since: old_facts.today,
+    news: positives_only_in(latest, earliest).map(test => "New: {test}.")
+      + positives_only_in(earliest, latest).map(test => "Withdrawn: {test}."),
+    dogs: List.filled_by(dogs.size, i => Change {
+      dog: dogs[i].text,
+      before: outcome(earliest, dogs[i]),
+      after: outcome(latest, dogs[i]),
+      reasons: reasons[i],
+      chain: release_of(latest, dogs[i]).map(release => chain_lines(latest, release.cause)) else [],
+    }),
+  }
+}
+
+fn with_step(facts: Facts, step: Step, target: Facts) -> Facts {
+  match step {
+    :new_date => Facts { ..facts, today: target.today }
+    :new_timings => Facts { ..facts, timings: target.timings }
+    :new_moves => Facts { ..facts, moves: target.moves }
+    :new_results => Facts { ..facts, results: target.results }
+  }
+}
+
+fn release_of(found: Assessment, name: Name) -> Release? { found.releases[try found.find(name)] }
+
+fn outcome(found: Assessment, name: Name) -> Outcome {
+  dog = found.find(name) else return Outcome {}
+  Outcome { release: found.releases[dog]?.day, is_flagged: found.is_flagged(dog) }
+}
+
+fn test_text(found: Assessment, positive: Positive) -> Text {
+  "{found.name(positive.dog)}'s positive test of {day_text(positive.day)}"
+}
+
+fn positives_only_in(found: Assessment, other: Assessment) -> List<Text> {
+  known = Set.of(other.positives)
+  found.positives.filter_map(positive => {
+    if other.find(found.names[positive.dog]) is some(dog)
+        and known.has(Positive { ..positive, dog }) {
+      return none
+    }
+
+    test_text(found, positive)
+  })
+}
+
+// When only the results differ, a later date can only come from a test that's new, and an earlier
+// one only from withdrawing the test that set the old date.
+fn result_reason(before: Assessment, after: Assessment, name: Name) -> Text {
+  (was, now) = (release_of(before, name), release_of(after, name))
+  if now is some(release) and is_later(release, was) {
+    return "Because of {test_text(after, origin(after, release.cause).0)}, which is new."
+  }
+
+  if was is some(release) and is_later(release, now) {
+    return "Because {test_text(before, origin(before, release.cause).0)} was withdrawn."
+  }
+
+  "A result was added or withdrawn for this dog, which isn't in the move log."
+}
+
+fn is_later(release: Release, other: Release?) -> Bool {
+  if other is some(known) { release.day > known.day } else { true }
+}
+
+// Names the changed rows of the dog, and of the dogs on its old and new chains.
+fn move_reasons(
+  before: Assessment,
+  after: Assessment,
+  name: Name,
+  edits: Map<Text, List<Text>>,
+) -> List<Text> {
+  dogs = Set.of([name.key] + givers(before, name) + givers(after, name))
+  reasons = dogs.keys().flat_map(key => edits.get(key) else [])
+  if reasons.is_empty() {
+    ["The move log changed, for other dogs that shared these pens."]
+  } else {
+    reasons
+  }
+}
+
+fn givers(found: Assessment, name: Name) -> List<Text> {
+  release = release_of(found, name) else return []
+  origin(found, release.cause).1.map(step => found.names[step.giver].key)
+}
+
+// Describes each row that was added to the log or removed from it, under its dog's key.
+fn move_edits(old_moves: [Move], moves: [Move]) -> Map<Text, List<Text>> {
+  var surplus = Map<(Text, Text), Int>()
+  for move in old_moves {
+    surplus.get_or_insert((move.dog.key, move_text(move)), 0) -= 1
+  }
+
+  for move in moves {
+    surplus.get_or_insert((move.dog.key, move_text(move)), 0) += 1
+  }
+
+  var edits = Map<Text, List<Text>>()
+  for (dog, move), count in surplus {
+    if count == 0 { continue }
+    verb = if count > 0 { "added" } else { "removed" }
+    edits.get_or_insert(dog, []).push("A move was {verb}: {move}.")
+  }
+
+  edits
+}
+
+fn move_text(move: Move) -> Text {
+  "{move.dog.text} from {move.from.text()} to {move.to.text()} on {move.when.text()}"
+}

@@ -1,0 +1,83 @@
+import ./samples { facts_of, january }
+
+// Bo lives with Rex until the 10th, and then with Ann.
+const moves: List<Str> = ["01,Rex,outside,A", "01,Bo,outside,A", "01,Ann,outside,B", "10,Bo,A,B"]
+
+fn changes_between(old_facts: Facts, facts: Facts) -> Changes {
+  compare(old_facts, facts, Assessment(facts))
+}
+
+fn Outcome.summary(self) -> Text {
+  day = @release.map(release => "{release - january(0)}") else "none"
+  if @is_flagged { "{day}!" } else { day }
+}
+
+fn summary(old_facts: Facts, facts: Facts) -> List<Text> {
+  changes_between(old_facts, facts).dogs.map(change => {
+    "{change.dog} {change.before.summary()} > {change.after.summary()}: {change.reasons.join(" ")}"
+  })
+}
+
+test "a backdated positive moves every date down its chain" {
+  old_facts = facts_of(moves, ["18,Ann,positive"])
+  facts = facts_of(moves, ["18,Ann,positive", "09,Rex,positive"])
+  reason = "Because of Rex's positive test of 2027-01-09, which is new."
+  expect summary(old_facts, facts) == ["Ann 21 > 23: {reason}", "Rex none > 12: {reason}"]
+
+  changes = changes_between(old_facts, facts)
+  expect changes.news == ["New: Rex's positive test of 2027-01-09."]
+  expect changes.dogs[0].chain.last() == "2027-01-15  Bo exposed Ann in B"
+}
+
+test "a new positive that moves nothing is still news" {
+  old_facts = facts_of(moves, ["18,Ann,positive"])
+  changes = changes_between(old_facts, facts_of(moves, ["18,Ann,positive", "17,ann,positive"]))
+  expect changes.news == ["New: Ann's positive test of 2027-01-17."] and changes.dogs.is_empty()
+}
+
+test "a withdrawn positive is named" {
+  reason = "Because Ann's positive test of 2027-01-18 was withdrawn."
+  expect summary(facts_of(moves, ["18,Ann,positive"]), facts_of(moves, ["18,Ann,negative"]))
+    == ["Ann 21 > none: {reason}", "Bo 28 > none: {reason}"]
+}
+
+test "a dog that's gone from the files is still reported" {
+  expect summary(facts_of([], ["10,Rx,positive", "10,Zed,negative"]), facts_of([], [])) == [
+    "Rx 13! > none: Because Rx's positive test of 2027-01-10 was withdrawn.",
+    "Zed none! > none: A result was added or withdrawn for this dog, which isn't in the move log.",
+  ]
+}
+
+test "a change of housing isn't blamed on a positive that came with it" {
+  old_facts = facts_of(moves, ["09,Rex,positive"])
+  facts =
+    facts_of(moves + ["14,Bo,B,C", "01,Zed,outside,Z"], ["09,Rex,positive", "10,Zed,positive"])
+  expect summary(old_facts, facts) == [
+    "Ann 23 > 22: A move was added: Bo from B to C on 2027-01-14.",
+    "Zed none > 13: Because of Zed's positive test of 2027-01-10, which is new.",
+  ]
+}
+
+test "a date that moves for two reasons gets both" {
+  var facts = facts_of(moves, ["17,Ann,positive", "18,Ann,positive"])
+  facts.timings.quarantine = 9
+  reason = "Because of Ann's positive test of 2027-01-18, which is new."
+  expect summary(facts_of(moves, ["17,Ann,positive"]), facts)
+    == ["Ann 20 > 21: {reason}", "Bo 27 > 30: The disease's timings changed. {reason}"]
+}
+
+test "a corrected history lifts a hold" {
+  expect summary(facts_of(["01,Bo,A,B"], []), facts_of(["01,Bo,outside,B"], [])) == [
+    "Bo none! > none: A move was removed: Bo from A to B on 2027-01-01. "
+      + "A move was added: Bo from outside to B on 2027-01-01.",
+  ]
+}
+
+test "time alone moves a date only while a history is in doubt" {
+  results: List<Str> = ["12,Bo,positive"]
+  expect summary(facts_of(moves, results, on: 12), facts_of(moves, results, on: 30)).is_empty()
+
+  doubtful = moves + ["10,Bo,A,C"]
+  expect summary(facts_of(doubtful, results, on: 12), facts_of(doubtful, results, on: 30))
+    == ["Ann 20 > 22: A housing history has stayed in doubt for longer."]
+}
