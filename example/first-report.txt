@@ -5,9 +5,12 @@ TIMINGS
   It may be infectious from day 3 to day 7 after an exposure.
   Quarantine runs for 14 days after the last exposure.
 
+WHAT MOVED
+  This is the first report.
+
 RELEASE DATES
   Dog    Place      Status       Last exposure          Release
-  Scout  Pen 2      HOLD         -                      unknown
+  Scout  Pen 2      HOLD         -                      on hold
   Rex    Isolation  positive     -                      2027-01-09
   Bella  Pen 3      quarantine   2026-12-28             2027-01-12
   Milo   Pen 4      quarantine   2027-01-02             2027-01-17

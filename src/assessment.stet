@@ -9,6 +9,9 @@ import ./release { Release, Status, day_after_test, find_releases, status_of }
 
 pub data Facts { moves: List<Move>, results: List<TestResult>, timings: Timings, today: Day }
 
+// What a report tells the manager to do with a dog. Unlike a status, it doesn't depend on the day.
+pub data Outcome { release: Day? = none, is_flagged: Bool = false }
+
 pub type Assessment {
   pub readonly timings: Timings,
   pub readonly today: Day,
@@ -47,6 +50,10 @@ pub fn Assessment.new(facts: Facts) -> Assessment {
 pub fn Assessment.name(self, dog: DogId) -> Str { @names[dog].text }
 pub fn Assessment.find(self, name: Name) -> DogId? { find_dog(@names, name) }
 pub fn Assessment.is_flagged(self, dog: DogId) -> Bool { not @housings[dog].flags.is_empty() }
+
+pub fn Assessment.outcome(self, dog: DogId) -> Outcome {
+  Outcome { release: @releases[dog]?.day, is_flagged: @is_flagged(dog) }
+}
 
 pub fn Assessment.status(self, dog: DogId) -> Status {
   is_ill = @positives.any(test => test.dog == dog and @today < day_after_test(@timings, test.day))

@@ -2,14 +2,12 @@
 //
 // Several files can change between two reports. To blame the right one, the old facts are turned
 // into the new ones a part at a time, and a dog is given a reason at each step that moves it.
-import ./assessment { Assessment, Facts }
+import ./assessment { Assessment, Facts, Outcome }
 import ./calendar { Day, day_text }
 import ./explain { chain_lines, origin }
 import ./exposure { Positive }
 import ./records { Move, Name }
 import ./release { Release }
-
-pub data Outcome { release: Day? = none, is_flagged: Bool = false }
 
 // `chain` is the one that sets the new date.
 pub data Change {
@@ -80,7 +78,7 @@ fn release_of(found: Assessment, name: Name) -> Release? { found.releases[try fo
 
 fn outcome(found: Assessment, name: Name) -> Outcome {
   dog = found.find(name) else return Outcome {}
-  Outcome { release: found.releases[dog]?.day, is_flagged: found.is_flagged(dog) }
+  found.outcome(dog)
 }
 
 fn test_text(found: Assessment, positive: Positive) -> Text {

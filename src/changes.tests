@@ -7,14 +7,14 @@ fn changes_between(old_facts: Facts, facts: Facts) -> Changes {
   compare(old_facts, facts, Assessment(facts))
 }
 
-fn Outcome.summary(self) -> Text {
-  day = @release.map(release => "{release - january(0)}") else "none"
-  if @is_flagged { "{day}!" } else { day }
+fn brief(standing: Outcome) -> Text {
+  day = standing.release.map(release => "{release - january(0)}") else "none"
+  if standing.is_flagged { "{day}!" } else { day }
 }
 
 fn summary(old_facts: Facts, facts: Facts) -> List<Text> {
   changes_between(old_facts, facts).dogs.map(change => {
-    "{change.dog} {change.before.summary()} > {change.after.summary()}: {change.reasons.join(" ")}"
+    "{change.dog} {brief(change.before)} > {brief(change.after)}: {change.reasons.join(" ")}"
   })
 }
 

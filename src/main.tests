@@ -1,12 +1,16 @@
 // These tests run the real main on a simulated machine.
-import server/scenarios { CommandResult, run_command, write_file }
+import server/scenarios {
+  CommandResult, check_all_or_nothing, check_concurrent, read_file, run_command, start_command,
+  write_file,
+}
 
 const moves: [u8] = embed "../example/moves.csv"
 const tests: [u8] = embed "../example/tests.csv"
 const disease: [u8] = embed "../example/disease.csv"
 const first_report: [u8] = embed "../example/first-report.txt"
+const second_report: [u8] = embed "../example/second-report.txt"
 
-const command = "moves tests disease --today 2027-01-06"
+const command = "moves tests disease --history history --today 2027-01-06"
 
 fn with_example(scene: fn()) {
   files = [("moves", moves), ("tests", tests), ("disease", disease)]
@@ -36,5 +40,62 @@ test "a missing file or operand stops the run" with scenarios {
     expect run_command(command.replace("tests", "x"))
       == CommandResult { exit_code: 2, stderr: "kennel: x: no such file or folder\n" }
     expect run_command("moves").exit_code == 2
+  })
+}
+
+fn add_backdated_positive() {
+  write_file("tests", concat([tests, "2027-01-01,Milo,positive\n"]))
+}
+
+test "a backdated positive shows what moved, each time that report is run" with scenarios {
+  with_example(() => {
+    _ = run_command(command)
+    add_backdated_positive()
+    for _ in 0..2 {
+      expect run_command(command) == CommandResult { stdout: second_report.utf8_lossy() }
+    }
+
+    expect run_command(command.replace("01-06", "01-07")).stdout
+      .contains("WHAT MOVED\n  No release date has moved since the report of 2027-01-06.\n\n")
+  })
+}
+
+test "a run that's refused, or whose report is lost, doesn't use up the changes" with scenarios {
+  with_example(() => {
+    _ = run_command(command)
+    saved = read_file("history")
+    write_file("tests", "date,dog,result\nsoon,Milo,positive")
+    expect run_command(command).exit_code == 1
+
+    add_backdated_positive()
+    process = start_command(command)
+    process.close_output()
+    expect process.wait_for_exit(1m) == 3
+    expect read_file("history") == saved
+  })
+}
+
+test "a file that isn't a history is left alone" with scenarios {
+  with_example(() => {
+    message = "moves is damaged, or isn't a history: give --history a new name to start again"
+    expect run_command(command.replace("--history history", "--history moves"))
+      == CommandResult { exit_code: 1, stderr: "kennel: {message}\n" }
+    expect read_file("moves") == moves.utf8_lossy()
+  })
+}
+
+test "whatever fails, the history is the old one or the new one" with scenarios {
+  with_example(() => {
+    _ = run_command(command)
+    add_backdated_positive()
+    check_all_or_nothing(command)
+  })
+}
+
+test "two people who run the report at once both see what moved" with scenarios {
+  with_example(() => {
+    _ = run_command(command)
+    add_backdated_positive()
+    check_concurrent(command, command)
   })
 }

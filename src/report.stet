@@ -1,14 +1,16 @@
 // Lays out the report.
 import unicode
-import ./assessment { Assessment }
+import ./assessment { Assessment, Outcome }
 import ./calendar { Day, day_text, days_text }
+import ./changes { Change, Changes }
 import ./contacts { DogId }
 import ./disease { Timings }
 import ./explain { chain_lines, contact_lines, flag_text }
 import ./exposure { Link }
 import ./release { day_after_exposure, day_after_test }
 
-pub fn render(found: Assessment) -> Text {
+// `changes` is none for a first report.
+pub fn render(found: Assessment, changes: Changes?) -> Text {
   dogs =
     List.filled_by(found.names.size, dog => DogId(dog)).sorted_by(dog => Int(found.status(dog)))
   var links = List.filled(dogs.size, List<Link>())
@@ -17,6 +19,7 @@ pub fn render(found: Assessment) -> Text {
   var text = "Kennel exposure report for {day_text(found.today)}\n"
   text.add(section("TIMINGS", timing_lines(found.timings)))
   text.add(section("WARNINGS", warnings(found)))
+  text.add(section("WHAT MOVED", changes.map(changes_lines) else ["This is the first report."]))
   text.add(section("RELEASE DATES", table_lines(found, dogs, links)))
   for dog in dogs {
     text.add(section("{found.name(dog)}: {verdict(found, dog)}", details(found, dog, links[dog])))
@@ -74,6 +77,33 @@ fn warnings(found: Assessment) -> List<Text> {
   lines
 }
 
+fn changes_lines(changes: Changes) -> List<Text> {
+  count = changes.dogs.size.with_noun("dog has", "dogs have")
+  since = "since the report of {day_text(changes.since)}."
+  var lines: List<Text> = [
+    if changes.dogs.is_empty() {
+      "No release date has moved {since}"
+    } else {
+      "{count} been revised {since}"
+    },
+  ]
+  lines.extend(changes.news)
+  for change in changes.dogs {
+    lines.push(
+      "{change.dog}: {outcome_text(change.before)} -> {outcome_text(change.after)}{shift(change)}"
+    )
+    lines.append(indented(change.reasons + indented(change.chain)))
+  }
+
+  lines
+}
+
+fn shift(change: Change) -> Text {
+  (some(before), some(after)) = (change.before.release, change.after.release) else return ""
+  if after == before { return "" }
+  " ({days((after - before).abs())} {if after > before { "later" } else { "earlier" }})"
+}
+
 fn table_lines(found: Assessment, dogs: [DogId], links: [List<Link>]) -> List<Text> {
   var rows: List<List<Text>> = [["Dog", "Place", "Status", "Last exposure", "Release"]]
   for dog in dogs {
@@ -94,10 +124,12 @@ fn exposure_text(day: Day, today: Day) -> Text {
   if day > today { "{day_text(day)} [expected]" } else { day_text(day) }
 }
 
-fn release_text(found: Assessment, dog: DogId) -> Text {
-  date = found.releases[dog].map(release => day_text(release.day))
-  if not found.is_flagged(dog) { return date else "no quarantine" }
-  date.map(earliest => "unknown, {earliest} or later") else "unknown"
+fn release_text(found: Assessment, dog: DogId) -> Text { outcome_text(found.outcome(dog)) }
+
+fn outcome_text(outcome: Outcome) -> Text {
+  date = outcome.release.map(day_text)
+  if not outcome.is_flagged { return date else "no quarantine" }
+  date.map(earliest => "on hold, {earliest} or later") else "on hold"
 }
 
 fn verdict(found: Assessment, dog: DogId) -> Text {

@@ -3,15 +3,15 @@ import ./samples { facts_of }
 const pen_mates: List<Str> = ["01,Rex,outside,A", "01,Bo,outside,A"]
 
 fn report_of(moves: [Str], results: [Str], on: Int = 20) -> Text {
-  render(Assessment(facts_of(moves, results, on)))
+  render(Assessment(facts_of(moves, results, on)), none)
 }
 
 test "a flagged dog is given no date to leave on" {
   text = report_of(pen_mates + ["15,Bo,B,C", "02,Ann,D,E"], ["10,Rex,positive"], on: 30)
   expect text.contains("""
       Dog  Place  Status   Last exposure  Release
-      Ann  E      HOLD     -              unknown
-      Bo   C      HOLD     2027-01-12     unknown, 2027-01-20 or later
+      Ann  E      HOLD     -              on hold
+      Bo   C      HOLD     2027-01-12     on hold, 2027-01-20 or later
       Rex  A      cleared  -              2027-01-13
     """)
   expect text.contains("Bo has a flagged history, and may have exposed dogs")
@@ -42,6 +42,6 @@ test "the report says what separating a dog would gain" {
 test "the report says when it keeps dogs for longer than the quarantine" {
   var facts = facts_of([], [])
   facts.timings.quarantine = each(4, 5)
-  expect render(Assessment(facts)).contains("so it's kept for 5 days.")
+  expect render(Assessment(facts), none).contains("so it's kept for 5 days.")
     == (facts.timings.quarantine == 4)
 }
