@@ -1,0 +1,228 @@
+// Compares the program with a slow model, and tries its promises on logs that are full of mistakes.
+import ./assessment { Assessment, Facts }
+import ./calendar { When }
+import ./changes
+import ./disease { Timings }
+import ./records { Move, Name, Place, TestResult }
+import ./report
+
+const dog_count = 5
+const last_logged_day = 9
+const horizon = 30  // Nothing can happen this late, with timings of at most 4 days.
+
+type Dog = Int where 0 <= it < dog_count
+type LoggedDay = Int where 0 <= it <= last_logged_day
+type FewDays = Int where 0 <= it <= 4
+type Spot = pen_a | pen_b | outside
+type Hour = midnight | noon | not_given
+
+data Illness { before: FewDays, after: FewDays, onset: [FewDays; 2], quarantine: FewDays }
+data Swab { dog: Dog, day: LoggedDay }
+data Trip { dog: Dog, day: LoggedDay, hour: Hour, to: Spot }
+
+fn Illness.from(self) -> FewDays { min(@onset[0], @onset[1]) }
+fn Illness.through(self) -> FewDays { max(@onset[0], @onset[1]) }
+
+fn place_of(spot: Spot?) -> Place {
+  known = spot else return :unknown
+  if known is :outside { :outside } else { :pen(Name(known.name)) }
+}
+
+fn move_of(trip: Trip, from: Spot?) -> Move {
+  second: Int? = match trip.hour {
+    :midnight => trip.day * 86_400
+    :noon => trip.day * 86_400 + 43_200
+    :not_given => none
+  }
+
+  when = When { day: trip.day, second }
+  Move { line: 0, when, dog: Name("{trip.dog}"), from: place_of(from), to: place_of(trip.to) }
+}
+
+fn facts_with(moves: [Move], swabs: [Swab], illness: Illness) -> Facts {
+  Facts {
+    moves,
+    results: swabs.map(swab => TestResult {
+      day: swab.day,
+      dog: Name("{swab.dog}"),
+      is_positive: true,
+    }),
+    timings: Timings {
+      before_positive: illness.before,
+      after_positive: illness.after,
+      from_exposure: illness.from(),
+      through_exposure: illness.through(),
+      quarantine: illness.quarantine,
+    },
+    today: last_logged_day,
+  }
+}
+
+// A shelter with a faultless log. `spots[day][dog]` has where the dog may have been that morning,
+// and that afternoon.
+data Shelter { moves: List<Move>, spots: List<List<[List<Spot>; 2]>> }
+
+// Each dog arrives on day 0, and takes at most one of its trips on each later day.
+fn shelter_with(first_spots: [Spot], trips: [Trip]) -> Shelter {
+  var shelter = Shelter { moves: [], spots: [] }, now = List.filled(dog_count, Spot.outside)
+  for day in 0..horizon {
+    shelter.spots.push([])
+    for dog in 0..dog_count {
+      from = now[dog]
+      planned: Trip? = if day == 0 {
+        Trip { dog, day, hour: :midnight, to: first_spots[dog] }
+      } else {
+        trips.first_where(each => each.dog == dog and each.day == day)
+      }
+
+      trip = planned else {
+        shelter.spots[day].push([[from], [from]])
+        continue
+      }
+
+      shelter.moves.push(move_of(trip, from))
+      shelter.spots[day].push(match trip.hour {
+        :midnight => [[trip.to], [trip.to]]
+        :noon => [[from], [trip.to]]
+        :not_given => [[from, trip.to], [from, trip.to]]
+      })
+
+      now[dog] = trip.to
+    }
+  }
+
+  shelter
+}
+
+fn Shelter.met(self, one: Int, other: Int, day: Int) -> Bool {
+  one != other and [0, 1].any(half => @spots[day][one][half].any(spot => {
+    spot is not :outside and @spots[day][other][half].has(spot)
+  }))
+}
+
+// Walks every chain, straight from the README's words. Each step is a giver, a dog, a day and
+// whether it's a second round.
+fn model_releases(shelter: Shelter, swabs: [Swab], illness: Illness) -> List<Int?> {
+  var steps = Set<(Int, Int, Int, Bool)>()
+  loop {
+    known = steps.keys()
+    for day in 0..horizon {
+      for giver in 0..dog_count {
+        for dog in 0..dog_count {
+          if not shelter.met(giver, dog, day) { continue }
+          for swab in swabs {
+            if swab.dog == giver and -illness.before <= day - swab.day <= illness.after {
+              steps.add((giver, dog, day, false))
+            }
+          }
+
+          for (source, carrier, caught, was_second) in known {
+            if carrier != giver or dog == source { continue }
+            if not illness.from() <= day - caught <= illness.through() { continue }
+            is_second = shelter.met(source, dog, caught)
+            if not (was_second and is_second) { steps.add((giver, dog, day, is_second)) }
+          }
+        }
+      }
+    }
+
+    if steps.size == known.size { break }
+  }
+
+  wait = max(illness.quarantine, illness.through())
+  List.filled_by(dog_count, dog => {
+    last_days = swabs.filter(swab => swab.dog == dog).map(swab => swab.day + illness.after)
+      + steps.keys().filter(step => step.1 == dog).map(step => step.2 + wait)
+    last_days.max().map(day => day + 1)
+  })
+}
+
+test "release dates match the model, whatever the order of the rows" (
+  first_spots: [Spot; dog_count],
+  trips: List<Trip>,
+  first_swab: Swab,
+  other_swab: Swab?,
+  illness: Illness,
+  is_newest_first: Bool,
+) {
+  shelter = shelter_with(first_spots, trips)
+  swabs: List<Swab> = [first_swab, other_swab else first_swab]
+  moves = if is_newest_first { shelter.moves.reversed() } else { shelter.moves }
+  found = Assessment(facts_with(moves, swabs, illness))
+  expect found.releases.map(release => release?.day) == model_releases(shelter, swabs, illness)
+  expect found.housings.all(housing => housing.flags.is_empty())
+}
+
+// A move from anywhere at all.
+data Scribble { trip: Trip, from: Spot? }
+
+fn messy_facts(scribbles: [Scribble], swabs: [Swab], illness: Illness) -> Facts {
+  facts_with(scribbles.map(scribble => move_of(scribble.trip, scribble.from)), swabs, illness)
+}
+
+test "exposure dies out within two rounds of the last move or infectious day" (
+  scribbles: List<Scribble>,
+  swabs: List<Swab>,
+  illness: Illness,
+) {
+  end = last_logged_day + max(illness.after, illness.through()) + illness.through()
+  expect Assessment(messy_facts(scribbles, swabs, illness)).links
+    .all(link => link.exposure.day <= end)
+}
+
+test "the rules against echoes never hide a companion of a dog that may be infectious" (
+  scribbles: List<Scribble>,
+  swabs: List<Swab>,
+  illness: Illness,
+) {
+  found = Assessment(messy_facts(scribbles, swabs, illness))
+  for link in found.links {
+    for contact in found.contacts[link.exposure.dog] {
+      if contact.days.last < link.exposure.day + illness.from() { continue }
+      if contact.days.first > link.exposure.day + illness.through() { continue }
+      expect found.releases[contact.companion] is not none
+    }
+  }
+}
+
+test "a new positive brings no date forward, and is named for every date that it moves" (
+  scribbles: List<Scribble>,
+  swabs: List<Swab>,
+  swab: Swab,
+  illness: Illness,
+) {
+  old_facts = messy_facts(scribbles, swabs, illness)
+  facts = messy_facts(scribbles, [swab] + swabs, illness)
+  (before, after) = (Assessment(old_facts), Assessment(facts))
+  moved = changes.compare(old_facts, facts, after)
+  day = calendar.day_text(swab.day)
+  reason = "Because of {swab.dog}'s positive test of {day}, which is new."
+
+  for dog, name in after.names {
+    was = before.find(name).map(old_dog => before.outcome(old_dog))?.release
+    now = after.outcome(dog).release
+    if was is some(old_day) { expect now is some(new_day) and new_day >= old_day }
+
+    reasons =
+      moved.dogs.filter(change => change.dog == name.text).flat_map(change => change.reasons)
+    expect reasons == if was == now { List<Text>() } else { [reason] }
+  }
+}
+
+test "any two sets of files give a report, with a reason for each change" (
+  scribbles: [List<Scribble>; 2],
+  swabs: [List<Swab>; 2],
+  illnesses: [Illness; 2],
+) {
+  facts = messy_facts(scribbles[1], swabs[1], illnesses[1])
+  found = Assessment(facts)
+  moved = changes.compare(messy_facts(scribbles[0], swabs[0], illnesses[0]), facts, found)
+  text = report.render(found, moved)
+  for change in moved.dogs {
+    expect not change.reasons.is_empty() and change.reasons.all(reason => text.contains(reason))
+  }
+
+  for dog, name in found.names {
+    expect text.contains("\n{name.text}: HOLD") == found.is_flagged(dog)
+  }
+}
