@@ -2,10 +2,12 @@
 import ./calendar { Day }
 import ./contacts { Contact, DogId, find_contacts }
 import ./disease { Timings }
-import ./exposure { Link, Positive, trace_exposures }
+import ./exposure { Link, Positive, is_complete, is_founded, trace_exposures }
 import ./housing { Housing }
 import ./records { Move, Name, TestResult }
-import ./release { Release, Status, day_after_test, find_releases, status_of }
+import ./release {
+  Release, Status, are_justified, are_safe, day_after_test, find_releases, status_of,
+}
 
 pub data Facts { moves: List<Move>, results: List<TestResult>, timings: Timings, today: Day }
 
@@ -24,6 +26,10 @@ pub type Assessment {
   pub readonly contacts: List<List<Contact>>,
   pub readonly releases: List<Release?>,
 }
+  claim is_founded(@contacts, @positives, @timings, @links)
+  claim is_complete(@contacts, @positives, @timings, @links)
+  claim are_safe(@releases, @positives, @links, @timings)
+  claim are_justified(@releases, @positives, @links, @timings)
 
 pub fn Assessment.new(facts: Facts) -> Assessment {
   names = all_dogs(facts)
@@ -56,6 +62,21 @@ pub fn Assessment.outcome(self, dog: DogId) -> Outcome {
 }
 
 pub fn Assessment.status(self, dog: DogId) -> Status {
+  claim (result is :held) == (@housings[dog].flags.size > 0)
+  claim (result is :cleared)
+    == (result is not :held and @releases[dog] is some(due) and due.day <= @today)
+  claim (result is :not_exposed) == (result is not :held and @releases[dog] is none)
+
+  // The harm: a dog that's free to go has no day of infection left, and none to come.
+  claim if result is :cleared | :not_exposed {
+    every test in @positives {
+      if test.dog == dog { test.day + @timings.after_positive < @today }
+    }
+      and every link in @links {
+        if link.exposure.dog == dog { link.exposure.day + @timings.through_exposure < @today }
+      }
+  }
+
   is_ill = @positives.any(test => test.dog == dog and @today < day_after_test(@timings, test.day))
   status_of(@releases[dog], @is_flagged(dog), is_ill, @today)
 }

@@ -18,29 +18,135 @@ pub type Cause = tested(Positive) | exposed(Size)
 
 pub data Link { exposure: Exposure, cause: Cause }
 
+spec fn met(contacts: [List<Contact>], dog: Int, other: Int, day: Day) -> Bool {
+  0 <= dog < contacts.size and any contact in contacts[dog] {
+    contact.companion == other and contact.days.first <= day <= contact.days.last
+  }
+}
+
+spec fn follows_test(
+  contacts: [List<Contact>],
+  timings: Timings,
+  positive: Positive,
+  next: Exposure,
+) -> Bool {
+  next.giver == positive.dog
+    and met(contacts, next.giver, next.dog, next.day)
+    and -timings.before_positive <= next.day - positive.day <= timings.after_positive
+    and not next.is_second_round
+}
+
+spec fn follows(
+  contacts: [List<Contact>],
+  timings: Timings,
+  earlier: Exposure,
+  next: Exposure,
+) -> Bool {
+  next.giver == earlier.dog
+    and met(contacts, next.giver, next.dog, next.day)
+    and timings.from_exposure <= next.day - earlier.day <= timings.through_exposure
+    and next.dog != earlier.giver
+    and next.is_second_round == met(contacts, earlier.giver, next.dog, earlier.day)
+    and not (earlier.is_second_round and next.is_second_round)
+}
+
+// Each link follows from a positive test or from an earlier link, so no chain rests on itself.
+pub spec fn is_founded(
+  contacts: [List<Contact>],
+  positives: [Positive],
+  timings: Timings,
+  links: [Link],
+) -> Bool {
+  every i, link in links {
+    match link.cause {
+      :tested(positive) =>
+        positives.has(positive) and follows_test(contacts, timings, positive, link.exposure)
+      :exposed(earlier) =>
+        earlier < i and follows(contacts, timings, links[earlier].exposure, link.exposure)
+    }
+  }
+}
+
+spec fn is_listed(links: [Link], exposure: Exposure) -> Bool {
+  any link in links { link.exposure == exposure }
+}
+
+// Whatever follows from a positive test or from a link is a link too.
+pub spec fn is_complete(
+  contacts: [List<Contact>],
+  positives: [Positive],
+  timings: Timings,
+  links: [Link],
+) -> Bool {
+  every next: Exposure {
+    every positive in positives {
+      if follows_test(contacts, timings, positive, next) { is_listed(links, next) }
+    }
+      and every link in links {
+        if follows(contacts, timings, link.exposure, next) { is_listed(links, next) }
+      }
+  }
+}
+
 // Returns every exposure, each with the cause that has the shortest chain.
 pub fn trace_exposures(
   contacts: [List<Contact>],
   positives: [Positive],
   timings: Timings,
 ) -> List<Link> {
+  claim is_founded(contacts, positives, timings, result)
+  claim is_complete(contacts, positives, timings, result)
+
   var links = List<Link>(), seen = Set<Exposure>()
-  for positive in positives {
-    for exposure in caused_by_test(contacts, timings, positive) {
-      if seen.add(exposure) { links.push(Link { exposure, cause: :tested(positive) }) }
+  for at, positive in positives {
+    invariant every next: Exposure { seen.has(next) == is_listed(links, next) }
+    invariant every next: Exposure {
+      every test in positives[..at] {
+        if follows_test(contacts, timings, test, next) { seen.has(next) }
+      }
     }
+
+    add_links(edit links, edit seen, caused_by_test(contacts, timings, positive), :tested(positive))
   }
 
   var done = 0
   while done < links.size {
-    for exposure in passed_on(contacts, timings, links[done].exposure) {
-      if seen.add(exposure) { links.push(Link { exposure, cause: :exposed(done) }) }
+    invariant every next: Exposure { seen.has(next) == is_listed(links, next) }
+    invariant every next: Exposure {
+      every link in links[..done] {
+        if follows(contacts, timings, link.exposure, next) { seen.has(next) }
+      }
     }
 
+    caused = passed_on(contacts, timings, links[done].exposure)
+    add_links(edit links, edit seen, caused, :exposed(done))
     done += 1
   }
 
   links
+}
+
+// `seen` has the exposures that are in `links`.
+fn add_links(
+  edit links: List<Link>,
+  edit seen: Set<Exposure>,
+  exposures: [Exposure],
+  cause: Cause,
+) {
+  proved require every next: Exposure { seen.has(next) == is_listed(links, next) }
+  claim every next: Exposure { seen.has(next) == is_listed(links, next) }
+  claim every next: Exposure {
+    seen.has(next) == ((old seen).has(next) or exposures.has(next))
+  }
+
+  claim links.size >= old links.size and every i in 0..old links.size { links[i] == (old links)[i] }
+  claim every i in old links.size..links.size {
+    links[i].cause == cause and exposures.has(links[i].exposure)
+  }
+
+  for exposure in exposures {
+    if seen.add(exposure) { links.push(Link { exposure, cause }) }
+  }
 }
 
 fn caused_by_test(
@@ -48,6 +154,10 @@ fn caused_by_test(
   timings: Timings,
   positive: Positive,
 ) -> List<Exposure> {
+  claim every next: Exposure {
+    result.has(next) == follows_test(contacts, timings, positive, next)
+  }
+
   infectious = timings.infectious_around(positive.day)
   var caused = List<Exposure>()
   for contact in contacts[positive.dog] {
@@ -58,10 +168,24 @@ fn caused_by_test(
 }
 
 fn passed_on(contacts: [List<Contact>], timings: Timings, earlier: Exposure) -> List<Exposure> {
+  claim every next: Exposure {
+    result.has(next) == follows(contacts, timings, earlier, next)
+  }
+
   infectious = timings.infectious_after(earlier.day)
   exposed_together = companions_on(contacts[earlier.giver], earlier.day)
   var caused = List<Exposure>()
-  for contact in contacts[earlier.dog] {
+  for at, contact in contacts[earlier.dog] {
+    invariant every next: Exposure {
+      every done in contacts[earlier.dog][..at] {
+        if done.companion == next.dog
+            and done.days.has(next.day)
+            and follows(contacts, timings, earlier, next) {
+          caused.has(next)
+        }
+      }
+    }
+
     days = contact.days.overlap(infectious)
     if days.is_empty() or contact.companion == earlier.giver { continue }
 
@@ -74,6 +198,11 @@ fn passed_on(contacts: [List<Contact>], timings: Timings, earlier: Exposure) -> 
 }
 
 fn companions_on(contacts: [Contact], day: Day) -> List<DogId> {
+  claim every dog: DogId {
+    result.has(dog)
+      == any contact in contacts { contact.companion == dog and contact.days.has(day) }
+  }
+
   var companions = List<DogId>()
   for contact in contacts {
     if contact.days.has(day) { companions.push(contact.companion) }
@@ -89,7 +218,25 @@ fn add_days(
   days: Span,
   is_second_round: Bool,
 ) {
+  claim every next: Exposure {
+    caused.has(next)
+      == ((old caused).has(next)
+        or (next.giver == giver
+          and next.dog == dog
+          and days.has(next.day)
+          and next.is_second_round == is_second_round))
+  }
+
   for day in days.first..days.last + 1 {
+    invariant every next: Exposure {
+      caused.has(next)
+        == ((old caused).has(next)
+          or (next.giver == giver
+            and next.dog == dog
+            and days.first <= next.day < day
+            and next.is_second_round == is_second_round))
+    }
+
     caused.push(Exposure { dog, giver, day, is_second_round })
   }
 }

@@ -19,6 +19,8 @@ pub data Housing { stays: List<Stay>, flags: List<Flag>, place: Place }
 
 // Takes all of one dog's moves, in the order of the file.
 pub fn Housing.new(logged: [Move], today: Day) -> Housing {
+  claim result.flags.is_empty() == is_unbroken(in_time_order(logged))
+
   moves = in_time_order(logged)
   place: Place = if moves.last() is some(last) { last.to } else { :unknown }
   Housing { stays: find_stays(moves, today), flags: find_flags(moves), place }
@@ -30,6 +32,8 @@ pub fn Housing.is_in_a_pen_on(self, day: Day) -> Bool {
 
 // A move with no time comes straight after the one that's listed before it for the same day.
 fn in_time_order(logged: [Move]) -> List<Move> {
+  claim result.size == logged.size
+
   var timed = List<(Second, Move)>(), previous = always_before
   for move in logged.sorted_by(each => each.when.day) {
     previous = move.when.second else max(previous, seconds_of(move.when.day).first)

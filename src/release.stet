@@ -15,6 +15,53 @@ pub fn day_after_exposure(timings: Timings, exposed: Day) -> Day {
   max(exposed + timings.quarantine, timings.infectious_after(exposed).last) + 1
 }
 
+pub spec fn is_kept_through(release: Release?, day: Day) -> Bool {
+  release is some(due) and due.day > day
+}
+
+// No dog leaves before its quarantine has run, or on a day when it may be infectious.
+pub spec fn are_safe(
+  releases: [Release?],
+  positives: [Positive],
+  links: [Link],
+  timings: Timings,
+) -> Bool {
+  every positive in positives {
+    positive.dog < releases.size
+      and is_kept_through(releases[positive.dog], positive.day + timings.after_positive)
+  }
+    and every link in links {
+      link.exposure.dog < releases.size
+        and is_kept_through(releases[link.exposure.dog], link.exposure.day + timings.quarantine)
+        and is_kept_through(
+          releases[link.exposure.dog],
+          link.exposure.day + timings.through_exposure,
+        )
+    }
+}
+
+// No dog is kept a day longer than one of its own tests or exposures asks.
+pub spec fn are_justified(
+  releases: [Release?],
+  positives: [Positive],
+  links: [Link],
+  timings: Timings,
+) -> Bool {
+  every dog, release in releases {
+    if release is some(due) {
+      match due.cause {
+        :tested(positive) => positives.has(positive)
+          and positive.dog == dog
+          and due.day == positive.day + timings.after_positive + 1
+        :exposed(at) => at < links.size
+          and links[at].exposure.dog == dog
+          and due.day
+            == links[at].exposure.day + max(timings.quarantine, timings.through_exposure) + 1
+      }
+    }
+  }
+}
+
 // Returns each dog's release, which is none if it was neither positive nor exposed.
 pub fn find_releases(
   dog_count: Size,
@@ -22,6 +69,10 @@ pub fn find_releases(
   links: [Link],
   timings: Timings,
 ) -> List<Release?> {
+  claim result.size == dog_count
+  claim are_safe(result, positives, links, timings)
+  claim are_justified(result, positives, links, timings)
+
   var releases = List<Release?>.filled(dog_count, none)
   for positive in positives {
     day = day_after_test(timings, positive.day)
