@@ -99,7 +99,6 @@ pub fn trace_exposures(
 
   var links = List<Link>(), seen = Set<Exposure>()
   for at, positive in positives {
-    invariant every next: Exposure { seen.has(next) == is_listed(links, next) }
     invariant every next: Exposure {
       every test in positives[..at] {
         if follows_test(contacts, timings, test, next) { seen.has(next) }
@@ -111,7 +110,6 @@ pub fn trace_exposures(
 
   var done = 0
   while done < links.size {
-    invariant every next: Exposure { seen.has(next) == is_listed(links, next) }
     invariant every next: Exposure {
       every link in links[..done] {
         if follows(contacts, timings, link.exposure, next) { seen.has(next) }
@@ -228,15 +226,6 @@ fn add_days(
   }
 
   for day in days.first..days.last + 1 {
-    invariant every next: Exposure {
-      caused.has(next)
-        == ((old caused).has(next)
-          or (next.giver == giver
-            and next.dog == dog
-            and days.first <= next.day < day
-            and next.is_second_round == is_second_round))
-    }
-
     caused.push(Exposure { dog, giver, day, is_second_round })
   }
 }
