@@ -12,3 +12,15 @@
 4. Dogs that stay together don't keep each other in quarantine forever.
 5. A dog with a gap or a contradiction in its housing history is flagged, and is never cleared.
 6. A new positive result, even a backdated one, never brings a release date forward, and every date that moves is shown with its reason.
+
+## Other rules
+- A row that can't be understood, or that's dated after the report, stops the run with its file and line. No row is skipped, unless it's blank.
+- Infectious days are whole calendar days. With `infectious_from_exposure` at 0, a dog counts as infectious for all of the day of its exposure, even the hours before it.
+- Times are the shelter's own clock, with no zones. A dog that enters a pen at the very time that another leaves hasn't met it.
+- An exposure can come back to a dog by a longer way round, through companions that met it on different days. That errs toward a longer quarantine, and also applies to a dog that tested positive.
+- A flag holds a dog even if the gap is nowhere near the outbreak, and even if the dog has left.
+- A dog with no arrival counts as having been in its first pen all along. One that's sent to two pens at once counts as being in both until its next move, or else through the report's date.
+- Time in an unknown place exposes nobody, since no pen is known. The report warns about each flagged dog that was positive or exposed.
+- A test of a dog that the log has outside isn't a contradiction, since an adopter may report one. If it's positive, the report asks for the row to be checked.
+- Dogs that have left stay in the report, with a warning until their release date.
+- A `--history` file that isn't a history is never overwritten. If two different reports are run at once, the next is compared with the one that finished last.
