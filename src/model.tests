@@ -6,22 +6,22 @@ import ./disease { Timings }
 import ./records { Move, Name, Place, TestResult }
 import ./report
 
-const dog_count = 5
-const last_logged_day = 9
-const horizon = 30  // Nothing can happen this late, with timings of at most 4 days.
+pub const dog_count = 5
+pub const last_logged_day = 9
+pub const horizon = 30  // Nothing can happen this late, with timings of at most 4 days.
 
-type Dog = Int where 0 <= it < dog_count
-type LoggedDay = Int where 0 <= it <= last_logged_day
-type FewDays = Int where 0 <= it <= 4
-type Spot = pen_a | pen_b | outside
-type Hour = midnight | noon | not_given
+pub type Dog = Int where 0 <= it < dog_count
+pub type LoggedDay = Int where 0 <= it <= last_logged_day
+pub type FewDays = Int where 0 <= it <= 4
+pub type Spot = pen_a | pen_b | outside | yard
+pub type Hour = midnight | noon | not_given
 
-data Illness { before: FewDays, after: FewDays, onset: [FewDays; 2], quarantine: FewDays }
-data Swab { dog: Dog, day: LoggedDay }
-data Trip { dog: Dog, day: LoggedDay, hour: Hour, to: Spot }
+pub data Illness { before: FewDays, after: FewDays, onset: [FewDays; 2], quarantine: FewDays }
+pub data Swab { dog: Dog, day: LoggedDay }
+pub data Trip { dog: Dog, day: LoggedDay, hour: Hour, to: Spot }
 
-fn Illness.from(self) -> FewDays { min(@onset[0], @onset[1]) }
-fn Illness.through(self) -> FewDays { max(@onset[0], @onset[1]) }
+pub fn Illness.from(self) -> FewDays { min(@onset[0], @onset[1]) }
+pub fn Illness.through(self) -> FewDays { max(@onset[0], @onset[1]) }
 
 fn place_of(spot: Spot?) -> Place {
   known = spot else return :unknown
@@ -100,41 +100,55 @@ fn Shelter.met(self, one: Int, other: Int, day: Int) -> Bool {
   }))
 }
 
-// Walks every chain, straight from the README's words. Each step is a giver, a dog, a day and
-// whether it's a second round.
-fn model_releases(shelter: Shelter, swabs: [Swab], illness: Illness) -> List<Int?> {
-  var steps = Set<(Int, Int, Int, Bool)>()
+fn Shelter.meetings(self) -> Meetings {
+  var meetings = Meetings()
+  for day in 0..horizon {
+    for one in 0..dog_count {
+      for other in 0..dog_count {
+        if @met(one, other, day) { meetings.add((one, other, day)) }
+      }
+    }
+  }
+
+  meetings
+}
+
+// Two dogs, and a day on which they shared a pen.
+pub type Meetings = Set<(Int, Int, Int)>
+
+pub data Step { giver: Int, dog: Int, day: Int, is_second: Bool }
+
+pub fn Illness.is_shed(self, swab: Swab, dog: Int, day: Int) -> Bool {
+  swab.dog == dog and -@before <= day - swab.day <= @after
+}
+
+// Walks every chain, straight from the README's words.
+pub fn model_steps(meetings: Meetings, swabs: [Swab], illness: Illness) -> List<Step> {
+  var steps = Set<Step>()
   loop {
     known = steps.keys()
-    for day in 0..horizon {
-      for giver in 0..dog_count {
-        for dog in 0..dog_count {
-          if not shelter.met(giver, dog, day) { continue }
-          for swab in swabs {
-            if swab.dog == giver and -illness.before <= day - swab.day <= illness.after {
-              steps.add((giver, dog, day, false))
-            }
-          }
+    for (giver, dog, day) in meetings {
+      if swabs.any(swab => illness.is_shed(swab, giver, day)) {
+        steps.add(Step { giver, dog, day, is_second: false })
+      }
 
-          for (source, carrier, caught, was_second) in known {
-            if carrier != giver or dog == source { continue }
-            if not illness.from() <= day - caught <= illness.through() { continue }
-            is_second = shelter.met(source, dog, caught)
-            if not (was_second and is_second) { steps.add((giver, dog, day, is_second)) }
-          }
-        }
+      for earlier in known {
+        if earlier.dog != giver or dog == earlier.giver { continue }
+        if not illness.from() <= day - earlier.day <= illness.through() { continue }
+        is_second = meetings.has((earlier.giver, dog, earlier.day))
+        if not (earlier.is_second and is_second) { steps.add(Step { giver, dog, day, is_second }) }
       }
     }
 
-    if steps.size == known.size { break }
+    if steps.size == known.size { return known }
   }
+}
 
+pub fn model_release(dog: Int, steps: [Step], swabs: [Swab], illness: Illness) -> Int? {
   wait = max(illness.quarantine, illness.through())
-  List.filled_by(dog_count, dog => {
-    last_days = swabs.filter(swab => swab.dog == dog).map(swab => swab.day + illness.after)
-      + steps.keys().filter(step => step.1 == dog).map(step => step.2 + wait)
-    last_days.max().map(day => day + 1)
-  })
+  last_days = swabs.filter(swab => swab.dog == dog).map(swab => swab.day + illness.after)
+    + steps.filter(step => step.dog == dog).map(step => step.day + wait)
+  last_days.max().map(day => day + 1)
 }
 
 test "release dates match the model, whatever the order of the rows" (
@@ -149,7 +163,9 @@ test "release dates match the model, whatever the order of the rows" (
   swabs: List<Swab> = [first_swab, other_swab else first_swab]
   moves = if is_newest_first { shelter.moves.reversed() } else { shelter.moves }
   found = Assessment(facts_with(moves, swabs, illness))
-  expect found.releases.map(release => release?.day) == model_releases(shelter, swabs, illness)
+  steps = model_steps(shelter.meetings(), swabs, illness)
+  expect found.releases.map(release => release?.day)
+    == List.filled_by(dog_count, dog => model_release(dog, steps, swabs, illness))
   expect found.housings.all(housing => housing.flags.is_empty())
 }
 

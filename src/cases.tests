@@ -1,0 +1,304 @@
+// Draws a shelter's files, mistakes and all, and works out from the README's words what follows.
+import random
+import time
+import ./assessment { Assessment }
+import ./calendar { day_text }
+import ./inputs { Inputs }
+import ./model {
+  Dog, FewDays, Hour, Illness, LoggedDay, Meetings, Spot, Step, Swab, dog_count, horizon,
+  last_logged_day, model_release, model_steps,
+}
+
+const first_day = -4  // No dog is infectious before this.
+
+// A day has four parts: the stroke of midnight, the morning, the stroke of noon and the rest.
+const parts_a_day = 4
+
+// A place is none if it's unknown.
+pub data Entry { dog: Dog, day: LoggedDay, hour: Hour, from: Spot?, to: Spot? }
+
+pub data Case {
+  entries: List<Entry>,
+  swabs: List<Swab>,
+  negatives: List<Swab>,
+  illness: Illness,
+  today: Int,
+}
+
+// Generated lists are mostly too short for a chain, or for a history with just one mistake, so a
+// case is drawn from a seed. Each dog's moves are in order, and fall on few enough days to clash.
+pub fn draw_case(seed: u64, percent_wrong: Int, percent_untimed: Int = 33) -> Case {
+  var rng = random.new(seed), entries = List<Entry>()
+  for dog in 0..dog_count {
+    var place = Spot.outside, day = rng.below(3), is_afternoon = false
+    for _ in 0..rng.below(6) {
+      is_afternoon = is_afternoon or rng.below(2) == 0
+      hour: Hour = if rng.below(100) < percent_untimed {
+        :not_given
+      } else if is_afternoon {
+        :noon
+      } else {
+        :midnight
+      }
+
+      to = draw_spot(edit rng)
+      entries.push(Entry {
+        dog,
+        day,
+        hour,
+        from: as_logged(edit rng, place, percent_wrong),
+        to: as_logged(edit rng, to, percent_wrong),
+      })
+
+      place = to
+      if rng.below(3) > 0 and day < last_logged_day {
+        (day, is_afternoon) = (min(day + 1 + rng.below(4), last_logged_day), false)
+      }
+    }
+  }
+
+  Case {
+    entries,
+    swabs: List.filled_by(1 + rng.below(2), _ => draw_swab(edit rng)),
+    negatives: [draw_swab(edit rng)],
+    illness: Illness {
+      before: draw_days(edit rng),
+      after: draw_days(edit rng),
+      onset: [draw_days(edit rng), draw_days(edit rng)],
+      quarantine: draw_days(edit rng),
+    },
+    today: last_logged_day + rng.below(2) * rng.below(8),
+  }
+}
+
+fn draw_days(edit rng: random.Rng) -> FewDays { rng.below(5) }
+fn draw_spot(edit rng: random.Rng) -> Spot { Spot.all[rng.below(5) % Spot.all.size] }
+
+fn draw_swab(edit rng: random.Rng) -> Swab {
+  Swab { dog: rng.below(dog_count), day: rng.below(last_logged_day + 1) }
+}
+
+fn as_logged(edit rng: random.Rng, spot: Spot, percent_wrong: Int) -> Spot? {
+  if rng.below(100) >= percent_wrong { return spot }
+  if rng.below(4) == 0 { none } else { draw_spot(edit rng) }
+}
+
+pub fn dog_name(dog: Int) -> Text { "dog{dog}" }
+pub fn spot_name(spot: Spot?) -> Text { spot.map(known => "{known.name}") else "unknown" }
+
+pub fn Entry.date(self) -> Text {
+  match @hour {
+    :midnight => "{day_text(@day)} 00:00"
+    :noon => "{day_text(@day)} 12:00"
+    :not_given => day_text(@day)
+  }
+}
+
+pub fn Case.inputs(self) -> Inputs {
+  moves = @entries.map(
+    entry => "{entry.date()},{dog_name(entry.dog)},{spot_name(entry.from)},{spot_name(entry.to)}"
+  )
+  tests = @negatives.map(swab => "{day_text(swab.day)},{dog_name(swab.dog)},negative")
+    + @swabs.map(swab => "{day_text(swab.day)},{dog_name(swab.dog)},positive")
+  Inputs {
+    moves: "date,dog,from,to\n{moves.join("\n")}",
+    tests: "date,dog,result\n{tests.join("\n")}",
+    disease: """
+      timing,days
+      infectious_before_positive,{@illness.before}
+      infectious_after_positive,{@illness.after}
+      infectious_from_exposure,{@illness.from()}
+      infectious_through_exposure,{@illness.through()}
+      quarantine,{@illness.quarantine}
+      """,
+    date: time.Date.from_day_number(@today),
+  }
+}
+
+pub fn Case.assess(self) -> Assessment { Assessment(@inputs().facts()) }
+
+// The dogs that are in the files, in order of their names.
+pub fn Case.dogs(self) -> List<Int> {
+  Set.of(@entries.map(entry => Int(entry.dog)) + (@swabs + @negatives).map(swab => Int(swab.dog)))
+    .keys()
+    .sorted()
+}
+
+// A move with no time goes with the last time that's listed above it for the same dog and day.
+pub fn Case.history(self, dog: Int) -> List<Entry> {
+  var history = List<Entry>()
+  for day in 0..=last_logged_day {
+    var morning = List<Entry>(), afternoon = List<Entry>(), is_afternoon = false
+    for entry in @entries.filter(each => each.dog == dog and each.day == day) {
+      if entry.hour is not :not_given { is_afternoon = entry.hour is :noon }
+      if is_afternoon { afternoon.push(entry) } else { morning.push(entry) }
+    }
+
+    history += morning + afternoon
+  }
+
+  history
+}
+
+pub fn Case.is_flagged(self, dog: Int) -> Bool {
+  var place: Spot? = Spot.outside
+  for entry in @history(dog) {
+    if entry.from != place or entry.to is none { return true }
+    place = entry.to
+  }
+
+  @history(dog).is_empty()
+}
+
+fn Entry.earliest(self) -> Int {
+  @day * parts_a_day + if @hour is :noon { 2 } else { 0 }
+}
+
+fn Entry.latest(self) -> Int {
+  @earliest() + if @hour is :not_given { parts_a_day } else { 0 }
+}
+
+// Where a dog counts as being in one part of a day, and whether that's in doubt.
+fn whereabouts(history: [Entry], part: Int, today: Int) -> List<(Spot?, Bool)> {
+  var places = List<(Spot?, Bool)>()
+  if history.first() is some(first) and part < first.latest() { places.push((first.from, true)) }
+
+  for i, entry in history {
+    if part < entry.earliest() { continue }
+    next = history.get(i + 1) else {
+      places.push((entry.to, false))
+      continue
+    }
+
+    is_between = part < next.latest() or part == entry.earliest()
+    if next.from == entry.to {
+      if is_between { places.push((entry.to, false)) }
+      continue
+    }
+
+    moved_on = history[i + 1..].first_where(
+      later => later.earliest() >= max(entry.latest(), entry.earliest() + 1)
+    )
+    is_unsettled = part < (moved_on?.latest() else (today + 1) * parts_a_day)
+    if is_between or is_unsettled { places.push((entry.to, true)) }
+    if is_between { places.push((next.from, true)) }
+  }
+
+  places
+}
+
+pub data Meeting { dog: Int, other: Int, day: Int, pen: Spot, is_doubtful: Bool }
+
+pub fn Case.meetings(self) -> Set<Meeting> {
+  histories = List.filled_by(dog_count, dog => @history(dog))
+  var meetings = Set<Meeting>()
+  for part in first_day * parts_a_day..horizon * parts_a_day {
+    day = part.floor_div(parts_a_day)
+    var present = List<(Int, Spot, Bool)>()
+    for dog, history in histories {
+      for (place, is_doubtful) in whereabouts(history, part, @today) {
+        if place is some(pen) and pen is not :outside { present.push((dog, pen, is_doubtful)) }
+      }
+    }
+
+    for (dog, pen, is_doubtful) in present {
+      for (other, other_pen, is_other_doubtful) in present {
+        if dog == other or pen != other_pen { continue }
+        meetings.add(Meeting {
+          dog,
+          other,
+          day,
+          pen,
+          is_doubtful: is_doubtful or is_other_doubtful,
+        })
+      }
+    }
+  }
+
+  meetings
+}
+
+pub fn Case.steps(self, meetings: Set<Meeting>) -> List<Step> {
+  days: Meetings = Set.of(meetings.map(meeting => (meeting.dog, meeting.other, meeting.day)))
+  model_steps(days, @swabs, @illness)
+}
+
+pub fn Case.release(self, dog: Int, steps: [Step]) -> Int? {
+  model_release(dog, steps, @swabs, @illness)
+}
+
+fn meetings_found(case: Case) -> Set<Meeting> {
+  (found, dogs) = (case.assess(), case.dogs())
+  var meetings = Set<Meeting>()
+  for id, contacts in found.contacts {
+    for contact in contacts {
+      pen = Spot.from_name(contact.pen) else panic("that's one of the case's pens")
+      (dog, other) = (dogs[id], dogs[contact.companion])
+      for day in max(contact.days.first, first_day)..min(contact.days.last + 1, horizon) {
+        meetings.add(Meeting { dog, other, day, pen, is_doubtful: contact.is_doubtful })
+      }
+    }
+  }
+
+  meetings
+}
+
+test "contacts, flags and dates match the model, with mistakes and several moves a day" (
+  seed: u64,
+  is_shuffled: Bool,
+) {
+  var case = draw_case(seed, percent_wrong: each(0, 10, 40)), rng = random.new(seed)
+  if is_shuffled { rng.shuffle(edit case.entries) }
+
+  meetings = case.meetings()
+  contacts = meetings_found(case)
+  expect contacts.difference(meetings).keys() == []
+  expect meetings.difference(contacts).keys() == []
+
+  (found, steps) = (case.assess(), case.steps(meetings))
+  expect found.names.map(name => name.text) == case.dogs().map(dog_name)
+  for id, dog in case.dogs() {
+    expect found.releases[id]?.day == case.release(dog, steps)
+    expect found.is_flagged(id) == case.is_flagged(dog)
+  }
+}
+
+fn days_together(case: Case) -> Meetings {
+  Set.of(meetings_found(case).map(meeting => (meeting.dog, meeting.other, meeting.day)))
+}
+
+// What really happened. The tests below use no model, and ask that a careless log hide none of it.
+fn perfect_log(seed: u64) -> Case { draw_case(seed, percent_wrong: 0, percent_untimed: 0) }
+
+// A visit that takes no time is only told by two timed rows. Without one of those, the dog left at
+// the very time that it came, and NOTES.md says that it hasn't met a dog that entered then.
+fn days_really_together(case: Case) -> Meetings {
+  visits = case.entries.chunks_by(entry => (entry.dog, entry.day, entry.hour))
+  entries = visits.map(rows => Entry { ..rows[0], to: rows[rows.size - 1].to })
+  days_together(Case { ..case, entries })
+}
+
+test "leaving out the times of moves hides no contact, and flags no dog" (seed: u64) {
+  var case = perfect_log(seed), rng = random.new(seed)
+  known = days_really_together(case)
+  for _ in 0..case.entries.size {
+    at = rng.below(case.entries.size)
+    case.entries[at].hour = :not_given
+    expect days_together(case).has_all(known)
+    expect case.assess().housings.all(housing => housing.flags is [] | [:no_moves])
+  }
+}
+
+test "forgetting a move hides no contact, and the dog's next move gets it held" (seed: u64) {
+  case = perfect_log(seed)
+  known = days_really_together(case)
+  for i, entry in case.entries {
+    next = case.entries.get(i + 1) else continue
+    if next.dog != entry.dog or entry.from == entry.to { continue }
+
+    careless = Case { ..case, entries: case.entries[..i] + case.entries[i + 1..] }
+    id = case.dogs().find(entry.dog) else panic("the dog has a later move")
+    expect careless.assess().status(id) is :held
+    expect days_together(careless).has_all(known)
+  }
+}
