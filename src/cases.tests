@@ -187,6 +187,12 @@ fn whereabouts(history: [Entry], part: Int, today: Int) -> List<(Spot?, Bool)> {
   places
 }
 
+pub fn Case.is_in_a_pen(self, dog: Int, day: Int) -> Bool {
+  places =
+    [0, 1, 2, 3].flat_map(part => whereabouts(@history(dog), day * parts_a_day + part, @today))
+  places.any(place => place.0 is some(spot) and spot is not :outside)
+}
+
 pub data Meeting { dog: Int, other: Int, day: Int, pen: Spot, is_doubtful: Bool }
 
 pub fn Case.meetings(self) -> Set<Meeting> {

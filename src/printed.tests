@@ -1,0 +1,219 @@
+// Reads the printed report back, as the manager would, and compares what it says with the model.
+import ./calendar { Day, When, day_text }
+import ./cases { Case, dog_name, draw_case, spot_name }
+import ./model { Step, Swab, dog_count }
+import ./report
+
+// Returns the lines under a heading, without their first indent.
+pub fn section(text: Str, heading: Str) -> List<Text> {
+  block =
+    text.split_text("\n\n").first_where(each => each.starts_with("{heading}\n")) else return []
+  block.lines()[1..].map(line => "{line.trim_prefix("  ")}")
+}
+
+// Returns the lines that are indented under one line.
+pub fn lines_under(lines: [Text], line: Str) -> List<Text> {
+  at = lines.find_where(each => each == line) else return []
+  rest = lines[at + 1..]
+  rest[..rest.find_where(each => not each.starts_with("  ")) else rest.size].map(
+    each => "{each[2..]}"
+  )
+}
+
+fn read_day(text: Str) -> Day { (When.parse(text) else panic("{text} isn't a date")).day }
+
+fn read_dog(text: Str) -> Int {
+  List.filled_by(dog_count, dog_name).find_where(name => name == text)
+    else panic("{text} isn't a dog")
+}
+
+fn drawn(seed: u64) -> Case { draw_case(seed, percent_wrong: each(0, 15)) }
+
+fn expected_mark(case: Case, day: Day) -> Str {
+  if day > case.today { " [expected]" } else { "" }
+}
+
+pub fn release_text(case: Case, dog: Int, steps: [Step]) -> Text {
+  date = case.release(dog, steps).map(day_text)
+  if not case.dogs().has(dog) or not case.is_flagged(dog) { return date else "no quarantine" }
+  if date is some(earliest) { "on hold, {earliest} or later" } else { "on hold" }
+}
+
+// Returns the dog's status in the table, and the heading of its own section.
+fn standing(case: Case, dog: Int, steps: [Step]) -> (Text, Text) {
+  name = dog_name(dog)
+  if case.is_flagged(dog) {
+    return ("HOLD", "{name}: HOLD until its housing history is corrected")
+  }
+
+  day = case.release(dog, steps) else return ("not exposed", "{name}: not exposed")
+  if day <= case.today { return ("cleared", "{name}: cleared since {day_text(day)}") }
+
+  is_ill = case.swabs.any(swab => case.illness.is_shed(swab, dog, case.today))
+  (if is_ill { "positive" } else { "quarantine" }, "{name}: may leave on {day_text(day)}")
+}
+
+fn details_of(case: Case, dog: Int, steps: [Step]) -> List<Text> {
+  section(report.render(case.assess(), none), standing(case, dog, steps).1)
+}
+
+test "the table has the model's row for each dog, with the most urgent first" (seed: u64) {
+  case = drawn(seed)
+  steps = case.steps(case.meetings())
+  var rows: List<List<Text>> = [["Dog", "Place", "Status", "Last exposure", "Release"]]
+  for status in ["HOLD", "positive", "quarantine", "cleared", "not exposed"] {
+    for dog in case.dogs().filter(each => standing(case, each, steps).0 == status) {
+      last = steps.filter(step => step.dog == dog).map(step => step.day).max()
+      rows.push([
+        dog_name(dog),
+        spot_name(case.history(dog).last()?.to),
+        status,
+        last.map(day => "{day_text(day)}{expected_mark(case, day)}") else "-",
+        release_text(case, dog, steps),
+      ])
+    }
+  }
+
+  printed = section(report.render(case.assess(), none), "RELEASE DATES")
+  expect printed.map(
+    line => line.split_text("  ").filter(cell => not cell.is_empty()).map(cell => "{cell.trim()}")
+  ) == rows
+}
+
+test "the warnings are just those that the model calls for" (seed: u64) {
+  case = drawn(seed)
+  steps = case.steps(case.meetings())
+  var warnings = Set<Text>()
+  for swab in case.swabs.filter(each => not case.is_in_a_pen(each.dog, each.day)) {
+    when = "on {day_text(swab.day)}, when the log has it in no pen"
+    warnings.add("{dog_name(swab.dog)} tested positive {when}. Check the row.")
+  }
+
+  for dog in case.dogs() {
+    (name, some(day)) = (dog_name(dog), case.release(dog, steps)) else continue
+    if case.is_flagged(dog) {
+      warnings.add(
+        "{name} has a flagged history, and may have exposed dogs that the log can't show."
+      )
+    }
+
+    if spot_name(case.history(dog).last()?.to) == "outside" and case.today < day {
+      warnings.add("{name} has left the shelter, but should be kept apart until {day_text(day)}.")
+    }
+  }
+
+  expect section(report.render(case.assess(), none), "WARNINGS").sorted()
+    == warnings.keys().sorted()
+}
+
+// Turns "A to B  in…" into a line for each of its days.
+fn day_by_day(line: Str) -> List<Text> {
+  (dates, some(rest)) = line.cut_text("  ") else panic("{line} has no date")
+  (first, last) = dates.cut_text(" to ")
+  (from, through) = (read_day(first), read_day(last else first))
+  List.filled_by(through - from + 1, i => "{day_text(from + i)}  {rest}")
+}
+
+test "a dog's contacts cover each day of its exposure once, and no other day" (seed: u64) {
+  case = drawn(seed)
+  meetings = case.meetings()
+  steps = case.steps(meetings)
+  for dog in case.dogs() {
+    var expected = List<Text>()
+    for meeting in meetings.filter(each => each.dog == dog) {
+      (giver, day) = (meeting.other, meeting.day)
+      if not steps.any(step => (step.giver, step.dog, step.day) == (giver, dog, day)) { continue }
+      is_positive = case.swabs.any(swab => case.illness.is_shed(swab, giver, day))
+      why = if is_positive { "positive" } else { "exposed earlier" }
+      doubt = if meeting.is_doubtful { " [housing in doubt]" } else { "" }
+      who = "in {meeting.pen.name} with {dog_name(giver)} ({why})"
+      expected.push("{day_text(day)}  {who}{doubt}{expected_mark(case, day)}")
+    }
+
+    contacts = lines_under(details_of(case, dog, steps), "Contacts:")
+    expect contacts.flat_map(day_by_day).sorted() == expected.sorted()
+    expect contacts.map(line => read_day(line[..10])).is_sorted()
+  }
+}
+
+test "a dog's section gives each of its positive tests, and a flag just if it's held" (seed: u64) {
+  case = drawn(seed)
+  steps = case.steps(case.meetings())
+  for dog in case.dogs() {
+    details = details_of(case, dog, steps)
+    days = Set.of(case.swabs.filter(swab => swab.dog == dog).map(swab => Int(swab.day))).keys()
+    expect details.filter(line => line.starts_with("Tested")) == days.sorted().map(day => {
+      (first, last) = (day_text(day - case.illness.before), day_text(day + case.illness.after))
+      span = if first == last { first } else { "{first} to {last}" }
+      "Tested positive on {day_text(day)}, so infectious {span}."
+    })
+
+    expect details.any(line => line.starts_with("Gap: ") or line.starts_with("Contradiction: "))
+      == case.is_flagged(dog)
+  }
+}
+
+// Follows a printed chain from its test, and returns the dog that it ends at and the date that it
+// sets.
+pub fn follow_chain(case: Case, lines: [Text]) -> (Int, Day?) {
+  [date, name, "tested", "positive"] = lines[0].words().list() else panic("{lines[0]} is no test")
+  swab = Swab { dog: read_dog(name), day: read_day(date) }
+  expect case.swabs.has(swab)
+
+  meetings = case.meetings()
+  steps = case.steps(meetings)
+  var holder = Int(swab.dog), release = swab.day + case.illness.after + 1
+  var infectious = (swab.day - case.illness.before, swab.day + case.illness.after)
+  for line in lines[1..] {
+    words = line.words().list()
+    (day, dog, pen) = (read_day(words[0]), read_dog(words[3]), words[5])
+    expect infectious.0 <= day <= infectious.1
+    expect steps.any(step => (step.giver, step.dog, step.day) == (holder, dog, day))
+
+    // The contact that's named is only a doubtful one if there's no other.
+    met = meetings.filter(each => (each.dog, each.other, each.day) == (holder, dog, day))
+    is_doubtful = met.all(each => each.is_doubtful)
+    expect met.any(each => each.pen.name == pen and each.is_doubtful == is_doubtful)
+    notes = "{if is_doubtful { " [housing in doubt]" } else { "" }}{expected_mark(case, day)}"
+    expect line == "{day_text(day)}  {dog_name(holder)} exposed {dog_name(dog)} in {pen}{notes}"
+
+    infectious = (day + case.illness.from(), day + case.illness.through())
+    (holder, release) = (dog, max(day + case.illness.quarantine, infectious.1) + 1)
+  }
+
+  (holder, release)
+}
+
+test "the chain that's shown really leads from a test to the dog's date" (seed: u64) {
+  case = drawn(seed)
+  steps = case.steps(case.meetings())
+  for dog in case.dogs() {
+    chain = lines_under(details_of(case, dog, steps), "The chain that sets its date:")
+    if chain.is_empty() {
+      expect case.release(dog, steps) == case.release(dog, steps: [])
+    } else {
+      expect follow_chain(case, chain) == (dog, case.release(dog, steps))
+    }
+  }
+}
+
+test "what's said of housing a dog alone is what the model gives once it is" (seed: u64) {
+  case = drawn(seed)
+  meetings = case.meetings()
+  steps = case.steps(meetings)
+  for dog in case.dogs() {
+    advice = details_of(case, dog, steps).filter(line => line.starts_with("Expected"))
+    if case.is_flagged(dog) or not steps.any(step => step.dog == dog and step.day > case.today) {
+      expect advice == []
+      continue
+    }
+
+    apart =
+      meetings.filter(each => each.day <= case.today or (each.dog != dog and each.other != dog))
+    date = case.release(dog, case.steps(apart))
+    outcome = date.map(day => "its date is {day_text(day)}") else "it needs no quarantine"
+    expect advice == [
+      "Expected contacts assume that nobody is moved. If it's housed alone from today, {outcome}.",
+    ]
+  }
+}
