@@ -66,6 +66,15 @@ test "a date that moves for two reasons gets both" {
     == ["Ann 20 > 21: {reason}", "Bo 27 > 30: The disease's timings changed. {reason}"]
 }
 
+test "a corrected move of a dog that's no longer on the chain is named" {
+  corrected = moves[..3] + ["10,Bo,A,C"]
+  results: List<Str> = ["09,Rex,positive"]
+  expect summary(facts_of(moves, results), facts_of(corrected, results)) == [
+    "Ann 23 > none: A move was removed: Bo from A to B on 2027-01-10. "
+      + "A move was added: Bo from A to C on 2027-01-10.",
+  ]
+}
+
 test "a corrected history lifts a hold" {
   expect summary(facts_of(["01,Bo,A,B"], []), facts_of(["01,Bo,outside,B"], [])) == [
     "Bo none! > none: A move was removed: Bo from A to B on 2027-01-01. "

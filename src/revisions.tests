@@ -1,0 +1,111 @@
+// Edits a shelter's files between two reports, and compares the printed changes with the model.
+import random
+import ./calendar { day_text }
+import ./cases { Case, Entry, dog_name, draw_case, spot_name }
+import ./changes
+import ./model { Swab, dog_count }
+import ./printed { follow_chain, lines_under, release_text, section }
+import ./report
+
+fn what_moved(old_case: Case, case: Case) -> List<Text> {
+  found = case.assess()
+  moved = changes.compare(old_case.inputs().facts(), case.inputs().facts(), found)
+  section(report.render(found, moved), "WHAT MOVED")
+}
+
+data Revision { dog: Int, was: Int?, now: Int?, reasons: List<Text> }
+
+// Checks that the report lists just the dogs whose date or hold has changed, each with the chain
+// behind its new date, and returns the reasons that it gives.
+fn revisions(old_case: Case, case: Case) -> List<Revision> {
+  lines = what_moved(old_case, case)
+  (old_steps, steps) = (old_case.steps(old_case.meetings()), case.steps(case.meetings()))
+  var revised = List<Revision>()
+  for dog in 0..dog_count {
+    (before, after) = (release_text(old_case, dog, old_steps), release_text(case, dog, steps))
+    listed = lines.filter(line => line.starts_with("{dog_name(dog)}: "))
+    if before == after {
+      expect listed == []
+      continue
+    }
+
+    (was, now) = (old_case.release(dog, old_steps), case.release(dog, steps))
+    expect listed == ["{dog_name(dog)}: {before} -> {after}{shift_text(was, now)}"]
+
+    body = lines_under(lines, listed[0])
+    chain = body.filter(line => line.starts_with("  ")).map(line => "{line.trim()}")
+    if now is none { expect chain == [] } else { expect follow_chain(case, chain) == (dog, now) }
+    reasons = body.filter(line => not line.starts_with("  "))
+    revised.push(Revision { dog, was, now, reasons })
+  }
+
+  count = match revised.size {
+    0 => "No release date has moved"
+    1 => "1 dog has been revised"
+    else => "{revised.size} dogs have been revised"
+  }
+
+  expect lines[0] == "{count} since the report of {day_text(old_case.today)}."
+  revised
+}
+
+fn shift_text(was: Int?, now: Int?) -> Text {
+  (some(before), some(after)) = (was, now) else return ""
+  days = (after - before).abs().with_noun("day", "days")
+  if after > before { " ({days} later)" } else if after < before { " ({days} earlier)" } else { "" }
+}
+
+fn drawn(seed: u64) -> Case { draw_case(seed, percent_wrong: each(0, 15)) }
+
+fn test_text(swab: Swab) -> Text {
+  "{dog_name(swab.dog)}'s positive test of {day_text(swab.day)}"
+}
+
+test "whatever changes, just the dogs that moved are shown, each with a reason" (seeds: [u64; 2]) {
+  expect revisions(drawn(seeds[0]), drawn(seeds[1]))
+    .all(revision => not revision.reasons.is_empty())
+}
+
+test "a result that's corrected is blamed on the new row if a date is later, or else the old one" (
+  seed: u64,
+  swab: Swab,
+) {
+  old_case = drawn(seed)
+  withdrawn = old_case.swabs[0]
+  case = Case { ..old_case, swabs: old_case.swabs[1..] + [swab] }
+  for revision in revisions(old_case, case) {
+    expect revision.reasons == [
+      if (revision.now else -1) > (revision.was else -1) {
+        "Because of {test_text(swab)}, which is new."
+      } else {
+        "Because {test_text(withdrawn)} was withdrawn."
+      },
+    ]
+  }
+
+  var news = List<Text>()
+  if not old_case.swabs.has(swab) { news.push("New: {test_text(swab)}.") }
+  if not case.swabs.has(withdrawn) { news.push("Withdrawn: {test_text(withdrawn)}.") }
+  expect what_moved(old_case, case)
+      .filter(line => line.starts_with("New: ") or line.starts_with("Withdrawn: "))
+    == news
+}
+
+fn Entry.described(self) -> Text {
+  "{dog_name(@dog)} from {spot_name(@from)} to {spot_name(@to)} on {@date()}"
+}
+
+test "a move that's added or removed is named for every dog that it frees or keeps" (seed: u64) {
+  full = drawn(seed)
+  if full.entries.is_empty() { return }
+  var rng = random.new(seed), short = copy full
+  entry = short.entries.remove(rng.below(full.entries.size))
+
+  for revision in revisions(full, short) {
+    expect revision.reasons == ["A move was removed: {entry.described()}."]
+  }
+
+  for revision in revisions(short, full) {
+    expect revision.reasons == ["A move was added: {entry.described()}."]
+  }
+}
