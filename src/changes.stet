@@ -6,6 +6,7 @@ import ./assessment { Assessment, Facts, Outcome }
 import ./calendar { Day, day_text }
 import ./explain { chain_lines, origin }
 import ./exposure { Positive }
+import ./housing { in_time_order }
 import ./records { Move, Name }
 import ./release { Release }
 
@@ -116,7 +117,8 @@ fn is_later(release: Release, other: Release?) -> Bool {
   if other is some(known) { release.day > known.day } else { true }
 }
 
-// Names the changed rows of the dog, and of the dogs on its old and new chains.
+// Names the changed rows of the dog, and of the dogs on its old and new chains. A chain depends
+// only on where its own dogs were, so a date can't move unless one of those has a changed row.
 fn move_reasons(
   before: Assessment,
   after: Assessment,
@@ -125,11 +127,7 @@ fn move_reasons(
 ) -> List<Text> {
   dogs = Set.of([name.key] + givers(before, name) + givers(after, name))
   reasons = dogs.keys().flat_map(key => edits.get(key) else [])
-  if reasons.is_empty() {
-    ["The move log changed, for other dogs that shared these pens."]
-  } else {
-    reasons
-  }
+  if reasons.is_empty() { ["The move log changed."] } else { reasons }
 }
 
 fn givers(found: Assessment, name: Name) -> List<Text> {
@@ -137,7 +135,8 @@ fn givers(found: Assessment, name: Name) -> List<Text> {
   origin(found, release.cause).1.map(step => found.names[step.giver].key)
 }
 
-// Describes each row that was added to the log or removed from it, under its dog's key.
+// Describes each row that was added to the log or removed from it, and each day whose moves are in
+// another order, under its dog's key.
 fn move_edits(old_moves: [Move], moves: [Move]) -> Map<Text, List<Text>> {
   var surplus = Map<(Text, Text), Int>()
   for move in old_moves {
@@ -155,7 +154,20 @@ fn move_edits(old_moves: [Move], moves: [Move]) -> Map<Text, List<Text>> {
     edits.get_or_insert(dog, []).push("A move was {verb}: {move}.")
   }
 
+  old_days = old_moves.group_by(move => (move.dog.key, move.when.day))
+  for (dog, day), logged in moves.group_by(move => (move.dog.key, move.when.day)) {
+    if logged.size > 1 and old_days.get((dog, day)) is some(was) and is_reordered(was, logged) {
+      reason = "{logged[0].dog.text}'s moves of {day_text(day)} were put in another order."
+      edits.get_or_insert(dog, []).push(reason)
+    }
+  }
+
   edits
+}
+
+fn is_reordered(old_moves: [Move], moves: [Move]) -> Bool {
+  (was, now) = (in_time_order(old_moves).map(move_text), in_time_order(moves).map(move_text))
+  was != now and was.sorted() == now.sorted()
 }
 
 fn move_text(move: Move) -> Text {

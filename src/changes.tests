@@ -82,6 +82,18 @@ test "a corrected history lifts a hold" {
   ]
 }
 
+test "putting a day's moves in their right order is named as what lifts a hold" {
+  (arrival, out, back) = ("01,Bo,outside,A", "03,Bo,A,Yard", "03,Bo,Yard,A")
+  expect summary(facts_of([arrival, back, out], []), facts_of([arrival, out, back], []))
+    == ["Bo none! > none: Bo's moves of 2027-01-03 were put in another order."]
+}
+
+test "rows that only trade places in the file aren't blamed" {
+  rows: List<Str> = ["01 08:00,Bo,outside,A", "01 09:00,Bo,A,B"]
+  expect summary(facts_of(rows, []), facts_of(rows.reversed() + ["02,Bo,C,D"], []))
+    == ["Bo none > none!: A move was added: Bo from C to D on 2027-01-02."]
+}
+
 test "time alone moves a date only while a history is in doubt" {
   results: List<Str> = ["12,Bo,positive"]
   expect summary(facts_of(moves, results, on: 12), facts_of(moves, results, on: 30)).is_empty()

@@ -31,7 +31,7 @@ pub fn Housing.is_in_a_pen_on(self, day: Day) -> Bool {
 }
 
 // A move with no time comes straight after the one that's listed before it for the same day.
-fn in_time_order(logged: [Move]) -> List<Move> {
+pub fn in_time_order(logged: [Move]) -> List<Move> {
   claim result.size == logged.size
 
   var timed = List<(Second, Move)>(), previous = always_before

@@ -109,3 +109,15 @@ test "a move that's added or removed is named for every dog that it frees or kee
     expect revision.reasons == ["A move was added: {entry.described()}."]
   }
 }
+
+test "moves that trade places are named for every dog that this frees or keeps" (seed: u64) {
+  old_case = drawn(seed)
+  for i in 1..old_case.entries.size {
+    var case = copy old_case
+    case.entries.swap(i - 1, i)
+    (dog, day) = (dog_name(case.entries[i].dog), day_text(case.entries[i].day))
+    for revision in revisions(old_case, case) {
+      expect revision.reasons == ["{dog}'s moves of {day} were put in another order."]
+    }
+  }
+}
