@@ -42,7 +42,7 @@ pub fn compare(old_facts: Facts, facts: Facts, latest: Assessment) -> Changes {
     for i, name in dogs {
       if outcome(before, name) == outcome(after, name) { continue }
       reasons[i].append(match step {
-        :new_date => ["A housing history has stayed in doubt for longer."]
+        :new_date => [date_reason(old_facts.today, facts.today)]
         :new_timings => ["The disease's timings changed."]
         :new_moves => move_reasons(before, after, name, edits)
         :new_results => [result_reason(before, after, name)]
@@ -96,6 +96,12 @@ fn positives_only_in(found: Assessment, other: Assessment) -> List<Text> {
 
     test_text(found, positive)
   })
+}
+
+// The report's date only matters to a doubt that no later move has ended.
+fn date_reason(was: Day, now: Day) -> Text {
+  if now > was { return "A housing history has stayed in doubt for longer." }
+  "This report is for an earlier day, when a housing history had been in doubt for less time."
 }
 
 // When only the results differ, a later date can only come from a test that's new, and an earlier

@@ -102,3 +102,11 @@ test "time alone moves a date only while a history is in doubt" {
   expect summary(facts_of(doubtful, results, on: 12), facts_of(doubtful, results, on: 30))
     == ["Ann 20 > 22: A housing history has stayed in doubt for longer."]
 }
+
+test "a report for an earlier day doesn't say that a doubt has lasted longer" {
+  (doubtful, results) = (moves + ["10,Bo,A,C"], ["12,Bo,positive"])
+  expect summary(facts_of(doubtful, results, on: 30), facts_of(doubtful, results, on: 12)) == [
+    "Ann 22 > 20: This report is for an earlier day, "
+      + "when a housing history had been in doubt for less time.",
+  ]
+}
