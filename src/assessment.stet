@@ -1,6 +1,6 @@
 // Everything that follows from the manager's files.
 import ./calendar { Day }
-import ./contacts { Contact, DogId, find_contacts }
+import ./contacts { Contact, DogId, find_contacts, match_stays }
 import ./disease { Timings }
 import ./exposure { Link, Positive, is_complete, is_founded, trace_exposures }
 import ./housing { Housing }
@@ -26,6 +26,7 @@ pub type Assessment {
   pub readonly contacts: List<List<Contact>>,
   pub readonly releases: List<Release?>,
 }
+  claim match_stays(@contacts, @housings)
   claim is_founded(@contacts, @positives, @timings, @links)
   claim is_complete(@contacts, @positives, @timings, @links)
   claim are_safe(@releases, @positives, @links, @timings)

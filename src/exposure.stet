@@ -5,7 +5,7 @@
 // - Dogs that met the same infectious dog on the same day can pass that exposure to each other
 //   once. This second round doesn't start a third among them, but it still reaches anyone else.
 import ./calendar { Day, Span }
-import ./contacts { Contact, DogId }
+import ./contacts { Contact, DogId, met }
 import ./disease { Timings }
 
 pub data Positive { dog: DogId, day: Day }
@@ -17,12 +17,6 @@ pub data Exposure { dog: DogId, giver: DogId, day: Day, is_second_round: Bool }
 pub type Cause = tested(Positive) | exposed(Size)
 
 pub data Link { exposure: Exposure, cause: Cause }
-
-spec fn met(contacts: [List<Contact>], dog: Int, other: Int, day: Day) -> Bool {
-  0 <= dog < contacts.size and any contact in contacts[dog] {
-    contact.companion == other and contact.days.first <= day <= contact.days.last
-  }
-}
 
 spec fn follows_test(
   contacts: [List<Contact>],

@@ -7,7 +7,7 @@ const from_now_on: Second = Int.max_value()
 
 // A stay is doubtful if the log doesn't agree about both of its ends. It still counts, so that a
 // damaged history hides no exposure that the log hints at.
-pub data Stay { pen: Name, seconds: Span, is_doubtful: Bool }
+pub data Stay { pen: Name, seconds: Span, is_doubtful: Bool } where seconds.first <= seconds.last
 
 pub type Flag =
   | no_moves
