@@ -1,12 +1,15 @@
 // Everything that follows from the manager's files.
+part promises
+
 import ./calendar { Day }
-import ./contacts { Contact, DogId, find_contacts, match_stays }
+import ./contacts { Contact, DogId, find_contacts, match_stays, shared_pen }
 import ./disease { Timings }
 import ./exposure { Link, Positive, is_complete, is_founded, trace_exposures }
 import ./housing { Housing }
 import ./records { Move, Name, TestResult }
 import ./release {
-  Release, Status, are_justified, are_safe, day_after_test, find_releases, status_of,
+  Release, Status, are_justified, are_safe, day_after_test, find_releases, is_kept_through,
+  status_of,
 }
 
 pub data Facts { moves: List<Move>, results: List<TestResult>, timings: Timings, today: Day }
@@ -26,18 +29,56 @@ pub type Assessment {
   pub readonly contacts: List<List<Contact>>,
   pub readonly releases: List<Release?>,
 }
+  claim @housings.size == @names.size and @releases.size == @names.size
   claim match_stays(@contacts, @housings)
   claim is_founded(@contacts, @positives, @timings, @links)
   claim is_complete(@contacts, @positives, @timings, @links)
   claim are_safe(@releases, @positives, @links, @timings)
   claim are_justified(@releases, @positives, @links, @timings)
 
-pub fn Assessment.new(facts: Facts) -> Assessment {
-  names = all_dogs(facts)
-  var moves = List.filled(names.size, List<Move>())
-  for move in facts.moves { moves[id_of(names, move.dog)].push(move) }
+spec fn are_in_order(names: [Name]) -> Bool {
+  every i, name in names {
+    every j in i + 1..names.size { name.key < names[j].key }
+  }
+}
 
-  housings = moves.map(logged => Housing(logged, facts.today))
+spec fn is_named(names: [Name], key: Str) -> Bool {
+  any name in names { name.key == key }
+}
+
+spec fn is_in_files(facts: Facts, key: Str) -> Bool {
+  any move in facts.moves { move.dog.key == key } or any row in facts.results { row.dog.key == key }
+}
+
+// Each dog in the files is listed once, and no other.
+spec fn are_the_dogs(names: [Name], facts: Facts) -> Bool {
+  are_in_order(names) and every key: Text { is_named(names, key) == is_in_files(facts, key) }
+}
+
+spec fn tested_positive(results: [TestResult], key: Str, day: Day) -> Bool {
+  any row in results { row.is_positive and row.dog.key == key and row.day == day }
+}
+
+// Every positive row counts, for its own dog and day, and nothing else does.
+spec fn are_the_positives(positives: [Positive], names: [Name], results: [TestResult]) -> Bool {
+  every positive: Positive {
+    positives.has(positive)
+      == (positive.dog < names.size
+        and tested_positive(results, names[positive.dog].key, positive.day))
+  }
+}
+
+pub fn Assessment.new(facts: Facts) -> Assessment {
+  claim result.timings == facts.timings and result.today == facts.today
+  claim are_the_dogs(result.names, facts)
+  claim are_the_positives(result.positives, result.names, facts.results)
+  claim every dog, name in result.names {
+    result.housings[dog]
+      == Housing(facts.moves.filter(move => move.dog.key == name.key), facts.today)
+  }
+
+  names = all_dogs(facts)
+  housings = moves_by_dog(names, facts.moves).map(logged => Housing(logged, facts.today))
   contacts = find_contacts(housings)
   positives = find_positives(names, facts.results)
   links = trace_exposures(contacts, positives, facts.timings)
@@ -84,24 +125,65 @@ pub fn Assessment.status(self, dog: DogId) -> Status {
 
 // A dog that's only in the test results is included, so that a misspelled name gets flagged.
 fn all_dogs(facts: Facts) -> List<Name> {
+  claim are_the_dogs(result, facts)
+
   var names = facts.moves.map(move => move.dog) + facts.results.map(row => row.dog)
   names.sort_by(name => name.key[..])
+  prove every key: Text { is_named(names, key) == is_in_files(facts, key) }
   names.dedup_by(name => name.key[..])
+  prove are_in_order(names)
   names
 }
 
+fn moves_by_dog(names: [Name], moves: [Move]) -> List<List<Move>> {
+  proved require are_in_order(names)
+  claim result.size == names.size
+  claim every dog, name in names {
+    result[dog] == moves.filter(move => move.dog.key == name.key)
+  }
+
+  var by_dog = List.filled(names.size, List<Move>())
+  for at, move in moves {
+    invariant by_dog.size == names.size
+    invariant every dog, name in names {
+      by_dog[dog] == moves[..at].filter(each => each.dog.key == name.key)
+    }
+
+    by_dog[id_of(names, move.dog)].push(move)
+  }
+
+  by_dog
+}
+
 fn find_positives(names: [Name], results: [TestResult]) -> List<Positive> {
+  proved require are_in_order(names)
+  claim are_the_positives(result, names, results)
+
   var positives = Set<Positive>()
-  for row in results.sorted_by(each => each.day) {
+  by_day = results.sorted_by(each => each.day)
+  for at, row in by_day {
+    invariant every positive: Positive {
+      positives.has(positive)
+        == (positive.dog < names.size
+          and tested_positive(by_day[..at], names[positive.dog].key, positive.day))
+    }
+
     if row.is_positive {
       positives.add(Positive { dog: id_of(names, row.dog), day: row.day })
     }
+  }
+
+  prove every key: Text, day: Day {
+    tested_positive(by_day, key, day) == tested_positive(results, key, day)
   }
 
   positives.into_list()
 }
 
 fn find_dog(names: [Name], wanted: Name) -> DogId? {
+  claim if result is some(dog) { dog < names.size and names[dog].key == wanted.key }
+  claim if are_in_order(names) { (result is not none) == is_named(names, wanted.key) }
+
   at = names.partition_point(name => name.key < wanted.key)
   if (try names.get(at)).key == wanted.key { at } else { none }
 }

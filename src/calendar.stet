@@ -31,6 +31,7 @@ pub fn days_of(seconds: Span) -> Span {
 
 // When something happened. Without a second, it could have been at any time of the day.
 pub data When { day: Day, second: Second? = none }
+  where if second is some(moment) { day_of(moment) == day } else { true }
 
 // Reads "2027-01-06" or "2027-01-06 14:30", which may have seconds too.
 pub fn When.parse(text: Str) -> When? {

@@ -4,6 +4,8 @@
 // - An exposure never goes straight back to the dog that it came from.
 // - Dogs that met the same infectious dog on the same day can pass that exposure to each other
 //   once. This second round doesn't start a third among them, but it still reaches anyone else.
+part chains
+
 import ./calendar { Day, Span }
 import ./contacts { Contact, DogId, met }
 import ./disease { Timings }

@@ -20,6 +20,12 @@ pub data Housing { stays: List<Stay>, flags: List<Flag>, place: Place }
 // Takes all of one dog's moves, in the order of the file.
 pub fn Housing.new(logged: [Move], today: Day) -> Housing {
   claim result.flags.is_empty() == is_unbroken(in_time_order(logged))
+  claim match_moves(result.stays, in_time_order(logged), today)
+
+  // The harm: a pen is never in doubt without the manager being told.
+  claim every stay in result.stays {
+    if stay.is_doubtful { not result.flags.is_empty() }
+  }
 
   moves = in_time_order(logged)
   place: Place = if moves.last() is some(last) { last.to } else { :unknown }
@@ -33,9 +39,23 @@ pub fn Housing.is_in_a_pen_on(self, day: Day) -> Bool {
 // A move with no time comes straight after the one that's listed before it for the same day.
 pub fn in_time_order(logged: [Move]) -> List<Move> {
   claim result.size == logged.size
+  claim is_permutation(result, logged)
+  claim every i, move in result {
+    every later in result[i..] { not surely_precedes(later.when, move.when) }
+  }
 
   var timed = List<(Second, Move)>(), previous = always_before
-  for move in logged.sorted_by(each => each.when.day) {
+  by_day = logged.sorted_by(each => each.when.day)
+  for at, move in by_day {
+    invariant timed.map(pair => pair.1) == by_day[..at]
+    invariant if at == 0 {
+      previous == always_before
+    } else {
+      previous < (by_day[at - 1].when.day + 1) * 86_400
+    }
+
+    invariant every pair in timed { earliest(pair.1.when) <= pair.0 <= latest(pair.1.when) }
+
     previous = move.when.second else max(previous, seconds_of(move.when.day).first)
     timed.push((previous, move))
   }
@@ -71,7 +91,78 @@ fn find_flags(moves: [Move]) -> List<Flag> {
   flags
 }
 
+// The first and the last second in which something may have happened.
+spec fn earliest(when: When) -> Int { when.second else when.day * 86_400 }
+spec fn latest(when: When) -> Int { when.second else when.day * 86_400 + 86_399 }
+
+spec fn surely_precedes(one: When, other: When) -> Bool { latest(one) < earliest(other) }
+
+// A timed move is made as its second begins. One with no time may be made as its day ends.
+spec fn may_be_ahead(move: Move, second: Second) -> Bool {
+  if move.when.second is some(moment) { second < moment } else { second <= latest(move.when) }
+}
+
+spec fn is_pen(place: Place, pen: Str) -> Bool { place is :pen(name) and name.key == pen }
+
+// Whether the move at `i` has the dog in this pen at this second, and whether that's in doubt.
+spec fn puts_in(
+  moves: [Move],
+  i: Int,
+  today: Day,
+  pen: Str,
+  second: Second,
+  is_doubtful: Bool,
+) -> Bool {
+  if not 0 <= i < moves.size or second < earliest(moves[i].when) { return false }
+  move = moves[i]
+  if i == moves.size - 1 { return is_pen(move.to, pen) and not is_doubtful }
+
+  next = moves[i + 1]
+  is_between = may_be_ahead(next, second) or second == earliest(move.when)
+  if are_one_known_place(move.to, next.from) {
+    return is_between and is_pen(move.to, pen) and not is_doubtful
+  }
+
+  // The log disagrees with itself. The doubt lasts until a move that's surely later, or through
+  // today.
+  is_unsettled = if moves[i + 1..].find_where(later => surely_precedes(move.when, later.when))
+      is some(at) {
+    may_be_ahead(moves[i + 1 + at], second)
+  } else {
+    second < (today + 1) * 86_400
+  }
+
+  is_doubtful
+    and ((is_pen(move.to, pen) and (is_between or is_unsettled))
+      or (is_pen(next.from, pen) and is_between))
+}
+
+// A dog with no arrival has been in its first pen all along.
+spec fn was_there_first(moves: [Move], pen: Str, second: Second) -> Bool {
+  moves.size > 0 and is_pen(moves[0].from, pen) and may_be_ahead(moves[0], second)
+}
+
+spec fn has_stay(stays: [Stay], pen: Str, second: Second, is_doubtful: Bool) -> Bool {
+  any stay in stays {
+    stay.pen.key == pen and stay.seconds.has(second) and stay.is_doubtful == is_doubtful
+  }
+}
+
+// The stays have the dog in a pen at just the times when its moves do.
+spec fn match_moves(stays: [Stay], moves: [Move], today: Day) -> Bool {
+  every pen: Text, second: Second, is_doubtful: Bool {
+    has_stay(stays, pen, second, is_doubtful)
+      == ((is_doubtful and was_there_first(moves, pen, second))
+        or any i in 0..moves.size { puts_in(moves, i, today, pen, second, is_doubtful) })
+  }
+}
+
 fn find_stays(moves: [Move], today: Day) -> List<Stay> {
+  claim match_moves(result, moves, today)
+  claim every stay in result {
+    if stay.is_doubtful { not is_unbroken(moves) }
+  }
+
   first = moves.first() else return []
   var stays = List<Stay>()
   add_stay(
@@ -83,6 +174,12 @@ fn find_stays(moves: [Move], today: Day) -> List<Stay> {
   )
 
   for i, move in moves {
+    invariant every pen: Text, second: Second, is_doubtful: Bool {
+      has_stay(stays, pen, second, is_doubtful)
+        == ((is_doubtful and was_there_first(moves, pen, second))
+          or any done in 0..i { puts_in(moves, done, today, pen, second, is_doubtful) })
+    }
+
     since = move.when.first_second_after()
     next = moves.get(i + 1) else {
       add_stay(edit stays, move.to, since, from_now_on, is_doubtful: false)
@@ -108,6 +205,8 @@ fn find_stays(moves: [Move], today: Day) -> List<Stay> {
 }
 
 fn is_clearly_before(earlier: When, later: When) -> Bool {
+  claim result == surely_precedes(earlier, later)
+
   if earlier.second is some(one) and later.second is some(other) { return one < other }
   earlier.day < later.day
 }
