@@ -2,10 +2,10 @@
 part promises
 
 import ./calendar { Day }
-import ./contacts { Contact, DogId, find_contacts, match_stays, shared_pen }
+import ./contacts { Contact, DogId, find_contacts, match_stays, met, shared_pen }
 import ./disease { Timings }
 import ./exposure { Link, Positive, is_complete, is_founded, trace_exposures }
-import ./housing { Housing }
+import ./housing { Housing, lasts_beyond, stays_put }
 import ./records { Move, Name, TestResult }
 import ./release {
   Release, Status, are_justified, are_safe, day_after_test, find_releases, is_kept_through,

@@ -49,3 +49,38 @@ test "a flagged dog is held, whether its quarantine is over or it had none" {
 test "a tested dog that isn't in the log is held" {
   expect standings(facts_of([], ["10,Rx,positive", "10,Zed,negative"])) == "Rx HOLD 13, Zed HOLD"
 }
+
+test "dogs that stay together get out, while others go on moving and testing positive" {
+  moves = pen_mates + ["01,Cy,outside,A", "25,Ann,B,C", "29,Ann,C,B"]
+  expect standings(facts_of(moves, ["01,Rex,positive", "29,Ann,positive"], on: each(29, 31)))
+    == "Ann positive 32, Bo cleared 16, Cy cleared 16, Rex cleared 4"
+}
+
+// This is the first open question in NOTES.md.
+test "two dogs that count as being in the same two pens keep exposure going until that's corrected" {
+  moves: List<Str> = ["01,Ann,outside,A", "01,Bo,outside,B", "01,Cy,outside,B", "01,Di,outside,B"]
+  slips: List<Str> = ["01,Cy,outside,A", "01,Di,outside,A"]
+  on = each(100, 200)
+  doubtful = Assessment(facts_of(slips + moves, ["02,Ann,positive"], on))
+  expect [0, 1, 2, 3].map(dog => doubtful.status(dog)) == [:quarantined, :quarantined, :held, :held]
+
+  corrected = Assessment(facts_of(slips[..each(0, 1)] + moves, ["02,Ann,positive"], on))
+  expect corrected.releases.all(release => (release?.day else 0) < january(31))
+}
+
+// This is the second.
+test "an extra contact can make a round the second, and so bring a companion's date forward" {
+  moves: List<Str> = [
+    "01,Rex,outside,A",
+    "01,Bo,outside,A",
+    "01,Ann,outside,B",
+    "01,Cy,outside,B",
+    "09 12:00,Rex,A,outside",
+    "10,Bo,A,B",
+  ]
+  results: List<Str> = ["10,Rex,positive"]
+  expect standings(facts_of(moves, results))
+    == "Ann quarantine 27, Bo cleared 17, Cy quarantine 27, Rex cleared 13"
+  expect standings(facts_of(moves + ["09 08:00,Ann,B,A", "09 09:00,Ann,A,B"], results))
+    == "Ann quarantine 27, Bo quarantine 27, Cy quarantine 22, Rex cleared 13"
+}

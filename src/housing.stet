@@ -21,6 +21,9 @@ pub data Housing { stays: List<Stay>, flags: List<Flag>, place: Place }
 pub fn Housing.new(logged: [Move], today: Day) -> Housing {
   claim result.flags.is_empty() == is_unbroken(in_time_order(logged))
   claim match_moves(result.stays, in_time_order(logged), today)
+  claim every day: Day {
+    if every move in logged { move.when.day <= day } { stays_put(result.stays, result.place, day) }
+  }
 
   // The harm: a pen is never in doubt without the manager being told.
   claim every stay in result.stays {
@@ -28,6 +31,7 @@ pub fn Housing.new(logged: [Move], today: Day) -> Housing {
   }
 
   moves = in_time_order(logged)
+  prove every move in moves { logged.has(move) }
   place: Place = if moves.last() is some(last) { last.to } else { :unknown }
   Housing { stays: find_stays(moves, today), flags: find_flags(moves), place }
 }
@@ -154,6 +158,19 @@ spec fn match_moves(stays: [Stay], moves: [Move], today: Day) -> Bool {
     has_stay(stays, pen, second, is_doubtful)
       == ((is_doubtful and was_there_first(moves, pen, second))
         or any i in 0..moves.size { puts_in(moves, i, today, pen, second, is_doubtful) })
+  }
+}
+
+pub spec fn lasts_beyond(stay: Stay, day: Day) -> Bool { stay.seconds.last >= (day + 1) * 86_400 }
+
+// After this day the dog is in one place for good, apart from any stay that's in doubt.
+pub spec fn stays_put(stays: [Stay], place: Place, day: Day) -> Bool {
+  every stay in stays {
+    if lasts_beyond(stay, day) and not stay.is_doubtful {
+      is_pen(place, stay.pen.key)
+        and stay.seconds.first < (day + 1) * 86_400
+        and stay.seconds.last == from_now_on
+    }
   }
 }
 

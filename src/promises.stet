@@ -26,3 +26,107 @@ pub proof fn every_positive_row_counts(
     )
   }
 }
+
+spec fn is_in_pen_after(housing: Housing, pen: Str, day: Day) -> Bool {
+  any stay in housing.stays { stay.pen.key == pen and lasts_beyond(stay, day) }
+}
+
+// After this day the dog has no move, no positive test and no stay that's in doubt.
+spec fn is_quiet_after(facts: Facts, name: Name, housing: Housing, day: Day) -> Bool {
+  every move in facts.moves {
+    if move.dog.key == name.key { move.when.day <= day }
+  }
+    and every row in facts.results {
+      if row.is_positive and row.dog.key == name.key { row.day <= day }
+    }
+    and every stay in housing.stays { not (stay.is_doubtful and lasts_beyond(stay, day)) }
+}
+
+// Dogs that stay together get out, whatever goes on in other pens and however late the report is.
+pub proof fn quarantine_ends(facts: Facts, found: Assessment, pen: Text, last: Day, dog: DogId) {
+  require found == Assessment(facts)
+  require every id, housing in found.housings {
+    if is_in_pen_after(housing, pen, last) { is_quiet_after(facts, found.names[id], housing, last) }
+  }
+
+  require dog < found.names.size, is_in_pen_after(found.housings[dog], pen, last)
+  claim if found.releases[dog] is some(due) {
+    due.day
+      <= last
+        + max(facts.timings.after_positive, facts.timings.through_exposure)
+        + facts.timings.through_exposure
+        + max(facts.timings.quarantine, facts.timings.through_exposure)
+        + 1
+  }
+
+  group = found.housings.map(housing => is_in_pen_after(housing, pen, last))
+  prove every id, housing in found.housings {
+    if group[id] { stays_put(housing.stays, housing.place, last) }
+  } by {
+    quiet_dog_stays_put(facts, found.names[id], housing, last)
+  }
+
+  pen_is_closed(found.contacts, found.housings, group, pen, last)
+  prove every positive in found.positives {
+    if exposure.is_in(group, positive.dog) { positive.day <= last }
+  }
+
+  exposure.exposure_dies_out(
+    found.contacts, found.positives, found.timings, found.links, group, last,
+  )
+}
+
+proof fn quiet_dog_stays_put(facts: Facts, name: Name, housing: Housing, last: Day) {
+  require housing == Housing(facts.moves.filter(move => move.dog.key == name.key), facts.today)
+  require is_quiet_after(facts, name, housing, last)
+  claim stays_put(housing.stays, housing.place, last)
+}
+
+proof fn pen_is_closed(
+  contacts: [List<Contact>],
+  housings: [Housing],
+  group: [Bool],
+  pen: Text,
+  last: Day,
+) {
+  require match_stays(contacts, housings), group.size == housings.size
+  require every id, housing in housings { group[id] == is_in_pen_after(housing, pen, last) }
+  require every id, housing in housings {
+    if group[id] {
+      stays_put(housing.stays, housing.place, last)
+        and every stay in housing.stays { not (stay.is_doubtful and lasts_beyond(stay, last)) }
+    }
+  }
+
+  claim exposure.is_closed_group(contacts, group, last)
+
+  prove every id, housing in housings {
+    every stay in housing.stays {
+      if group[id] and lasts_beyond(stay, last) {
+        stay.pen.key == pen
+          and stay.seconds.first < (last + 1) * 86_400
+          and stay.seconds.last == Int.max_value()
+      }
+    }
+  }
+
+  prove every dog: Int, other: Int, day: Day {
+    if day > last
+        and shared_pen(housings, other, dog, day)
+        and (exposure.is_in(group, dog) or exposure.is_in(group, other)) {
+      exposure.is_in(group, other)
+        and exposure.is_in(group, dog)
+        and day * 86_400 <= Int.max_value()
+    }
+  }
+
+  prove every dog: Int, other: Int, day: Day {
+    if day > last
+        and day * 86_400 <= Int.max_value()
+        and dog != other
+        and exposure.is_in(group, dog)
+        and exposure.is_in(group, other) {
+      shared_pen(housings, dog, other, day)
+    }
+  }
+}
