@@ -64,3 +64,71 @@ pub proof fn exposure_dies_out(
     }
   }
 }
+
+// `ids` has each dog's number in `new_contacts`, where the same dogs meet on the same days.
+pub spec fn are_renumbered(
+  contacts: [List<Contact>],
+  new_contacts: [List<Contact>],
+  ids: [DogId],
+) -> Bool {
+  every dog in 0..ids.size, other in 0..ids.size { (ids[dog] == ids[other]) == (dog == other) }
+    and every dog: Int, other: Int, day: Day {
+      if met(contacts, dog, other, day) { 0 <= dog < ids.size and 0 <= other < ids.size }
+    }
+    and every dog in 0..ids.size, other in 0..ids.size, day: Day {
+      met(contacts, dog, other, day) == met(new_contacts, ids[dog], ids[other], day)
+    }
+}
+
+// More positive tests never remove an exposure. The proof follows its chain back to its test.
+pub proof fn exposure_is_kept(
+  contacts: [List<Contact>],
+  positives: [Positive],
+  links: [Link],
+  new_contacts: [List<Contact>],
+  new_positives: [Positive],
+  new_links: [Link],
+  timings: Timings,
+  ids: [DogId],
+  at: Size,
+) {
+  decreases at
+  require is_founded(contacts, positives, timings, links), at < links.size
+  require is_complete(new_contacts, new_positives, timings, new_links)
+  require are_renumbered(contacts, new_contacts, ids)
+  require every positive in positives {
+    positive.dog < ids.size and new_positives.has(Positive { ..positive, dog: ids[positive.dog] })
+  }
+
+  claim links[at].exposure.dog < ids.size
+    and links[at].exposure.giver < ids.size
+    and is_listed(new_links, renumbered(links[at].exposure, ids))
+
+  next = links[at].exposure
+  prove met(contacts, next.giver, next.dog, next.day)
+  match links[at].cause {
+    :tested(positive) => {
+      prove follows_test(
+        new_contacts,
+        timings,
+        Positive { ..positive, dog: ids[positive.dog] },
+        renumbered(next, ids),
+      )
+    }
+    :exposed(earlier) => {
+      exposure_is_kept(
+        contacts, positives, links, new_contacts, new_positives, new_links, timings, ids, earlier,
+      )
+      prove follows(
+        new_contacts,
+        timings,
+        renumbered(links[earlier].exposure, ids),
+        renumbered(next, ids),
+      )
+    }
+  }
+}
+
+spec fn renumbered(exposure: Exposure, ids: [DogId]) -> Exposure {
+  Exposure { ..exposure, dog: ids.get(exposure.dog) else 0, giver: ids.get(exposure.giver) else 0 }
+}

@@ -130,3 +130,96 @@ proof fn pen_is_closed(
     }
   }
 }
+
+// New results, on any dates and for any dogs, bring no dog's date forward and lift no hold.
+pub proof fn new_results_free_no_dog(
+  old_facts: Facts,
+  facts: Facts,
+  before: Assessment,
+  after: Assessment,
+  dog: DogId,
+) {
+  require facts == Facts { ..old_facts, results: facts.results }
+  require every row in old_facts.results { facts.results.has(row) }
+  require before == Assessment(old_facts), after == Assessment(facts), dog < before.names.size
+  claim after.find(before.names[dog]) is some(id)
+    and after.housings[id] == before.housings[dog]
+    and if before.releases[dog] is some(due) { is_kept_through(after.releases[id], due.day - 1) }
+
+  prove every name in before.names { is_named(after.names, name.key) } by {
+    prove is_in_files(old_facts, name.key)
+    prove is_in_files(facts, name.key)
+  }
+
+  ids = before.names.map(name => position_of(after.names, name.key))
+  prove every id, name in before.names {
+    ids[id] < after.names.size and after.names[ids[id]].key == name.key
+  }
+
+  prove every id in 0..ids.size, other in 0..ids.size { (ids[id] == ids[other]) == (id == other) }
+  prove every id, housing in before.housings { after.housings[ids[id]] == housing } by {
+    same_moves_same_housing(
+      facts,
+      before.names[id],
+      after.names[ids[id]],
+      housing,
+      after.housings[ids[id]],
+    )
+  }
+
+  same_stays_same_contacts(before.contacts, before.housings, after.contacts, after.housings, ids)
+  prove every positive in before.positives {
+    positive.dog < ids.size and after.positives.has(Positive { ..positive, dog: ids[positive.dog] })
+  } by {
+    prove before.positives.has(positive)
+    prove tested_positive(old_facts.results, before.names[positive.dog].key, positive.day)
+    prove tested_positive(facts.results, before.names[positive.dog].key, positive.day)
+  }
+
+  prove after.find(before.names[dog]) == ids[dog]
+
+  if before.releases[dog] is some(due) and due.cause is :exposed(at) {
+    exposure.exposure_is_kept(
+      before.contacts, before.positives, before.links, after.contacts, after.positives, after.links,
+      facts.timings, ids, at,
+    )
+  }
+}
+
+spec fn position_of(names: [Name], key: Str) -> Int {
+  names.find_where(name => name.key == key) else 0
+}
+
+proof fn same_moves_same_housing(
+  facts: Facts,
+  name: Name,
+  other: Name,
+  housing: Housing,
+  theirs: Housing,
+) {
+  require name.key == other.key
+  require housing == Housing(facts.moves.filter(move => move.dog.key == name.key), facts.today)
+  require theirs == Housing(facts.moves.filter(move => move.dog.key == other.key), facts.today)
+  claim housing == theirs
+}
+
+proof fn same_stays_same_contacts(
+  contacts: [List<Contact>],
+  housings: [Housing],
+  new_contacts: [List<Contact>],
+  new_housings: [Housing],
+  ids: [DogId],
+) {
+  require match_stays(contacts, housings), match_stays(new_contacts, new_housings)
+  require ids.size == housings.size
+  require every dog in 0..ids.size, other in 0..ids.size {
+    (ids[dog] == ids[other]) == (dog == other)
+  }
+
+  require every dog, id in ids { id < new_housings.size and new_housings[id] == housings[dog] }
+  claim exposure.are_renumbered(contacts, new_contacts, ids)
+
+  prove every dog in 0..ids.size, other in 0..ids.size, day: Day {
+    shared_pen(housings, dog, other, day) == shared_pen(new_housings, ids[dog], ids[other], day)
+  }
+}
