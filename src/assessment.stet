@@ -30,6 +30,7 @@ pub type Assessment {
   pub readonly releases: List<Release?>,
 }
   claim @housings.size == @names.size and @releases.size == @names.size
+  claim are_in_order(@names)
   claim match_stays(@contacts, @housings)
   claim is_founded(@contacts, @positives, @timings, @links)
   claim is_complete(@contacts, @positives, @timings, @links)

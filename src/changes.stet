@@ -24,33 +24,21 @@ pub data Changes { since: Day, news: List<Text>, dogs: List<Change> }
 
 type Step = new_date | new_timings | new_moves | new_results
 
-// `latest` is the assessment of `facts`.
 pub fn compare(old_facts: Facts, facts: Facts, latest: Assessment) -> Changes {
-  earliest = Assessment(old_facts)
-  dogs = (latest.names + earliest.names.filter(name => latest.find(name) is none)).filter(
-    name => outcome(earliest, name) != outcome(latest, name)
-  )
-  edits = move_edits(old_facts.moves, facts.moves)
+  proved require latest == Assessment(facts)
 
-  var reasons = List.filled(dogs.size, List<Text>())
-  var facts_so_far = old_facts, before = earliest
-  for step in Step.all {
-    next_facts = with_step(facts_so_far, step, facts)
-    if dogs.is_empty() or next_facts == facts_so_far { continue }
-
-    after = if next_facts == facts { latest } else { Assessment(next_facts) }
-    for i, name in dogs {
-      if outcome(before, name) == outcome(after, name) { continue }
-      reasons[i].append(match step {
-        :new_date => [date_reason(old_facts.today, facts.today)]
-        :new_timings => ["The disease's timings changed."]
-        :new_moves => move_reasons(before, after, name, edits)
-        :new_results => [result_reason(before, after, name)]
-      })
-    }
-
-    (facts_so_far, before) = (next_facts, after)
+  // Just the revised dogs are listed, each with both of its outcomes and a reason.
+  claim result.dogs.size == revised_dogs(Assessment(old_facts), latest).size
+  claim every i, name in revised_dogs(Assessment(old_facts), latest) {
+    result.dogs[i].dog == name.text
+      and result.dogs[i].before == outcome(Assessment(old_facts), name)
+      and result.dogs[i].after == outcome(latest, name)
+      and not result.dogs[i].reasons.is_empty()
   }
+
+  earliest = Assessment(old_facts)
+  dogs = revised_dogs(earliest, latest)
+  reasons = find_reasons(dogs, old_facts, facts, earliest, latest)
 
   Changes {
     since: old_facts.today,
@@ -66,6 +54,76 @@ pub fn compare(old_facts: Facts, facts: Facts, latest: Assessment) -> Changes {
   }
 }
 
+// Returns the dogs whose date or hold has moved, including any that are gone from the files.
+fn revised_dogs(earliest: Assessment, latest: Assessment) -> List<Name> {
+  claim every name in result { outcome(earliest, name) != outcome(latest, name) }
+  claim every name in latest.names {
+    if outcome(earliest, name) != outcome(latest, name) { result.has(name) }
+  }
+
+  claim every name in earliest.names {
+    if latest.find(name) is none and outcome(earliest, name) != Outcome {} { result.has(name) }
+  }
+
+  (latest.names + earliest.names.filter(name => latest.find(name) is none)).filter(
+    name => outcome(earliest, name) != outcome(latest, name)
+  )
+}
+
+// Returns the reasons for each of `dogs`, whose outcomes have changed.
+fn find_reasons(
+  dogs: [Name],
+  old_facts: Facts,
+  facts: Facts,
+  earliest: Assessment,
+  latest: Assessment,
+) -> List<List<Text>> {
+  proved require earliest == Assessment(old_facts) and latest == Assessment(facts)
+  proved require every name in dogs { outcome(earliest, name) != outcome(latest, name) }
+  claim result.size == dogs.size and every reasons in result { not reasons.is_empty() }
+
+  if dogs.is_empty() { return [] }
+  edits = move_edits(old_facts.moves, facts.moves)
+
+  var reasons = List.filled(dogs.size, List<Text>())
+  var facts_so_far = old_facts, before = earliest
+  for done, step in Step.all {
+    invariant reasons.size == dogs.size
+    invariant if facts_so_far == facts { before == latest }
+    invariant done < 1 or facts_so_far.today == facts.today
+    invariant done < 2 or facts_so_far.timings == facts.timings
+    invariant done < 3 or facts_so_far.moves == facts.moves
+    invariant done < 4 or facts_so_far.results == facts.results
+    invariant every i, name in dogs {
+      not reasons[i].is_empty() or outcome(before, name) == outcome(earliest, name)
+    }
+
+    next_facts = with_step(facts_so_far, step, facts)
+    if next_facts == facts_so_far { continue }
+
+    after = if next_facts == facts { latest } else { Assessment(next_facts) }
+    for i, name in dogs {
+      invariant reasons.size == dogs.size
+      invariant every j, each in dogs {
+        not reasons[j].is_empty()
+          or outcome(if j < i { after } else { before }, each) == outcome(earliest, each)
+      }
+
+      if outcome(before, name) == outcome(after, name) { continue }
+      reasons[i].append(match step {
+        :new_date => [date_reason(old_facts.today, facts.today)]
+        :new_timings => ["The disease's timings changed."]
+        :new_moves => move_reasons(before, after, name, edits)
+        :new_results => [result_reason(before, after, name)]
+      })
+    }
+
+    (facts_so_far, before) = (next_facts, after)
+  }
+
+  reasons
+}
+
 fn with_step(facts: Facts, step: Step, target: Facts) -> Facts {
   match step {
     :new_date => Facts { ..facts, today: target.today }
@@ -78,6 +136,15 @@ fn with_step(facts: Facts, step: Step, target: Facts) -> Facts {
 fn release_of(found: Assessment, name: Name) -> Release? { found.releases[try found.find(name)] }
 
 fn outcome(found: Assessment, name: Name) -> Outcome {
+  claim every dog, known in found.names {
+    if known.key == name.key {
+      result.release == found.releases[dog]?.day
+        and result.is_flagged == (found.housings[dog].flags.size > 0)
+    }
+  }
+
+  claim if every known in found.names { known.key != name.key } { result == Outcome {} }
+
   dog = found.find(name) else return Outcome {}
   found.outcome(dog)
 }
@@ -131,6 +198,8 @@ fn move_reasons(
   name: Name,
   edits: Map<Text, List<Text>>,
 ) -> List<Text> {
+  claim not result.is_empty()
+
   dogs = Set.of([name.key] + givers(before, name) + givers(after, name))
   reasons = dogs.keys().flat_map(key => edits.get(key) else [])
   if reasons.is_empty() { ["The move log changed."] } else { reasons }
