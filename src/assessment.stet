@@ -109,6 +109,10 @@ pub fn Assessment.status(self, dog: DogId) -> Status {
   claim (result is :cleared)
     == (result is not :held and @releases[dog] is some(due) and due.day <= @today)
   claim (result is :not_exposed) == (result is not :held and @releases[dog] is none)
+  claim (result is :positive)
+    == (result is not :held and any test in @positives {
+      test.dog == dog and @today <= test.day + @timings.after_positive
+    })
 
   // The harm: a dog that's free to go has no day of infection left, and none to come.
   claim if result is :cleared | :not_exposed {

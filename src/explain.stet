@@ -90,8 +90,17 @@ fn contact_line(found: Assessment, occasion: Occasion, days: Span) -> Text {
 }
 
 fn runs_of(days: [Day]) -> List<Span> {
+  claim every day: Day { result.any(run => run.has(day)) == days.has(day) }
+
   var runs = List<Span>()
-  for day in days.sorted() {
+  in_order = days.sorted()
+  for at, day in in_order {
+    invariant if runs.last() is some(run) {
+      at > 0 and run.first <= run.last and run.last == in_order[at - 1]
+    }
+
+    invariant every each: Day { runs.any(run => run.has(each)) == in_order[..at].has(each) }
+
     if runs.last() is some(run) and day <= run.last + 1 {
       runs[runs.size - 1].last = day
     } else {

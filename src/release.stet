@@ -11,7 +11,7 @@ pub fn day_after_test(timings: Timings, positive: Day) -> Day {
 }
 
 // A dog stays for as long as it may be infectious, even if its quarantine is shorter than that.
-pub fn day_after_exposure(timings: Timings, exposed: Day) -> Day {
+fn day_after_exposure(timings: Timings, exposed: Day) -> Day {
   max(exposed + timings.quarantine, timings.infectious_after(exposed).last) + 1
 }
 
@@ -90,6 +90,26 @@ pub fn find_releases(
 fn keep_later(edit kept: Release?, candidate: Release) {
   if kept is some(current) and current.day >= candidate.day { return }
   kept = candidate
+}
+
+// The date that a dog's own tests and exposures would give it if it met no other dog after today.
+pub fn release_if_separated(timings: Timings, tests: [Day], links: [Link], today: Day) -> Day? {
+  spec wait = max(timings.quarantine, timings.through_exposure)
+  claim every test in tests { result is some(day) and day > test + timings.after_positive }
+  claim every link in links {
+    if link.exposure.day <= today { result is some(day) and day > link.exposure.day + wait }
+  }
+
+  claim if result is some(day) {
+    any test in tests { day == test + timings.after_positive + 1 } or any link in links {
+      link.exposure.day <= today and day == link.exposure.day + wait + 1
+    }
+  }
+
+  so_far = links.map(link => link.exposure.day).filter(day => day <= today)
+  dates = so_far.map(day => day_after_exposure(timings, day))
+    + tests.map(day => day_after_test(timings, day))
+  dates.max()
 }
 
 // In order of urgency.

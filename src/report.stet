@@ -7,14 +7,13 @@ import ./contacts { DogId }
 import ./disease { Timings }
 import ./explain { chain_lines, contact_lines, flag_text }
 import ./exposure { Link }
-import ./release { day_after_exposure, day_after_test }
+import ./release { release_if_separated }
 
 // `changes` is none for a first report.
 pub fn render(found: Assessment, changes: Changes?) -> Text {
   dogs =
     List.filled_by(found.names.size, dog => DogId(dog)).sorted_by(dog => Int(found.status(dog)))
-  var links = List.filled(dogs.size, List<Link>())
-  for link in found.links { links[link.exposure.dog].push(link) }
+  links = links_by_dog(found)
 
   var text = "Kennel exposure report for {day_text(found.today)}\n"
   text.add(section("TIMINGS", timing_lines(found.timings)))
@@ -26,6 +25,23 @@ pub fn render(found: Assessment, changes: Changes?) -> Text {
   }
 
   text
+}
+
+fn links_by_dog(found: Assessment) -> List<List<Link>> {
+  claim result.size == found.names.size
+  claim every dog, own in result { own == found.links.filter(link => link.exposure.dog == dog) }
+
+  var links = List.filled(found.names.size, List<Link>())
+  for at, link in found.links {
+    invariant links.size == found.names.size
+    invariant every dog, own in links {
+      own == found.links[..at].filter(each => each.exposure.dog == dog)
+    }
+
+    links[link.exposure.dog].push(link)
+  }
+
+  links
 }
 
 // A section with no lines is left out.
@@ -107,17 +123,23 @@ fn shift(change: Change) -> Text {
 fn table_lines(found: Assessment, dogs: [DogId], links: [List<Link>]) -> List<Text> {
   var rows: List<List<Text>> = [["Dog", "Place", "Status", "Last exposure", "Release"]]
   for dog in dogs {
-    last_exposure = links[dog].map(link => link.exposure.day).max()
     rows.push([
       found.name(dog),
       found.housings[dog].place.text(),
       found.status(dog).text,
-      last_exposure.map(day => exposure_text(day, found.today)) else "-",
+      last_exposure(links[dog]).map(day => exposure_text(day, found.today)) else "-",
       release_text(found, dog),
     ])
   }
 
   unicode.format_table(rows, []).lines().map(line => "{line}")
+}
+
+fn last_exposure(links: [Link]) -> Day? {
+  claim every link in links { result is some(last) and link.exposure.day <= last }
+  claim if result is some(last) { links.any(link => link.exposure.day == last) }
+
+  links.map(link => link.exposure.day).max()
 }
 
 fn exposure_text(day: Day, today: Day) -> Text {
@@ -169,9 +191,7 @@ fn details(found: Assessment, dog: DogId, links: [Link]) -> List<Text> {
 
 // Says what could be gained by preventing the exposures that haven't happened yet.
 fn if_separated(found: Assessment, tests: [Day], links: [Link]) -> Text {
-  so_far = links.map(link => link.exposure.day).filter(day => day <= found.today)
-  dates = so_far.map(day => day_after_exposure(found.timings, day))
-    + tests.map(day => day_after_test(found.timings, day))
-  outcome = dates.max().map(day => "its date is {day_text(day)}") else "it needs no quarantine"
+  date = release_if_separated(found.timings, tests, links, found.today)
+  outcome = date.map(day => "its date is {day_text(day)}") else "it needs no quarantine"
   "Expected contacts assume that nobody is moved. If it's housed alone from today, {outcome}."
 }
