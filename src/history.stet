@@ -9,6 +9,14 @@ pub History is Json { is_saved = true }
 
 // Returns the history once a report has been made from `inputs`.
 pub fn record(saved: History?, inputs: Inputs) -> History {
+  claim result.latest == inputs
+  claim result.baseline()
+    == if saved is some(had) {
+      if had.latest == inputs { had.baseline() } else { some(had.latest) }
+    } else {
+      none
+    }
+
   history = saved else return History { previous: none, latest: inputs }
   if history.latest == inputs {
     history

@@ -84,6 +84,17 @@ test "a file that isn't a history is left alone" with scenarios {
   })
 }
 
+test "a history whose last report can't be read again is left alone" with scenarios {
+  with_example(() => {
+    _ = run_command(command)
+    damaged = (read_file("history") else panic("it was saved")).replace("positive", "pos")
+    write_file("history", damaged)
+    message = "history is damaged, or isn't a history: give --history a new name to start again"
+    expect run_command(command) == CommandResult { exit_code: 1, stderr: "kennel: {message}\n" }
+    expect read_file("history") == damaged
+  })
+}
+
 test "whatever fails, the history is the old one or the new one" with scenarios {
   with_example(() => {
     _ = run_command(command)
