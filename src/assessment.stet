@@ -149,7 +149,6 @@ fn moves_by_dog(names: [Name], moves: [Move]) -> List<List<Move>> {
 
   var by_dog = List.filled(names.size, List<Move>())
   for at, move in moves {
-    invariant by_dog.size == names.size
     invariant every dog, name in names {
       by_dog[dog] == moves[..at].filter(each => each.dog.key == name.key)
     }
@@ -176,10 +175,6 @@ fn find_positives(names: [Name], results: [TestResult]) -> List<Positive> {
     if row.is_positive {
       positives.add(Positive { dog: id_of(names, row.dog), day: row.day })
     }
-  }
-
-  prove every key: Text, day: Day {
-    tested_positive(by_day, key, day) == tested_positive(results, key, day)
   }
 
   positives.into_list()

@@ -54,10 +54,7 @@ pub proof fn exposure_dies_out(
     }
   }
 
-  prove every link in links {
-    met(contacts, link.exposure.giver, link.exposure.dog, link.exposure.day)
-  }
-
+  // A first round comes from a test or an exposure no later than `last`, and a second from a first.
   prove every link in links {
     if is_in(group, link.exposure.dog) and not link.exposure.is_second_round {
       link.exposure.day <= last + max(timings.after_positive, timings.through_exposure)
@@ -104,28 +101,10 @@ pub proof fn exposure_is_kept(
     and links[at].exposure.giver < ids.size
     and is_listed(new_links, renumbered(links[at].exposure, ids))
 
-  next = links[at].exposure
-  prove met(contacts, next.giver, next.dog, next.day)
-  match links[at].cause {
-    :tested(positive) => {
-      prove follows_test(
-        new_contacts,
-        timings,
-        Positive { ..positive, dog: ids[positive.dog] },
-        renumbered(next, ids),
-      )
-    }
-    :exposed(earlier) => {
-      exposure_is_kept(
-        contacts, positives, links, new_contacts, new_positives, new_links, timings, ids, earlier,
-      )
-      prove follows(
-        new_contacts,
-        timings,
-        renumbered(links[earlier].exposure, ids),
-        renumbered(next, ids),
-      )
-    }
+  if links[at].cause is :exposed(earlier) {
+    exposure_is_kept(
+      contacts, positives, links, new_contacts, new_positives, new_links, timings, ids, earlier,
+    )
   }
 }
 

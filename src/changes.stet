@@ -88,12 +88,13 @@ fn find_reasons(
   var reasons = List.filled(dogs.size, List<Text>())
   var facts_so_far = old_facts, before = earliest
   for done, step in Step.all {
-    invariant reasons.size == dogs.size
     invariant if facts_so_far == facts { before == latest }
     invariant done < 1 or facts_so_far.today == facts.today
     invariant done < 2 or facts_so_far.timings == facts.timings
     invariant done < 3 or facts_so_far.moves == facts.moves
     invariant done < 4 or facts_so_far.results == facts.results
+
+    // A dog has no reason only while no step has moved it, and by the last step each has moved.
     invariant every i, name in dogs {
       not reasons[i].is_empty() or outcome(before, name) == outcome(earliest, name)
     }
@@ -103,7 +104,6 @@ fn find_reasons(
 
     after = if next_facts == facts { latest } else { Assessment(next_facts) }
     for i, name in dogs {
-      invariant reasons.size == dogs.size
       invariant every j, each in dogs {
         not reasons[j].is_empty()
           or outcome(if j < i { after } else { before }, each) == outcome(earliest, each)

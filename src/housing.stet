@@ -31,7 +31,6 @@ pub fn Housing.new(logged: [Move], today: Day) -> Housing {
   }
 
   moves = in_time_order(logged)
-  prove every move in moves { logged.has(move) }
   place: Place = if moves.last() is some(last) { last.to } else { :unknown }
   Housing { stays: find_stays(moves, today), flags: find_flags(moves), place }
 }

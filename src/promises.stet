@@ -67,9 +67,6 @@ pub proof fn quarantine_ends(facts: Facts, found: Assessment, pen: Text, last: D
   }
 
   pen_is_closed(found.contacts, found.housings, group, pen, last)
-  prove every positive in found.positives {
-    if exposure.is_in(group, positive.dog) { positive.day <= last }
-  }
 
   exposure.exposure_dies_out(
     found.contacts, found.positives, found.timings, found.links, group, last,
@@ -148,32 +145,17 @@ pub proof fn new_results_free_no_dog(
 
   prove every name in before.names { is_named(after.names, name.key) } by {
     prove is_in_files(old_facts, name.key)
-    prove is_in_files(facts, name.key)
   }
 
+  // A result for a dog that wasn't in the files renumbers the others.
   ids = before.names.map(name => position_of(after.names, name.key))
-  prove every id, name in before.names {
-    ids[id] < after.names.size and after.names[ids[id]].key == name.key
-  }
-
-  prove every id in 0..ids.size, other in 0..ids.size { (ids[id] == ids[other]) == (id == other) }
-  prove every id, housing in before.housings { after.housings[ids[id]] == housing } by {
-    same_moves_same_housing(
-      facts,
-      before.names[id],
-      after.names[ids[id]],
-      housing,
-      after.housings[ids[id]],
-    )
-  }
+  prove every id, housing in before.housings { after.housings[ids[id]] == housing }
 
   same_stays_same_contacts(before.contacts, before.housings, after.contacts, after.housings, ids)
   prove every positive in before.positives {
     positive.dog < ids.size and after.positives.has(Positive { ..positive, dog: ids[positive.dog] })
   } by {
-    prove before.positives.has(positive)
     prove tested_positive(old_facts.results, before.names[positive.dog].key, positive.day)
-    prove tested_positive(facts.results, before.names[positive.dog].key, positive.day)
   }
 
   prove after.find(before.names[dog]) == ids[dog]
@@ -188,19 +170,6 @@ pub proof fn new_results_free_no_dog(
 
 spec fn position_of(names: [Name], key: Str) -> Int {
   names.find_where(name => name.key == key) else 0
-}
-
-proof fn same_moves_same_housing(
-  facts: Facts,
-  name: Name,
-  other: Name,
-  housing: Housing,
-  theirs: Housing,
-) {
-  require name.key == other.key
-  require housing == Housing(facts.moves.filter(move => move.dog.key == name.key), facts.today)
-  require theirs == Housing(facts.moves.filter(move => move.dog.key == other.key), facts.today)
-  claim housing == theirs
 }
 
 proof fn same_stays_same_contacts(
@@ -218,8 +187,4 @@ proof fn same_stays_same_contacts(
 
   require every dog, id in ids { id < new_housings.size and new_housings[id] == housings[dog] }
   claim exposure.are_renumbered(contacts, new_contacts, ids)
-
-  prove every dog in 0..ids.size, other in 0..ids.size, day: Day {
-    shared_pen(housings, dog, other, day) == shared_pen(new_housings, ids[dog], ids[other], day)
-  }
 }

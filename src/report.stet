@@ -33,7 +33,6 @@ fn links_by_dog(found: Assessment) -> List<List<Link>> {
 
   var links = List.filled(found.names.size, List<Link>())
   for at, link in found.links {
-    invariant links.size == found.names.size
     invariant every dog, own in links {
       own == found.links[..at].filter(each => each.exposure.dog == dog)
     }
