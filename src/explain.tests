@@ -50,3 +50,10 @@ test "a flag names the lines to look at" {
     "Gap: its last move is to an unknown place (2027-01-04, line 5).",
   ]
 }
+
+test "an unknown place at either end is a gap, however it's written" {
+  unknown = each("unknown", "?", "")
+  (to, from) = each((unknown, "A"), ("A", unknown))
+  found = Assessment(facts_of(["01,Bo,outside,{to}", "02,Bo,{from},B"], []))
+  expect found.housings[0].flags.map(flag => flag_text(flag).starts_with("Gap: ")) == [true]
+}

@@ -45,3 +45,12 @@ test "the report says when it keeps dogs for longer than the quarantine" {
   expect render(Assessment(facts), none).contains("so it's kept for 5 days.")
     == (facts.timings.quarantine == 4)
 }
+
+test "the report gives each timing as it was supplied" {
+  expect report_of([], []).contains("""
+    TIMINGS
+      A dog is infectious from 1 day before a positive test to 2 days after it.
+      It may be infectious from day 3 to day 5 after an exposure.
+      Quarantine runs for 7 days after the last exposure.
+    """)
+}
