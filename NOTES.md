@@ -11,7 +11,7 @@
 1. A dog is only called exposed if it shared a pen with a dog that counted as infectious then, and every exposure leads back to a positive test.
 2. No exposed dog is missed, however long the chain of companions.
 3. No dog is released before its quarantine has run from its last exposure, or while it counts as infectious.
-4. Dogs that stay together don't keep each other in quarantine forever.
+4. Dogs that stay together don't keep each other in quarantine forever. The first open question has a case that breaks this.
 5. A dog with a gap or a contradiction in its housing history is flagged, and is never cleared.
 6. A new positive result, even a backdated one, never brings a release date forward, and every date that moves is shown with its reason.
 
@@ -24,5 +24,6 @@
 - A dog with no arrival counts as having been in its first pen all along. One that's sent to two pens at once counts as being in both until its next move, or else through the report's date.
 - Time in an unknown place exposes nobody, since no pen is known. The report warns about each flagged dog that was positive or exposed.
 - A test of a dog that the log has outside isn't a contradiction, since an adopter may report one. If it's positive, the report asks for the row to be checked.
+- When a change to the log moves a date, the reasons are all the changed rows of that dog and of the dogs on its old and new chains, including a day's moves that were put in another order. Some of those may have made no difference.
 - Dogs that have left stay in the report, with a warning until their release date.
 - A `--history` file that isn't a history is never overwritten. If two different reports are run at once, the next is compared with the one that finished last.

@@ -34,22 +34,33 @@ All three are CSV in UTF-8, with a header. Other columns are ignored. Capitals i
 | `quarantine` | Quarantine covers this many whole days after the last exposure. |
 
 ## The rules
-- **Exposure.** A dog is exposed on each day that it's in a pen at the same time as a dog that counts as infectious that day, by a test or by an exposure of its own. A move with no time puts the dog in both pens for the whole day.
+- **Exposure.** A dog is exposed on each day that it's in a pen at the same time as a dog that counts as infectious that day, by a test or by an exposure of its own. A move with no time puts the dog in both pens for the whole day, as far as its timed moves allow.
 - **Release.** A dog may leave the day after its quarantine has run and it no longer counts as infectious. A negative test shortens nothing.
 - **Days to come.** Dogs are taken to stay where they are. Contacts that haven't happened yet count, and are marked `[expected]`. The report says what separating the dogs would gain.
-- **Mutual exposure.** An exposure never goes straight back to the dog that it came from. Dogs that met the same infectious dog on the same day can pass that exposure to each other once. That second round doesn't start a third among them, but it still reaches any other companion. So once the moves and the positive tests stop, every quarantine ends.
+- **Mutual exposure.** An exposure never goes straight back to the dog that it came from. Dogs that met the same infectious dog on the same day can pass that exposure to each other once. That second round doesn't start a third among them, but it still reaches any other companion. So once a pen's dogs stop moving and testing positive, their quarantine ends. The exception is a log that leaves several dogs in two pens at once, which can keep exposure going until it's corrected (see NOTES.md).
 - **Gaps and contradictions.** A dog is put on HOLD until the log is corrected if it has no moves, didn't arrive from `outside`, leaves a place that it wasn't in, or spends time in an unknown place. Meanwhile it counts as being in every pen that the conflicting rows name, and those contacts are marked `[housing in doubt]`.
 
 ## What's proved, and what's only tested
-Given which dogs shared a pen on which days, and which tested positive, these are proved:
-- Every exposure follows the rules above, by a chain that starts at a positive test, and no exposure that follows from them is left out.
-- No release date comes before the dog's quarantine has run, or while it counts as infectious. None is later than one of the dog's own tests or exposures asks.
-- A dog's status is "cleared" just when it has no flag and its date has come, and "not exposed" just when it has no flag, positive test or exposure. A flagged dog's is always HOLD.
+The proofs start from the rows of the three files, once those have been read. They end at the dates, statuses and changes, before those are put into words. They cover every run that finishes, and don't show that a run does. The numbers are those of the rules in NOTES.md.
 
-It's also proved that a dog is flagged just when its moves, once put in order, don't make an unbroken history, and that the history file is only saved after the whole report has been written out.
+**Proved**
+- **The files.** Each dog in them is listed once, with just its own moves. Every positive row counts, for its own dog and day, and no other row does. Putting a dog's moves in order loses none, and puts none before one that surely came earlier.
+- **Flags (5).** A dog is flagged just when its ordered moves don't make an unbroken history. A flagged dog's status is always HOLD.
+- **Contacts (1, 2).** A dog counts as being in a pen at just the times that its ordered moves say, doubtful stays included. Two dogs are in contact on just the days when their stays in one pen overlap.
+- **Exposure (1, 2).** Every exposure follows the rules above, by a chain that starts at a positive test, and no exposure that follows from them is left out.
+- **Release (3).** No release date comes before the dog's quarantine has run, or while it counts as infectious. None is later than one of the dog's own tests or exposures asks. The same holds of the date that it would have if it were housed alone, given its tests and exposures.
+- **Status (3, 5).** A dog with no flag is "cleared" just when its date has come, "not exposed" just when it has no positive test or exposure, and "positive" just while a positive test makes it infectious.
+- **Quarantine ends (4).** Say that after some day, no dog that's in a pen moves, tests positive or has a stay in doubt. Then whatever happens in other pens, and however late the report, that pen's last exposure comes within two infectious periods of the day, and its dogs' dates follow from that. This doesn't hold while stays are in doubt.
+- **New results (6).** Adding results, for any dogs and days, brings no date forward and lifts no hold.
+- **Changes (6).** The list of changes has just the dogs whose date or hold has moved, each with the old one, the new one and at least one reason. The history file is only saved after the whole report has been written out.
 
-The rest is only tested:
-- Reading the files, ordering the moves and finding who shared a pen. Release dates are compared with a slow model on generated logs.
-- That mutual exposure dies out, that a new positive never brings a date forward, and that each moved date is shown with its reason. These are tried on generated logs that are full of mistakes.
-- The wording of the report, and that the history survives a crash.
+**Only tested**
+- Reading the files, matching names whatever their capitals, and ordering a day's moves that have no times or the same time.
+- What's printed. The table, warnings, contacts, chains, advice and changes are read back from the report's text and compared with a slow model. That uses generated logs of five dogs, with mistakes and several moves a day. The rest of the wording is checked by examples.
+- That the reason given for a change is the right one, and that a contact names the right pen and is marked if it's in doubt.
+- That leaving out a move's time, or a move that the dog's next one gives away, hides no contact. A visit that took no time at all can be hidden that way.
+- That the command compares with the right report, and that the history survives a crash.
 - Size: a year of 5,000 dogs and 32,000 moves, which takes a few seconds.
+
+**Checked as it runs**
+- Any index or sum that the compiler couldn't show to be safe, and that each step of a printed chain has a contact behind it. If one of those fails, the tool stops with 101 and leaves the history as it was.
