@@ -48,9 +48,9 @@ The proofs start from the rows of the three files, once those have been read. Th
 - **Flags (5).** A dog is flagged just when its ordered moves don't make an unbroken history. A flagged dog's status is always HOLD.
 - **Contacts (1, 2).** A dog counts as being in a pen at just the times that its ordered moves say, doubtful stays included. Two dogs are in contact on just the days when their stays in one pen overlap.
 - **Exposure (1, 2).** Every exposure follows the rules above, by a chain that starts at a positive test, and no exposure that follows from them is left out.
-- **Release (3).** No release date comes before the dog's quarantine has run, or while it counts as infectious. None is later than one of the dog's own tests or exposures asks. The same holds of the date that it would have if it were housed alone, given its tests and exposures.
+- **Release (3).** No release date comes before the dog's quarantine has run, or while it counts as infectious. None is later than one of the dog's own tests or exposures asks. The same holds of the date that it would have if it were housed alone, given its tests and its exposures so far.
 - **Status (3, 5).** A dog with no flag is "cleared" just when its date has come, "not exposed" just when it has no positive test or exposure, and "positive" just while a positive test makes it infectious.
-- **Quarantine ends (4).** Say that after some day, no dog that's in a pen moves, tests positive or has a stay in doubt. Then whatever happens in other pens, and however late the report, that pen's last exposure comes within two infectious periods of the day, and its dogs' dates follow from that. This doesn't hold while stays are in doubt.
+- **Quarantine ends (4).** Say that after some day, no dog that's in a pen moves, tests positive or has a stay in doubt. Then whatever happens in other pens, and however late the report, its dogs may leave by the date that one last exposure would give. That exposure is counted from the day: the longer of `infectious_after_positive` and `infectious_through_exposure`, and then `infectious_through_exposure` once more. This doesn't hold while stays are in doubt.
 - **New results (6).** Adding results, for any dogs and days, brings no date forward and lifts no hold.
 - **Changes (6).** The list of changes has just the dogs whose date or hold has moved, each with the old one, the new one and at least one reason. The history file is only saved after the whole report has been written out.
 
