@@ -56,6 +56,19 @@ test "dogs that stay together get out, while others go on moving and testing pos
     == "Ann positive 32, Bo cleared 16, Cy cleared 16, Rex cleared 4"
 }
 
+// Ann exposes Bo through the 15th, so Bo may be infectious through the 20th. Cy never met Rex.
+test "a dog that joins a pen gets its second round, however early it joins" {
+  joins = "{each(11, 15, 16, 20)},Cy,outside,A"
+  moves: List<Str> = [
+    "01,Rex,outside,A",
+    "01,Ann,outside,A",
+    "01,Bo,outside,A",
+    "10,Rex,A,B",
+    joins,
+  ]
+  expect standings(facts_of(moves, ["10,Rex,positive"], on: 23)).contains("Cy quarantine 28")
+}
+
 // This is the first open question in NOTES.md.
 test "two dogs that count as being in the same two pens keep exposure going until that's corrected" {
   moves: List<Str> = ["01,Ann,outside,A", "01,Bo,outside,B", "01,Cy,outside,B", "01,Di,outside,B"]
