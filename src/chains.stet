@@ -18,6 +18,40 @@ pub proof fn companion_is_exposed(
   prove is_listed(links, Exposure { dog, giver: positive.dog, day, is_second_round: false })
 }
 
+// The harm: the rule against mutual exposure never shields a dog that had no part in the first
+// round. `first.dog` passes its exposure to `mate`, who passes it to `newcomer`.
+pub proof fn newcomer_is_exposed(
+  contacts: [List<Contact>],
+  positives: [Positive],
+  timings: Timings,
+  links: [Link],
+  first: Exposure,
+  mate: DogId,
+  mate_day: Day,
+  newcomer: DogId,
+  day: Day,
+) {
+  require is_complete(contacts, positives, timings, links)
+  require is_listed(links, first), not first.is_second_round
+  require mate != first.giver, newcomer != first.giver, newcomer != first.dog
+  require not met(contacts, first.giver, newcomer, first.day)
+  require met(contacts, first.dog, mate, mate_day), met(contacts, mate, newcomer, day)
+  require timings.from_exposure <= mate_day - first.day <= timings.through_exposure
+  require timings.from_exposure <= day - mate_day <= timings.through_exposure
+  claim any link in links { link.exposure.dog == newcomer and link.exposure.day == day }
+
+  is_second_round = met(contacts, first.giver, mate, first.day)
+  second = Exposure { dog: mate, giver: first.dog, day: mate_day, is_second_round }
+  prove is_listed(links, second)
+
+  was_there = met(contacts, first.dog, newcomer, mate_day)
+  prove if was_there {
+    is_listed(links, Exposure { ..second, dog: newcomer, is_second_round: false })
+  }
+
+  prove is_listed(links, Exposure { dog: newcomer, giver: mate, day, is_second_round: was_there })
+}
+
 // After `last`, the dogs in the group meet only each other, and a companion's companion is one too.
 pub spec fn is_closed_group(contacts: [List<Contact>], group: [Bool], last: Day) -> Bool {
   every dog: Int, other: Int, day: Day {
