@@ -2,7 +2,7 @@
 
 ## Open questions about the spec
 - **Should rule 4 hold even while the log has dogs in two pens at once?** Today it doesn't. If two or more dogs are each sent to two pens at once and not moved again, exposure can circle through those pens, and their pen mates' dates move later with each report until the log is corrected. Stopping that means guessing which pen each dog is in, and perhaps missing an exposure (rule 2), so the longer quarantine is kept. The dogs in doubt are on HOLD, and the report gives the doubt as the reason.
-- **May an extra contact bring a date forward?** Today it can, through the rule against mutual exposure. If Bo exposes Ann and Cy, Ann can pass that to Cy. But if Ann had also met the dog that exposed Bo, on the same day, Bo's exposing her is already the second round, so she doesn't, and Cy leaves sooner. A contact that's in doubt can do this too. A new positive result never does.
+- **May an extra contact bring a date forward?** Today it can, through the rule against mutual exposure. If Bo exposes Ann and Cy, Ann can pass that to Cy. But if Ann and Cy had both met the dog that exposed Bo, on the same day, Bo's exposing her is already the second round among them, so she doesn't, and Cy leaves sooner. A contact that's in doubt can do this too. A new positive result never does.
 - **What if quarantine is shorter than the time that an exposed dog may be infectious?** Followed to the letter, those timings would release a dog that still counts as infectious. The dog is kept for the longer of the two, and the report says so.
 - **Is the last day of quarantine the release date?** No. The day of exposure is day 0, so 14 days of quarantine after 1 January cover all of 15 January, and the dog may leave on the 16th.
 - **When may a dog that tested positive leave?** The spec only times quarantine from an exposure. It may leave the day after it stops counting as infectious, or later if an exposure of its own says so.

@@ -94,6 +94,10 @@ test "an extra contact can make a round the second, and so bring a companion's d
   results: List<Str> = ["10,Rex,positive"]
   expect standings(facts_of(moves, results))
     == "Ann quarantine 27, Bo cleared 17, Cy quarantine 27, Rex cleared 13"
-  expect standings(facts_of(moves + ["09 08:00,Ann,B,A", "09 09:00,Ann,A,B"], results))
-    == "Ann quarantine 27, Bo quarantine 27, Cy quarantine 22, Rex cleared 13"
+
+  ann_visits = moves + ["09 08:00,Ann,B,A", "09 09:00,Ann,A,B"]
+  expect standings(facts_of(ann_visits, results))
+    == "Ann quarantine 27, Bo quarantine 27, Cy quarantine 27, Rex cleared 13"
+  expect standings(facts_of(ann_visits + ["09 08:00,Cy,B,A", "09 09:00,Cy,A,B"], results))
+    == "Ann quarantine 22, Bo quarantine 22, Cy quarantine 22, Rex cleared 13"
 }

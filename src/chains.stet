@@ -139,6 +139,11 @@ pub proof fn exposure_is_kept(
     exposure_is_kept(
       contacts, positives, links, new_contacts, new_positives, new_links, timings, ids, earlier,
     )
+    if links[earlier].cause is :exposed(first) {
+      exposure_is_kept(
+        contacts, positives, links, new_contacts, new_positives, new_links, timings, ids, first,
+      )
+    }
   }
 }
 

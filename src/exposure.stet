@@ -4,10 +4,10 @@
 // - An exposure never goes straight back to the dog that it came from.
 // - Dogs that met the same infectious dog on the same day can pass that exposure to each other
 //   once. This second round doesn't start a third among them, but it still reaches anyone else.
-part chains
+part chains, newcomers
 
 import ./calendar { Day, Span }
-import ./contacts { Contact, DogId, met }
+import ./contacts { Contact, DogId, are_mutual, met }
 import ./disease { Timings }
 
 pub data Positive { dog: DogId, day: Day }
@@ -46,7 +46,27 @@ spec fn follows(
     and not (earlier.is_second_round and next.is_second_round)
 }
 
-// Each link follows from a positive test or from an earlier link, so no chain rests on itself.
+// A dog that had no part in the first round gets the next, even if it was there when that was
+// passed on. `follows` alone would take this for a third round.
+spec fn reaches_newcomer(
+  contacts: [List<Contact>],
+  timings: Timings,
+  first: Exposure,
+  second: Exposure,
+  next: Exposure,
+) -> Bool {
+  not first.is_second_round
+    and follows(contacts, timings, first, second)
+    and next.giver == second.dog
+    and met(contacts, next.giver, next.dog, next.day)
+    and timings.from_exposure <= next.day - second.day <= timings.through_exposure
+    and next.dog != first.giver
+    and not met(contacts, first.giver, next.dog, first.day)
+    and met(contacts, second.giver, next.dog, second.day)
+    and next.is_second_round
+}
+
+// Each link follows from a positive test or from earlier links, so no chain rests on itself.
 pub spec fn is_founded(
   contacts: [List<Contact>],
   positives: [Positive],
@@ -57,8 +77,17 @@ pub spec fn is_founded(
     match link.cause {
       :tested(positive) =>
         positives.has(positive) and follows_test(contacts, timings, positive, link.exposure)
-      :exposed(earlier) =>
-        earlier < i and follows(contacts, timings, links[earlier].exposure, link.exposure)
+      :exposed(earlier) => earlier < i
+        and (follows(contacts, timings, links[earlier].exposure, link.exposure)
+          or (links[earlier].cause is :exposed(first)
+            and first < earlier
+            and reaches_newcomer(
+              contacts,
+              timings,
+              links[first].exposure,
+              links[earlier].exposure,
+              link.exposure,
+            )))
     }
   }
 }
@@ -81,15 +110,24 @@ pub spec fn is_complete(
       and every link in links {
         if follows(contacts, timings, link.exposure, next) { is_listed(links, next) }
       }
+      and every link in links {
+        every second: Exposure {
+          if reaches_newcomer(contacts, timings, link.exposure, second, next) {
+            is_listed(links, next)
+          }
+        }
+      }
   }
 }
 
-// Returns every exposure, each with the cause that has the shortest chain.
+// Returns every exposure with a cause, going breadth first to keep the chains short. An exposure is
+// listed again if a newcomer's chain needs it with a particular cause.
 pub fn trace_exposures(
   contacts: [List<Contact>],
   positives: [Positive],
   timings: Timings,
 ) -> List<Link> {
+  proved require are_mutual(contacts)
   claim is_founded(contacts, positives, timings, result)
   claim is_complete(contacts, positives, timings, result)
 
@@ -104,17 +142,39 @@ pub fn trace_exposures(
     add_links(edit links, edit seen, caused_by_test(contacts, timings, positive), :tested(positive))
   }
 
-  var done = 0
-  while done < links.size {
+  var done = 0, relayed = 0, waiting = Waiting()
+  while relayed < links.size {
     invariant every next: Exposure {
       every link in links[..done] {
         if follows(contacts, timings, link.exposure, next) { seen.has(next) }
       }
     }
 
-    caused = passed_on(contacts, timings, links[done].exposure)
-    add_links(edit links, edit seen, caused, :exposed(done))
-    done += 1
+    invariant relayed <= done <= links.size and are_companions(contacts, waiting)
+    invariant is_founded(contacts, positives, timings, links)
+    invariant every next: Exposure { seen.has(next) == is_listed(links, next) }
+    invariant every joined: Exposure, next: Exposure {
+      if has_passed(waiting, joined, next.giver) and is_from_mate(contacts, timings, joined, next) {
+        seen.has(next)
+      }
+    }
+
+    invariant every second: Exposure, next: Exposure {
+      every link in links[..relayed] {
+        if reaches_newcomer(contacts, timings, link.exposure, second, next) { seen.has(next) }
+      }
+    }
+
+    // Relays come last, so that they only add what no other chain gives.
+    if done < links.size {
+      caused = passed_on(contacts, timings, links[done].exposure)
+      add_links(edit links, edit seen, caused, :exposed(done))
+      done += 1
+    } else {
+      relays = find_relays(contacts, timings, links[relayed].exposure, edit waiting)
+      add_relays(edit links, edit seen, relays, relayed)
+      relayed += 1
+    }
   }
 
   links

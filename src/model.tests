@@ -116,7 +116,8 @@ fn Shelter.meetings(self) -> Meetings {
 // Two dogs, and a day on which they shared a pen.
 pub type Meetings = Set<(Int, Int, Int)>
 
-pub data Step { giver: Int, dog: Int, day: Int, is_second: Bool }
+// A second round has the giver and the day of its first.
+pub data Step { giver: Int, dog: Int, day: Int, first_round: (Int, Int)? = none }
 
 pub fn Illness.is_shed(self, swab: Swab, dog: Int, day: Int) -> Bool {
   swab.dog == dog and -@before <= day - swab.day <= @after
@@ -124,24 +125,30 @@ pub fn Illness.is_shed(self, swab: Swab, dog: Int, day: Int) -> Bool {
 
 // Walks every chain, straight from the README's words.
 pub fn model_steps(meetings: Meetings, swabs: [Swab], illness: Illness) -> List<Step> {
-  var steps = Set<Step>()
-  loop {
-    known = steps.keys()
-    for (giver, dog, day) in meetings {
-      if swabs.any(swab => illness.is_shed(swab, giver, day)) {
-        steps.add(Step { giver, dog, day, is_second: false })
-      }
-
-      for earlier in known {
-        if earlier.dog != giver or dog == earlier.giver { continue }
-        if not illness.from() <= day - earlier.day <= illness.through() { continue }
-        is_second = meetings.has((earlier.giver, dog, earlier.day))
-        if not (earlier.is_second and is_second) { steps.add(Step { giver, dog, day, is_second }) }
-      }
-    }
-
-    if steps.size == known.size { return known }
+  var steps = List<Step>()
+  for (giver, dog, day) in meetings {
+    if swabs.any(swab => illness.is_shed(swab, giver, day)) { steps.push(Step { giver, dog, day }) }
   }
+
+  var known = Set.of(steps)
+  while steps.pop() is some(earlier) {
+    for (giver, dog, day) in meetings {
+      if earlier.dog != giver or dog == earlier.giver { continue }
+      if not illness.from() <= day - earlier.day <= illness.through() { continue }
+
+      var step = Step { giver, dog, day }
+      if meetings.has((earlier.giver, dog, earlier.day)) {
+        is_third = earlier.first_round is some((source, first_day))
+          and (dog == source or meetings.has((source, dog, first_day)))
+        if is_third { continue }
+        step.first_round = (earlier.giver, earlier.day)
+      }
+
+      if known.add(step) { steps.push(step) }
+    }
+  }
+
+  known.keys()
 }
 
 pub fn model_release(dog: Int, steps: [Step], swabs: [Swab], illness: Illness) -> Int? {
