@@ -46,6 +46,19 @@ test "a flagged dog is held, whether its quarantine is over or it had none" {
     == "Ann HOLD, Bo HOLD 20, Rex cleared 13"
 }
 
+test "a pen is the same pen, whatever spaces or invisible marks were pasted in with its name" {
+  pen = each(
+    "Pen\u{a0}1",
+    "Pen \u{202f}1",
+    "Pen 1\u{200b}",
+    "\u{200e}Pen 1",
+    "\u{feff} Pen 1",
+    "P\u{ad}en 1",
+  )
+  facts = facts_of(["01,Rex,outside,Pen 1", "01,Bo,outside,{pen}"], ["10,Rex,positive"], on: 12)
+  expect standings(facts) == "Bo quarantine 20, Rex positive 13"
+}
+
 test "a tested dog that isn't in the log is held" {
   expect standings(facts_of([], ["10,Rx,positive", "10,Zed,negative"])) == "Rx HOLD 13, Zed HOLD"
 }
