@@ -17,7 +17,7 @@ The tool creates the `--history` file, and keeps in it the inputs of the last tw
 It exits with 0 after a report, 1 for a mistake in a file, 2 for a wrong command or a file that can't be read, and 3 if the report or the history couldn't be written.
 
 ## The files
-All three are CSV in UTF-8, with a header. Other columns are ignored. Capitals in names don't matter, but two dogs need different names.
+All three are CSV in UTF-8, with a header. Other columns are ignored. Capitals, repeated spaces and invisible characters in names don't matter, but two dogs need different names.
 
 **Moves** has `date,dog,from,to`. A date is `2027-01-06` or `2027-01-06 14:30`. Write `outside` for an intake, an adoption or a foster stay, and `unknown` (or `?`, or nothing) if you don't know. Any other word is a pen. Rows may be in any order, except that a dog's moves on one day go in the order they happened unless they have times.
 

@@ -44,7 +44,9 @@ fn read_columns(text: Str, columns: [Str]) -> List<Row> {
   rows
 }
 
-// Drops stray spaces, and makes the cell safe to print on a terminal.
+// Drops stray spaces and invisible characters, which would make two pens out of one, and makes the
+// cell safe to print on a terminal.
 fn tidy(cell: Str) -> Text {
-  printf.replace_control_chars(unicode.trim(cell).words().list().join(" "))
+  visible = Text.from_chars(cell.char_list().filter(char => not unicode.is_default_ignorable(char)))
+  printf.replace_control_chars(unicode.words(visible).join(" "))
 }
