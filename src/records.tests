@@ -39,3 +39,9 @@ test "a row that can't be understood is refused, and not skipped" {
   )
   expect read_results("date,dog,result\n{row}", today) fails Mistake { line: 2, message }
 }
+
+test "a result between two ditto marks isn't lost" {
+  tests = "date,dog,result,lab\n1970-01-02,Bo,negative,\"\n1970-01-02,Rex,positive,\"\n"
+  message = "a quote mark joins this row to the next: remove it, even if it's a ditto mark"
+  expect read_results(tests, today) fails Mistake { line: 2, message }
+}
