@@ -45,3 +45,31 @@ test "a result between two ditto marks isn't lost" {
   message = "a quote mark joins this row to the next: remove it, even if it's a ditto mark"
   expect read_results(tests, today) fails Mistake { line: 2, message }
 }
+
+table Note | text: Str       | is_stray: Bool {
+  plain    | "shy"           | false
+  quoted   | "\"shy, thin\"" | false
+  long     | "\"Seen on:\n1970-01-01, by the vet\nshy, thin, hot, tired, sore, sick\"" | false
+  ditto    | "\""            | true
+  unclosed | "\"shy"         | true
+  inches   | "12\""          | true
+}
+
+test "whatever the notes hold, every row is read, or a stray quote stops the run" {
+  notes = [each(Note.all), each(Note.all), each(Note.all)]
+  var rows: List<List<Text>> = [["date", "dog", "result"]]
+  dogs: List<Text> = ["Ann", "Bo", "Cy"]
+  column = each(0..=3)
+  rows[0].insert(column, "note")
+  for i, note in notes {
+    rows.push(["1970-01-02", dogs[i], "positive"])
+    rows[i + 1].insert(column, note.text)
+  }
+
+  results = read_results(rows.map(row => row.join(",")).join("\n"), today) catch _ {
+    expect notes.any(note => note.is_stray)
+    return
+  }
+
+  expect results.map(row => row.dog.text) == dogs
+}
