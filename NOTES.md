@@ -16,7 +16,7 @@
 6. A new positive result, even a backdated one, never brings a release date forward, and every date that moves is shown with its reason.
 
 ## Other rules
-- A row that can't be understood, or that's dated after the report, stops the run with its file and line. No row is skipped, unless it's blank.
+- A row that can't be understood, or that's dated after the report, stops the run with its file and line. No row is skipped, unless it's blank. A quoted note may have several lines, but one that looks like another dated row stops the run too, since it's probably a stray quote.
 - Infectious days are whole calendar days. With `infectious_from_exposure` at 0, a dog counts as infectious for all of the day of its exposure, even the hours before it.
 - Times are the shelter's own clock, with no zones. A dog that enters a pen at the very time that another leaves hasn't met it.
 - An exposure can come back to a dog by a longer way round, through companions that met it on different days. That errs toward a longer quarantine, and also applies to a dog that tested positive.

@@ -2,6 +2,7 @@
 import csv
 import printf
 import unicode
+import ./calendar { When }
 
 // What's wrong with a file. It has no line if it's about the file as a whole.
 pub data Mistake { line: Int?, message: Text }
@@ -35,6 +36,11 @@ fn read_columns(text: Str, columns: [Str]) -> List<Row> {
   var rows = List<Row>()
   while reader.next() {
     if reader.row.all(cell => cell.is_blank()) { continue }
+    if is_several_rows(reader.row) {
+      message = "a quote mark joins this row to the next: remove it, even if it's a ditto mark"
+      fail Mistake { line: reader.line, message }
+    }
+
     rows.push(Row {
       line: reader.line,
       cells: positions.map(position => tidy(reader.row[position])),
@@ -43,6 +49,16 @@ fn read_columns(text: Str, columns: [Str]) -> List<Row> {
 
   rows
 }
+
+// To CSV, all that's between two stray quotes is one cell. A real note may have several lines too,
+// but they don't each have a date and a cell for every column.
+fn is_several_rows(cells: [Text]) -> Bool {
+  text = cells.join(",")
+  lines = text.lines().map(line => line.split(',').list())
+  lines.size > 1 and lines.count(line => line.size >= cells.size and line.any(is_date)) > 1
+}
+
+fn is_date(cell: Str) -> Bool { When.parse(tidy(cell)) is not none }
 
 // Drops stray spaces and invisible characters, which would make two pens out of one, and makes the
 // cell safe to print on a terminal.
