@@ -110,3 +110,10 @@ test "a report for an earlier day doesn't say that a doubt has lasted longer" {
       + "when a housing history had been in doubt for less time.",
   ]
 }
+
+test "a doubt that has been corrected by the next day isn't said to have lasted longer" {
+  (doubtful, results) = (moves + ["10,Bo,A,C"], ["12,Bo,positive"])
+  corrected = moves[..3] + ["10,Bo,A,C"]
+  expect summary(facts_of(doubtful, results, on: 12), facts_of(corrected, results, on: 13))[0]
+    == "Ann 20 > none: A move was removed: Bo from A to B on 2027-01-10."
+}
