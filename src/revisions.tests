@@ -3,7 +3,7 @@ import random
 import ./calendar { day_text }
 import ./cases { Case, Entry, dog_name, draw_case, spot_name }
 import ./changes
-import ./model { Swab, dog_count }
+import ./model { Spot, Swab, dog_count, last_logged_day }
 import ./printed { follow_chain, lines_under, release_text, section }
 import ./report
 
@@ -119,5 +119,22 @@ test "moves that trade places are named for every dog that this frees or keeps" 
     for revision in revisions(old_case, case) {
       expect revision.reasons == ["{dog}'s moves of {day} were put in another order."]
     }
+  }
+}
+
+test "a later report blames a lasting doubt only until the log is corrected" (seed: u64) {
+  reason = "A housing history has stayed in doubt for longer."
+  var old_case = drawn(seed)
+  old_case.swabs.push(Swab { dog: 0, day: last_logged_day })
+  for to in [Spot.pen_a, Spot.pen_b] {
+    old_case.entries.push(Entry { dog: 0, day: last_logged_day, hour: :noon, from: Spot.yard, to })
+  }
+
+  var case = Case { ..old_case, today: old_case.today + 2 }
+  for revision in revisions(old_case, case) { expect revision.reasons == [reason] }
+
+  case.entries.retain(entry => not old_case.is_flagged(entry.dog))
+  for revision in revisions(old_case, case) {
+    expect revision.reasons.filter(each => not each.starts_with("A move was removed")) == []
   }
 }
