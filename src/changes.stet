@@ -22,7 +22,8 @@ pub data Change {
 // `news` has the positive results that were added or withdrawn, even if they moved nothing.
 pub data Changes { since: Day, news: List<Text>, dogs: List<Change> }
 
-type Step = new_date | new_timings | new_moves | new_results
+// The report's date goes with the moves, or it would prolong a doubt that they have corrected.
+type Step = new_timings | new_housing | new_results
 
 pub fn compare(old_facts: Facts, facts: Facts, latest: Assessment) -> Changes {
   proved require latest == Assessment(facts)
@@ -89,10 +90,9 @@ fn find_reasons(
   var facts_so_far = old_facts, before = earliest
   for done, step in Step.all {
     invariant if facts_so_far == facts { before == latest }
-    invariant done < 1 or facts_so_far.today == facts.today
-    invariant done < 2 or facts_so_far.timings == facts.timings
-    invariant done < 3 or facts_so_far.moves == facts.moves
-    invariant done < 4 or facts_so_far.results == facts.results
+    invariant done < 1 or facts_so_far.timings == facts.timings
+    invariant done < 2 or (facts_so_far.moves == facts.moves and facts_so_far.today == facts.today)
+    invariant done < 3 or facts_so_far.results == facts.results
 
     // A dog has no reason only while no step has moved it, and by the last step each has moved.
     invariant every i, name in dogs {
@@ -111,9 +111,8 @@ fn find_reasons(
 
       if outcome(before, name) == outcome(after, name) { continue }
       reasons[i].append(match step {
-        :new_date => [date_reason(old_facts.today, facts.today)]
         :new_timings => ["The disease's timings changed."]
-        :new_moves => move_reasons(before, after, name, edits)
+        :new_housing => housing_reasons(before, after, name, edits)
         :new_results => [result_reason(before, after, name)]
       })
     }
@@ -126,9 +125,8 @@ fn find_reasons(
 
 fn with_step(facts: Facts, step: Step, target: Facts) -> Facts {
   match step {
-    :new_date => Facts { ..facts, today: target.today }
     :new_timings => Facts { ..facts, timings: target.timings }
-    :new_moves => Facts { ..facts, moves: target.moves }
+    :new_housing => Facts { ..facts, moves: target.moves, today: target.today }
     :new_results => Facts { ..facts, results: target.results }
   }
 }
@@ -191,8 +189,9 @@ fn is_later(release: Release, other: Release?) -> Bool {
 }
 
 // Names the changed rows of the dog, and of the dogs on its old and new chains. A chain depends
-// only on where its own dogs were, so a date can't move unless one of those has a changed row.
-fn move_reasons(
+// only on where its own dogs were, so a date can't move unless one of those has a changed row,
+// or a doubt that runs to the date of both reports.
+fn housing_reasons(
   before: Assessment,
   after: Assessment,
   name: Name,
@@ -200,14 +199,23 @@ fn move_reasons(
 ) -> List<Text> {
   claim not result.is_empty()
 
-  dogs = Set.of([name.key] + givers(before, name) + givers(after, name))
-  reasons = dogs.keys().flat_map(key => edits.get(key) else [])
+  dogs = Map.of([name] + givers(before, name) + givers(after, name), dog => (dog.key, dog))
+  var reasons = dogs.keys().flat_map(key => edits.get(key) else [])
+  if before.today != after.today
+      and dogs.any((_, dog) => is_in_doubt(before, dog) and is_in_doubt(after, dog)) {
+    reasons.push(date_reason(before.today, after.today))
+  }
+
   if reasons.is_empty() { ["The move log changed."] } else { reasons }
 }
 
-fn givers(found: Assessment, name: Name) -> List<Text> {
+fn is_in_doubt(found: Assessment, name: Name) -> Bool {
+  found.find(name) is some(dog) and found.housings[dog].is_in_doubt_at_end_of(found.today)
+}
+
+fn givers(found: Assessment, name: Name) -> List<Name> {
   release = release_of(found, name) else return []
-  origin(found, release.cause).1.map(step => found.names[step.giver].key)
+  origin(found, release.cause).1.map(step => found.names[step.giver])
 }
 
 // Describes each row that was added to the log or removed from it, and each day whose moves are in

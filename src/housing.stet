@@ -39,6 +39,10 @@ pub fn Housing.is_in_a_pen_on(self, day: Day) -> Bool {
   @stays.any(stay => calendar.days_of(stay.seconds).has(day))
 }
 
+pub fn Housing.is_in_doubt_at_end_of(self, day: Day) -> Bool {
+  @stays.any(stay => stay.is_doubtful and stay.seconds.has(seconds_of(day).last))
+}
+
 // A move with no time comes straight after the one that's listed before it for the same day.
 pub fn in_time_order(logged: [Move]) -> List<Move> {
   claim result.size == logged.size
