@@ -88,6 +88,15 @@ test "putting a day's moves in their right order is named as what lifts a hold" 
     == ["Bo none! > none: Bo's moves of 2027-01-03 were put in another order."]
 }
 
+test "a day's new order is named even if that day has a new move too" {
+  (arrival, out, back) = ("01,Bo,outside,A", "03,Bo,A,Yard", "03,Bo,Yard,A")
+  corrected = facts_of([arrival, out, back, "03,Bo,A,B"], [])
+  expect summary(facts_of([arrival, back, out], []), corrected) == [
+    "Bo none! > none: A move was added: Bo from A to B on 2027-01-03. "
+      + "Bo's moves of 2027-01-03 were put in another order.",
+  ]
+}
+
 test "rows that only trade places in the file aren't blamed" {
   rows: List<Str> = ["01 08:00,Bo,outside,A", "01 09:00,Bo,A,B"]
   expect summary(facts_of(rows, []), facts_of(rows.reversed() + ["02,Bo,C,D"], []))
