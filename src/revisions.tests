@@ -122,6 +122,24 @@ test "moves that trade places are named for every dog that this frees or keeps" 
   }
 }
 
+test "moves that trade places are named, whatever else is added to their day or removed" (
+  seed: u64,
+) {
+  short = draw_case(seed, percent_wrong: 0, percent_untimed: 100)
+  for i in 1..short.entries.size {
+    (one, other) = (short.entries[i - 1], short.entries[i])
+    if one == other or (one.dog, one.day) != (other.dog, other.day) { continue }
+
+    var full = copy short
+    full.entries.swap(i - 1, i)
+    full.entries.push(Entry { ..one, to: none })
+    reason = "{dog_name(one.dog)}'s moves of {day_text(one.day)} were put in another order."
+    for revised in [revisions(short, full), revisions(full, short)] {
+      expect revised.any(revision => revision.dog == one.dog and revision.reasons.has(reason))
+    }
+  }
+}
+
 test "a later report blames a lasting doubt only until the log is corrected" (seed: u64) {
   reason = "A housing history has stayed in doubt for longer."
   var old_case = drawn(seed)
