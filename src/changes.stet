@@ -237,8 +237,8 @@ fn move_edits(old_moves: [Move], moves: [Move]) -> Map<Text, List<Text>> {
     edits.get_or_insert(dog, []).push("A move was {verb}: {move}.")
   }
 
-  old_days = old_moves.group_by(move => (move.dog.key, move.when.day))
-  for (dog, day), logged in moves.group_by(move => (move.dog.key, move.when.day)) {
+  old_days = kept_moves_by_day(old_moves, surplus)
+  for (dog, day), logged in kept_moves_by_day(moves, surplus) {
     if logged.size > 1 and old_days.get((dog, day)) is some(was) and is_reordered(was, logged) {
       reason = "{logged[0].dog.text}'s moves of {day_text(day)} were put in another order."
       edits.get_or_insert(dog, []).push(reason)
@@ -248,9 +248,18 @@ fn move_edits(old_moves: [Move], moves: [Move]) -> Map<Text, List<Text>> {
   edits
 }
 
+// The moves that are in both logs, by dog and day.
+fn kept_moves_by_day(
+  moves: [Move],
+  surplus: Map<(Text, Text), Int>,
+) -> Map<(Text, Day), List<Move>> {
+  moves
+    .filter(move => surplus[(move.dog.key, move_text(move))] == 0)
+    .group_by(move => (move.dog.key, move.when.day))
+}
+
 fn is_reordered(old_moves: [Move], moves: [Move]) -> Bool {
-  (was, now) = (in_time_order(old_moves).map(move_text), in_time_order(moves).map(move_text))
-  was != now and was.sorted() == now.sorted()
+  in_time_order(old_moves).map(move_text) != in_time_order(moves).map(move_text)
 }
 
 fn move_text(move: Move) -> Text {
