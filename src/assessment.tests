@@ -59,6 +59,15 @@ test "a pen is the same pen, whatever spaces or invisible marks were pasted in w
   expect standings(facts) == "Bo quarantine 20, Rex positive 13"
 }
 
+test "a move with no time doesn't expose a dog before it arrived, or after it left" {
+  moves = each(
+    ["01,Rex,outside,B", "10 09:00,Rex,B,C", "10 15:00,Bo,outside,A", "10,Bo,A,B"],
+    ["01,Bo,outside,A", "10,Bo,A,B", "10 09:00,Bo,B,outside", "10 15:00,Rex,outside,A"],
+  )
+  expect standings(facts_of(moves, ["10,Rex,positive"], on: 12))
+    == "Bo not exposed, Rex positive 13"
+}
+
 test "a tested dog that isn't in the log is held" {
   expect standings(facts_of([], ["10,Rx,positive", "10,Zed,negative"])) == "Rx HOLD 13, Zed HOLD"
 }
