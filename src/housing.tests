@@ -33,6 +33,39 @@ test "a day's moves go by their times, and otherwise by their lines" {
   expect housing.flags.is_empty() and housing.place.text() == "D"
 }
 
+// In order, every way of giving the moves an hour from 0 to 5 that keeps the hours that are known.
+fn timetables(hours: [Int?]) -> List<List<Int>> {
+  var tables: List<List<Int>> = [[]]
+  for known in hours {
+    tables = tables
+      .flat_map(start => [0, 1, 2, 3, 4, 5].map(hour => start + [known else hour]))
+      .filter(times => times.is_sorted())
+  }
+
+  tables
+}
+
+test "a dog that goes from pen to pen is in each just when some timing of its moves allows" {
+  hours = List<Int?>.filled_by(4, i => if each(true, false) { i + 1 } else { none })
+  rows = List.filled_by(4, i => "02{hours[i].map(hour => " 0{hour}:00") else ""},{i},{i + 1}")
+  housing = housing_of(["01,outside,0", rows[0], rows[1], rows[2], rows[3]])
+  for hour in 0..5 {
+    second = seconds_of(1).first + hour * 3600 + 1800
+    possible = timetables(hours).map(times => "{times.count(time => time <= hour)}")
+    pens = housing.stays.filter(stay => stay.seconds.has(second)).map(stay => stay.pen.text)
+    expect Set.of(pens) == Set.of(possible)
+  }
+}
+
+test "a visit that may have been logged out of turn counts for the whole day" {
+  rows = each(
+    ["01,outside,A", "02 15:00,A,B", "02 16:00,B,A", "02,A,Yard", "02,Yard,A"],
+    ["01,outside,A", "02 15:00,B,C", "02 16:00,C,D", "02,A,Yard", "02,Yard,B"],
+  )
+  expect housing_of(rows).stays
+    .any(stay => stay.pen.text == "Yard" and stay.seconds == seconds_of(1))
+}
+
 test "a visit that takes no time still counts" {
   housing = housing_of(["01 00:01,outside,A", "01 00:01,A,outside"])
   expect housing.stays.map(stay => stay.seconds) == [Span { first: 60, last: 60 }]
