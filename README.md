@@ -34,7 +34,7 @@ All three are CSV in UTF-8, with a header. Other columns are ignored. Capitals, 
 | `quarantine` | Quarantine covers this many whole days after the last exposure. |
 
 ## The rules
-- **Exposure.** A dog is exposed on each day that it's in a pen at the same time as a dog that counts as infectious that day, by a test or by an exposure of its own. A move with no time puts the dog in both pens for the whole day, as far as its timed moves allow.
+- **Exposure.** A dog is exposed on each day that it's in a pen at the same time as a dog that counts as infectious that day, by a test or by an exposure of its own. A move with no time puts the dog in both pens for the whole day, as far as its timed moves allow. If the dog is on HOLD, or left the same place twice that day, its rows may be out of turn, so a stay is only shortened by the times of its own two moves.
 - **Release.** A dog may leave the day after its quarantine has run and it no longer counts as infectious. A negative test shortens nothing.
 - **Days to come.** Dogs are taken to stay where they are. Contacts that haven't happened yet count, and are marked `[expected]`. The report says what separating the dogs would gain.
 - **Mutual exposure.** An exposure never goes straight back to the dog that it came from. Dogs that met the same infectious dog on the same day can pass that exposure to each other once. That second round doesn't start a third among them, but it still reaches any other companion. So once a pen's dogs stop moving and testing positive, their quarantine ends. The exception is a log that leaves several dogs in two pens at once, which can keep exposure going until it's corrected (see NOTES.md).

@@ -140,14 +140,16 @@ pub fn Case.history(self, dog: Int) -> List<Entry> {
   history
 }
 
-pub fn Case.is_flagged(self, dog: Int) -> Bool {
+pub fn Case.is_flagged(self, dog: Int) -> Bool { is_damaged(@history(dog)) }
+
+fn is_damaged(history: [Entry]) -> Bool {
   var place: Spot? = Spot.outside
-  for entry in @history(dog) {
+  for entry in history {
     if entry.from != place or entry.to is none { return true }
     place = entry.to
   }
 
-  @history(dog).is_empty()
+  history.is_empty()
 }
 
 fn Entry.earliest(self) -> Int {
@@ -158,19 +160,34 @@ fn Entry.latest(self) -> Int {
   @earliest() + if @hour is :not_given { parts_a_day } else { 0 }
 }
 
+// The earliest and the latest that a move can have been made. The day's other moves narrow that,
+// unless the dog is on hold or left a place twice.
+fn window(history: [Entry], i: Int) -> (Int, Int) {
+  var first = history[i].earliest(), last = history[i].latest()
+  left = history.filter(entry => entry.day == history[i].day).map(entry => entry.from)
+  if is_damaged(history) or left.any(place => left.count(each => each == place) > 1) {
+    return (first, last)
+  }
+
+  for entry in history[..i] { first = max(first, entry.earliest()) }
+  for entry in history[i..] { last = min(last, entry.latest()) }
+  (first, last)
+}
+
 // Where a dog counts as being in one part of a day, and whether that's in doubt.
 fn whereabouts(history: [Entry], part: Int, today: Int) -> List<(Spot?, Bool)> {
   var places = List<(Spot?, Bool)>()
   if history.first() is some(first) and part < first.latest() { places.push((first.from, true)) }
 
   for i, entry in history {
-    if part < entry.earliest() { continue }
+    since = window(history, i).0
+    if part < since { continue }
     next = history.get(i + 1) else {
       places.push((entry.to, false))
       continue
     }
 
-    is_between = part < next.latest() or part == entry.earliest()
+    is_between = part < window(history, i + 1).1 or part == since
     if next.from == entry.to {
       if is_between { places.push((entry.to, false)) }
       continue

@@ -32,7 +32,8 @@ pub fn Housing.new(logged: [Move], today: Day) -> Housing {
 
   moves = in_time_order(logged)
   place: Place = if moves.last() is some(last) { last.to } else { :unknown }
-  Housing { stays: find_stays(moves, today), flags: find_flags(moves), place }
+  flags = find_flags(moves)
+  Housing { stays: find_stays(moves, today, is_whole: flags.is_empty()), flags, place }
 }
 
 pub fn Housing.is_in_a_pen_on(self, day: Day) -> Bool {
@@ -109,6 +110,39 @@ spec fn may_be_ahead(move: Move, second: Second) -> Bool {
   if move.when.second is some(moment) { second < moment } else { second <= latest(move.when) }
 }
 
+// Rows may be listed out of turn, so only their places can settle the order of a day's moves. They
+// do if the history is unbroken, and the dog leaves no place twice that day.
+spec fn has_one_order(moves: [Move], day: Day) -> Bool {
+  is_unbroken(moves) and every i in 0..moves.size {
+    every j in 0..i {
+      if moves[i].when.day == day and moves[j].when.day == day {
+        not are_one_known_place(moves[i].from, moves[j].from)
+      }
+    }
+  }
+}
+
+// Whether the time of the move at `j` limits that of the move at `i`.
+spec fn limits(moves: [Move], j: Int, i: Int) -> Bool {
+  j == i
+    or (moves.get(i) is some(move)
+      and moves.get(j) is some(other)
+      and other.when.day == move.when.day
+      and has_one_order(moves, move.when.day))
+}
+
+spec fn may_be_made(moves: [Move], i: Int, second: Int) -> Bool {
+  every j, move in moves {
+    if j <= i and limits(moves, j, i) { earliest(move.when) <= second }
+  }
+}
+
+spec fn may_be_unmade(moves: [Move], i: Int, second: Second) -> Bool {
+  every j, move in moves {
+    if j >= i and limits(moves, j, i) { may_be_ahead(move, second) }
+  }
+}
+
 spec fn is_pen(place: Place, pen: Str) -> Bool { place is :pen(name) and name.key == pen }
 
 // Whether the move at `i` has the dog in this pen at this second, and whether that's in doubt.
@@ -120,12 +154,12 @@ spec fn puts_in(
   second: Second,
   is_doubtful: Bool,
 ) -> Bool {
-  if not 0 <= i < moves.size or second < earliest(moves[i].when) { return false }
+  if not 0 <= i < moves.size or not may_be_made(moves, i, second) { return false }
   move = moves[i]
   if i == moves.size - 1 { return is_pen(move.to, pen) and not is_doubtful }
 
   next = moves[i + 1]
-  is_between = may_be_ahead(next, second) or second == earliest(move.when)
+  is_between = may_be_unmade(moves, i + 1, second) or not may_be_made(moves, i, second - 1)
   if are_one_known_place(move.to, next.from) {
     return is_between and is_pen(move.to, pen) and not is_doubtful
   }
@@ -177,10 +211,23 @@ pub spec fn stays_put(stays: [Stay], place: Place, day: Day) -> Bool {
   }
 }
 
-fn find_stays(moves: [Move], today: Day) -> List<Stay> {
+spec fn are_by_day(moves: [Move]) -> Bool {
+  every i, move in moves {
+    every j in 0..i { moves[j].when.day <= move.when.day }
+  }
+}
+
+fn find_stays(moves: [Move], today: Day, is_whole: Bool) -> List<Stay> {
+  proved require are_by_day(moves), is_whole == is_unbroken(moves)
   claim match_moves(result, moves, today)
   claim every stay in result {
     if stay.is_doubtful { not is_unbroken(moves) }
+  }
+
+  claim every day: Day {
+    if moves.last() is some(last) and every move in moves { move.when.day <= day } {
+      stays_put(result, last.to, day)
+    }
   }
 
   first = moves.first() else return []
@@ -200,13 +247,19 @@ fn find_stays(moves: [Move], today: Day) -> List<Stay> {
           or any done in 0..i { puts_in(moves, done, today, pen, second, is_doubtful) })
     }
 
-    since = move.when.first_second_after()
+    invariant every day: Day {
+      if every each in moves { each.when.day <= day } {
+        every stay in stays { stay.is_doubtful or not lasts_beyond(stay, day) }
+      }
+    }
+
+    since = bounds_of(moves, i, is_whole).first_after
     next = moves.get(i + 1) else {
       add_stay(edit stays, move.to, since, from_now_on, is_doubtful: false)
       break
     }
 
-    until = next.when.last_second_before()
+    until = bounds_of(moves, i + 1, is_whole).last_before
     if move.to.is_same(next.from) {
       add_stay(edit stays, move.to, since, until, is_doubtful: false)
       continue
@@ -222,6 +275,53 @@ fn find_stays(moves: [Move], today: Day) -> List<Stay> {
   }
 
   stays
+}
+
+// The first second that may have come after a move, and the last that may have come before it.
+data Bounds { first_after: Second, last_before: Second }
+
+fn bounds_of(moves: [Move], i: Size, is_whole: Bool) -> Bounds {
+  proved require i < moves.size, are_by_day(moves), is_whole == is_unbroken(moves)
+  claim every second: Int {
+    may_be_made(moves, i, second) == (second >= result.first_after)
+  }
+
+  claim every second: Second {
+    may_be_unmade(moves, i, second) == (second <= result.last_before)
+  }
+
+  claim max(result.first_after, result.last_before) < (moves[i].when.day + 1) * 86_400
+
+  (start, end) = limiting_moves(moves, i, is_whole)
+  Bounds {
+    first_after: moves[start..i + 1].map(move => move.when.first_second_after()).max()
+      else panic("a move limits itself"),
+    last_before: moves[i..end].map(move => move.when.last_second_before()).min()
+      else panic("a move limits itself"),
+  }
+}
+
+fn limiting_moves(moves: [Move], i: Size, is_whole: Bool) -> (Int, Int) {
+  proved require i < moves.size, are_by_day(moves), is_whole == is_unbroken(moves)
+  claim 0 <= result.0 <= i < result.1 <= moves.size
+  claim every j in 0..moves.size { limits(moves, j, i) == (result.0 <= j < result.1) }
+
+  day = moves[i].when.day
+  start = moves.partition_point(move => move.when.day < day)
+  end = moves.partition_point(move => move.when.day <= day)
+  if is_whole and not leaves_a_place_twice(moves[start..end]) { (start, end) } else { (i, i + 1) }
+}
+
+fn leaves_a_place_twice(moves: [Move]) -> Bool {
+  claim result == any i in 0..moves.size {
+    any j in 0..i { are_one_known_place(moves[i].from, moves[j].from) }
+  }
+
+  for i, move in moves {
+    if moves[..i].any(earlier => move.from.is_same(earlier.from)) { return true }
+  }
+
+  false
 }
 
 fn is_clearly_before(earlier: When, later: When) -> Bool {
