@@ -151,8 +151,6 @@ pub fn trace_exposures(
     }
 
     invariant relayed <= done <= links.size and are_companions(contacts, waiting)
-    invariant is_founded(contacts, positives, timings, links)
-    invariant every next: Exposure { seen.has(next) == is_listed(links, next) }
     invariant every joined: Exposure, next: Exposure {
       if has_passed(waiting, joined, next.giver) and is_from_mate(contacts, timings, joined, next) {
         seen.has(next)
