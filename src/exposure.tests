@@ -70,6 +70,20 @@ test "the second round still reaches a new companion" {
   expect last_exposures(meetings) == [none, 15, 15, 20, none]
 }
 
+test "each newcomer's second round reaches the next newcomer" {
+  meetings: List<Meeting> = [
+    (0, 1, 10, 10),
+    (0, 2, 10, 10),
+    (1, 2, 15, 15),
+    (1, 3, 15, 15),
+    (2, 3, 20, 20),
+    (2, 4, 20, 20),
+    (3, 4, 25, 25),
+  ]
+  exposures = links_of(meetings).map(link => link.exposure)
+  expect exposures.any(step => (step.giver, step.dog, step.day) == (3, 4, 25))
+}
+
 test "a dog that was exposed first can be exposed again by one that was exposed separately" {
   expect last_exposures([(0, 1, 9, 9), (0, 2, 12, 12), (1, 2, 17, 17)])
     == [none, 17, 12, none, none]
