@@ -1,4 +1,5 @@
 // Compares the program with a slow model, and tries its promises on logs that are full of mistakes.
+import random
 import ./assessment { Assessment, Facts }
 import ./calendar { When }
 import ./changes
@@ -174,6 +175,25 @@ test "release dates match the model, whatever the order of the rows" (
   expect found.releases.map(release => release?.day)
     == List.filled_by(dog_count, dog => model_release(dog, steps, swabs, illness))
   expect found.housings.all(housing => housing.flags.is_empty())
+}
+
+// A chain through all five dogs needs groups that keep changing, which a drawn log seldom has.
+test "exposures match the model when the dogs meet in new groups every day" (seed: u64) {
+  var rng = random.new(seed), trips = List<Trip>()
+  for day in 1..=last_logged_day {
+    for dog in 0..dog_count {
+      is_in = day <= dog + 1 + rng.below(3) and day >= dog - rng.below(3)
+      trips.push(Trip { dog, day, hour: :midnight, to: if is_in { :yard } else { :outside } })
+    }
+  }
+
+  shelter = shelter_with(List.filled(dog_count, Spot.outside), trips)
+  swabs = [Swab { dog: 0, day: 1 }]
+  illness = Illness { before: 0, after: 0, onset: [1, each(1, 2)], quarantine: 0 }
+  exposures = Assessment(facts_with(shelter.moves, swabs, illness)).links.map(link => link.exposure)
+  expect Set.of(exposures.map(step => (Int(step.giver), Int(step.dog), step.day))) == Set.of(
+    model_steps(shelter.meetings(), swabs, illness).map(step => (step.giver, step.dog, step.day))
+  )
 }
 
 // A move from anywhere at all.
