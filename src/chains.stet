@@ -15,7 +15,7 @@ pub proof fn companion_is_exposed(
   require -timings.before_positive <= day - positive.day <= timings.after_positive
   claim any link in links { link.exposure.dog == dog and link.exposure.day == day }
 
-  prove is_listed(links, Exposure { dog, giver: positive.dog, day, is_second_round: false })
+  prove is_listed(links, Exposure { dog, giver: positive.dog, day })
 }
 
 // The harm: the rule against mutual exposure never shields a dog that had no part in the first
@@ -32,7 +32,7 @@ pub proof fn newcomer_is_exposed(
   day: Day,
 ) {
   require is_complete(contacts, positives, timings, links)
-  require is_listed(links, first), not first.is_second_round
+  require can_reach(contacts, links, first, mate)
   require mate != first.giver, newcomer != first.giver, newcomer != first.dog
   require not met(contacts, first.giver, newcomer, first.day)
   require met(contacts, first.dog, mate, mate_day), met(contacts, mate, newcomer, day)
@@ -40,16 +40,10 @@ pub proof fn newcomer_is_exposed(
   require timings.from_exposure <= day - mate_day <= timings.through_exposure
   claim any link in links { link.exposure.dog == newcomer and link.exposure.day == day }
 
-  is_second_round = met(contacts, first.giver, mate, first.day)
-  second = Exposure { dog: mate, giver: first.dog, day: mate_day, is_second_round }
-  prove is_listed(links, second)
-
-  was_there = met(contacts, first.dog, newcomer, mate_day)
-  prove if was_there {
-    is_listed(links, Exposure { ..second, dog: newcomer, is_second_round: false })
-  }
-
-  prove is_listed(links, Exposure { dog: newcomer, giver: mate, day, is_second_round: was_there })
+  second = Exposure { dog: mate, giver: first.dog, day: mate_day }
+  prove is_covered(contacts, links, second, round_before(contacts, first, mate))
+  prove can_reach(contacts, links, second, newcomer)
+  prove is_listed(links, Exposure { dog: newcomer, giver: mate, day })
 }
 
 // After `last`, the dogs in the group meet only each other, and a companion's companion is one too.
@@ -88,9 +82,10 @@ pub proof fn exposure_dies_out(
     }
   }
 
-  // A first round comes from a test or an exposure no later than `last`, and a second from a first.
+  // Only a link that comes from a test, or from an exposure no later than `last`, can cause
+  // another.
   prove every link in links {
-    if is_in(group, link.exposure.dog) and not link.exposure.is_second_round {
+    if is_in(group, link.exposure.dog) and (link.first_round?.day else last) <= last {
       link.exposure.day <= last + max(timings.after_positive, timings.through_exposure)
     }
   }
@@ -134,16 +129,21 @@ pub proof fn exposure_is_kept(
   claim links[at].exposure.dog < ids.size
     and links[at].exposure.giver < ids.size
     and is_listed(new_links, renumbered(links[at].exposure, ids))
+  claim every dog, id in ids {
+    spares(contacts, links[at].exposure, links[at].first_round, dog)
+      or can_reach(new_contacts, new_links, renumbered(links[at].exposure, ids), id)
+  }
 
   if links[at].cause is :exposed(earlier) {
     exposure_is_kept(
       contacts, positives, links, new_contacts, new_positives, new_links, timings, ids, earlier,
     )
-    if links[earlier].cause is :exposed(first) {
-      exposure_is_kept(
-        contacts, positives, links, new_contacts, new_positives, new_links, timings, ids, first,
-      )
-    }
+    (before, after) =
+      (renumbered(links[earlier].exposure, ids), renumbered(links[at].exposure, ids))
+    prove can_reach(new_contacts, new_links, before, after.dog)
+    prove is_covered(new_contacts, new_links, after, round_before(new_contacts, before, after.dog))
+  } else {
+    prove is_covered(new_contacts, new_links, renumbered(links[at].exposure, ids), none)
   }
 }
 

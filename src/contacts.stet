@@ -14,12 +14,6 @@ pub spec fn met(contacts: [List<Contact>], dog: Int, other: Int, day: Day) -> Bo
   }
 }
 
-pub spec fn are_mutual(contacts: [List<Contact>]) -> Bool {
-  every dog: Int, other: Int, day: Day {
-    met(contacts, dog, other, day) == met(contacts, other, dog, day)
-  }
-}
-
 // Some second of the day is in both stays.
 pub spec fn overlap_on(one: Stay, other: Stay, day: Day) -> Bool {
   max(max(one.seconds.first, other.seconds.first), day * 86_400)

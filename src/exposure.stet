@@ -4,21 +4,22 @@
 // - An exposure never goes straight back to the dog that it came from.
 // - Dogs that met the same infectious dog on the same day can pass that exposure to each other
 //   once. This second round doesn't start a third among them, but it still reaches anyone else.
-part chains, newcomers
+part chains
 
 import ./calendar { Day, Span }
-import ./contacts { Contact, DogId, are_mutual, met }
+import ./contacts { Contact, DogId, met }
 import ./disease { Timings }
 
 pub data Positive { dog: DogId, day: Day }
 
 // `dog` shared a pen with `giver` on a day when the giver counted as infectious.
-pub data Exposure { dog: DogId, giver: DogId, day: Day, is_second_round: Bool }
+pub data Exposure { dog: DogId, giver: DogId, day: Day }
 
 // Why the giver counted as infectious: its own test, or the exposure at this earlier position.
 pub type Cause = tested(Positive) | exposed(Size)
 
-pub data Link { exposure: Exposure, cause: Cause }
+// A link is a second round if it has a `first_round`, which is the giver's own exposure.
+pub data Link { exposure: Exposure, first_round: Exposure?, cause: Cause }
 
 spec fn follows_test(
   contacts: [List<Contact>],
@@ -29,44 +30,39 @@ spec fn follows_test(
   next.giver == positive.dog
     and met(contacts, next.giver, next.dog, next.day)
     and -timings.before_positive <= next.day - positive.day <= timings.after_positive
-    and not next.is_second_round
+}
+
+// An exposure is passed on in a second round to a dog that met the same giver on the same day.
+spec fn round_before(contacts: [List<Contact>], earlier: Exposure, dog: DogId) -> Exposure? {
+  if met(contacts, earlier.giver, dog, earlier.day) { earlier } else { none }
+}
+
+// It would be a third round for a dog that was there for both the first and the second.
+spec fn spares(
+  contacts: [List<Contact>],
+  exposure: Exposure,
+  first_round: Exposure?,
+  dog: DogId,
+) -> Bool {
+  first_round is some(first)
+    and (dog == first.giver or met(contacts, first.giver, dog, first.day))
+    and met(contacts, exposure.giver, dog, exposure.day)
 }
 
 spec fn follows(
   contacts: [List<Contact>],
   timings: Timings,
-  earlier: Exposure,
+  earlier: Link,
   next: Exposure,
 ) -> Bool {
-  next.giver == earlier.dog
+  next.giver == earlier.exposure.dog
     and met(contacts, next.giver, next.dog, next.day)
-    and timings.from_exposure <= next.day - earlier.day <= timings.through_exposure
-    and next.dog != earlier.giver
-    and next.is_second_round == met(contacts, earlier.giver, next.dog, earlier.day)
-    and not (earlier.is_second_round and next.is_second_round)
+    and timings.from_exposure <= next.day - earlier.exposure.day <= timings.through_exposure
+    and next.dog != earlier.exposure.giver
+    and not spares(contacts, earlier.exposure, earlier.first_round, next.dog)
 }
 
-// A dog that had no part in the first round gets the next, even if it was there when that was
-// passed on. `follows` alone would take this for a third round.
-spec fn reaches_newcomer(
-  contacts: [List<Contact>],
-  timings: Timings,
-  first: Exposure,
-  second: Exposure,
-  next: Exposure,
-) -> Bool {
-  not first.is_second_round
-    and follows(contacts, timings, first, second)
-    and next.giver == second.dog
-    and met(contacts, next.giver, next.dog, next.day)
-    and timings.from_exposure <= next.day - second.day <= timings.through_exposure
-    and next.dog != first.giver
-    and not met(contacts, first.giver, next.dog, first.day)
-    and met(contacts, second.giver, next.dog, second.day)
-    and next.is_second_round
-}
-
-// Each link follows from a positive test or from earlier links, so no chain rests on itself.
+// Each link follows from a positive test or from an earlier link, so no chain rests on itself.
 pub spec fn is_founded(
   contacts: [List<Contact>],
   positives: [Positive],
@@ -75,25 +71,41 @@ pub spec fn is_founded(
 ) -> Bool {
   every i, link in links {
     match link.cause {
-      :tested(positive) =>
-        positives.has(positive) and follows_test(contacts, timings, positive, link.exposure)
+      :tested(positive) => positives.has(positive)
+        and follows_test(contacts, timings, positive, link.exposure)
+        and link.first_round is none
       :exposed(earlier) => earlier < i
-        and (follows(contacts, timings, links[earlier].exposure, link.exposure)
-          or (links[earlier].cause is :exposed(first)
-            and first < earlier
-            and reaches_newcomer(
-              contacts,
-              timings,
-              links[first].exposure,
-              links[earlier].exposure,
-              link.exposure,
-            )))
+        and follows(contacts, timings, links[earlier], link.exposure)
+        and link.first_round == round_before(contacts, links[earlier].exposure, link.exposure.dog)
     }
   }
 }
 
 spec fn is_listed(links: [Link], exposure: Exposure) -> Bool {
   any link in links { link.exposure == exposure }
+}
+
+spec fn can_reach(
+  contacts: [List<Contact>],
+  links: [Link],
+  exposure: Exposure,
+  dog: DogId,
+) -> Bool {
+  any link in links {
+    link.exposure == exposure and not spares(contacts, exposure, link.first_round, dog)
+  }
+}
+
+// The exposure is listed, and can go on to every dog that it could with this first round.
+spec fn is_covered(
+  contacts: [List<Contact>],
+  links: [Link],
+  exposure: Exposure,
+  first_round: Exposure?,
+) -> Bool {
+  is_listed(links, exposure) and every dog: DogId {
+    spares(contacts, exposure, first_round, dog) or can_reach(contacts, links, exposure, dog)
+  }
 }
 
 // Whatever follows from a positive test or from a link is a link too.
@@ -105,99 +117,170 @@ pub spec fn is_complete(
 ) -> Bool {
   every next: Exposure {
     every positive in positives {
-      if follows_test(contacts, timings, positive, next) { is_listed(links, next) }
+      if follows_test(contacts, timings, positive, next) { is_covered(contacts, links, next, none) }
     }
       and every link in links {
-        if follows(contacts, timings, link.exposure, next) { is_listed(links, next) }
-      }
-      and every link in links {
-        every second: Exposure {
-          if reaches_newcomer(contacts, timings, link.exposure, second, next) {
-            is_listed(links, next)
-          }
+        if follows(contacts, timings, link, next) {
+          is_covered(contacts, links, next, round_before(contacts, link.exposure, next.dog))
         }
       }
   }
 }
 
-// Returns every exposure with a cause, going breadth first to keep the chains short. An exposure is
-// listed again if a newcomer's chain needs it with a particular cause.
+// Which of the dogs that were there for an exposure it can be passed on to.
+data Reach { is_everyone: Bool = false, newcomers: List<DogId> = [] }
+
+fn Reach.has(self, dog: DogId) -> Bool { @is_everyone or @newcomers.has(dog) }
+
+// Returns every exposure, with its shortest chain first. It's listed again for a longer chain only
+// if that lets it reach another dog, since in a shared yard it has hundreds.
 pub fn trace_exposures(
   contacts: [List<Contact>],
   positives: [Positive],
   timings: Timings,
 ) -> List<Link> {
-  proved require are_mutual(contacts)
   claim is_founded(contacts, positives, timings, result)
   claim is_complete(contacts, positives, timings, result)
 
-  var links = List<Link>(), seen = Set<Exposure>()
+  var links = List<Link>(), seen = Map<Exposure, Reach>()
   for at, positive in positives {
+    invariant is_founded(contacts, positives, timings, links)
     invariant every next: Exposure {
       every test in positives[..at] {
-        if follows_test(contacts, timings, test, next) { seen.has(next) }
+        if follows_test(contacts, timings, test, next) { is_covered(contacts, links, next, none) }
       }
     }
 
-    add_links(edit links, edit seen, caused_by_test(contacts, timings, positive), :tested(positive))
+    caused = Caused { exposures: caused_by_test(contacts, timings, positive) }
+    add_links(contacts, edit links, edit seen, caused, :tested(positive))
   }
 
-  var done = 0, relayed = 0, waiting = Waiting()
-  while relayed < links.size {
+  var done = 0
+  while done < links.size {
+    invariant is_founded(contacts, positives, timings, links)
+    invariant every next: Exposure {
+      every test in positives {
+        if follows_test(contacts, timings, test, next) { is_covered(contacts, links, next, none) }
+      }
+    }
+
     invariant every next: Exposure {
       every link in links[..done] {
-        if follows(contacts, timings, link.exposure, next) { seen.has(next) }
+        if follows(contacts, timings, link, next) {
+          is_covered(contacts, links, next, round_before(contacts, link.exposure, next.dog))
+        }
       }
     }
 
-    invariant relayed <= done <= links.size and are_companions(contacts, waiting)
-    invariant every joined: Exposure, next: Exposure {
-      if has_passed(waiting, joined, next.giver) and is_from_mate(contacts, timings, joined, next) {
-        seen.has(next)
-      }
-    }
-
-    invariant every second: Exposure, next: Exposure {
-      every link in links[..relayed] {
-        if reaches_newcomer(contacts, timings, link.exposure, second, next) { seen.has(next) }
-      }
-    }
-
-    // Relays come last, so that they only add what no other chain gives.
-    if done < links.size {
-      caused = passed_on(contacts, timings, links[done].exposure)
-      add_links(edit links, edit seen, caused, :exposed(done))
-      done += 1
-    } else {
-      relays = find_relays(contacts, timings, links[relayed].exposure, edit waiting)
-      add_relays(edit links, edit seen, relays, relayed)
-      relayed += 1
-    }
+    caused = passed_on(contacts, timings, links[done])
+    add_links(contacts, edit links, edit seen, caused, :exposed(done))
+    done += 1
   }
 
   links
 }
 
-// `seen` has the exposures that are in `links`.
+// What follows from a test, or from the exposure `earlier`. Newcomers are the dogs that weren't
+// there for that.
+data Caused { exposures: List<Exposure>, earlier: Exposure? = none, newcomers: List<DogId> = [] }
+
+fn Caused.first_round(self, dog: DogId) -> Exposure? {
+  if @newcomers.has(dog) { none } else { @earlier }
+}
+
+spec fn is_summary(contacts: [List<Contact>], links: [Link], seen: Map<Exposure, Reach>) -> Bool {
+  every exposure: Exposure {
+    if seen.has(exposure) { is_listed(links, exposure) }
+  }
+    and every exposure: Exposure, dog: DogId {
+      if seen.get(exposure) is some(reach) and reach.has(dog) {
+        can_reach(contacts, links, exposure, dog)
+      }
+    }
+}
+
 fn add_links(
+  contacts: [List<Contact>],
   edit links: List<Link>,
-  edit seen: Set<Exposure>,
-  exposures: [Exposure],
+  edit seen: Map<Exposure, Reach>,
+  caused: Caused,
   cause: Cause,
 ) {
-  proved require every next: Exposure { seen.has(next) == is_listed(links, next) }
-  claim every next: Exposure { seen.has(next) == is_listed(links, next) }
-  claim every next: Exposure {
-    seen.has(next) == ((old seen).has(next) or exposures.has(next))
+  proved require is_summary(contacts, links, seen), has_its_newcomers(contacts, caused)
+  claim is_summary(contacts, links, seen)
+  claim every next in caused.exposures {
+    is_covered(contacts, links, next, caused.first_round(next.dog))
+  }
+
+  claim every next: Exposure, first_round: Exposure? {
+    if is_covered(contacts, old links, next, first_round) {
+      is_covered(contacts, links, next, first_round)
+    }
   }
 
   claim links.size >= old links.size and every i in 0..old links.size { links[i] == (old links)[i] }
   claim every i in old links.size..links.size {
-    links[i].cause == cause and exposures.has(links[i].exposure)
+    links[i].cause == cause
+      and caused.exposures.has(links[i].exposure)
+      and links[i].first_round == caused.first_round(links[i].exposure.dog)
   }
 
-  for exposure in exposures {
-    if seen.add(exposure) { links.push(Link { exposure, cause }) }
+  for exposure in caused.exposures {
+    link = Link { exposure, first_round: caused.first_round(exposure.dog), cause }
+    add_link(contacts, edit links, edit seen, link, caused.newcomers)
+  }
+}
+
+fn add_link(
+  contacts: [List<Contact>],
+  edit links: List<Link>,
+  edit seen: Map<Exposure, Reach>,
+  link: Link,
+  newcomers: [DogId],
+) {
+  proved require is_summary(contacts, links, seen)
+  proved require are_newcomers(contacts, link.exposure, link.first_round, newcomers)
+  claim is_summary(contacts, links, seen)
+  claim is_covered(contacts, links, link.exposure, link.first_round)
+  claim every next: Exposure, first_round: Exposure? {
+    if is_covered(contacts, old links, next, first_round) {
+      is_covered(contacts, links, next, first_round)
+    }
+  }
+
+  claim links == old links or links == old links + [link]
+
+  is_first = link.first_round is none
+  if seen.get(link.exposure) is some(known) {
+    if known.is_everyone or (not is_first and newcomers.all(dog => known.has(dog))) { return }
+  }
+
+  edit reach = seen.get_or_insert(link.exposure, Reach {})
+  if is_first {
+    reach = Reach { is_everyone: true }
+  } else {
+    reach.newcomers.append(newcomers.filter(dog => not reach.has(dog)))
+  }
+
+  links.push(link)
+}
+
+spec fn are_newcomers(
+  contacts: [List<Contact>],
+  exposure: Exposure,
+  first_round: Exposure?,
+  newcomers: [DogId],
+) -> Bool {
+  every dog: DogId {
+    if first_round is not none and met(contacts, exposure.giver, dog, exposure.day) {
+      newcomers.has(dog) == not spares(contacts, exposure, first_round, dog)
+    }
+  }
+}
+
+spec fn has_its_newcomers(contacts: [List<Contact>], caused: Caused) -> Bool {
+  every next in caused.exposures {
+    are_newcomers(contacts, next, caused.earlier, caused.newcomers)
   }
 }
 
@@ -213,75 +296,86 @@ fn caused_by_test(
   infectious = timings.infectious_around(positive.day)
   var caused = List<Exposure>()
   for contact in contacts[positive.dog] {
-    add_days(edit caused, positive.dog, contact.companion, contact.days.overlap(infectious), false)
+    add_days(edit caused, positive.dog, contact.companion, contact.days.overlap(infectious))
   }
 
   caused
 }
 
-fn passed_on(contacts: [List<Contact>], timings: Timings, earlier: Exposure) -> List<Exposure> {
+fn passed_on(contacts: [List<Contact>], timings: Timings, link: Link) -> Caused {
   claim every next: Exposure {
-    result.has(next) == follows(contacts, timings, earlier, next)
+    result.exposures.has(next) == follows(contacts, timings, link, next)
   }
 
+  claim every next in result.exposures {
+    result.first_round(next.dog) == round_before(contacts, link.exposure, next.dog)
+  }
+
+  claim has_its_newcomers(contacts, result)
+
+  earlier = link.exposure
   infectious = timings.infectious_after(earlier.day)
-  exposed_together = companions_on(contacts[earlier.giver], earlier.day)
-  var caused = List<Exposure>()
+  present = dogs_at(contacts, earlier)
+  in_first_round = link.first_round.map(first => dogs_at(contacts, first)) else []
+  var exposures = List<Exposure>(), newcomers = List<DogId>()
   for at, contact in contacts[earlier.dog] {
+    invariant every next in exposures { follows(contacts, timings, link, next) }
+    invariant every each in newcomers { not present.has(each) }
     invariant every next: Exposure {
       every done in contacts[earlier.dog][..at] {
         if done.companion == next.dog
             and done.days.has(next.day)
-            and follows(contacts, timings, earlier, next) {
-          caused.has(next)
+            and follows(contacts, timings, link, next) {
+          exposures.has(next) and (present.has(next.dog) or newcomers.has(next.dog))
         }
       }
     }
 
-    days = contact.days.overlap(infectious)
-    if days.is_empty() or contact.companion == earlier.giver { continue }
+    (dog, days) = (contact.companion, contact.days.overlap(infectious))
+    if days.is_empty() or dog == earlier.giver { continue }
 
-    is_second_round = exposed_together.has(contact.companion)
-    if is_second_round and earlier.is_second_round { continue }
-    add_days(edit caused, earlier.dog, contact.companion, days, is_second_round)
+    if not present.has(dog) {
+      newcomers.push_unique(dog)
+    } else if in_first_round.has(dog) {
+      continue
+    }
+
+    add_days(edit exposures, earlier.dog, dog, days)
   }
 
-  caused
+  prove every next in exposures {
+    every dog: DogId {
+      if met(contacts, next.giver, dog, next.day) and not present.has(dog) {
+        follows(contacts, timings, link, Exposure { ..next, dog }) and newcomers.has(dog)
+      }
+    }
+  }
+
+  Caused { exposures, earlier, newcomers }
 }
 
-fn companions_on(contacts: [Contact], day: Day) -> List<DogId> {
+// The giver of an exposure, and its companions of that day.
+fn dogs_at(contacts: [List<Contact>], exposure: Exposure) -> List<DogId> {
   claim every dog: DogId {
-    result.has(dog)
-      == any contact in contacts { contact.companion == dog and contact.days.has(day) }
+    result.has(dog) == (dog == exposure.giver or met(contacts, exposure.giver, dog, exposure.day))
   }
 
-  var companions = List<DogId>()
-  for contact in contacts {
-    if contact.days.has(day) { companions.push(contact.companion) }
+  var dogs: List<DogId> = [exposure.giver]
+  for contact in contacts[exposure.giver] {
+    if contact.days.has(exposure.day) { dogs.push(contact.companion) }
   }
 
-  companions
+  dogs
 }
 
-fn add_days(
-  edit caused: List<Exposure>,
-  giver: DogId,
-  dog: DogId,
-  days: Span,
-  is_second_round: Bool,
-) {
+fn add_days(edit caused: List<Exposure>, giver: DogId, dog: DogId, days: Span) {
   claim every next: Exposure {
     caused.has(next)
       == ((old caused).has(next)
-        or (next.giver == giver
-          and next.dog == dog
-          and days.has(next.day)
-          and next.is_second_round == is_second_round))
+        or (next.giver == giver and next.dog == dog and days.has(next.day)))
   }
 
-  for day in days.first..days.last + 1 {
-    caused.push(Exposure { dog, giver, day, is_second_round })
-  }
+  for day in days.first..days.last + 1 { caused.push(Exposure { dog, giver, day }) }
 }
 
 // Returns the positive test behind the exposure at this position, and the chain from one to the
