@@ -14,8 +14,6 @@ pub proof fn companion_is_exposed(
   require met(contacts, positive.dog, dog, day)
   require -timings.before_positive <= day - positive.day <= timings.after_positive
   claim any link in links { link.exposure.dog == dog and link.exposure.day == day }
-
-  prove is_listed(links, Exposure { dog, giver: positive.dog, day })
 }
 
 // The harm: the rule against mutual exposure never shields a dog that had no part in the first
@@ -39,11 +37,6 @@ pub proof fn newcomer_is_exposed(
   require timings.from_exposure <= mate_day - first.day <= timings.through_exposure
   require timings.from_exposure <= day - mate_day <= timings.through_exposure
   claim any link in links { link.exposure.dog == newcomer and link.exposure.day == day }
-
-  second = Exposure { dog: mate, giver: first.dog, day: mate_day }
-  prove is_covered(contacts, links, second, round_before(contacts, first, mate))
-  prove can_reach(contacts, links, second, newcomer)
-  prove is_listed(links, Exposure { dog: newcomer, giver: mate, day })
 }
 
 // After `last`, the dogs in the group meet only each other, and a companion's companion is one too.
@@ -140,10 +133,7 @@ pub proof fn exposure_is_kept(
     )
     (before, after) =
       (renumbered(links[earlier].exposure, ids), renumbered(links[at].exposure, ids))
-    prove can_reach(new_contacts, new_links, before, after.dog)
     prove is_covered(new_contacts, new_links, after, round_before(new_contacts, before, after.dog))
-  } else {
-    prove is_covered(new_contacts, new_links, renumbered(links[at].exposure, ids), none)
   }
 }
 

@@ -144,7 +144,6 @@ pub fn trace_exposures(
 
   var links = List<Link>(), seen = Map<Exposure, Reach>()
   for at, positive in positives {
-    invariant is_founded(contacts, positives, timings, links)
     invariant every next: Exposure {
       every test in positives[..at] {
         if follows_test(contacts, timings, test, next) { is_covered(contacts, links, next, none) }
@@ -158,11 +157,6 @@ pub fn trace_exposures(
   var done = 0
   while done < links.size {
     invariant is_founded(contacts, positives, timings, links)
-    invariant every next: Exposure {
-      every test in positives {
-        if follows_test(contacts, timings, test, next) { is_covered(contacts, links, next, none) }
-      }
-    }
 
     invariant every next: Exposure {
       every link in links[..done] {
@@ -341,14 +335,6 @@ fn passed_on(contacts: [List<Contact>], timings: Timings, link: Link) -> Caused 
     }
 
     add_days(edit exposures, earlier.dog, dog, days)
-  }
-
-  prove every next in exposures {
-    every dog: DogId {
-      if met(contacts, next.giver, dog, next.day) and not present.has(dog) {
-        follows(contacts, timings, link, Exposure { ..next, dog }) and newcomers.has(dog)
-      }
-    }
   }
 
   Caused { exposures, earlier, newcomers }
