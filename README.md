@@ -19,7 +19,7 @@ It exits with 0 after a report, 1 for a mistake in a file, 2 for a wrong command
 ## The files
 All three are CSV in UTF-8, with a header. Other columns are ignored. Capitals, repeated spaces and invisible characters in names don't matter, but two dogs need different names.
 
-**Moves** has `date,dog,from,to`. A date is `2027-01-06` or `2027-01-06 14:30`. Write `outside` for an intake, an adoption or a foster stay, and `unknown` (or `?`, or nothing) if you don't know. Any other word is a pen. Rows may be in any order, except that a dog's moves on one day go in the order they happened unless they have times.
+**Moves** has `date,dog,from,to`. A date is `2027-01-06` or `2027-01-06 14:30`. Write `outside` for an intake, an adoption or a foster stay, and `unknown` (or `?`, or nothing) if you don't know. Any other word is a pen, so spell each pen the same way every time. Rows may be in any order, except that a dog's moves on one day go in the order they happened unless they have times.
 
 **Tests** has `date,dog,result`. The date is when the sample was taken, and the result is `positive` or `negative`.
 
@@ -37,7 +37,7 @@ All three are CSV in UTF-8, with a header. Other columns are ignored. Capitals, 
 - **Exposure.** A dog is exposed on each day that it's in a pen at the same time as a dog that counts as infectious that day, by a test or by an exposure of its own. A move with no time puts the dog in both pens for the whole day, as far as its timed moves allow. If the dog is on HOLD, or left the same place twice that day, its rows may be out of turn, so a stay is only shortened by the times of its own two moves.
 - **Release.** A dog may leave the day after its quarantine has run and it no longer counts as infectious. A negative test shortens nothing.
 - **Days to come.** Dogs are taken to stay where they are. Contacts that haven't happened yet count, and are marked `[expected]`. The report says what separating the dogs would gain.
-- **Mutual exposure.** An exposure never goes straight back to the dog that it came from. Dogs that met the same infectious dog on the same day can pass that exposure to each other once. That second round doesn't start a third among them, but it still reaches any other companion. So once a pen's dogs stop moving and testing positive, their quarantine ends. The exception is a log that leaves several dogs in two pens at once, which can keep exposure going until it's corrected (see NOTES.md).
+- **Mutual exposure.** An exposure never goes straight back to the dog that it came from. Dogs that met the same infectious dog on the same day can pass that exposure to each other once. That second round doesn't start a third among them, but it still reaches any other companion. So once a pen's dogs stop moving and testing positive, their quarantine ends. But dogs that keep parting and meeting again, as for weekly outings or a playgroup, can keep exposure going until that stops. So can a log that leaves several dogs in two pens at once, until it's corrected (see NOTES.md).
 - **Gaps and contradictions.** A dog is put on HOLD until the log is corrected if it has no moves, didn't arrive from `outside`, leaves a place that it wasn't in, or spends time in an unknown place. Meanwhile it counts as being in every pen that the conflicting rows name, and those contacts are marked `[housing in doubt]`.
 
 ## What's proved, and what's only tested
@@ -47,20 +47,20 @@ The proofs start from the rows of the three files, once those have been read. Th
 - **The files.** Each dog in them is listed once, with just its own moves. Every positive row counts, for its own dog and day, and no other row does. Putting a dog's moves in order loses none, and puts none before one that surely came earlier.
 - **Flags (5).** A dog is flagged just when its ordered moves don't make an unbroken history. A flagged dog's status is always HOLD.
 - **Contacts (1, 2).** A dog counts as being in a pen at just the times that its ordered moves say, doubtful stays included. Two dogs are in contact on just the days when their stays in one pen overlap.
-- **Exposure (1, 2).** Every exposure follows the rules above, by a chain that starts at a positive test, and no exposure that follows from them is left out.
+- **Exposure (1, 2).** Every exposure follows the rules above, by a chain that starts at a positive test, and no exposure that follows from them is left out. A second round reaches a dog that had no part in the first, whenever it joined the others.
 - **Release (3).** No release date comes before the dog's quarantine has run, or while it counts as infectious. None is later than one of the dog's own tests or exposures asks. The same holds of the date that it would have if it were housed alone, given its tests and its exposures so far.
 - **Status (3, 5).** A dog with no flag is "cleared" just when its date has come, "not exposed" just when it has no positive test or exposure, and "positive" just while a positive test makes it infectious.
-- **Quarantine ends (4).** Say that after some day, no dog that's in a pen moves, tests positive or has a stay in doubt. Then whatever happens in other pens, and however late the report, its dogs may leave by the date that one last exposure would give. That exposure is counted from the day: the longer of `infectious_after_positive` and `infectious_through_exposure`, and then `infectious_through_exposure` once more. This doesn't hold while stays are in doubt.
+- **Quarantine ends (4).** Say that after some day, none of the dogs in one pen moves, tests positive or has a stay in doubt. Then whatever happens in other pens, and however late the report, its dogs may leave by the date that one last exposure would give. That exposure is counted from the day: the longer of `infectious_after_positive` and `infectious_through_exposure`, and then `infectious_through_exposure` once more. This doesn't hold while its dogs keep moving, or their stays are in doubt.
 - **New results (6).** Adding results, for any dogs and days, brings no date forward and lifts no hold.
 - **Changes (6).** The list of changes has just the dogs whose date or hold has moved, each with the old one, the new one and at least one reason. The history file is only saved after the whole report has been written out.
 
 **Only tested**
-- Reading the files, matching names whatever their capitals, and ordering a day's moves that have no times or the same time.
+- Reading the files, matching names whatever their capitals and spaces, and ordering a day's moves that have no times or the same time.
 - What's printed. The table, warnings, contacts, chains, advice and changes are read back from the report's text and compared with a slow model. That uses generated logs of five dogs, with mistakes and several moves a day. The rest of the wording is checked by examples.
 - That the reason given for a change is the right one, and that a contact names the right pen and is marked if it's in doubt.
 - That leaving out a move's time, or a move that the dog's next one gives away, hides no contact. A visit that took no time at all can be hidden that way.
 - That the command compares with the right report, and that the history survives a crash.
-- Size: a year of 5,000 dogs and 32,000 moves, which takes a few seconds.
+- Size: a year of 5,000 dogs and 32,000 moves, which takes a few seconds. A yard that 40 dogs share every day for a year is slower, at about 15 seconds when timed by hand.
 
 **Checked as it runs**
 - Any index or sum that the compiler couldn't show to be safe, and that each step of a printed chain has a contact behind it. If one of those fails, the tool stops with 101 and leaves the history as it was.

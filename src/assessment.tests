@@ -1,3 +1,4 @@
+import ./calendar { When }
 import ./samples { facts_of, january }
 
 const pen_mates: List<Str> = ["01,Rex,outside,A", "01,Bo,outside,A", "01,Ann,outside,B"]
@@ -91,7 +92,27 @@ test "a dog that joins a pen gets its second round, however early it joins" {
   expect standings(facts_of(moves, ["10,Rex,positive"], on: 23)).contains("Cy quarantine 28")
 }
 
-// This is the first open question in NOTES.md.
+// These two are the first open question in NOTES.md.
+test "pen mates that take turns to go out keep exposure going until the outings stop" {
+  var facts = facts_of(
+    ["01,Ann,outside,A", "01,Bo,outside,A", "01,Cy,outside,A"],
+    ["02,Ann,positive"],
+    on: 400,
+  )
+  outings =
+    facts_of(["02,Bo,A,outside", "04,Bo,outside,A", "05,Cy,A,outside", "07,Cy,outside,A"], []).moves
+  weeks = each(8, 52)
+  for week in 0..weeks {
+    facts.moves += outings.map(move => Move {
+      ..move,
+      when: When { day: move.when.day + 7 * week },
+    })
+  }
+
+  last = Assessment(facts).releases.filter_map(release => release?.day).max()
+  expect last == january(7 * weeks + 17)
+}
+
 test "two dogs that count as being in the same two pens keep exposure going until that's corrected" {
   moves: List<Str> = ["01,Ann,outside,A", "01,Bo,outside,B", "01,Cy,outside,B", "01,Di,outside,B"]
   slips: List<Str> = ["01,Cy,outside,A", "01,Di,outside,A"]
@@ -122,4 +143,12 @@ test "an extra contact can make a round the second, and so bring a companion's d
     == "Ann quarantine 27, Bo quarantine 27, Cy quarantine 27, Rex cleared 13"
   expect standings(facts_of(ann_visits + ["09 08:00,Cy,B,A", "09 09:00,Cy,A,B"], results))
     == "Ann quarantine 22, Bo quarantine 22, Cy quarantine 22, Rex cleared 13"
+}
+
+// This is the third. A third round would have left the pen infectious through the 25th.
+test "a dog that joins a pen after its second round is over isn't exposed" {
+  (day, expected) = each((20, "Di quarantine 28"), (21, "Di not exposed"))
+  moves = ["Rex", "Ann", "Bo", "Cy"].map(dog => "01,{dog},outside,A")
+    + ["10,Rex,A,B", "{day},Di,outside,A"]
+  expect standings(facts_of(moves, ["10,Rex,positive"], on: 23)).contains(expected)
 }
