@@ -2,13 +2,7 @@
 
 ## Open questions about the spec
 - **Should quarantine end even while the same dogs keep parting and meeting again?** Today it may not, since each reunion starts a new first round. If two of three pen mates take turns to go out for two days a week, or two pens share a weekly playgroup, one positive test keeps their dates moving for as long as that goes on, with no warning. The same can happen while the log has two dogs in two pens at once, though those are on HOLD. The alternative is a limit, such as on a chain's steps or on the days since its test. That could miss an exposure (rule 2) and needs a vet's number, so the longer quarantine is kept.
-- **May an extra contact bring a date forward?** Today it can, through the rule against mutual exposure. If Bo exposes Ann and Cy, Ann can pass that to Cy. But if Ann and Cy had both met the dog that exposed Bo, on the same day, Bo's exposing her is already the second round among them, so she doesn't, and Cy leaves sooner. A contact that's in doubt can do this too, to a dog that isn't on HOLD. A new positive result never does. The alternative is to count rounds only by contacts that are sure, and then a single doubt could keep exposure going.
-- **Are two rounds in a pen enough?** If Rex exposes three pen mates, the illness could go through them one after another, which takes three rounds. Only two are counted, so a dog that joins after the second is "not exposed". The alternative is a round for each dog, which keeps a large pen in for months.
-- **Should a flagged dog's companions be held too?** Today they aren't. A dog that was in an unknown place during an outbreak isn't taken to be exposed, so its next pen mate is "not exposed", with no warning. And a dog that arrives twice, as two dogs with one name would, is taken to leave its first pen at the second arrival. The alternative is to assume the worst of every gap, and then one missing row could quarantine much of the shelter.
 - **Should the manager supply a list of pens?** Today any word is a pen. If a dog's latest move says `Pen1` for `Pen 1`, it's alone in a pen of its own and "not exposed", and nothing is flagged until its next move. A list would catch that, but is one more file to keep.
-- **What if quarantine is shorter than the time that an exposed dog may be infectious?** Followed to the letter, those timings would release a dog that still counts as infectious. The dog is kept for the longer of the two, and the report says so.
-- **Is the last day of quarantine the release date?** No. The day of exposure is day 0, so 14 days of quarantine after 1 January cover all of 15 January, and the dog may leave on the 16th.
-- **When may a dog that tested positive leave?** The spec only times quarantine from an exposure. It may leave the day after it stops counting as infectious, or later if an exposure of its own says so.
 
 ## Rules that must always hold
 1. A dog is only called exposed if it shared a pen with a dog that counted as infectious then, and every exposure leads back to a positive test.
@@ -19,6 +13,12 @@
 6. A new positive result, even a backdated one, never brings a release date forward, and every date that moves is shown with its reason.
 
 ## Other rules
+- An extra contact may bring a date forward, through the rule against mutual exposure. If Bo exposes Ann and Cy, Ann can pass that to Cy. But if Ann and Cy had both met the dog that exposed Bo, on the same day, Bo's exposing her is already the second round among them, so she doesn't, and Cy leaves sooner. A contact that's in doubt can do this too, to a dog that isn't on HOLD.
+- A pen has two rounds, however many dogs are in it.
+- A flagged dog's companions aren't held. A dog that was in an unknown place isn't taken to be exposed there, and one that arrives twice is taken to leave its first pen at the second arrival.
+- If quarantine is shorter than the time that an exposed dog may be infectious, the dog is kept for the longer of the two, and the report says so.
+- Release is the day after the last day of quarantine. The day of exposure is day 0, so 14 days of quarantine after 1 January cover all of 15 January, and the dog may leave on the 16th.
+- A dog that tested positive may leave the day after it stops counting as infectious, or later if an exposure of its own says so.
 - A row that can't be understood, or that's dated after the report, stops the run with its file and line. No row is skipped, unless it's blank. A quoted note may have several lines, but one that looks like another dated row stops the run too, since it's probably a stray quote.
 - Infectious days are whole calendar days. With `infectious_from_exposure` at 0, a dog counts as infectious for all of the day of its exposure, even the hours before it, so it can expose a dog that it had already left.
 - Times are the shelter's own clock, with no zones. A dog that enters a pen at the very time that another leaves hasn't met it.

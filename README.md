@@ -40,6 +40,11 @@ All three are CSV in UTF-8, with a header. Other columns are ignored. Capitals, 
 - **Mutual exposure.** An exposure never goes straight back to the dog that it came from. Dogs that met the same infectious dog on the same day can pass that exposure to each other once. That second round doesn't start a third among them, but it still reaches any other companion. So once a pen's dogs stop moving and testing positive, their quarantine ends. But dogs that keep parting and meeting again, as for weekly outings or a playgroup, can keep exposure going until that stops. So can a log that leaves several dogs in two pens at once, until it's corrected (see NOTES.md).
 - **Gaps and contradictions.** A dog is put on HOLD until the log is corrected if it has no moves, didn't arrive from `outside`, leaves a place that it wasn't in, or spends time in an unknown place. Meanwhile it counts as being in every pen that the conflicting rows name, and those contacts are marked `[housing in doubt]`.
 
+## Limits
+- **An extra contact may bring a date forward.** It can turn a first round into a second, which then goes no further among those dogs (NOTES.md has an example). A new positive result never brings a date forward.
+- **A pen has two rounds.** An illness could take more, by going through the pen's dogs one after another. A dog that joins after the second round is "not exposed".
+- **A flagged dog's companions aren't held.** A dog may have been exposed while it was in an unknown place, but its next pen mate is still "not exposed", with no warning.
+
 ## What's proved, and what's only tested
 The proofs start from the rows of the three files, once those have been read. They end at the dates, statuses and changes, before those are put into words. They cover every run that finishes, and don't show that a run does. The numbers are those of the rules in NOTES.md.
 

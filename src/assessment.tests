@@ -124,7 +124,6 @@ test "two dogs that count as being in the same two pens keep exposure going unti
   expect corrected.releases.all(release => (release?.day else 0) < january(31))
 }
 
-// This is the second.
 test "an extra contact can make a round the second, and so bring a companion's date forward" {
   moves: List<Str> = [
     "01,Rex,outside,A",
@@ -145,7 +144,7 @@ test "an extra contact can make a round the second, and so bring a companion's d
     == "Ann quarantine 22, Bo quarantine 22, Cy quarantine 22, Rex cleared 13"
 }
 
-// This is the third. A third round would have left the pen infectious through the 25th.
+// A third round would have left the pen infectious through the 25th.
 test "a dog that joins a pen after its second round is over isn't exposed" {
   (day, expected) = each((20, "Di quarantine 28"), (21, "Di not exposed"))
   moves = ["Rex", "Ann", "Bo", "Cy"].map(dog => "01,{dog},outside,A")
