@@ -5,7 +5,11 @@ import ./sheet { Mistake }
 // Exposure is traced a day at a time, so a slip of the keyboard mustn't ask for centuries of it.
 const max_days = 365
 
+// Unless the file gives a limit, a test is traced for this many times `through_exposure`.
+const default_trace_factor = 8
+
 pub type Days = Int where 0 <= it <= max_days
+pub type TracedDays = Int where 0 <= it <= default_trace_factor * max_days
 
 pub data Timings {
   before_positive: Days,
@@ -13,6 +17,7 @@ pub data Timings {
   from_exposure: Days,
   through_exposure: Days,
   quarantine: Days,
+  trace_after_infectious: TracedDays,
 } where from_exposure <= through_exposure
 
 pub fn Timings.infectious_around(self, positive: Day) -> Span {
@@ -30,6 +35,7 @@ type Timing =
   | infectious_from_exposure
   | infectious_through_exposure
   | quarantine
+  | trace_after_infectious
 
 pub fn read_timings(text: Str) -> Timings {
   var given = Map<Timing, Days>()
@@ -56,6 +62,8 @@ pub fn read_timings(text: Str) -> Timings {
     from_exposure,
     through_exposure,
     quarantine: required(given, :quarantine),
+    trace_after_infectious: given.get(:trace_after_infectious)
+      else (default_trace_factor * through_exposure),
   }
 }
 

@@ -32,3 +32,19 @@ test "no timing may be missing, repeated, unknown or back to front" {
   expect refusal(sample.replace(",3", ",5"))?.message
     == "infectious_from_exposure is later than infectious_through_exposure"
 }
+
+test "the limit on tracing is read and refused like the other timings" {
+  row = "\ntrace_after_infectious"
+  days = each(0, 3, 365)
+  expect read_timings("{sample}{row},{days}").trace_after_infectious == days
+
+  wrong = each("", "-1", "366", "1.5")
+  expect refusal("{sample}{row},{wrong}")
+    == Mistake { line: 7, message: "\"{wrong}\" isn't a whole number of days from 0 to 365" }
+  expect refusal("{sample}{row},1{row},1")?.message == "trace_after_infectious is given twice"
+}
+
+test "without its row, the limit is eight times infectious_through_exposure, even over a year" {
+  expect read_timings(sample).trace_after_infectious == 32
+  expect read_timings(sample.replace(",4", ",365")).trace_after_infectious == 2920
+}

@@ -4,6 +4,7 @@ const timings = Timings {
   from_exposure: 3,
   through_exposure: 5,
   quarantine: 7,
+  trace_after_infectious: 40,
 }
 
 const for_good = Int.max_value()

@@ -14,15 +14,24 @@ pub const horizon = 30  // Nothing can happen this late, with timings of at most
 pub type Dog = Int where 0 <= it < dog_count
 pub type LoggedDay = Int where 0 <= it <= last_logged_day
 pub type FewDays = Int where 0 <= it <= 4
+pub type TracedDays = Int where 0 <= it <= 6
 pub type Spot = pen_a | pen_b | outside | yard
 pub type Hour = midnight | noon | not_given
 
-pub data Illness { before: FewDays, after: FewDays, onset: [FewDays; 2], quarantine: FewDays }
+pub data Illness {
+  before: FewDays,
+  after: FewDays,
+  onset: [FewDays; 2],
+  quarantine: FewDays,
+  trace: TracedDays? = none,
+}
+
 pub data Swab { dog: Dog, day: LoggedDay }
 pub data Trip { dog: Dog, day: LoggedDay, hour: Hour, to: Spot }
 
 pub fn Illness.from(self) -> FewDays { min(@onset[0], @onset[1]) }
 pub fn Illness.through(self) -> FewDays { max(@onset[0], @onset[1]) }
+pub fn Illness.traced_days(self) -> Int { @trace else (8 * @through()) }
 
 fn place_of(spot: Spot?) -> Place {
   known = spot else return :unknown
@@ -54,6 +63,7 @@ fn facts_with(moves: [Move], swabs: [Swab], illness: Illness) -> Facts {
       from_exposure: illness.from(),
       through_exposure: illness.through(),
       quarantine: illness.quarantine,
+      trace_after_infectious: illness.traced_days(),
     },
     today: last_logged_day,
   }

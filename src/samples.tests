@@ -10,6 +10,7 @@ pub const timings = Timings {
   from_exposure: 3,
   through_exposure: 5,
   quarantine: 7,
+  trace_after_infectious: 40,
 }
 
 pub fn january(day: Int) -> Day {
