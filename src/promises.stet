@@ -27,6 +27,24 @@ pub proof fn every_positive_row_counts(
   }
 }
 
+// Whatever the log says, no date is later than an exposure on the last traced day of the latest
+// positive test would give.
+pub proof fn quarantine_always_ends(facts: Facts, found: Assessment, latest: Day, dog: DogId) {
+  require found == Assessment(facts), dog < found.names.size
+  require every row in facts.results {
+    if row.is_positive { row.day <= latest }
+  }
+
+  claim if found.releases[dog] is some(due) {
+    due.day
+      <= latest
+        + facts.timings.after_positive
+        + facts.timings.trace_after_infectious
+        + max(facts.timings.quarantine, facts.timings.through_exposure)
+        + 1
+  }
+}
+
 spec fn is_in_pen_after(housing: Housing, pen: Str, day: Day) -> Bool {
   any stay in housing.stays { stay.pen.key == pen and lasts_beyond(stay, day) }
 }

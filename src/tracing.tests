@@ -1,9 +1,11 @@
 // How far a positive test is traced, from the manager's files to the report.
 import time
 import ./assessment { Assessment }
-import ./calendar { day_text }
+import ./calendar { When, day_text }
+import ./cases { draw_case }
 import ./inputs { Inputs }
 import ./printed { section }
+import ./records { Move }
 import ./report
 import ./samples { january }
 
@@ -62,4 +64,26 @@ test "weekly visits don't keep dogs in forever after one positive test" {
     "Cy   Pen 3      cleared  2027-02-22     2027-03-09",
     "Rex  Isolation  cleared  -              2027-01-14",
   ]
+}
+
+test "no routine keeps a dog in beyond the limit, however often it's repeated" (seed: u64) {
+  case = draw_case(seed, percent_wrong: each(0, 15))
+  var facts = case.inputs().facts()
+  routine = copy facts.moves
+  for round in 1..8 {
+    facts.moves += routine.map(move => Move {
+      ..move,
+      when: When { day: move.when.day + 10 * round },
+    })
+
+    facts.today += 10
+  }
+
+  illness = case.illness
+  wait = max(illness.quarantine, illness.through())
+  for day in Assessment(facts).releases.filter_map(release => release?.day) {
+    expect case.swabs.any(
+      swab => day <= swab.day + illness.after + illness.traced_days() + wait + 1
+    )
+  }
 }
