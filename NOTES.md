@@ -1,14 +1,13 @@
 # Notes
 
 ## Open questions about the spec
-- **Should quarantine end even while the same dogs keep parting and meeting again?** Today it may not, since each reunion starts a new first round. If two of three pen mates take turns to go out for two days a week, or two pens share a weekly playgroup, one positive test keeps their dates moving for as long as that goes on, with no warning. The same can happen while the log has two dogs in two pens at once, though those are on HOLD. The alternative is a limit, such as on a chain's steps or on the days since its test. That could miss an exposure (rule 2) and needs a vet's number, so the longer quarantine is kept.
 - **Should the manager supply a list of pens?** Today any word is a pen. If a dog's latest move says `Pen1` for `Pen 1`, it's alone in a pen of its own and "not exposed", and nothing is flagged until its next move. A list would catch that, but is one more file to keep.
 
 ## Rules that must always hold
 1. A dog is only called exposed if it shared a pen with a dog that counted as infectious then, and every exposure leads back to a positive test.
-2. No exposed dog is missed, however long the chain of companions. Only the rules against mutual exposure cut a chain, and a second round always reaches a dog that had no part in the first.
+2. No exposed dog is missed, however long the chain of companions. Only the rules against mutual exposure and its own test's limit cut a chain. Within that limit, a second round always reaches a dog that had no part in the first.
 3. No dog is released before its quarantine has run from its last exposure, or while it counts as infectious.
-4. Dogs that stay together don't keep each other in quarantine forever. The first open question has the cases that break this.
+4. Dogs don't keep each other in quarantine forever. Whatever the log says, no date is later than an exposure on the last traced day of the latest positive test would give.
 5. A dog with a gap or a contradiction in its housing history is flagged, and is never cleared.
 6. A new positive result, even a backdated one, never brings a release date forward, and every date that moves is shown with its reason.
 

@@ -23,7 +23,7 @@ All three are CSV in UTF-8, with a header. Other columns are ignored. Capitals, 
 
 **Tests** has `date,dog,result`. The date is when the sample was taken, and the result is `positive` or `negative`.
 
-**Disease** has `timing,days`, with these five rows. Each is a whole number of days from 0 to 365. The example's numbers are made up, so get yours from a vet.
+**Disease** has `timing,days`, with these six rows, of which the last may be left out. Each is a whole number of days from 0 to 365. The example's numbers are made up, so get yours from a vet.
 
 | Timing | Meaning |
 |-|-|
@@ -32,15 +32,18 @@ All three are CSV in UTF-8, with a header. Other columns are ignored. Capitals, 
 | `infectious_from_exposure` | An exposed dog may be infectious from this many days after an exposure, |
 | `infectious_through_exposure` | through this many days after it. |
 | `quarantine` | Quarantine covers this many whole days after the last exposure. |
+| `trace_after_infectious` | A positive test is traced through this many days after the last day on which it makes its dog infectious. Without this row, it's eight times `infectious_through_exposure`, even if that's over 365. |
 
 ## The rules
 - **Exposure.** A dog is exposed on each day that it's in a pen at the same time as a dog that counts as infectious that day, by a test or by an exposure of its own. A move with no time puts the dog in both pens for the whole day, as far as its timed moves allow. If the dog is on HOLD, or left the same place twice that day, its rows may be out of turn, so a stay is only shortened by the times of its own two moves.
 - **Release.** A dog may leave the day after its quarantine has run and it no longer counts as infectious. A negative test shortens nothing.
 - **Days to come.** Dogs are taken to stay where they are. Contacts that haven't happened yet count, and are marked `[expected]`. The report says what separating the dogs would gain.
-- **Mutual exposure.** An exposure never goes straight back to the dog that it came from. Dogs that met the same infectious dog on the same day can pass that exposure to each other once. That second round doesn't start a third among them, but it still reaches any other companion. So once a pen's dogs stop moving and testing positive, their quarantine ends. But dogs that keep parting and meeting again, as for weekly outings or a playgroup, can keep exposure going until that stops. So can a log that leaves several dogs in two pens at once, until it's corrected (see NOTES.md).
+- **Mutual exposure.** An exposure never goes straight back to the dog that it came from. Dogs that met the same infectious dog on the same day can pass that exposure to each other once. That second round doesn't start a third among them, but it still reaches any other companion. So once a pen's dogs stop moving and testing positive, their quarantine ends. But dogs that keep parting and meeting again, as for weekly outings or a playgroup, can keep exposure going until tracing reaches its limit. So can a log that leaves several dogs in two pens at once.
+- **The limit on tracing.** A positive test's chains expose nobody after its last traced day, expected contacts included. Up to then, a chain may have any length. An exposure counts if any one test's chain reaches it within that test's own limit, and it brings the full quarantine. The chain that's shown is a shortest of those that count.
 - **Gaps and contradictions.** A dog is put on HOLD until the log is corrected if it has no moves, didn't arrive from `outside`, leaves a place that it wasn't in, or spends time in an unknown place. Meanwhile it counts as being in every pen that the conflicting rows name, and those contacts are marked `[housing in doubt]`.
 
 ## Limits
+- **The limit on tracing can miss an exposure.** The files can't tell when an illness has died out, and it may still be spreading after the last traced day. Get the number for `trace_after_infectious` from a vet.
 - **An extra contact may bring a date forward.** It can turn a first round into a second, which then goes no further among those dogs (NOTES.md has an example). A new positive result never brings a date forward.
 - **A pen has two rounds.** An illness could take more, by going through the pen's dogs one after another. A dog that joins after the second round is "not exposed".
 - **A flagged dog's companions aren't held.** A dog may have been exposed while it was in an unknown place, but its next pen mate is still "not exposed", with no warning.
@@ -52,16 +55,18 @@ The proofs start from the rows of the three files, once those have been read. Th
 - **The files.** Each dog in them is listed once, with just its own moves. Every positive row counts, for its own dog and day, and no other row does. Putting a dog's moves in order loses none, and puts none before one that surely came earlier.
 - **Flags (5).** A dog is flagged just when its ordered moves don't make an unbroken history. A flagged dog's status is always HOLD.
 - **Contacts (1, 2).** A dog counts as being in a pen at just the times that its ordered moves say, doubtful stays included. Two dogs are in contact on just the days when their stays in one pen overlap.
-- **Exposure (1, 2).** Every exposure follows the rules above, by a chain that starts at a positive test, and no exposure that follows from them is left out. A second round reaches a dog that had no part in the first, whenever it joined the others.
+- **Exposure (1, 2).** Every exposure follows the rules above, by a chain that starts at a positive test and stays within that test's limit, and no exposure that follows from them is left out. Within the limit, a second round reaches a dog that had no part in the first, whenever it joined the others.
 - **Release (3).** No release date comes before the dog's quarantine has run, or while it counts as infectious. None is later than one of the dog's own tests or exposures asks. The same holds of the date that it would have if it were housed alone, given its tests and its exposures so far.
 - **Status (3, 5).** A dog with no flag is "cleared" just when its date has come, "not exposed" just when it has no positive test or exposure, and "positive" just while a positive test makes it infectious.
-- **Quarantine ends (4).** Say that after some day, none of the dogs in one pen moves, tests positive or has a stay in doubt. Then whatever happens in other pens, and however late the report, its dogs may leave by the date that one last exposure would give. That exposure is counted from the day: the longer of `infectious_after_positive` and `infectious_through_exposure`, and then `infectious_through_exposure` once more. This doesn't hold while its dogs keep moving, or their stays are in doubt.
+- **Quarantine ends (4).** Whatever the log says, no date is later than an exposure on the last traced day of the latest positive test would give.
+- **A settled pen gets out (4),** however high the limit is. Say that after some day, none of the dogs in one pen moves, tests positive or has a stay in doubt. Then whatever happens in other pens, and however late the report, its dogs may leave by the date that one last exposure would give. That exposure is counted from the day: the longer of `infectious_after_positive` and `infectious_through_exposure`, and then `infectious_through_exposure` once more. This doesn't hold while its dogs keep moving, or their stays are in doubt.
 - **New results (6).** Adding results, for any dogs and days, brings no date forward and lifts no hold.
 - **Changes (6).** The list of changes has just the dogs whose date or hold has moved, each with the old one, the new one and at least one reason. The history file is only saved after the whole report has been written out.
 
 **Only tested**
 - Reading the files, matching names whatever their capitals and spaces, and ordering a day's moves that have no times or the same time.
 - What's printed. The table, warnings, contacts, chains, advice and changes are read back from the report's text and compared with a slow model. That uses generated logs of five dogs, with mistakes and several moves a day. The rest of the wording is checked by examples.
+- That the chain that's shown is a shortest one.
 - That the reason given for a change is the right one, and that a contact names the right pen and is marked if it's in doubt.
 - That leaving out a move's time, or a move that the dog's next one gives away, hides no contact. A visit that took no time at all can be hidden that way.
 - That the command compares with the right report, and that the history survives a crash.

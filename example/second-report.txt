@@ -4,6 +4,7 @@ TIMINGS
   A dog is infectious from 2 days before a positive test to 10 days after it.
   It may be infectious from day 3 to day 7 after an exposure.
   Quarantine runs for 14 days after the last exposure.
+  A positive test is traced for 56 days after the dog's last infectious day.
 
 WHAT MOVED
   2 dogs have been revised since the report of 2027-01-06.

@@ -92,8 +92,8 @@ test "a dog that joins a pen gets its second round, however early it joins" {
   expect standings(facts_of(moves, ["10,Rex,positive"], on: 23)).contains("Cy quarantine 28")
 }
 
-// These two are the first open question in NOTES.md.
-test "pen mates that take turns to go out keep exposure going until the outings stop" {
+// In these two, Ann's test is traced through the 44th day.
+test "pen mates that take turns to go out keep exposure going until the limit" {
   var facts = facts_of(
     ["01,Ann,outside,A", "01,Bo,outside,A", "01,Cy,outside,A"],
     ["02,Ann,positive"],
@@ -110,15 +110,16 @@ test "pen mates that take turns to go out keep exposure going until the outings 
   }
 
   last = Assessment(facts).releases.filter_map(release => release?.day).max()
-  expect last == january(7 * weeks + 17)
+  expect last == january(52)
 }
 
-test "two dogs that count as being in the same two pens keep exposure going until that's corrected" {
+test "two dogs that count as being in the same two pens keep exposure going until the limit" {
   moves: List<Str> = ["01,Ann,outside,A", "01,Bo,outside,B", "01,Cy,outside,B", "01,Di,outside,B"]
   slips: List<Str> = ["01,Cy,outside,A", "01,Di,outside,A"]
   on = each(100, 200)
   doubtful = Assessment(facts_of(slips + moves, ["02,Ann,positive"], on))
-  expect [0, 1, 2, 3].map(dog => doubtful.status(dog)) == [:quarantined, :quarantined, :held, :held]
+  expect [0, 1, 2, 3].map(dog => doubtful.status(dog)) == [:cleared, :cleared, :held, :held]
+  expect doubtful.releases.filter_map(release => release?.day).max() == january(52)
 
   corrected = Assessment(facts_of(slips[..each(0, 1)] + moves, ["02,Ann,positive"], on))
   expect corrected.releases.all(release => (release?.day else 0) < january(31))

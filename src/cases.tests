@@ -66,6 +66,7 @@ pub fn draw_case(seed: u64, percent_wrong: Int, percent_untimed: Int = 33) -> Ca
       after: draw_days(edit rng),
       onset: [draw_days(edit rng), draw_days(edit rng)],
       quarantine: draw_days(edit rng),
+      trace: if rng.below(2) == 0 { none } else { rng.below(7) },
     },
     today: last_logged_day + rng.below(2) * rng.below(8),
   }
@@ -110,6 +111,7 @@ pub fn Case.inputs(self) -> Inputs {
       infectious_from_exposure,{@illness.from()}
       infectious_through_exposure,{@illness.through()}
       quarantine,{@illness.quarantine}
+      {@illness.trace.map(days => "trace_after_infectious,{days}") else ""}
       """,
     date: time.Date.from_day_number(@today),
   }

@@ -28,15 +28,34 @@ pub proof fn newcomer_is_exposed(
   mate_day: Day,
   newcomer: DogId,
   day: Day,
+  limit: Day,
 ) {
   require is_complete(contacts, positives, timings, links)
-  require can_reach(contacts, links, first, mate)
+  require can_reach(contacts, links, first, mate, limit), day <= limit
   require mate != first.giver, newcomer != first.giver, newcomer != first.dog
   require not met(contacts, first.giver, newcomer, first.day)
   require met(contacts, first.dog, mate, mate_day), met(contacts, mate, newcomer, day)
   require timings.from_exposure <= mate_day - first.day <= timings.through_exposure
   require timings.from_exposure <= day - mate_day <= timings.through_exposure
   claim any link in links { link.exposure.dog == newcomer and link.exposure.day == day }
+}
+
+// No exposure is later than the limit of the test that its chain starts from.
+pub proof fn exposure_is_limited(
+  contacts: [List<Contact>],
+  positives: [Positive],
+  timings: Timings,
+  links: [Link],
+  at: Size,
+) {
+  decreases at
+  require is_founded(contacts, positives, timings, links), at < links.size
+  claim links[at].exposure.day <= links[at].limit
+  claim any positive in positives { links[at].limit == limit_of(timings, positive) }
+
+  if links[at].cause is :exposed(earlier) {
+    exposure_is_limited(contacts, positives, timings, links, earlier)
+  }
 }
 
 // After `last`, the dogs in the group meet only each other, and a companion's companion is one too.
@@ -121,10 +140,16 @@ pub proof fn exposure_is_kept(
 
   claim links[at].exposure.dog < ids.size
     and links[at].exposure.giver < ids.size
-    and is_listed(new_links, renumbered(links[at].exposure, ids))
+    and is_listed(new_links, renumbered(links[at].exposure, ids), links[at].limit)
   claim every dog, id in ids {
     spares(contacts, links[at].exposure, links[at].first_round, dog)
-      or can_reach(new_contacts, new_links, renumbered(links[at].exposure, ids), id)
+      or can_reach(
+        new_contacts,
+        new_links,
+        renumbered(links[at].exposure, ids),
+        id,
+        links[at].limit,
+      )
   }
 
   if links[at].cause is :exposed(earlier) {
@@ -133,7 +158,13 @@ pub proof fn exposure_is_kept(
     )
     (before, after) =
       (renumbered(links[earlier].exposure, ids), renumbered(links[at].exposure, ids))
-    prove is_covered(new_contacts, new_links, after, round_before(new_contacts, before, after.dog))
+    prove is_covered(
+      new_contacts,
+      new_links,
+      after,
+      round_before(new_contacts, before, after.dog),
+      links[at].limit,
+    )
   }
 }
 

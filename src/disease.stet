@@ -28,6 +28,11 @@ pub fn Timings.infectious_after(self, exposure: Day) -> Span {
   Span { first: exposure + @from_exposure, last: exposure + @through_exposure }
 }
 
+// A positive test's chains expose nobody after this day.
+pub fn Timings.last_traced_day(self, positive: Day) -> Day {
+  @infectious_around(positive).last + @trace_after_infectious
+}
+
 // The rows of the disease file.
 type Timing =
   | infectious_before_positive

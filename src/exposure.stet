@@ -4,6 +4,9 @@
 // - An exposure never goes straight back to the dog that it came from.
 // - Dogs that met the same infectious dog on the same day can pass that exposure to each other
 //   once. This second round doesn't start a third among them, but it still reaches anyone else.
+//
+// Dogs that keep parting and meeting again get past both, so each test also has a limit: the last
+// day on which its chains expose anyone.
 part chains
 
 import ./calendar { Day, Span }
@@ -18,8 +21,13 @@ pub data Exposure { dog: DogId, giver: DogId, day: Day }
 // Why the giver counted as infectious: its own test, or the exposure at this earlier position.
 pub type Cause = tested(Positive) | exposed(Size)
 
-// A link is a second round if it has a `first_round`, which is the giver's own exposure.
-pub data Link { exposure: Exposure, first_round: Exposure?, cause: Cause }
+// A link is a second round if it has a `first_round`, which is the giver's own exposure. `limit`
+// is that of the test that its chain starts from.
+pub data Link { exposure: Exposure, first_round: Exposure?, cause: Cause, limit: Day }
+
+spec fn limit_of(timings: Timings, positive: Positive) -> Day {
+  positive.day + timings.after_positive + timings.trace_after_infectious
+}
 
 spec fn follows_test(
   contacts: [List<Contact>],
@@ -70,19 +78,21 @@ pub spec fn is_founded(
   links: [Link],
 ) -> Bool {
   every i, link in links {
-    match link.cause {
+    link.exposure.day <= link.limit and match link.cause {
       :tested(positive) => positives.has(positive)
         and follows_test(contacts, timings, positive, link.exposure)
         and link.first_round is none
+        and link.limit == limit_of(timings, positive)
       :exposed(earlier) => earlier < i
         and follows(contacts, timings, links[earlier], link.exposure)
         and link.first_round == round_before(contacts, links[earlier].exposure, link.exposure.dog)
+        and link.limit == links[earlier].limit
     }
   }
 }
 
-spec fn is_listed(links: [Link], exposure: Exposure) -> Bool {
-  any link in links { link.exposure == exposure }
+spec fn is_listed(links: [Link], exposure: Exposure, limit: Day) -> Bool {
+  any link in links { link.exposure == exposure and link.limit >= limit }
 }
 
 spec fn can_reach(
@@ -90,25 +100,29 @@ spec fn can_reach(
   links: [Link],
   exposure: Exposure,
   dog: DogId,
+  limit: Day,
 ) -> Bool {
   any link in links {
-    link.exposure == exposure and not spares(contacts, exposure, link.first_round, dog)
+    link.exposure == exposure
+      and link.limit >= limit
+      and not spares(contacts, exposure, link.first_round, dog)
   }
 }
 
-// The exposure is listed, and can go on to every dog that it could with this first round.
+// The exposure is listed, and can go on to every dog that it could with this first round and limit.
 spec fn is_covered(
   contacts: [List<Contact>],
   links: [Link],
   exposure: Exposure,
   first_round: Exposure?,
+  limit: Day,
 ) -> Bool {
-  is_listed(links, exposure) and every dog: DogId {
-    spares(contacts, exposure, first_round, dog) or can_reach(contacts, links, exposure, dog)
+  is_listed(links, exposure, limit) and every dog: DogId {
+    spares(contacts, exposure, first_round, dog) or can_reach(contacts, links, exposure, dog, limit)
   }
 }
 
-// Whatever follows from a positive test or from a link is a link too.
+// Whatever follows from a positive test, or from a link within its limit, is a link too.
 pub spec fn is_complete(
   contacts: [List<Contact>],
   positives: [Positive],
@@ -117,23 +131,36 @@ pub spec fn is_complete(
 ) -> Bool {
   every next: Exposure {
     every positive in positives {
-      if follows_test(contacts, timings, positive, next) { is_covered(contacts, links, next, none) }
+      if follows_test(contacts, timings, positive, next) {
+        is_covered(contacts, links, next, none, limit_of(timings, positive))
+      }
     }
       and every link in links {
-        if follows(contacts, timings, link, next) {
-          is_covered(contacts, links, next, round_before(contacts, link.exposure, next.dog))
+        if follows(contacts, timings, link, next) and next.day <= link.limit {
+          is_covered(
+            contacts,
+            links,
+            next,
+            round_before(contacts, link.exposure, next.dog),
+            link.limit,
+          )
         }
       }
   }
 }
 
-// Which of the dogs that were there for an exposure it can be passed on to.
-data Reach { is_everyone: Bool = false, newcomers: List<DogId> = [] }
+// The latest limit among an exposure's links: among all of them, among those that can pass it on to
+// every dog that was there, and among those that can pass it on to each newcomer.
+data Reach { listed: Day, everyone: Day? = none, newcomers: Map<DogId, Day> = Map() }
 
-fn Reach.has(self, dog: DogId) -> Bool { @is_everyone or @newcomers.has(dog) }
+fn Reach.has_everyone(self, limit: Day) -> Bool { @everyone is some(day) and day >= limit }
 
-// Returns every exposure, with its shortest chain first. It's listed again for a longer chain only
-// if that lets it reach another dog, since in a shared yard it has hundreds.
+fn Reach.has(self, dog: DogId, limit: Day) -> Bool {
+  @has_everyone(limit) or (@newcomers.get(dog) is some(day) and day >= limit)
+}
+
+// Returns every exposure, with its shortest chain first. It's listed again for another chain only
+// if that lets it reach another dog or a later day, since in a shared yard it has hundreds.
 pub fn trace_exposures(
   contacts: [List<Contact>],
   positives: [Positive],
@@ -146,12 +173,15 @@ pub fn trace_exposures(
   for at, positive in positives {
     invariant every next: Exposure {
       every test in positives[..at] {
-        if follows_test(contacts, timings, test, next) { is_covered(contacts, links, next, none) }
+        if follows_test(contacts, timings, test, next) {
+          is_covered(contacts, links, next, none, limit_of(timings, test))
+        }
       }
     }
 
     caused = Caused { exposures: caused_by_test(contacts, timings, positive) }
-    add_links(contacts, edit links, edit seen, caused, :tested(positive))
+    limit = timings.last_traced_day(positive.day)
+    add_links(contacts, edit links, edit seen, caused, :tested(positive), limit)
   }
 
   var done = 0
@@ -160,14 +190,21 @@ pub fn trace_exposures(
 
     invariant every next: Exposure {
       every link in links[..done] {
-        if follows(contacts, timings, link, next) {
-          is_covered(contacts, links, next, round_before(contacts, link.exposure, next.dog))
+        if follows(contacts, timings, link, next) and next.day <= link.limit {
+          is_covered(
+            contacts,
+            links,
+            next,
+            round_before(contacts, link.exposure, next.dog),
+            link.limit,
+          )
         }
       }
     }
 
-    caused = passed_on(contacts, timings, links[done])
-    add_links(contacts, edit links, edit seen, caused, :exposed(done))
+    limit = links[done].limit
+    caused = passed_on(contacts, timings, links[done], through: limit)
+    add_links(contacts, edit links, edit seen, caused, :exposed(done), limit)
     done += 1
   }
 
@@ -184,11 +221,25 @@ fn Caused.first_round(self, dog: DogId) -> Exposure? {
 
 spec fn is_summary(contacts: [List<Contact>], links: [Link], seen: Map<Exposure, Reach>) -> Bool {
   every exposure: Exposure {
-    if seen.has(exposure) { is_listed(links, exposure) }
+    if seen.get(exposure) is some(reach) { is_listed(links, exposure, reach.listed) }
   }
     and every exposure: Exposure, dog: DogId {
-      if seen.get(exposure) is some(reach) and reach.has(dog) {
-        can_reach(contacts, links, exposure, dog)
+      if seen.get(exposure) is some(reach) {
+        (if reach.everyone is some(limit) { can_reach(contacts, links, exposure, dog, limit) })
+          and if reach.newcomers.get(dog) is some(limit) {
+            can_reach(contacts, links, exposure, dog, limit)
+          }
+      }
+    }
+}
+
+spec fn covers_as_much(contacts: [List<Contact>], links: [Link], old_links: [Link]) -> Bool {
+  every exposure: Exposure, limit: Day {
+    if is_listed(old_links, exposure, limit) { is_listed(links, exposure, limit) }
+  }
+    and every exposure: Exposure, dog: DogId, limit: Day {
+      if can_reach(contacts, old_links, exposure, dog, limit) {
+        can_reach(contacts, links, exposure, dog, limit)
       }
     }
 }
@@ -199,28 +250,25 @@ fn add_links(
   edit seen: Map<Exposure, Reach>,
   caused: Caused,
   cause: Cause,
+  limit: Day,
 ) {
   proved require is_summary(contacts, links, seen), has_its_newcomers(contacts, caused)
   claim is_summary(contacts, links, seen)
   claim every next in caused.exposures {
-    is_covered(contacts, links, next, caused.first_round(next.dog))
+    is_covered(contacts, links, next, caused.first_round(next.dog), limit)
   }
 
-  claim every next: Exposure, first_round: Exposure? {
-    if is_covered(contacts, old links, next, first_round) {
-      is_covered(contacts, links, next, first_round)
-    }
-  }
-
+  claim covers_as_much(contacts, links, old links)
   claim links.size >= old links.size and every i in 0..old links.size { links[i] == (old links)[i] }
   claim every i in old links.size..links.size {
     links[i].cause == cause
+      and links[i].limit == limit
       and caused.exposures.has(links[i].exposure)
       and links[i].first_round == caused.first_round(links[i].exposure.dog)
   }
 
   for exposure in caused.exposures {
-    link = Link { exposure, first_round: caused.first_round(exposure.dog), cause }
+    link = Link { exposure, first_round: caused.first_round(exposure.dog), cause, limit }
     add_link(contacts, edit links, edit seen, link, caused.newcomers)
   }
 }
@@ -235,25 +283,24 @@ fn add_link(
   proved require is_summary(contacts, links, seen)
   proved require are_newcomers(contacts, link.exposure, link.first_round, newcomers)
   claim is_summary(contacts, links, seen)
-  claim is_covered(contacts, links, link.exposure, link.first_round)
-  claim every next: Exposure, first_round: Exposure? {
-    if is_covered(contacts, old links, next, first_round) {
-      is_covered(contacts, links, next, first_round)
-    }
-  }
-
+  claim is_covered(contacts, links, link.exposure, link.first_round, link.limit)
+  claim covers_as_much(contacts, links, old links)
   claim links == old links or links == old links + [link]
 
-  is_first = link.first_round is none
-  if seen.get(link.exposure) is some(known) {
-    if known.is_everyone or (not is_first and newcomers.all(dog => known.has(dog))) { return }
+  (is_first, limit) = (link.first_round is none, link.limit)
+  if seen.get(link.exposure) is some(known) and known.listed >= limit {
+    if known.has_everyone(limit) { return }
+    if not is_first and newcomers.all(dog => known.has(dog, limit)) { return }
   }
 
-  edit reach = seen.get_or_insert(link.exposure, Reach {})
+  edit reach = seen.get_or_insert(link.exposure, Reach { listed: limit })
+  reach.listed = max(reach.listed, limit)
   if is_first {
-    reach = Reach { is_everyone: true }
+    reach.everyone = limit
   } else {
-    reach.newcomers.append(newcomers.filter(dog => not reach.has(dog)))
+    for dog in newcomers {
+      if not reach.has(dog, limit) { reach.newcomers[dog] = limit }
+    }
   }
 
   links.push(link)
@@ -296,9 +343,9 @@ fn caused_by_test(
   caused
 }
 
-fn passed_on(contacts: [List<Contact>], timings: Timings, link: Link) -> Caused {
+fn passed_on(contacts: [List<Contact>], timings: Timings, link: Link, through: Day) -> Caused {
   claim every next: Exposure {
-    result.exposures.has(next) == follows(contacts, timings, link, next)
+    result.exposures.has(next) == (follows(contacts, timings, link, next) and next.day <= through)
   }
 
   claim every next in result.exposures {
@@ -308,17 +355,22 @@ fn passed_on(contacts: [List<Contact>], timings: Timings, link: Link) -> Caused 
   claim has_its_newcomers(contacts, result)
 
   earlier = link.exposure
-  infectious = timings.infectious_after(earlier.day)
+  infectious =
+    timings.infectious_after(earlier.day).overlap(Span { first: earlier.day, last: through })
   present = dogs_at(contacts, earlier)
   in_first_round = link.first_round.map(first => dogs_at(contacts, first)) else []
   var exposures = List<Exposure>(), newcomers = List<DogId>()
   for at, contact in contacts[earlier.dog] {
-    invariant every next in exposures { follows(contacts, timings, link, next) }
+    invariant every next in exposures {
+      follows(contacts, timings, link, next) and next.day <= through
+    }
+
     invariant every each in newcomers { not present.has(each) }
     invariant every next: Exposure {
       every done in contacts[earlier.dog][..at] {
         if done.companion == next.dog
             and done.days.has(next.day)
+            and next.day <= through
             and follows(contacts, timings, link, next) {
           exposures.has(next) and (present.has(next.dog) or newcomers.has(next.dog))
         }

@@ -4,6 +4,7 @@ import ./assessment { Assessment, Facts }
 import ./calendar { When }
 import ./changes
 import ./disease { Timings }
+import ./exposure { Exposure, chain_to }
 import ./records { Move, Name, Place, TestResult }
 import ./report
 
@@ -134,32 +135,51 @@ pub fn Illness.is_shed(self, swab: Swab, dog: Int, day: Int) -> Bool {
   swab.dog == dog and -@before <= day - swab.day <= @after
 }
 
-// Walks every chain, straight from the README's words.
-pub fn model_steps(meetings: Meetings, swabs: [Swab], illness: Illness) -> List<Step> {
+pub fn Illness.limit(self, swab: Swab) -> Int { swab.day + @after + @traced_days() }
+
+// Where an exposure goes next, if no limit stops it.
+pub fn steps_after(earlier: Step, meetings: Meetings, illness: Illness) -> List<Step> {
   var steps = List<Step>()
   for (giver, dog, day) in meetings {
-    if swabs.any(swab => illness.is_shed(swab, giver, day)) { steps.push(Step { giver, dog, day }) }
-  }
+    if earlier.dog != giver or dog == earlier.giver { continue }
+    if not illness.from() <= day - earlier.day <= illness.through() { continue }
 
-  var known = Set.of(steps)
-  while steps.pop() is some(earlier) {
-    for (giver, dog, day) in meetings {
-      if earlier.dog != giver or dog == earlier.giver { continue }
-      if not illness.from() <= day - earlier.day <= illness.through() { continue }
-
-      var step = Step { giver, dog, day }
-      if meetings.has((earlier.giver, dog, earlier.day)) {
-        is_third = earlier.first_round is some((source, first_day))
-          and (dog == source or meetings.has((source, dog, first_day)))
-        if is_third { continue }
-        step.first_round = (earlier.giver, earlier.day)
-      }
-
-      if known.add(step) { steps.push(step) }
+    var step = Step { giver, dog, day }
+    if meetings.has((earlier.giver, dog, earlier.day)) {
+      is_third = earlier.first_round is some((source, first_day))
+        and (dog == source or meetings.has((source, dog, first_day)))
+      if is_third { continue }
+      step.first_round = (earlier.giver, earlier.day)
     }
+
+    steps.push(step)
   }
 
-  known.keys()
+  steps
+}
+
+// Walks every chain of one test, straight from the README's words. Each step comes with the length
+// of its shortest chain.
+pub fn model_chains(meetings: Meetings, swab: Swab, illness: Illness) -> Map<Step, Int> {
+  var steps = List<Step>()
+  for (giver, dog, day) in meetings {
+    if illness.is_shed(swab, giver, day) { steps.push(Step { giver, dog, day }) }
+  }
+
+  var lengths = Map<Step, Int>(), length = 1
+  while not steps.is_empty() {
+    for step in steps { lengths[step] = length }
+    steps = Set.of(steps.flat_map(step => steps_after(step, meetings, illness)))
+      .keys()
+      .filter(step => step.day <= illness.limit(swab) and not lengths.has(step))
+    length += 1
+  }
+
+  lengths
+}
+
+pub fn model_steps(meetings: Meetings, swabs: [Swab], illness: Illness) -> List<Step> {
+  Set.of(swabs.flat_map(swab => model_chains(meetings, swab, illness).keys())).keys()
 }
 
 pub fn model_release(dog: Int, steps: [Step], swabs: [Swab], illness: Illness) -> Int? {
@@ -206,6 +226,47 @@ test "exposures match the model when the dogs meet in new groups every day" (see
   )
 }
 
+test "each test has its own limit, and a date's chain is a shortest of those that count" (
+  seed: u64,
+) {
+  var rng = random.new(seed), trips = List<Trip>()
+  for day in 1..=last_logged_day {
+    for dog in 0..dog_count {
+      trips.push(Trip { dog, day, hour: :midnight, to: Spot.all[rng.below(Spot.all.size)] })
+    }
+  }
+
+  shelter = shelter_with(List.filled(dog_count, Spot.yard), trips)
+  swabs = List.filled_by(3, _ => Swab { dog: rng.below(dog_count), day: rng.below(5) })
+  illness = Illness {
+    before: 0,
+    after: 0,
+    onset: [each(0, 1), 2],
+    quarantine: 0,
+    trace: rng.below(7),
+  }
+
+  found = Assessment(facts_with(shelter.moves, swabs, illness))
+
+  var lengths = Map<Exposure, List<Int>>()
+  for swab in swabs {
+    for step, length in model_chains(shelter.meetings(), swab, illness) {
+      lengths.get_or_insert(Exposure { dog: step.dog, giver: step.giver, day: step.day }, [])
+        .push(length)
+    }
+  }
+
+  expect Set.of(found.links.map(link => link.exposure)) == Set.of(lengths.keys())
+  for dog, release in found.releases {
+    some(:exposed(at)) = release?.cause else continue
+    (positive, chain) = chain_to(found.links, at)
+    day = found.links[at].exposure.day
+    rivals = lengths.keys().filter(step => step.dog == dog and step.day == day)
+    expect day <= positive.day + illness.traced_days()
+    expect chain.size == rivals.flat_map(step => lengths[step]).min()
+  }
+}
+
 // A move from anywhere at all.
 data Scribble { trip: Trip, from: Spot? }
 
@@ -229,10 +290,12 @@ test "the rules against echoes never hide a companion of a dog that may be infec
   illness: Illness,
 ) {
   found = Assessment(messy_facts(scribbles, swabs, illness))
-  for link in found.links {
+  for at, link in found.links {
+    limit = chain_to(found.links, at).0.day + illness.after + illness.traced_days()
     for contact in found.contacts[link.exposure.dog] {
       if contact.days.last < link.exposure.day + illness.from() { continue }
       if contact.days.first > link.exposure.day + illness.through() { continue }
+      if max(contact.days.first, link.exposure.day + illness.from()) > limit { continue }
       expect found.releases[contact.companion] is not none
     }
   }

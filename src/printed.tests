@@ -167,7 +167,7 @@ pub fn follow_chain(case: Case, lines: [Text]) -> (Int, Day?) {
   for line in lines[1..] {
     words = line.words().list()
     (day, dog, pen) = (read_day(words[0]), read_dog(words[3]), words[5])
-    expect infectious.0 <= day <= infectious.1
+    expect infectious.0 <= day <= infectious.1 and day <= case.illness.limit(swab)
     expect steps.any(step => (step.giver, step.dog, step.day) == (holder, dog, day))
 
     // The contact that's named is only a doubtful one if there's no other.

@@ -43,6 +43,10 @@ pub proof fn quarantine_always_ends(facts: Facts, found: Assessment, latest: Day
         + max(facts.timings.quarantine, facts.timings.through_exposure)
         + 1
   }
+
+  if found.releases[dog] is some(due) and due.cause is :exposed(at) {
+    exposure.exposure_is_limited(found.contacts, found.positives, found.timings, found.links, at)
+  }
 }
 
 spec fn is_in_pen_after(housing: Housing, pen: Str, day: Day) -> Bool {

@@ -56,10 +56,12 @@ fn days(count: Int) -> Text { count.with_noun("day", "days") }
 fn timing_lines(timings: Timings) -> List<Text> {
   (before, after) = (days(timings.before_positive), days(timings.after_positive))
   (from, through) = (timings.from_exposure, timings.through_exposure)
+  traced = days(timings.trace_after_infectious)
   var lines: List<Text> = [
     "A dog is infectious from {before} before a positive test to {after} after it.",
     "It may be infectious from day {from} to day {through} after an exposure.",
     "Quarantine runs for {days(timings.quarantine)} after the last exposure.",
+    "A positive test is traced for {traced} after the dog's last infectious day.",
   ]
   if timings.quarantine < through {
     lines.push("That would end while a dog may be infectious, so it's kept for {days(through)}.")

@@ -52,5 +52,6 @@ test "the report gives each timing as it was supplied" {
       A dog is infectious from 1 day before a positive test to 2 days after it.
       It may be infectious from day 3 to day 5 after an exposure.
       Quarantine runs for 7 days after the last exposure.
+      A positive test is traced for 40 days after the dog's last infectious day.
     """)
 }

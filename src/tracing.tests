@@ -3,8 +3,9 @@ import time
 import ./assessment { Assessment }
 import ./calendar { When, day_text }
 import ./cases { draw_case }
+import ./changes
 import ./inputs { Inputs }
-import ./printed { section }
+import ./printed { lines_under, section }
 import ./records { Move }
 import ./report
 import ./samples { january }
@@ -37,6 +38,14 @@ fn visit(day: Int, dog: Str, home: Str, pen: Str) -> Text {
 
 fn report_of(inputs: Inputs) -> Text { report.render(Assessment(inputs.facts()), none) }
 
+fn what_moved(before: Inputs, inputs: Inputs) -> List<Text> {
+  found = Assessment(inputs.facts())
+  section(
+    report.render(found, changes.compare(before.facts(), inputs.facts(), found)),
+    "WHAT MOVED",
+  )
+}
+
 // Rex exposes Ann. Each week after that, Ann, Bo and Cy take turns to visit the next one.
 fn weekly_visits(on: Int) -> Inputs {
   var moves: List<Text> = [
@@ -63,6 +72,106 @@ test "weekly visits don't keep dogs in forever after one positive test" {
     "Bo   Pen 2      cleared  2027-03-08     2027-03-23",
     "Cy   Pen 3      cleared  2027-02-22     2027-03-09",
     "Rex  Isolation  cleared  -              2027-01-14",
+  ]
+}
+
+test "a new positive doesn't revive the chains of an old one" {
+  before = weekly_visits(on: april_15)
+  expect what_moved(before, Inputs { ..before, tests: before.tests + "2027-04-14,Cy,positive" })
+    == [
+      "2 dogs have been revised since the report of 2027-04-15.",
+      "New: Cy's positive test of 2027-04-14.",
+      "Ann: 2027-03-16 -> 2027-04-27 (42 days later)",
+      "  Because of Cy's positive test of 2027-04-14, which is new.",
+      "    2027-04-14  Cy tested positive",
+      "    2027-04-12  Cy exposed Ann in Pen 1",
+      "Cy: 2027-03-09 -> 2027-04-25 (47 days later)",
+      "  Because of Cy's positive test of 2027-04-14, which is new.",
+      "    2027-04-14  Cy tested positive",
+    ]
+}
+
+// Rex exposes Ann on the 12th. Bo, Cy and Di visit her on the 16th, the 17th and the 18th.
+fn three_visitors(limit: Int?) -> Inputs {
+  moves: List<Text> = [
+    arrival("Rex", "Isolation"),
+    arrival("Ann", "Pen 1"),
+    arrival("Bo", "Pen 2"),
+    arrival("Cy", "Pen 3"),
+    arrival("Di", "Pen 4"),
+    visit(12, "Ann", "Pen 1", "Isolation"),
+    visit(16, "Bo", "Pen 2", "Pen 1"),
+    visit(17, "Cy", "Pen 3", "Pen 1"),
+    visit(18, "Di", "Pen 4", "Pen 1"),
+    "2027-01-19,Di,Pen 4,outside",
+  ]
+  outbreak(moves, on: 20, limit: limit)
+}
+
+test "an exposure on the last traced day brings the full quarantine, and a later one none" {
+  expect section(report_of(three_visitors(limit: 3)), "RELEASE DATES") == [
+    "Dog  Place      Status       Last exposure  Release",
+    "Ann  Pen 1      quarantine   2027-01-12     2027-01-27",
+    "Bo   Pen 2      quarantine   2027-01-16     2027-01-31",
+    "Rex  Isolation  cleared      -              2027-01-14",
+    "Cy   Pen 3      not exposed  -              no quarantine",
+    "Di   outside    not exposed  -              no quarantine",
+  ]
+}
+
+test "changing the limit is a change of timings" {
+  expect what_moved(three_visitors(limit: none), three_visitors(limit: 4))[1..]
+    == ["Di: 2027-02-02 -> no quarantine", "  The disease's timings changed."]
+}
+
+// Ann lives with Bo, and may be infectious from the 11th to the 15th. Tracing ends on the 13th.
+fn pen_mates() -> Inputs {
+  moves = [
+    arrival("Rex", "Isolation"),
+    arrival("Ann", "Pen 1"),
+    arrival("Bo", "Pen 1"),
+    visit(8, "Ann", "Pen 1", "Isolation"),
+  ]
+  outbreak(moves, on: 11, limit: 0)
+}
+
+test "expected contacts stop at the limit too" {
+  details = section(report_of(pen_mates()), "Bo: may leave on 2027-01-28")
+  expect lines_under(details, "Contacts:") == [
+    "2027-01-11  in Pen 1 with Ann (exposed earlier)",
+    "2027-01-12 to 2027-01-13  in Pen 1 with Ann (exposed earlier) [expected]",
+  ]
+}
+
+// Both tests' chains reach Ann on the 12th. Only Max's, which is longer, is traced to the 18th.
+fn two_tests() -> Inputs {
+  moves: List<Text> = [
+    arrival("Rex", "Isolation"),
+    arrival("Ann", "Pen 1"),
+    arrival("Bo", "Pen 2"),
+    arrival("Eve", "Pen 3"),
+    arrival("Max", "Pen 4"),
+    visit(8, "Eve", "Pen 3", "Pen 4"),
+    "2027-01-12 09:00,Eve,Pen 3,Pen 1",
+    "2027-01-12 10:00,Eve,Pen 1,Pen 3",
+    visit(12, "Ann", "Pen 1", "Isolation"),
+    visit(18, "Bo", "Pen 2", "Pen 1"),
+  ]
+  var inputs = outbreak(moves, on: 22, limit: 2)
+  inputs.tests += "2027-01-09,Max,positive"
+  inputs
+}
+
+test "a longer chain is shown when the shorter one is past its limit" {
+  text = report_of(two_tests())
+  heading = "The chain that sets its date:"
+  expect lines_under(section(text, "Ann: may leave on 2027-01-27"), heading)
+    == ["2027-01-03  Rex tested positive", "2027-01-12  Rex exposed Ann in Isolation"]
+  expect lines_under(section(text, "Bo: may leave on 2027-02-02"), heading) == [
+    "2027-01-09  Max tested positive",
+    "2027-01-08  Max exposed Eve in Pen 4",
+    "2027-01-12  Eve exposed Ann in Pen 1",
+    "2027-01-18  Ann exposed Bo in Pen 1",
   ]
 }
 
