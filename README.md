@@ -39,7 +39,7 @@ All three are CSV in UTF-8, with a header. Other columns are ignored. Capitals, 
 - **Release.** A dog may leave the day after its quarantine has run and it no longer counts as infectious. A negative test shortens nothing.
 - **Days to come.** Dogs are taken to stay where they are. Contacts that haven't happened yet count, and are marked `[expected]`. The report says what separating the dogs would gain.
 - **Mutual exposure.** An exposure never goes straight back to the dog that it came from. Dogs that met the same infectious dog on the same day can pass that exposure to each other once. That second round doesn't start a third among them, but it still reaches any other companion. So once a pen's dogs stop moving and testing positive, their quarantine ends. But dogs that keep parting and meeting again, as for weekly outings or a playgroup, can keep exposure going until tracing reaches its limit. So can a log that leaves several dogs in two pens at once.
-- **The limit on tracing.** A positive test's chains expose nobody after its last traced day, expected contacts included. Up to then, a chain may have any length. An exposure counts if any one test's chain reaches it within that test's own limit, and it brings the full quarantine. The chain that's shown is a shortest of those that count.
+- **The limit on tracing.** A positive test's chains expose nobody after its last traced day, expected contacts included. Up to then, a chain may have any length. An exposure counts if any one test's chain reaches it within that test's own limit, and it brings the full quarantine. The chain that's shown is a shortest of those that count. A warning names each dog that a counted exposure would have been passed straight on to but for the limit, if that day is after its last counted exposure or it has none. It leaves out dogs that are outside, and holds no dog.
 - **Gaps and contradictions.** A dog is put on HOLD until the log is corrected if it has no moves, didn't arrive from `outside`, leaves a place that it wasn't in, or spends time in an unknown place. Meanwhile it counts as being in every pen that the conflicting rows name, and those contacts are marked `[housing in doubt]`.
 
 ## Limits
@@ -60,6 +60,7 @@ The proofs start from the rows of the three files, once those have been read. Th
 - **Status (3, 5).** A dog with no flag is "cleared" just when its date has come, "not exposed" just when it has no positive test or exposure, and "positive" just while a positive test makes it infectious.
 - **Quarantine ends (4).** Whatever the log says, no date is later than an exposure on the last traced day of the latest positive test would give.
 - **A settled pen gets out (4),** however high the limit is. Say that after some day, none of the dogs in one pen moves, tests positive or has a stay in doubt. Then whatever happens in other pens, and however late the report, its dogs may leave by the date that one last exposure would give. That exposure is counted from the day: the longer of `infectious_after_positive` and `infectious_through_exposure`, and then `infectious_through_exposure` once more. This doesn't hold while its dogs keep moving, or their stays are in doubt.
+- **The limit's warning.** Given the chains that were traced, it has just the dogs that its rule names.
 - **New results (6).** Adding results, for any dogs and days, brings no date forward and lifts no hold.
 - **Changes (6).** The list of changes has just the dogs whose date or hold has moved, each with the old one, the new one and at least one reason. The history file is only saved after the whole report has been written out.
 

@@ -416,6 +416,79 @@ fn add_days(edit caused: List<Exposure>, giver: DogId, dog: DogId, days: Span) {
   for day in days.first..days.last + 1 { caused.push(Exposure { dog, giver, day }) }
 }
 
+// But for its limit, a link would be passed straight on to the dog, on a day after all of the dog's
+// own exposures.
+pub spec fn is_cut_off(
+  contacts: [List<Contact>],
+  timings: Timings,
+  links: [Link],
+  dog: DogId,
+) -> Bool {
+  any next: Exposure {
+    next.dog == dog and is_after_its_last(links, next) and any link in links {
+      follows(contacts, timings, link, next) and next.day > link.limit
+    }
+  }
+}
+
+spec fn is_after_its_last(links: [Link], next: Exposure) -> Bool {
+  every link in links {
+    if link.exposure.dog == next.dog { link.exposure.day < next.day }
+  }
+}
+
+pub fn find_cut_off(contacts: [List<Contact>], timings: Timings, links: [Link]) -> Set<DogId> {
+  claim every dog: DogId { result.has(dog) == is_cut_off(contacts, timings, links, dog) }
+
+  last_days = last_days_exposed(links)
+  var dogs = Set<DogId>()
+  for at, link in links {
+    invariant every next: Exposure {
+      every done in links[..at] {
+        if follows(contacts, timings, done, next)
+            and next.day > done.limit
+            and is_after_its_last(links, next) {
+          dogs.has(next.dog)
+        }
+      }
+    }
+
+    invariant every dog in dogs { is_cut_off(contacts, timings, links, dog) }
+
+    missed = past_limit(contacts, timings, link).filter(next => is_later(next, last_days))
+    dogs.extend(missed.map(next => next.dog))
+  }
+
+  dogs
+}
+
+fn past_limit(contacts: [List<Contact>], timings: Timings, link: Link) -> List<Exposure> {
+  claim every next: Exposure {
+    result.has(next) == (follows(contacts, timings, link, next) and next.day > link.limit)
+  }
+
+  last_infectious = timings.infectious_after(link.exposure.day).last
+  if last_infectious <= link.limit { return [] }
+
+  caused = passed_on(contacts, timings, link, through: last_infectious)
+  caused.exposures.filter(next => next.day > link.limit)
+}
+
+fn last_days_exposed(links: [Link]) -> Map<DogId, Day> {
+  claim every next: Exposure { is_later(next, result) == is_after_its_last(links, next) }
+
+  var last_days = Map<DogId, Day>()
+  for link in links {
+    if is_later(link.exposure, last_days) { last_days[link.exposure.dog] = link.exposure.day }
+  }
+
+  last_days
+}
+
+fn is_later(exposure: Exposure, last_days: Map<DogId, Day>) -> Bool {
+  if last_days.get(exposure.dog) is some(last) { exposure.day > last } else { true }
+}
+
 // Returns the positive test behind the exposure at this position, and the chain from one to the
 // other.
 pub fn chain_to(links: [Link], position: Size) -> (Positive, List<Exposure>) {

@@ -1,7 +1,7 @@
 // Reads the printed report back, as the manager would, and compares what it says with the model.
 import ./calendar { Day, When, day_text }
 import ./cases { Case, dog_name, draw_case, spot_name }
-import ./model { Step, Swab, dog_count }
+import ./model { Illness, Step, Swab, dog_count, steps_after }
 import ./report
 
 // Returns the lines under a heading, without their first indent.
@@ -80,6 +80,23 @@ test "the table has the model's row for each dog, with the most urgent first" (s
   ) == rows
 }
 
+fn limit_warning(case: Case) -> List<Text> {
+  meetings = case.meetings()
+  steps = case.steps(meetings)
+  days = Set.of(meetings.map(meeting => (meeting.dog, meeting.other, meeting.day)))
+  missed = steps
+    .flat_map(step => steps_after(step, days, case.illness))
+    .filter(next => not steps.any(step => step.dog == next.dog and step.day >= next.day))
+  dogs = case.dogs().filter(dog => {
+    missed.any(step => step.dog == dog) and spot_name(case.history(dog).last()?.to) != "outside"
+  })
+
+  if dogs.is_empty() { return [] }
+
+  names = dogs.map(dog_name).join(", ")
+  ["Tracing reached its limit, so later contacts of these dogs aren't counted: {names}."]
+}
+
 test "the warnings are just those that the model calls for" (seed: u64) {
   case = drawn(seed)
   steps = case.steps(case.meetings())
@@ -102,8 +119,16 @@ test "the warnings are just those that the model calls for" (seed: u64) {
     }
   }
 
-  expect section(report.render(case.assess(), none), "WARNINGS").sorted()
-    == warnings.keys().sorted()
+  printed = section(report.render(case.assess(), none), "WARNINGS")
+  expect printed.first_items(warnings.size).sorted() == warnings.keys().sorted()
+  expect printed[warnings.size..] == limit_warning(case)
+}
+
+test "the dogs that a tight limit leaves untraced are just the model's" (seed: u64) {
+  var case = drawn(seed)
+  case.illness = Illness { ..case.illness, after: 0, trace: each(0, 2) }
+  printed = section(report.render(case.assess(), none), "WARNINGS")
+  expect printed.filter(line => line.starts_with("Tracing")) == limit_warning(case)
 }
 
 // Turns "A to B  in…" into a line for each of its days.

@@ -6,7 +6,7 @@ import ./changes { Change, Changes }
 import ./contacts { DogId }
 import ./disease { Timings }
 import ./explain { chain_lines, contact_lines, flag_text }
-import ./exposure { Link }
+import ./exposure { Link, find_cut_off, is_cut_off }
 import ./release { release_if_separated }
 
 // `changes` is none for a first report.
@@ -91,7 +91,26 @@ fn warnings(found: Assessment) -> List<Text> {
     }
   }
 
+  untraced = untraced_dogs(found)
+  if not untraced.is_empty() {
+    names = untraced.map(dog => found.name(dog)).join(", ")
+    lines.push(
+      "Tracing reached its limit, so later contacts of these dogs aren't counted: {names}."
+    )
+  }
+
   lines
+}
+
+fn untraced_dogs(found: Assessment) -> List<DogId> {
+  claim every dog, housing in found.housings {
+    result.has(dog)
+      == (housing.place is not :outside
+        and is_cut_off(found.contacts, found.timings, found.links, dog))
+  }
+
+  cut_off = find_cut_off(found.contacts, found.timings, found.links)
+  cut_off.keys().filter(dog => found.housings[dog].place is not :outside).sorted()
 }
 
 fn changes_lines(changes: Changes) -> List<Text> {

@@ -175,6 +175,23 @@ test "a longer chain is shown when the shorter one is past its limit" {
   ]
 }
 
+test "the dogs that the limit leaves untraced are named, unless they have left" {
+  visits = weekly_visits(on: april_15)
+  (inputs, names) = each(
+    (visits, "Cy"),
+    (Inputs { ..visits, tests: visits.tests + "2027-04-14,Cy,positive" }, "Cy"),
+    (three_visitors(limit: 3), "Cy"),
+    (three_visitors(limit: 2), "Bo, Cy"),
+    (pen_mates(), "Bo"),
+  )
+  expect section(report_of(inputs), "WARNINGS")
+    == ["Tracing reached its limit, so later contacts of these dogs aren't counted: {names}."]
+}
+
+test "a contact that another test traces isn't warned of" {
+  expect section(report_of(two_tests()), "WARNINGS") == []
+}
+
 test "no routine keeps a dog in beyond the limit, however often it's repeated" (seed: u64) {
   case = draw_case(seed, percent_wrong: each(0, 15))
   var facts = case.inputs().facts()
