@@ -1,3 +1,4 @@
+import ./printed
 import ./samples { facts_of }
 
 const pen_mates: List<Str> = ["01,Rex,outside,A", "01,Bo,outside,A"]
@@ -54,4 +55,20 @@ test "the report gives each timing as it was supplied" {
       Quarantine runs for 7 days after the last exposure.
       A positive test is traced for 40 days after the dog's last infectious day.
     """)
+}
+
+test "a slip in a pen's name is pointed out, and changes no status" {
+  moves: List<Str> = [
+    "01,Rex,outside,Pen 1",
+    "02,Ann,outside,Pen1",
+    "02,Bo,outside,Pen 11",
+    "03,Cy,outside,pen-1",
+    "04,Cy,pen-1,Pen 2",
+  ]
+  text = report_of(moves, ["04,Rex,positive"], on: 6)
+  expect printed.section(text, "WARNINGS") == [
+    "Pen 1 (line 2) and Pen1 (line 3) count as different pens. Check the spelling.",
+    "Pen 1 (line 2) and pen-1 (line 5) count as different pens. Check the spelling.",
+  ]
+  expect text.contains("Ann  Pen1    not exposed")
 }
