@@ -1,7 +1,7 @@
 # Notes
 
 ## Open questions about the spec
-- **Should the manager supply a list of pens?** Today any word is a pen. If a dog's latest move says `Pen1` for `Pen 1`, it's alone in a pen of its own and "not exposed", and nothing is flagged until its next move. A list would catch that, but is one more file to keep.
+None.
 
 ## Rules that must always hold
 1. A dog is only called exposed if it shared a pen with a dog that counted as infectious then, and every exposure leads back to a positive test.
@@ -27,6 +27,8 @@
 - Time in an unknown place exposes nobody, since no pen is known. The report warns about each flagged dog that was positive or exposed.
 - A test of a dog that the log has outside isn't a contradiction, since an adopter may report one. If it's positive, the report asks for the row to be checked.
 - When a change to the log moves a date, the reasons are all the changed rows of that dog and of the dogs on its old and new chains, including a day's moves that were put in another order, and any doubt of theirs that both reports have. Some of those may have made no difference.
+- The warning about the limit on tracing follows those about single dogs, and gives its dogs in order of name.
+- Warnings about pens that look alike come last, in the order that the later pens appear in the file, reading `from` before `to`. Each later pen is paired with the first that it matches, and both are given as they're first written. They change no date or status. Unicode's hyphen and non-breaking hyphen count as hyphens, but dashes don't. `outside` and `unknown` aren't pens, so nothing is paired with them.
 - Dogs that have left stay in the report, with a warning until their release date.
 - The last report's dates are worked out again from its files. So a date that moves because the tool itself has changed isn't shown as moved.
 - A `--history` file that isn't a history is never overwritten. If two different reports are run at once, the next is compared with the one that finished last.

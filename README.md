@@ -19,7 +19,7 @@ It exits with 0 after a report, 1 for a mistake in a file, 2 for a wrong command
 ## The files
 All three are CSV in UTF-8, with a header. Other columns are ignored. Capitals, repeated spaces and invisible characters in names don't matter, but two dogs need different names.
 
-**Moves** has `date,dog,from,to`. A date is `2027-01-06` or `2027-01-06 14:30`. Write `outside` for an intake, an adoption or a foster stay, and `unknown` (or `?`, or nothing) if you don't know. Any other word is a pen, so spell each pen the same way every time. Rows may be in any order, except that a dog's moves on one day go in the order they happened unless they have times.
+**Moves** has `date,dog,from,to`. A date is `2027-01-06` or `2027-01-06 14:30`. Write `outside` for an intake, an adoption or a foster stay, and `unknown` (or `?`, or nothing) if you don't know. Any other word is a pen, so spell each pen the same way every time. Pens whose names match once capitals, spaces and hyphens are ignored, such as `Pen 1` and `Pen1`, are still different pens, but the report warns about them. Rows may be in any order, except that a dog's moves on one day go in the order they happened unless they have times.
 
 **Tests** has `date,dog,result`. The date is when the sample was taken, and the result is `positive` or `negative`.
 
@@ -44,6 +44,7 @@ All three are CSV in UTF-8, with a header. Other columns are ignored. Capitals, 
 
 ## Limits
 - **The limit on tracing can miss an exposure.** The files can't tell when an illness has died out, and it may still be spreading after the last traced day. Get the number for `trace_after_infectious` from a vet.
+- **Other slips in a pen's name aren't caught.** A dog that's logged into `Pne 1` or `Pen 11` in place of `Pen 1` may be "not exposed", and nothing is flagged until its next move.
 - **An extra contact may bring a date forward.** It can turn a first round into a second, which then goes no further among those dogs (NOTES.md has an example). A new positive result never brings a date forward.
 - **A pen has two rounds.** An illness could take more, by going through the pen's dogs one after another. A dog that joins after the second round is "not exposed".
 - **A flagged dog's companions aren't held.** A dog may have been exposed while it was in an unknown place, but its next pen mate is still "not exposed", with no warning.
@@ -67,6 +68,7 @@ The proofs start from the rows of the three files, once those have been read. Th
 **Only tested**
 - Reading the files, matching names whatever their capitals and spaces, and ordering a day's moves that have no times or the same time.
 - What's printed. The table, warnings, contacts, chains, advice and changes are read back from the report's text and compared with a slow model. That uses generated logs of five dogs, with mistakes and several moves a day. The rest of the wording is checked by examples.
+- Finding the pens whose names look alike.
 - That the chain that's shown is a shortest one.
 - That the reason given for a change is the right one, and that a contact names the right pen and is marked if it's in doubt.
 - That leaving out a move's time, or a move that the dog's next one gives away, hides no contact. A visit that took no time at all can be hidden that way.

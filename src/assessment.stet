@@ -11,6 +11,7 @@ import ./release {
   Release, Status, are_justified, are_safe, day_after_test, find_releases, is_kept_through,
   status_of,
 }
+import ./spelling { LookAlike, find_look_alikes }
 
 pub data Facts { moves: List<Move>, results: List<TestResult>, timings: Timings, today: Day }
 
@@ -22,6 +23,7 @@ pub type Assessment {
   pub readonly today: Day,
   pub readonly positives: List<Positive>,
   pub readonly links: List<Link>,
+  pub readonly look_alikes: List<LookAlike>,
 
   // These have an item for each dog, in order of their names.
   pub readonly names: List<Name>,
@@ -89,6 +91,7 @@ pub fn Assessment.new(facts: Facts) -> Assessment {
     today: facts.today,
     positives,
     links,
+    look_alikes: find_look_alikes(facts.moves),
     names,
     housings,
     contacts,

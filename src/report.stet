@@ -8,6 +8,7 @@ import ./disease { Timings }
 import ./explain { chain_lines, contact_lines, flag_text }
 import ./exposure { Link, find_cut_off, is_cut_off }
 import ./release { release_if_separated }
+import ./spelling { LookAlike }
 
 // `changes` is none for a first report.
 pub fn render(found: Assessment, changes: Changes?) -> Text {
@@ -99,7 +100,12 @@ fn warnings(found: Assessment) -> List<Text> {
     )
   }
 
-  lines
+  lines + found.look_alikes.map(spelling_warning)
+}
+
+fn spelling_warning(pair: LookAlike) -> Text {
+  pens = [pair.first, pair.later].map(mention => "{mention.pen} (line {mention.line})")
+  "{pens.join(" and ")} count as different pens. Check the spelling."
 }
 
 fn untraced_dogs(found: Assessment) -> List<DogId> {
