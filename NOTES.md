@@ -1,7 +1,7 @@
 # Notes
 
 ## Open questions about the spec
-None.
+- **Should the line about a short quarantine be reworded?** TIMINGS gives the limit on tracing straight after the quarantine. So "That would end while a dog may be infectious", when it's printed, follows the limit, though it's about the quarantine. Its words are kept. "Quarantine would end…" would be clearer.
 
 ## Rules that must always hold
 1. A dog is only called exposed if it shared a pen with a dog that counted as infectious then, and every exposure leads back to a positive test.

@@ -9,6 +9,7 @@ const tests: [u8] = embed "../example/tests.csv"
 const disease: [u8] = embed "../example/disease.csv"
 const first_report: [u8] = embed "../example/first-report.txt"
 const second_report: [u8] = embed "../example/second-report.txt"
+const old_history: [u8] = embed "../test/old-history.json"
 
 const command = "moves tests disease --history history --today 2027-01-06"
 
@@ -57,6 +58,14 @@ test "a backdated positive shows what moved, each time that report is run" with 
 
     expect run_command(command.replace("01-06", "01-07")).stdout
       .contains("WHAT MOVED\n  No release date has moved since the report of 2027-01-06.\n\n")
+  })
+}
+
+test "a history from before there was a limit on tracing still opens" with scenarios {
+  with_example(() => {
+    write_file("history", old_history)
+    add_backdated_positive()
+    expect run_command(command) == CommandResult { stdout: second_report.utf8_lossy() }
   })
 }
 

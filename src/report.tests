@@ -47,6 +47,17 @@ test "the report says when it keeps dogs for longer than the quarantine" {
     == (facts.timings.quarantine == 4)
 }
 
+test "the limit comes straight after the quarantine, even if that's too short" {
+  var facts = facts_of([], [])
+  facts.timings.quarantine = 4
+  facts.timings.trace_after_infectious = 1
+  expect timing_lines(facts.timings)[2..] == [
+    "Quarantine runs for 4 days after the last exposure.",
+    "A positive test is traced for 1 day after the dog's last infectious day.",
+    "That would end while a dog may be infectious, so it's kept for 5 days.",
+  ]
+}
+
 test "the report gives each timing as it was supplied" {
   expect report_of([], []).contains("""
     TIMINGS
