@@ -73,7 +73,7 @@ The proofs start from the rows of the three files, once those have been read. Th
 - That the reason given for a change is the right one, and that a contact names the right pen and is marked if it's in doubt.
 - That leaving out a move's time, or a move that the dog's next one gives away, hides no contact. A visit that took no time at all can be hidden that way.
 - That the command compares with the right report, and that the history survives a crash.
-- Size: a year of 5,000 dogs and 32,000 moves, which takes a few seconds. A yard that 40 dogs share every day for a year is slower, at about 15 seconds when timed by hand.
+- Size: a year of 5,000 dogs and 32,000 moves, which takes a few seconds. A yard that 40 dogs share every day is slower, and more so with many positive tests close together, since each is traced to its own limit. Timed by hand, a year with four tests took about 15 seconds, and two months with one every day about 25.
 
 **Checked as it runs**
 - Any index or sum that the compiler couldn't show to be safe, and that each step of a printed chain has a contact behind it. If one of those fails, the tool stops with 101 and leaves the history as it was.
