@@ -1,15 +1,17 @@
 # Notes
 
 ## Open questions about the spec
-- **Should the line about a short quarantine be reworded?** TIMINGS gives the limit on tracing straight after the quarantine. So "That would end while a dog may be infectious", when it's printed, follows the limit, though it's about the quarantine. Its words are kept. "Quarantine would end…" would be clearer.
+None.
 
 ## Rules that must always hold
-1. A dog is only called exposed if it shared a pen with a dog that counted as infectious then, and every exposure leads back to a positive test.
-2. No exposed dog is missed, however long the chain of companions. Only the rules against mutual exposure and its own test's limit cut a chain. Within that limit, a second round always reaches a dog that had no part in the first.
+1. A dog is only called exposed if it shared a pen with a dog that counted as infectious then, on a day when it wasn't protected itself, and every exposure leads back to a positive test.
+2. No exposed dog is missed, however long the chain of companions. Only the rules against mutual exposure, its own test's limit and a dog that's protected on the day of its contact cut a chain. Within that limit, a second round always reaches an unprotected dog that had no part in the first.
 3. No dog is released before its quarantine has run from its last exposure, or while it counts as infectious.
 4. Dogs don't keep each other in quarantine forever. Whatever the log says, no date is later than an exposure on the last traced day of the latest positive test would give.
-5. A dog with a gap or a contradiction in its housing history is flagged, and is never cleared.
-6. A new positive result, even a backdated one, never brings a release date forward, and every date that moves is shown with its reason.
+5. A dog with a gap or a contradiction in its housing history is flagged, and is never cleared, even if it's protected.
+6. A new positive result, even a backdated one, never brings a release date forward, and every date that moves is shown with its reason. No row is called new or withdrawn unless it is.
+7. Adding a vaccination or titer never makes any date later, and removes an exposure only if every chain to it needs a dog exposed while protected.
+8. A dog isn't protected on any day up to the last that a positive test makes it infectious, nor ever by a row that's dated up to then.
 
 ## Other rules
 - An extra contact may bring a date forward, through the rule against mutual exposure. If Bo exposes Ann and Cy, Ann can pass that to Cy. But if Ann and Cy had both met the dog that exposed Bo, on the same day, Bo's exposing her is already the second round among them, so she doesn't, and Cy leaves sooner. A contact that's in doubt can do this too, to a dog that isn't on HOLD.
@@ -27,6 +29,11 @@
 - Time in an unknown place exposes nobody, since no pen is known. The report warns about each flagged dog that was positive or exposed.
 - A test of a dog that the log has outside isn't a contradiction, since an adopter may report one. If it's positive, the report asks for the row to be checked.
 - When a change to the log moves a date, the reasons are all the changed rows of that dog and of the dogs on its old and new chains, including a day's moves that were put in another order, and any doubt of theirs that both reports have. Some of those may have made no difference.
+- When results move a date, the reasons come from one chain: the one that sets the later of the old and new dates. They are its test, if that's new or withdrawn, and each change to the protection of a dog on it, on the day of that dog's exposure. So there may be several, of which one would have been enough.
+- A timing of protection that's removed along with its last rows isn't a change of timings. The withdrawn rows are the reasons.
+- A vaccination or titer of a dog that isn't in the move log puts it on HOLD, as any result does, and WHAT MOVED says that it isn't in the log.
+- `Contacts that don't count` only has companions that do count as infectious, within their test's limit. It leaves out those that only the protected dog itself could have infected.
+- A dog that's `not exposed` has no details, even if it has a vaccination or a titer.
 - The warning about the limit on tracing follows those about single dogs, and gives its dogs in order of name.
 - Warnings about pens that look alike come last, in the order that the later pens appear in the file, reading `from` before `to`. Each later pen is paired with the first that it matches, and both are given as they're first written. They change no date or status. Unicode's hyphen and non-breaking hyphen count as hyphens, but dashes don't. `outside` and `unknown` aren't pens, so nothing is paired with them.
 - Dogs that have left stay in the report, with a warning until their release date.
