@@ -65,7 +65,9 @@ fn timing_lines(timings: Timings) -> List<Text> {
     "A positive test is traced for {traced} after the dog's last infectious day.",
   ]
   if timings.quarantine < through {
-    lines.push("That would end while a dog may be infectious, so it's kept for {days(through)}.")
+    lines.push(
+      "Quarantine would end while a dog may be infectious, so it's kept for {days(through)}."
+    )
   }
 
   lines

@@ -54,7 +54,7 @@ test "the limit comes straight after the quarantine, even if that's too short" {
   expect timing_lines(facts.timings)[2..] == [
     "Quarantine runs for 4 days after the last exposure.",
     "A positive test is traced for 1 day after the dog's last infectious day.",
-    "That would end while a dog may be infectious, so it's kept for 5 days.",
+    "Quarantine would end while a dog may be infectious, so it's kept for 5 days.",
   ]
 }
 
