@@ -18,6 +18,8 @@ pub data Timings {
   through_exposure: Days,
   quarantine: Days,
   trace_after_infectious: TracedDays,
+  after_vaccination: Days? = none,
+  before_titer: Days? = none,
 } where from_exposure <= through_exposure
 
 pub fn Timings.infectious_around(self, positive: Day) -> Span {
@@ -41,6 +43,8 @@ type Timing =
   | infectious_through_exposure
   | quarantine
   | trace_after_infectious
+  | protected_after_vaccination
+  | protected_before_titer
 
 pub fn read_timings(text: Str) -> Timings {
   var given = Map<Timing, Days>()
@@ -69,6 +73,8 @@ pub fn read_timings(text: Str) -> Timings {
     quarantine: required(given, :quarantine),
     trace_after_infectious: given.get(:trace_after_infectious)
       else (default_trace_factor * through_exposure),
+    after_vaccination: given.get(:protected_after_vaccination),
+    before_titer: given.get(:protected_before_titer),
   }
 }
 

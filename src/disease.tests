@@ -48,3 +48,21 @@ test "without its row, the limit is eight times infectious_through_exposure, eve
   expect read_timings(sample).trace_after_infectious == 32
   expect read_timings(sample.replace(",4", ",365")).trace_after_infectious == 2920
 }
+
+test "either timing of protection may be given without the other" {
+  days = each(0, 7, 365)
+  plain = read_timings(sample)
+  expect plain.after_vaccination is none and plain.before_titer is none
+  expect read_timings("{sample}\nprotected_after_vaccination,{days}")
+    == Timings { ..plain, after_vaccination: days }
+  expect read_timings("{sample}\nProtected_Before_Titer,{days}")
+    == Timings { ..plain, before_titer: days }
+}
+
+test "the timings of protection are refused like the others" {
+  name = each("protected_after_vaccination", "protected_before_titer")
+  wrong = each("", "-1", "366", "1.5")
+  expect refusal("{sample}\n{name},{wrong}")
+    == Mistake { line: 7, message: "\"{wrong}\" isn't a whole number of days from 0 to 365" }
+  expect refusal("{sample}\n{name},1\n{name},1")?.message == "{name} is given twice"
+}

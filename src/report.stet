@@ -64,6 +64,14 @@ fn timing_lines(timings: Timings) -> List<Text> {
     "Quarantine runs for {days(timings.quarantine)} after the last exposure.",
     "A positive test is traced for {traced} after the dog's last infectious day.",
   ]
+  if timings.after_vaccination is some(count) {
+    lines.push("A vaccination protects a dog from {days(count)} after it.")
+  }
+
+  if timings.before_titer is some(count) {
+    lines.push("A protective titer protects a dog from {days(count)} before it.")
+  }
+
   if timings.quarantine < through {
     lines.push(
       "Quarantine would end while a dog may be infectious, so it's kept for {days(through)}."

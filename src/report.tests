@@ -58,6 +58,17 @@ test "the limit comes straight after the quarantine, even if that's too short" {
   ]
 }
 
+test "the timings of protection come between the limit and the line on a short quarantine" {
+  timings = Timings { ..samples.timings, quarantine: 4, after_vaccination: 0, before_titer: 1 }
+  lines: List<Text> = [
+    "A vaccination protects a dog from 0 days after it.",
+    "A protective titer protects a dog from 1 day before it.",
+    "Quarantine would end while a dog may be infectious, so it's kept for 5 days.",
+  ]
+  expect timing_lines(timings)[4..] == lines
+  expect timing_lines(Timings { ..timings, after_vaccination: none })[4..] == lines[1..]
+}
+
 test "the report gives each timing as it was supplied" {
   expect report_of([], []).contains("""
     TIMINGS
