@@ -59,7 +59,7 @@ spec fn are_the_dogs(names: [Name], facts: Facts) -> Bool {
 }
 
 spec fn tested_positive(results: [TestResult], key: Str, day: Day) -> Bool {
-  any row in results { row.is_positive and row.dog.key == key and row.day == day }
+  any row in results { row.is_positive() and row.dog.key == key and row.day == day }
 }
 
 // Every positive row counts, for its own dog and day, and nothing else does.
@@ -175,7 +175,7 @@ fn find_positives(names: [Name], results: [TestResult]) -> List<Positive> {
           and tested_positive(by_day[..at], names[positive.dog].key, positive.day))
     }
 
-    if row.is_positive {
+    if row.is_positive() {
       positives.add(Positive { dog: id_of(names, row.dog), day: row.day })
     }
   }

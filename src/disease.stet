@@ -35,8 +35,22 @@ pub fn Timings.last_traced_day(self, positive: Day) -> Day {
   @infectious_around(positive).last + @trace_after_infectious
 }
 
+// What can protect a dog, in the order that the report lists those of one day.
+pub table Safeguard | text: Str          | timing: Timing {
+  vaccination       | "vaccination"      | :protected_after_vaccination
+  titer             | "protective titer" | :protected_before_titer
+}
+
+// Returns none if the disease file doesn't give the safeguard's timing.
+pub fn Timings.protected_from(self, safeguard: Safeguard, dated: Day) -> Day? {
+  match safeguard {
+    :vaccination => dated + (try @after_vaccination)
+    :titer => dated - (try @before_titer)
+  }
+}
+
 // The rows of the disease file.
-type Timing =
+pub type Timing =
   | infectious_before_positive
   | infectious_after_positive
   | infectious_from_exposure

@@ -21,5 +21,7 @@ pub fn Inputs.facts(self) -> Facts {
     fail BadInput { source: :disease, mistake: e }
   }
 
+  records.check_timings(results, timings) catch e { fail BadInput { source: :tests, mistake: e } }
+
   Facts { moves, results, timings, today }
 }

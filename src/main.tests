@@ -36,6 +36,25 @@ test "a mistake gives its file and line, and no report" with scenarios {
   })
 }
 
+test "a result whose timing is missing gives its line and that timing" with scenarios {
+  (result, noun, missing, given) = each(
+    ("vaccinated", "vaccination", "protected_after_vaccination", "protected_before_titer"),
+    (
+      "protective titer",
+      "protective titer",
+      "protected_before_titer",
+      "protected_after_vaccination",
+    ),
+  )
+  with_example(() => {
+    write_file("tests", concat([tests, "2027-01-04,Pip,{result}\n"]))
+    write_file("disease", concat([disease, "{given},7\n"]))
+    message = "tests, line 4: a {noun} needs a row for {missing} in the disease file"
+    expect run_command(command) == CommandResult { exit_code: 1, stderr: "kennel: {message}\n" }
+    expect read_file("history") is none
+  })
+}
+
 test "a missing file or operand stops the run" with scenarios {
   with_example(() => {
     expect run_command(command.replace("tests", "x"))

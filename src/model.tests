@@ -54,9 +54,10 @@ fn facts_with(moves: [Move], swabs: [Swab], illness: Illness) -> Facts {
   Facts {
     moves,
     results: swabs.map(swab => TestResult {
+      line: 0,
       day: swab.day,
       dog: Name("{swab.dog}"),
-      is_positive: true,
+      finding: :positive,
     }),
     timings: Timings {
       before_positive: illness.before,

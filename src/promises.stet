@@ -10,7 +10,7 @@ pub proof fn every_positive_row_counts(
   other: DogId,
   day: Day,
 ) {
-  require found == Assessment(facts), facts.results.has(row), row.is_positive
+  require found == Assessment(facts), facts.results.has(row), row.is_positive()
   require dog < found.names.size, found.names[dog].key == row.dog.key
   require -facts.timings.before_positive <= day - row.day <= facts.timings.after_positive
   claim is_kept_through(found.releases[dog], day)
@@ -32,7 +32,7 @@ pub proof fn every_positive_row_counts(
 pub proof fn quarantine_always_ends(facts: Facts, found: Assessment, latest: Day, dog: DogId) {
   require found == Assessment(facts), dog < found.names.size
   require every row in facts.results {
-    if row.is_positive { row.day <= latest }
+    if row.is_positive() { row.day <= latest }
   }
 
   claim if found.releases[dog] is some(due) {
@@ -59,7 +59,7 @@ spec fn is_quiet_after(facts: Facts, name: Name, housing: Housing, day: Day) -> 
     if move.dog.key == name.key { move.when.day <= day }
   }
     and every row in facts.results {
-      if row.is_positive and row.dog.key == name.key { row.day <= day }
+      if row.is_positive() and row.dog.key == name.key { row.day <= day }
     }
     and every stay in housing.stays { not (stay.is_doubtful and lasts_beyond(stay, day)) }
 }

@@ -1,7 +1,8 @@
 // The rows of the move log and of the test results.
 import unicode
 import ./calendar { Day, When, day_text }
-import ./sheet { Row }
+import ./disease { Safeguard, Timings }
+import ./sheet { Mistake, Row }
 
 // The name of a dog or a pen. Names with the same key are the same, whatever their capitals.
 pub data Name { key: Text, text: Text }
@@ -28,7 +29,10 @@ pub fn Place.is_same(self, other: Place) -> Bool {
 }
 
 pub data Move { line: Int, when: When, dog: Name, from: Place, to: Place }
-pub data TestResult { day: Day, dog: Name, is_positive: Bool }
+pub type Finding = positive | negative | protective(Safeguard)
+pub data TestResult { line: Int, day: Day, dog: Name, finding: Finding }
+
+pub fn TestResult.is_positive(self) -> Bool { @finding is :positive }
 
 pub fn read_moves(text: Str, today: Day) -> List<Move> {
   sheet.read_rows(text, ["date", "dog", "from", "to"]).map(row => Move {
@@ -42,10 +46,22 @@ pub fn read_moves(text: Str, today: Day) -> List<Move> {
 
 pub fn read_results(text: Str, today: Day) -> List<TestResult> {
   sheet.read_rows(text, ["date", "dog", "result"]).map(row => TestResult {
+    line: row.line,
     day: read_when(row, row.cells[0], today).day,
     dog: read_dog(row, row.cells[1]),
-    is_positive: read_is_positive(row, row.cells[2]),
+    finding: read_finding(row, row.cells[2]),
   })
+}
+
+// Refuses a vaccination or a titer whose timing the disease file doesn't give.
+pub fn check_timings(results: [TestResult], timings: Timings) {
+  for row in results {
+    if row.finding is :protective(safeguard)
+        and timings.protected_from(safeguard, row.day) is none {
+      message = "a {safeguard.text} needs a row for {safeguard.timing.name} in the disease file"
+      fail Mistake { line: row.line, message }
+    }
+  }
 }
 
 // A date in the future is most likely a slip, and a positive test with one would expose nobody.
@@ -72,10 +88,14 @@ fn read_place(cell: Str) -> Place {
   }
 }
 
-fn read_is_positive(row: Row, cell: Str) -> Bool {
+fn read_finding(row: Row, cell: Str) -> Finding {
   match cell.lower_ascii() {
-    "positive" => true
-    "negative" => false
-    else => fail row.mistake("the result is \"{cell}\", but has to be positive or negative")
+    "positive" => :positive
+    "negative" => :negative
+    "vaccinated" => :protective(:vaccination)
+    "protective titer" => :protective(:titer)
+    else => fail row.mistake(
+      "the result is \"{cell}\", but has to be positive, negative, vaccinated or protective titer"
+    )
   }
 }

@@ -22,17 +22,25 @@ test "capitals don't make a different dog or pen" {
   expect not read_place("Run 1").is_same(read_place("Run 2"))
 }
 
-test "a result is positive or negative" {
+test "a result may be positive or negative" {
   expect read_results("date,dog,result\n1970-01-02,Rex,Positive\n1970-01-03,Bo,negative", today)
     == [
-      TestResult { day: 1, dog: Name("Rex"), is_positive: true },
-      TestResult { day: 2, dog: Name("Bo"), is_positive: false },
+      TestResult { line: 2, day: 1, dog: Name("Rex"), finding: :positive },
+      TestResult { line: 3, day: 2, dog: Name("Bo"), finding: :negative },
     ]
 }
 
+test "a result may be a vaccination or a titer, whatever its capitals" {
+  tests = "date,dog,result\n1970-01-02,Rex,VACCINATED\n1970-01-03,Bo,Protective  Titer"
+  expect read_results(tests, today).map(row => row.finding)
+    == [:protective(:vaccination), :protective(:titer)]
+}
+
 test "a row that can't be understood is refused, and not skipped" {
+  choices = "positive, negative, vaccinated or protective titer"
   (row, message) = each(
-    ("1970-01-02,Rex,pos", "the result is \"pos\", but has to be positive or negative"),
+    ("1970-01-02,Rex,pos", "the result is \"pos\", but has to be {choices}"),
+    ("1970-01-02,Rex,titer", "the result is \"titer\", but has to be {choices}"),
     ("1970-01-02, ,positive", "the dog has no name"),
     ("2/1/70,Rex,positive", "\"2/1/70\" isn't a date such as 2027-01-06 or 2027-01-06 14:30"),
     ("1970-01-11,Rex,positive", "1970-01-11 is after the report's date, 1970-01-10"),
