@@ -6,6 +6,7 @@ import ./contacts { Contact, DogId, find_contacts, match_stays, met, shared_pen 
 import ./disease { Timings }
 import ./exposure { Link, Positive, is_complete, is_founded, trace_exposures }
 import ./housing { Housing, lasts_beyond, stays_put }
+import ./protection { Protection, protects }
 import ./records { Move, Name, TestResult }
 import ./release {
   Release, Status, are_justified, are_safe, day_after_test, find_releases, is_kept_through,
@@ -29,9 +30,11 @@ pub type Assessment {
   pub readonly names: List<Name>,
   pub readonly housings: List<Housing>,
   pub readonly contacts: List<List<Contact>>,
+  pub readonly protections: List<Protection>,
   pub readonly releases: List<Release?>,
 }
   claim @housings.size == @names.size and @releases.size == @names.size
+  claim @protections.size == @names.size
   claim are_in_order(@names)
   claim match_stays(@contacts, @housings)
   claim is_founded(@contacts, @positives, @timings, @links)
@@ -71,6 +74,10 @@ spec fn are_the_positives(positives: [Positive], names: [Name], results: [TestRe
   }
 }
 
+spec fn is_protected_by(facts: Facts, key: Str, day: Day) -> Bool {
+  protects(facts.results.filter(row => row.dog.key == key), facts.timings, day)
+}
+
 pub fn Assessment.new(facts: Facts) -> Assessment {
   claim result.timings == facts.timings and result.today == facts.today
   claim are_the_dogs(result.names, facts)
@@ -80,10 +87,17 @@ pub fn Assessment.new(facts: Facts) -> Assessment {
       == Housing(facts.moves.filter(move => move.dog.key == name.key), facts.today)
   }
 
+  claim every dog, name in result.names {
+    every day: Day {
+      result.protections[dog].has(day) == is_protected_by(facts, name.key, day)
+    }
+  }
+
   names = all_dogs(facts)
   housings = moves_by_dog(names, facts.moves).map(logged => Housing(logged, facts.today))
   contacts = find_contacts(housings)
   positives = find_positives(names, facts.results)
+  protections = results_by_dog(names, facts.results).map(own => Protection(own, facts.timings))
   links = trace_exposures(contacts, positives, facts.timings)
   releases = find_releases(names.size, positives, links, facts.timings)
   Assessment {
@@ -95,6 +109,7 @@ pub fn Assessment.new(facts: Facts) -> Assessment {
     names,
     housings,
     contacts,
+    protections,
     releases,
   }
 }
@@ -157,6 +172,25 @@ fn moves_by_dog(names: [Name], moves: [Move]) -> List<List<Move>> {
     }
 
     by_dog[id_of(names, move.dog)].push(move)
+  }
+
+  by_dog
+}
+
+fn results_by_dog(names: [Name], results: [TestResult]) -> List<List<TestResult>> {
+  proved require are_in_order(names)
+  claim result.size == names.size
+  claim every dog, name in names {
+    result[dog] == results.filter(row => row.dog.key == name.key)
+  }
+
+  var by_dog = List.filled(names.size, List<TestResult>())
+  for at, row in results {
+    invariant every dog, name in names {
+      by_dog[dog] == results[..at].filter(each => each.dog.key == name.key)
+    }
+
+    by_dog[id_of(names, row.dog)].push(row)
   }
 
   by_dog

@@ -4,6 +4,7 @@
 // into the new ones a part at a time, and a dog is given a reason at each step that moves it.
 import ./assessment { Assessment, Facts, Outcome }
 import ./calendar { Day, day_text }
+import ./disease { Timings }
 import ./explain { chain_lines, origin }
 import ./exposure { Positive }
 import ./housing { in_time_order }
@@ -90,9 +91,7 @@ fn find_reasons(
   var facts_so_far = old_facts, before = earliest
   for done, step in Step.all {
     invariant if facts_so_far == facts { before == latest }
-    invariant done < 1 or facts_so_far.timings == facts.timings
-    invariant done < 2 or (facts_so_far.moves == facts.moves and facts_so_far.today == facts.today)
-    invariant done < 3 or facts_so_far.results == facts.results
+    invariant done < 3 or facts_so_far == facts
 
     // A dog has no reason only while no step has moved it, and by the last step each has moved.
     invariant every i, name in dogs {
@@ -125,9 +124,17 @@ fn find_reasons(
 
 fn with_step(facts: Facts, step: Step, target: Facts) -> Facts {
   match step {
-    :new_timings => Facts { ..facts, timings: target.timings }
+    :new_timings => Facts {
+      ..facts,
+      // A timing that's been dropped is still needed until its rows are withdrawn.
+      timings: Timings {
+        ..target.timings,
+        after_vaccination: target.timings.after_vaccination else facts.timings.after_vaccination,
+        before_titer: target.timings.before_titer else facts.timings.before_titer,
+      },
+    }
     :new_housing => Facts { ..facts, moves: target.moves, today: target.today }
-    :new_results => Facts { ..facts, results: target.results }
+    :new_results => target
   }
 }
 

@@ -1,4 +1,4 @@
-import ./samples { facts_of, january }
+import ./samples { facts_of, guarded_facts, january }
 
 // Bo lives with Rex until the 10th, and then with Ann.
 const moves: List<Str> = ["01,Rex,outside,A", "01,Bo,outside,A", "01,Ann,outside,B", "10,Bo,A,B"]
@@ -125,4 +125,10 @@ test "a doubt that has been corrected by the next day isn't said to have lasted 
   corrected = moves[..3] + ["10,Bo,A,C"]
   expect summary(facts_of(doubtful, results, on: 12), facts_of(corrected, results, on: 13))[0]
     == "Ann 20 > none: A move was removed: Bo from A to B on 2027-01-10."
+}
+
+test "a timing of protection can be dropped along with its rows" {
+  old_facts = guarded_facts(moves, ["02,Bo,vaccinated", "02,Ann,protective titer"])
+  expect summary(old_facts, facts_of(moves + ["01,Cy,A,B"], []))
+    == ["Cy none > none!: A move was added: Cy from A to B on 2027-01-01."]
 }

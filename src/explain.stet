@@ -1,9 +1,10 @@
-// Puts into words the flags, contacts and chains behind a dog's release date.
+// Puts into words the flags, protection, contacts and chains behind a dog's release date.
 import ./assessment { Assessment }
 import ./calendar { Day, Span, day_text, days_text }
 import ./contacts { DogId }
 import ./exposure { Cause, Exposure, Link, Positive, chain_to }
 import ./housing { Flag }
+import ./protection { Cover, Protection }
 import ./records { Move }
 
 pub fn flag_text(flag: Flag) -> Text {
@@ -20,6 +21,21 @@ pub fn flag_text(flag: Flag) -> Text {
 }
 
 fn source(move: Move) -> Text { "({day_text(move.when.day)}, line {move.line})" }
+
+pub fn cover_text(cover: Cover) -> Text { "{cover.safeguard.text} of {day_text(cover.day)}" }
+
+pub fn protection_lines(protection: Protection) -> List<Text> {
+  var lines = protection.covers
+    .filter(cover => cover.from is none)
+    .map(cover => "Its {cover_text(cover)} is set aside by a positive test.")
+  if protection.from is some(day) {
+    first = protection.covers.first_where(cover => cover.from == day)
+      else panic("protection starts on a day that one of its rows gives")
+    lines.push("Protected from {day_text(day)}, by its {cover_text(first)}.")
+  }
+
+  lines
+}
 
 // Returns the positive test that the cause goes back to, and the exposures that lead from it.
 pub fn origin(found: Assessment, cause: Cause) -> (Positive, List<Exposure>) {

@@ -5,7 +5,7 @@ import ./calendar { Day, day_text, days_text }
 import ./changes { Change, Changes }
 import ./contacts { DogId }
 import ./disease { Timings }
-import ./explain { chain_lines, contact_lines, flag_text }
+import ./explain { chain_lines, contact_lines, flag_text, protection_lines }
 import ./exposure { Link, find_cut_off, is_cut_off }
 import ./release { release_if_separated }
 import ./spelling { LookAlike }
@@ -201,6 +201,8 @@ fn verdict(found: Assessment, dog: DogId) -> Text {
 
 // `links` are the dog's own.
 fn details(found: Assessment, dog: DogId, links: [Link]) -> List<Text> {
+  if found.status(dog) is :not_exposed { return [] }
+
   var lines = found.housings[dog].flags.map(flag_text)
   tests = found.positives.filter(positive => positive.dog == dog).map(positive => positive.day)
   for day in tests {
@@ -208,6 +210,7 @@ fn details(found: Assessment, dog: DogId, links: [Link]) -> List<Text> {
     lines.push("Tested positive on {day_text(day)}, so infectious {infectious}.")
   }
 
+  lines.append(protection_lines(found.protections[dog]))
   if not links.is_empty() {
     lines.push("Contacts:")
     lines.append(indented(contact_lines(found, dog, links)))

@@ -1,5 +1,5 @@
 import ./printed
-import ./samples { facts_of }
+import ./samples { facts_of, guarded_facts }
 
 const pen_mates: List<Str> = ["01,Rex,outside,A", "01,Bo,outside,A"]
 
@@ -93,4 +93,31 @@ test "a slip in a pen's name is pointed out, and changes no status" {
     "Pen 1 (line 2) and pen-1 (line 5) count as different pens. Check the spelling.",
   ]
   expect text.contains("Ann  Pen1    not exposed")
+}
+
+fn guarded_report(moves: [Str], results: [Str], on: Int = 20) -> Text {
+  render(Assessment(guarded_facts(moves, results, on)), none)
+}
+
+test "a dog's rows go by date and then vaccination first, and repeats count once" {
+  results: List<Str> = [
+    "14,Rex,protective titer",
+    "13,Rex,protective titer",
+    "12,Rex,protective titer",
+    "12,Rex,vaccinated",
+    "10,Rex,positive",
+    "03,Rex,protective titer",
+    "12 09:30,rex,vaccinated",
+  ]
+  expect printed.section(guarded_report(pen_mates, results), "Rex: cleared since 2027-01-13") == [
+    "Tested positive on 2027-01-10, so infectious 2027-01-09 to 2027-01-12.",
+    "Its protective titer of 2027-01-03 is set aside by a positive test.",
+    "Its vaccination of 2027-01-12 is set aside by a positive test.",
+    "Its protective titer of 2027-01-12 is set aside by a positive test.",
+    "Protected from 2027-01-13, by its protective titer of 2027-01-13.",
+  ]
+}
+
+test "a dog that isn't exposed has no details, even if it's vaccinated" {
+  expect not guarded_report(pen_mates, ["02,Bo,vaccinated"]).contains("Bo:")
 }

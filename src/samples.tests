@@ -13,6 +13,8 @@ pub const timings = Timings {
   trace_after_infectious: 40,
 }
 
+pub const safeguard_timings = Timings { ..timings, after_vaccination: 4, before_titer: 3 }
+
 pub fn january(day: Int) -> Day {
   (When.parse("2027-01-01") else panic("that's a date")).day + day - 1
 }
@@ -25,6 +27,11 @@ pub fn facts_of(moves: [Str], results: [Str], on: Int = 20) -> Facts {
     timings,
     today,
   }
+}
+
+// The same, for a disease that has both timings of protection.
+pub fn guarded_facts(moves: [Str], results: [Str], on: Int = 20) -> Facts {
+  Facts { ..facts_of(moves, results, on), timings: safeguard_timings }
 }
 
 fn sheet_of(header: Str, rows: [Str]) -> Text {

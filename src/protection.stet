@@ -1,0 +1,53 @@
+// Works out from when one dog's vaccinations and titers protect it.
+import ./calendar { Day }
+import ./disease { Safeguard, Timings }
+import ./records { TestResult }
+
+// A vaccination or a titer, and the first day that it protects, which is none if a positive test
+// sets it aside.
+pub data Cover { safeguard: Safeguard, day: Day, from: Day? }
+
+// `covers` go by date, then vaccination first. `from` is the earliest day that any of them gives.
+pub data Protection { covers: List<Cover> = [], from: Day? = none }
+
+pub fn Protection.has(self, day: Day) -> Bool { @from is some(first) and first <= day }
+
+spec fn has_begun(row: TestResult, timings: Timings, day: Day) -> Bool {
+  (row.finding is :protective(:vaccination)
+      and timings.after_vaccination is some(wait)
+      and day - row.day >= wait)
+    or (row.finding is :protective(:titer)
+      and timings.before_titer is some(reach)
+      and row.day - day <= reach)
+}
+
+// One of the dog's rows has begun to protect it, and both that row and the day come after the last
+// infectious day of each of its positive tests.
+pub spec fn protects(own: [TestResult], timings: Timings, day: Day) -> Bool {
+  any row in own {
+    has_begun(row, timings, day) and every test in own {
+      if test.finding is :positive { test.day + timings.after_positive < min(row.day, day) }
+    }
+  }
+}
+
+// Takes all of one dog's results.
+pub fn Protection.new(own: [TestResult], timings: Timings) -> Protection {
+  claim every day: Day { result.has(day) == protects(own, timings, day) }
+
+  last_infectious =
+    own.filter(row => row.is_positive()).map(row => timings.infectious_around(row.day).last).max()
+  var covers = own.filter_map(row => cover_of(row, timings, last_infectious))
+  from = covers.filter_map(cover => cover.from).min()
+  covers.sort_by(cover => (cover.day, Int(cover.safeguard)))
+  covers.dedup()
+  Protection { covers, from }
+}
+
+fn cover_of(row: TestResult, timings: Timings, last_infectious: Day?) -> Cover? {
+  :protective(safeguard) = row.finding else return none
+  from = timings.protected_from(safeguard, row.day)
+    else panic("a row without its timing is refused when it's read")
+  last = last_infectious else return Cover { safeguard, day: row.day, from }
+  Cover { safeguard, day: row.day, from: if row.day <= last { none } else { max(from, last + 1) } }
+}
