@@ -37,8 +37,8 @@ pub type Assessment {
   claim @protections.size == @names.size
   claim are_in_order(@names)
   claim match_stays(@contacts, @housings)
-  claim is_founded(@contacts, @positives, @timings, @links)
-  claim is_complete(@contacts, @positives, @timings, @links)
+  claim is_founded(@contacts, @protections, @positives, @timings, @links)
+  claim is_complete(@contacts, @protections, @positives, @timings, @links)
   claim are_safe(@releases, @positives, @links, @timings)
   claim are_justified(@releases, @positives, @links, @timings)
 
@@ -98,7 +98,7 @@ pub fn Assessment.new(facts: Facts) -> Assessment {
   contacts = find_contacts(housings)
   positives = find_positives(names, facts.results)
   protections = results_by_dog(names, facts.results).map(own => Protection(own, facts.timings))
-  links = trace_exposures(contacts, positives, facts.timings)
+  links = trace_exposures(contacts, protections, positives, facts.timings)
   releases = find_releases(names.size, positives, links, facts.timings)
   Assessment {
     timings: facts.timings,

@@ -1,5 +1,5 @@
 import ./calendar { When }
-import ./samples { facts_of, january }
+import ./samples { facts_of, guarded_facts, january }
 
 const pen_mates: List<Str> = ["01,Rex,outside,A", "01,Bo,outside,A", "01,Ann,outside,B"]
 
@@ -151,4 +151,31 @@ test "a dog that joins a pen after its second round is over isn't exposed" {
   moves = ["Rex", "Ann", "Bo", "Cy"].map(dog => "01,{dog},outside,A")
     + ["10,Rex,A,B", "{day},Di,outside,A"]
   expect standings(facts_of(moves, ["10,Rex,positive"], on: 23)).contains(expected)
+}
+
+// Bo is with Rex on his infectious 9th and 10th, and then with Ann.
+const chain: List<Str> = ["01,Rex,outside,A", "01,Bo,outside,A", "01,Ann,outside,B", "10,Bo,A,B"]
+
+test "a contact on a protected day isn't passed on, and an earlier one is" {
+  (row, expected) = each(
+    ("05,Bo,vaccinated", "Ann not exposed, Bo not exposed"),
+    ("06,Bo,vaccinated", "Ann quarantine 22, Bo quarantine 17"),
+    ("07,Bo,vaccinated", "Ann quarantine 23, Bo quarantine 18"),
+    ("12,Bo,protective titer", "Ann not exposed, Bo not exposed"),
+    ("13,Bo,protective titer", "Ann quarantine 22, Bo quarantine 17"),
+  )
+  expect standings(guarded_facts(chain, ["10,Rex,positive", row], on: 14))
+    == "{expected}, Rex cleared 13"
+}
+
+test "a vaccinated dog that tests positive exposes others, and can be exposed" {
+  results: List<Str> = ["01,Rex,vaccinated", "10,Rex,positive", "11,Bo,positive"]
+  expect standings(guarded_facts(pen_mates, results))
+    == "Ann not exposed, Bo cleared 20, Rex quarantine 21"
+}
+
+test "protection lifts no hold" {
+  results: List<Str> = ["10,Rex,positive", "01,Bo,vaccinated", "01,Zed,vaccinated"]
+  expect standings(guarded_facts(pen_mates + ["15,Bo,C,D"], results))
+    == "Ann not exposed, Bo HOLD, Rex cleared 13, Zed HOLD"
 }

@@ -5,8 +5,8 @@ import ./assessment { Assessment }
 import ./calendar { day_text }
 import ./inputs { Inputs }
 import ./model {
-  Dog, FewDays, Hour, Illness, LoggedDay, Meetings, Spot, Step, Swab, dog_count, horizon,
-  last_logged_day, model_release, model_steps,
+  Dog, FewDays, Hour, Illness, LoggedDay, Meetings, Record, Shield, Spot, Step, Swab, dog_count,
+  horizon, last_logged_day, model_release, model_steps,
 }
 
 const first_day = -4  // No dog is infectious before this.
@@ -21,6 +21,7 @@ pub data Case {
   entries: List<Entry>,
   swabs: List<Swab>,
   negatives: List<Swab>,
+  records: List<Record> = [],
   illness: Illness,
   today: Int,
 }
@@ -72,6 +73,26 @@ pub fn draw_case(seed: u64, percent_wrong: Int, percent_untimed: Int = 33) -> Ca
   }
 }
 
+// The same case, with some vaccinations and titers.
+pub fn Case.with_records(self, seed: u64) -> Case {
+  var rng = random.new(~seed), case = copy self
+  case.illness.after_vaccination = draw_days(edit rng)
+  case.illness.before_titer = draw_days(edit rng)
+  case.records = List.filled_by(1 + rng.below(6), _ => draw_record(edit rng))
+  case
+}
+
+// Tries a case with and without mistakes, and with and without protection.
+pub fn each_case(seed: u64) -> Case {
+  case = draw_case(seed, percent_wrong: each(0, 15))
+  if each(false, true) { case.with_records(seed) } else { case }
+}
+
+fn draw_record(edit rng: random.Rng) -> Record {
+  swab = draw_swab(edit rng)
+  Record { dog: swab.dog, day: swab.day, is_titer: rng.below(2) == 0 }
+}
+
 fn draw_days(edit rng: random.Rng) -> FewDays { rng.below(5) }
 fn draw_spot(edit rng: random.Rng) -> Spot { Spot.all[rng.below(5) % Spot.all.size] }
 
@@ -101,6 +122,15 @@ pub fn Case.inputs(self) -> Inputs {
   )
   tests = @negatives.map(swab => "{day_text(swab.day)},{dog_name(swab.dog)},negative")
     + @swabs.map(swab => "{day_text(swab.day)},{dog_name(swab.dog)},positive")
+    + @records.map(record => {
+      result = if record.is_titer { "protective titer" } else { "vaccinated" }
+      "{day_text(record.day)},{dog_name(record.dog)},{result}"
+    })
+
+  protection = """
+    protected_after_vaccination,{@illness.after_vaccination}
+    protected_before_titer,{@illness.before_titer}
+    """
   Inputs {
     moves: "date,dog,from,to\n{moves.join("\n")}",
     tests: "date,dog,result\n{tests.join("\n")}",
@@ -112,6 +142,7 @@ pub fn Case.inputs(self) -> Inputs {
       infectious_through_exposure,{@illness.through()}
       quarantine,{@illness.quarantine}
       {@illness.trace.map(days => "trace_after_infectious,{days}") else ""}
+      {if @records.is_empty() { "" } else { protection }}
       """,
     date: time.Date.from_day_number(@today),
   }
@@ -121,7 +152,11 @@ pub fn Case.assess(self) -> Assessment { Assessment(@inputs().facts()) }
 
 // The dogs that are in the files, in order of their names.
 pub fn Case.dogs(self) -> List<Int> {
-  Set.of(@entries.map(entry => Int(entry.dog)) + (@swabs + @negatives).map(swab => Int(swab.dog)))
+  Set.of(
+    @entries.map(entry => Int(entry.dog))
+      + (@swabs + @negatives).map(swab => Int(swab.dog))
+      + @records.map(record => Int(record.dog))
+  )
     .keys()
     .sorted()
 }
@@ -243,9 +278,13 @@ pub fn Case.meetings(self) -> Set<Meeting> {
   meetings
 }
 
+pub fn Case.shields(self) -> List<Shield> {
+  @records.filter_map(record => (Int(record.dog), try record.start(@swabs, @illness)))
+}
+
 pub fn Case.steps(self, meetings: Set<Meeting>) -> List<Step> {
   days: Meetings = Set.of(meetings.map(meeting => (meeting.dog, meeting.other, meeting.day)))
-  model_steps(days, @swabs, @illness)
+  model_steps(days, @swabs, @illness, @shields())
 }
 
 pub fn Case.release(self, dog: Int, steps: [Step]) -> Int? {
@@ -273,6 +312,7 @@ test "contacts, flags and dates match the model, with mistakes and several moves
   is_shuffled: Bool,
 ) {
   var case = draw_case(seed, percent_wrong: each(0, 10, 40)), rng = random.new(seed)
+  if each(false, true) { case = case.with_records(seed) }
   if is_shuffled { rng.shuffle(edit case.entries) }
 
   meetings = case.meetings()

@@ -3,6 +3,7 @@ part of exposure
 
 pub proof fn companion_is_exposed(
   contacts: [List<Contact>],
+  protections: [Protection],
   positives: [Positive],
   timings: Timings,
   links: [Link],
@@ -10,8 +11,9 @@ pub proof fn companion_is_exposed(
   dog: DogId,
   day: Day,
 ) {
-  require is_complete(contacts, positives, timings, links), positives.has(positive)
+  require is_complete(contacts, protections, positives, timings, links), positives.has(positive)
   require met(contacts, positive.dog, dog, day)
+  require not is_blocked(protections, Exposure { dog, giver: positive.dog, day })
   require -timings.before_positive <= day - positive.day <= timings.after_positive
   claim any link in links { link.exposure.dog == dog and link.exposure.day == day }
 }
@@ -20,6 +22,7 @@ pub proof fn companion_is_exposed(
 // round. `first.dog` passes its exposure to `mate`, who passes it to `newcomer`.
 pub proof fn newcomer_is_exposed(
   contacts: [List<Contact>],
+  protections: [Protection],
   positives: [Positive],
   timings: Timings,
   links: [Link],
@@ -30,11 +33,13 @@ pub proof fn newcomer_is_exposed(
   day: Day,
   limit: Day,
 ) {
-  require is_complete(contacts, positives, timings, links)
+  require is_complete(contacts, protections, positives, timings, links)
   require can_reach(contacts, links, first, mate, limit), day <= limit
   require mate != first.giver, newcomer != first.giver, newcomer != first.dog
   require not met(contacts, first.giver, newcomer, first.day)
   require met(contacts, first.dog, mate, mate_day), met(contacts, mate, newcomer, day)
+  require not is_blocked(protections, Exposure { dog: mate, giver: first.dog, day: mate_day })
+  require not is_blocked(protections, Exposure { dog: newcomer, giver: mate, day })
   require timings.from_exposure <= mate_day - first.day <= timings.through_exposure
   require timings.from_exposure <= day - mate_day <= timings.through_exposure
   claim any link in links { link.exposure.dog == newcomer and link.exposure.day == day }
@@ -43,18 +48,19 @@ pub proof fn newcomer_is_exposed(
 // No exposure is later than the limit of the test that its chain starts from.
 pub proof fn exposure_is_limited(
   contacts: [List<Contact>],
+  protections: [Protection],
   positives: [Positive],
   timings: Timings,
   links: [Link],
   at: Size,
 ) {
   decreases at
-  require is_founded(contacts, positives, timings, links), at < links.size
+  require is_founded(contacts, protections, positives, timings, links), at < links.size
   claim links[at].exposure.day <= links[at].limit
   claim any positive in positives { links[at].limit == limit_of(timings, positive) }
 
   if links[at].cause is :exposed(earlier) {
-    exposure_is_limited(contacts, positives, timings, links, earlier)
+    exposure_is_limited(contacts, protections, positives, timings, links, earlier)
   }
 }
 
@@ -76,13 +82,15 @@ pub spec fn is_in(group: [Bool], dog: Int) -> Bool { 0 <= dog < group.size and g
 // In a closed group, an exposure after `last` can only cause a second round, which causes nothing.
 pub proof fn exposure_dies_out(
   contacts: [List<Contact>],
+  protections: [Protection],
   positives: [Positive],
   timings: Timings,
   links: [Link],
   group: [Bool],
   last: Day,
 ) {
-  require is_founded(contacts, positives, timings, links), is_closed_group(contacts, group, last)
+  require is_founded(contacts, protections, positives, timings, links),
+    is_closed_group(contacts, group, last)
   require every positive in positives {
     if is_in(group, positive.dog) { positive.day <= last }
   }
@@ -118,12 +126,15 @@ pub spec fn are_renumbered(
     }
 }
 
-// More positive tests never remove an exposure. The proof follows its chain back to its test.
+// More positive tests and less protection never remove an exposure. The proof follows its chain
+// back to its test.
 pub proof fn exposure_is_kept(
   contacts: [List<Contact>],
+  protections: [Protection],
   positives: [Positive],
   links: [Link],
   new_contacts: [List<Contact>],
+  new_protections: [Protection],
   new_positives: [Positive],
   new_links: [Link],
   timings: Timings,
@@ -131,11 +142,17 @@ pub proof fn exposure_is_kept(
   at: Size,
 ) {
   decreases at
-  require is_founded(contacts, positives, timings, links), at < links.size
-  require is_complete(new_contacts, new_positives, timings, new_links)
+  require is_founded(contacts, protections, positives, timings, links), at < links.size
+  require is_complete(new_contacts, new_protections, new_positives, timings, new_links)
   require are_renumbered(contacts, new_contacts, ids)
   require every positive in positives {
     positive.dog < ids.size and new_positives.has(Positive { ..positive, dog: ids[positive.dog] })
+  }
+
+  require every next: Exposure {
+    if next.dog < ids.size and is_blocked(new_protections, renumbered(next, ids)) {
+      is_blocked(protections, next)
+    }
   }
 
   claim links[at].exposure.dog < ids.size
@@ -154,7 +171,8 @@ pub proof fn exposure_is_kept(
 
   if links[at].cause is :exposed(earlier) {
     exposure_is_kept(
-      contacts, positives, links, new_contacts, new_positives, new_links, timings, ids, earlier,
+      contacts, protections, positives, links, new_contacts, new_protections, new_positives,
+      new_links, timings, ids, earlier,
     )
     (before, after) =
       (renumbered(links[earlier].exposure, ids), renumbered(links[at].exposure, ids))

@@ -7,11 +7,14 @@
 //
 // Dogs that keep parting and meeting again get past both, so each test also has a limit: the last
 // day on which its chains expose anyone.
+//
+// A dog isn't exposed on a day when it's protected. It's still there, for the two rules above.
 part chains
 
 import ./calendar { Day, Span }
 import ./contacts { Contact, DogId, met }
 import ./disease { Timings }
+import ./protection { Protection }
 
 pub data Positive { dog: DogId, day: Day }
 
@@ -27,6 +30,10 @@ pub data Link { exposure: Exposure, first_round: Exposure?, cause: Cause, limit:
 
 spec fn limit_of(timings: Timings, positive: Positive) -> Day {
   positive.day + timings.after_positive + timings.trace_after_infectious
+}
+
+pub spec fn is_blocked(protections: [Protection], exposure: Exposure) -> Bool {
+  protections.get(exposure.dog) is some(protection) and protection.has(exposure.day)
 }
 
 spec fn follows_test(
@@ -73,21 +80,24 @@ spec fn follows(
 // Each link follows from a positive test or from an earlier link, so no chain rests on itself.
 pub spec fn is_founded(
   contacts: [List<Contact>],
+  protections: [Protection],
   positives: [Positive],
   timings: Timings,
   links: [Link],
 ) -> Bool {
   every i, link in links {
-    link.exposure.day <= link.limit and match link.cause {
-      :tested(positive) => positives.has(positive)
-        and follows_test(contacts, timings, positive, link.exposure)
-        and link.first_round is none
-        and link.limit == limit_of(timings, positive)
-      :exposed(earlier) => earlier < i
-        and follows(contacts, timings, links[earlier], link.exposure)
-        and link.first_round == round_before(contacts, links[earlier].exposure, link.exposure.dog)
-        and link.limit == links[earlier].limit
-    }
+    link.exposure.day <= link.limit
+      and not is_blocked(protections, link.exposure)
+      and match link.cause {
+        :tested(positive) => positives.has(positive)
+          and follows_test(contacts, timings, positive, link.exposure)
+          and link.first_round is none
+          and link.limit == limit_of(timings, positive)
+        :exposed(earlier) => earlier < i
+          and follows(contacts, timings, links[earlier], link.exposure)
+          and link.first_round == round_before(contacts, links[earlier].exposure, link.exposure.dog)
+          and link.limit == links[earlier].limit
+      }
   }
 }
 
@@ -122,21 +132,25 @@ spec fn is_covered(
   }
 }
 
-// Whatever follows from a positive test, or from a link within its limit, is a link too.
+// Whatever follows from a positive test, or from a link within its limit, is a link too, unless
+// its dog is protected that day.
 pub spec fn is_complete(
   contacts: [List<Contact>],
+  protections: [Protection],
   positives: [Positive],
   timings: Timings,
   links: [Link],
 ) -> Bool {
   every next: Exposure {
     every positive in positives {
-      if follows_test(contacts, timings, positive, next) {
+      if follows_test(contacts, timings, positive, next) and not is_blocked(protections, next) {
         is_covered(contacts, links, next, none, limit_of(timings, positive))
       }
     }
       and every link in links {
-        if follows(contacts, timings, link, next) and next.day <= link.limit {
+        if follows(contacts, timings, link, next)
+            and next.day <= link.limit
+            and not is_blocked(protections, next) {
           is_covered(
             contacts,
             links,
@@ -163,17 +177,18 @@ fn Reach.has(self, dog: DogId, limit: Day) -> Bool {
 // if that lets it reach another dog or a later day, since in a shared yard it has hundreds.
 pub fn trace_exposures(
   contacts: [List<Contact>],
+  protections: [Protection],
   positives: [Positive],
   timings: Timings,
 ) -> List<Link> {
-  claim is_founded(contacts, positives, timings, result)
-  claim is_complete(contacts, positives, timings, result)
+  claim is_founded(contacts, protections, positives, timings, result)
+  claim is_complete(contacts, protections, positives, timings, result)
 
   var links = List<Link>(), seen = Map<Exposure, Reach>()
   for at, positive in positives {
     invariant every next: Exposure {
       every test in positives[..at] {
-        if follows_test(contacts, timings, test, next) {
+        if follows_test(contacts, timings, test, next) and not is_blocked(protections, next) {
           is_covered(contacts, links, next, none, limit_of(timings, test))
         }
       }
@@ -181,16 +196,18 @@ pub fn trace_exposures(
 
     caused = Caused { exposures: caused_by_test(contacts, timings, positive) }
     limit = timings.last_traced_day(positive.day)
-    add_links(contacts, edit links, edit seen, caused, :tested(positive), limit)
+    add_links(contacts, protections, edit links, edit seen, caused, :tested(positive), limit)
   }
 
   var done = 0
   while done < links.size {
-    invariant is_founded(contacts, positives, timings, links)
+    invariant is_founded(contacts, protections, positives, timings, links)
 
     invariant every next: Exposure {
       every link in links[..done] {
-        if follows(contacts, timings, link, next) and next.day <= link.limit {
+        if follows(contacts, timings, link, next)
+            and next.day <= link.limit
+            and not is_blocked(protections, next) {
           is_covered(
             contacts,
             links,
@@ -204,7 +221,7 @@ pub fn trace_exposures(
 
     limit = links[done].limit
     caused = passed_on(contacts, timings, links[done], through: limit)
-    add_links(contacts, edit links, edit seen, caused, :exposed(done), limit)
+    add_links(contacts, protections, edit links, edit seen, caused, :exposed(done), limit)
     done += 1
   }
 
@@ -246,6 +263,7 @@ spec fn covers_as_much(contacts: [List<Contact>], links: [Link], old_links: [Lin
 
 fn add_links(
   contacts: [List<Contact>],
+  protections: [Protection],
   edit links: List<Link>,
   edit seen: Map<Exposure, Reach>,
   caused: Caused,
@@ -255,7 +273,8 @@ fn add_links(
   proved require is_summary(contacts, links, seen), has_its_newcomers(contacts, caused)
   claim is_summary(contacts, links, seen)
   claim every next in caused.exposures {
-    is_covered(contacts, links, next, caused.first_round(next.dog), limit)
+    is_blocked(protections, next)
+      or is_covered(contacts, links, next, caused.first_round(next.dog), limit)
   }
 
   claim covers_as_much(contacts, links, old links)
@@ -264,10 +283,12 @@ fn add_links(
     links[i].cause == cause
       and links[i].limit == limit
       and caused.exposures.has(links[i].exposure)
+      and not is_blocked(protections, links[i].exposure)
       and links[i].first_round == caused.first_round(links[i].exposure.dog)
   }
 
   for exposure in caused.exposures {
+    if protections[exposure.dog].has(exposure.day) { continue }
     link = Link { exposure, first_round: caused.first_round(exposure.dog), cause, limit }
     add_link(contacts, edit links, edit seen, link, caused.newcomers)
   }
@@ -417,17 +438,21 @@ fn add_days(edit caused: List<Exposure>, giver: DogId, dog: DogId, days: Span) {
 }
 
 // But for its limit, a link would be passed straight on to the dog, on a day after all of the dog's
-// own exposures.
+// own exposures, when it isn't protected.
 pub spec fn is_cut_off(
   contacts: [List<Contact>],
+  protections: [Protection],
   timings: Timings,
   links: [Link],
   dog: DogId,
 ) -> Bool {
   any next: Exposure {
-    next.dog == dog and is_after_its_last(links, next) and any link in links {
-      follows(contacts, timings, link, next) and next.day > link.limit
-    }
+    next.dog == dog
+      and not is_blocked(protections, next)
+      and is_after_its_last(links, next)
+      and any link in links {
+        follows(contacts, timings, link, next) and next.day > link.limit
+      }
   }
 }
 
@@ -437,8 +462,15 @@ spec fn is_after_its_last(links: [Link], next: Exposure) -> Bool {
   }
 }
 
-pub fn find_cut_off(contacts: [List<Contact>], timings: Timings, links: [Link]) -> Set<DogId> {
-  claim every dog: DogId { result.has(dog) == is_cut_off(contacts, timings, links, dog) }
+pub fn find_cut_off(
+  contacts: [List<Contact>],
+  protections: [Protection],
+  timings: Timings,
+  links: [Link],
+) -> Set<DogId> {
+  claim every dog: DogId {
+    result.has(dog) == is_cut_off(contacts, protections, timings, links, dog)
+  }
 
   last_days = last_days_exposed(links)
   var dogs = Set<DogId>()
@@ -447,15 +479,17 @@ pub fn find_cut_off(contacts: [List<Contact>], timings: Timings, links: [Link]) 
       every done in links[..at] {
         if follows(contacts, timings, done, next)
             and next.day > done.limit
+            and not is_blocked(protections, next)
             and is_after_its_last(links, next) {
           dogs.has(next.dog)
         }
       }
     }
 
-    invariant every dog in dogs { is_cut_off(contacts, timings, links, dog) }
+    invariant every dog in dogs { is_cut_off(contacts, protections, timings, links, dog) }
 
-    missed = past_limit(contacts, timings, link).filter(next => is_later(next, last_days))
+    missed = past_limit(contacts, timings, link)
+      .filter(next => is_later(next, last_days) and not protections[next.dog].has(next.day))
     dogs.extend(missed.map(next => next.dog))
   }
 

@@ -25,9 +25,12 @@ pub data Illness {
   onset: [FewDays; 2],
   quarantine: FewDays,
   trace: TracedDays? = none,
+  after_vaccination: FewDays = 0,
+  before_titer: FewDays = 0,
 }
 
 pub data Swab { dog: Dog, day: LoggedDay }
+pub data Record { dog: Dog, day: LoggedDay, is_titer: Bool }  // Otherwise it's a vaccination.
 pub data Trip { dog: Dog, day: LoggedDay, hour: Hour, to: Spot }
 
 pub fn Illness.from(self) -> FewDays { min(@onset[0], @onset[1]) }
@@ -159,9 +162,34 @@ pub fn steps_after(earlier: Step, meetings: Meetings, illness: Illness) -> List<
   steps
 }
 
+pub fn Illness.sets_aside(self, swab: Swab, record: Record) -> Bool {
+  swab.dog == record.dog and record.day <= swab.day + @after
+}
+
+// The first day that a vaccination or a titer protects, straight from the README's words.
+pub fn Record.start(self, swabs: [Swab], illness: Illness) -> Int? {
+  if swabs.any(swab => illness.sets_aside(swab, self)) { return none }
+
+  var day = if @is_titer { @day - illness.before_titer } else { @day + illness.after_vaccination }
+  while swabs.any(swab => swab.dog == @dog and day <= swab.day + illness.after) { day += 1 }
+  day
+}
+
+// A dog, and a day from which it's protected.
+pub type Shield = (Int, Int)
+
+pub fn Step.is_blocked(self, shields: [Shield]) -> Bool {
+  shields.any(((dog, from)) => dog == @dog and from <= @day)
+}
+
 // Walks every chain of one test, straight from the README's words. Each step comes with the length
 // of its shortest chain.
-pub fn model_chains(meetings: Meetings, swab: Swab, illness: Illness) -> Map<Step, Int> {
+pub fn model_chains(
+  meetings: Meetings,
+  swab: Swab,
+  illness: Illness,
+  shields: [Shield] = [],
+) -> Map<Step, Int> {
   var steps = List<Step>()
   for (giver, dog, day) in meetings {
     if illness.is_shed(swab, giver, day) { steps.push(Step { giver, dog, day }) }
@@ -169,6 +197,7 @@ pub fn model_chains(meetings: Meetings, swab: Swab, illness: Illness) -> Map<Ste
 
   var lengths = Map<Step, Int>(), length = 1
   while not steps.is_empty() {
+    steps.retain(step => not step.is_blocked(shields))
     for step in steps { lengths[step] = length }
     steps = Set.of(steps.flat_map(step => steps_after(step, meetings, illness)))
       .keys()
@@ -179,8 +208,13 @@ pub fn model_chains(meetings: Meetings, swab: Swab, illness: Illness) -> Map<Ste
   lengths
 }
 
-pub fn model_steps(meetings: Meetings, swabs: [Swab], illness: Illness) -> List<Step> {
-  Set.of(swabs.flat_map(swab => model_chains(meetings, swab, illness).keys())).keys()
+pub fn model_steps(
+  meetings: Meetings,
+  swabs: [Swab],
+  illness: Illness,
+  shields: [Shield] = [],
+) -> List<Step> {
+  Set.of(swabs.flat_map(swab => model_chains(meetings, swab, illness, shields).keys())).keys()
 }
 
 pub fn model_release(dog: Int, steps: [Step], swabs: [Swab], illness: Illness) -> Int? {

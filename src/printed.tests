@@ -1,6 +1,6 @@
 // Reads the printed report back, as the manager would, and compares what it says with the model.
 import ./calendar { Day, When, day_text }
-import ./cases { Case, dog_name, draw_case, spot_name }
+import ./cases { Case, dog_name, each_case, spot_name }
 import ./model { Illness, Step, Swab, dog_count, steps_after }
 import ./report
 
@@ -26,8 +26,6 @@ fn read_dog(text: Str) -> Int {
   List.filled_by(dog_count, dog_name).find_where(name => name == text)
     else panic("{text} isn't a dog")
 }
-
-fn drawn(seed: u64) -> Case { draw_case(seed, percent_wrong: each(0, 15)) }
 
 fn expected_mark(case: Case, day: Day) -> Str {
   if day > case.today { " [expected]" } else { "" }
@@ -58,7 +56,7 @@ fn details_of(case: Case, dog: Int, steps: [Step]) -> List<Text> {
 }
 
 test "the table has the model's row for each dog, with the most urgent first" (seed: u64) {
-  case = drawn(seed)
+  case = each_case(seed)
   steps = case.steps(case.meetings())
   var rows: List<List<Text>> = [["Dog", "Place", "Status", "Last exposure", "Release"]]
   for status in ["HOLD", "positive", "quarantine", "cleared", "not exposed"] {
@@ -86,6 +84,7 @@ fn limit_warning(case: Case) -> List<Text> {
   days = Set.of(meetings.map(meeting => (meeting.dog, meeting.other, meeting.day)))
   missed = steps
     .flat_map(step => steps_after(step, days, case.illness))
+    .filter(next => not next.is_blocked(case.shields()))
     .filter(next => not steps.any(step => step.dog == next.dog and step.day >= next.day))
   dogs = case.dogs().filter(dog => {
     missed.any(step => step.dog == dog) and spot_name(case.history(dog).last()?.to) != "outside"
@@ -98,7 +97,7 @@ fn limit_warning(case: Case) -> List<Text> {
 }
 
 test "the warnings are just those that the model calls for" (seed: u64) {
-  case = drawn(seed)
+  case = each_case(seed)
   steps = case.steps(case.meetings())
   var warnings = Set<Text>()
   for swab in case.swabs.filter(each => not case.is_in_a_pen(each.dog, each.day)) {
@@ -125,7 +124,7 @@ test "the warnings are just those that the model calls for" (seed: u64) {
 }
 
 test "the dogs that a tight limit leaves untraced are just the model's" (seed: u64) {
-  var case = drawn(seed)
+  var case = each_case(seed)
   case.illness = Illness { ..case.illness, after: 0, trace: each(0, 2) }
   printed = section(report.render(case.assess(), none), "WARNINGS")
   expect printed.filter(line => line.starts_with("Tracing")) == limit_warning(case)
@@ -140,7 +139,7 @@ fn day_by_day(line: Str) -> List<Text> {
 }
 
 test "a dog's contacts cover each day of its exposure once, and no other day" (seed: u64) {
-  case = drawn(seed)
+  case = each_case(seed)
   meetings = case.meetings()
   steps = case.steps(meetings)
   for dog in case.dogs() {
@@ -162,7 +161,7 @@ test "a dog's contacts cover each day of its exposure once, and no other day" (s
 }
 
 test "a dog's section gives each of its positive tests, and a flag just if it's held" (seed: u64) {
-  case = drawn(seed)
+  case = each_case(seed)
   steps = case.steps(case.meetings())
   for dog in case.dogs() {
     details = details_of(case, dog, steps)
@@ -210,7 +209,7 @@ pub fn follow_chain(case: Case, lines: [Text]) -> (Int, Day?) {
 }
 
 test "the chain that's shown really leads from a test to the dog's date" (seed: u64) {
-  case = drawn(seed)
+  case = each_case(seed)
   steps = case.steps(case.meetings())
   for dog in case.dogs() {
     chain = lines_under(details_of(case, dog, steps), "The chain that sets its date:")
@@ -223,7 +222,7 @@ test "the chain that's shown really leads from a test to the dog's date" (seed: 
 }
 
 test "what's said of housing a dog alone is what the model gives once it is" (seed: u64) {
-  case = drawn(seed)
+  case = each_case(seed)
   meetings = case.meetings()
   steps = case.steps(meetings)
   for dog in case.dogs() {

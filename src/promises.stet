@@ -1,7 +1,7 @@
 // The promises that the manager relies on, stated from the rows of her files to the release dates.
 part of assessment
 
-// No positive row is overlooked, for the dog itself or for one that shares its pen.
+// No positive row is overlooked, for the dog itself or for an unprotected one in its pen.
 pub proof fn every_positive_row_counts(
   facts: Facts,
   found: Assessment,
@@ -14,15 +14,17 @@ pub proof fn every_positive_row_counts(
   require dog < found.names.size, found.names[dog].key == row.dog.key
   require -facts.timings.before_positive <= day - row.day <= facts.timings.after_positive
   claim is_kept_through(found.releases[dog], day)
-  claim if shared_pen(found.housings, dog, other, day) {
+  claim if shared_pen(found.housings, dog, other, day)
+      and not is_protected_by(facts, found.names[other].key, day) {
     is_kept_through(found.releases[other], day + facts.timings.quarantine)
   }
 
   positive = Positive { dog, day: row.day }
   prove found.positives.has(positive)
-  if shared_pen(found.housings, dog, other, day) {
+  if shared_pen(found.housings, dog, other, day) and not found.protections[other].has(day) {
     exposure.companion_is_exposed(
-      found.contacts, found.positives, found.timings, found.links, positive, other, day,
+      found.contacts, found.protections, found.positives, found.timings, found.links, positive,
+      other, day,
     )
   }
 }
@@ -45,7 +47,9 @@ pub proof fn quarantine_always_ends(facts: Facts, found: Assessment, latest: Day
   }
 
   if found.releases[dog] is some(due) and due.cause is :exposed(at) {
-    exposure.exposure_is_limited(found.contacts, found.positives, found.timings, found.links, at)
+    exposure.exposure_is_limited(
+      found.contacts, found.protections, found.positives, found.timings, found.links, at,
+    )
   }
 }
 
@@ -91,7 +95,7 @@ pub proof fn quarantine_ends(facts: Facts, found: Assessment, pen: Text, last: D
   pen_is_closed(found.contacts, found.housings, group, pen, last)
 
   exposure.exposure_dies_out(
-    found.contacts, found.positives, found.timings, found.links, group, last,
+    found.contacts, found.protections, found.positives, found.timings, found.links, group, last,
   )
 }
 
@@ -150,7 +154,15 @@ proof fn pen_is_closed(
   }
 }
 
-// New results, on any dates and for any dogs, bring no dog's date forward and lift no hold.
+// Whether the results have this row, on whatever line.
+spec fn has_row(results: [TestResult], row: TestResult) -> Bool {
+  any each in results {
+    each.dog.key == row.dog.key and each.day == row.day and each.finding == row.finding
+  }
+}
+
+// New positive and negative results, on any dates and for any dogs, bring no dog's date forward
+// and lift no hold.
 pub proof fn new_results_free_no_dog(
   old_facts: Facts,
   facts: Facts,
@@ -159,7 +171,11 @@ pub proof fn new_results_free_no_dog(
   dog: DogId,
 ) {
   require facts == Facts { ..old_facts, results: facts.results }
-  require every row in old_facts.results { facts.results.has(row) }
+  require every row in old_facts.results { has_row(facts.results, row) }
+  require every row in facts.results {
+    if row.finding is :protective(_) { has_row(old_facts.results, row) }
+  }
+
   require before == Assessment(old_facts), after == Assessment(facts), dog < before.names.size
   claim after.find(before.names[dog]) is some(id)
     and after.housings[id] == before.housings[dog]
@@ -184,8 +200,8 @@ pub proof fn new_results_free_no_dog(
 
   if before.releases[dog] is some(due) and due.cause is :exposed(at) {
     exposure.exposure_is_kept(
-      before.contacts, before.positives, before.links, after.contacts, after.positives, after.links,
-      facts.timings, ids, at,
+      before.contacts, before.protections, before.positives, before.links, after.contacts,
+      after.protections, after.positives, after.links, facts.timings, ids, at,
     )
   }
 }

@@ -122,10 +122,10 @@ fn untraced_dogs(found: Assessment) -> List<DogId> {
   claim every dog, housing in found.housings {
     result.has(dog)
       == (housing.place is not :outside
-        and is_cut_off(found.contacts, found.timings, found.links, dog))
+        and is_cut_off(found.contacts, found.protections, found.timings, found.links, dog))
   }
 
-  cut_off = find_cut_off(found.contacts, found.timings, found.links)
+  cut_off = find_cut_off(found.contacts, found.protections, found.timings, found.links)
   cut_off.keys().filter(dog => found.housings[dog].place is not :outside).sorted()
 }
 

@@ -188,6 +188,15 @@ test "the dogs that the limit leaves untraced are named, unless they have left" 
     == ["Tracing reached its limit, so later contacts of these dogs aren't counted: {names}."]
 }
 
+test "a contact on a protected day isn't warned of" {
+  (day, names) = each((17, "Bo"), (18, "Bo, Cy"))
+  var inputs = three_visitors(limit: 2)
+  inputs.disease += "\nprotected_before_titer,0"
+  inputs.tests += "2027-01-{day},Cy,protective titer"
+  expect section(report_of(inputs), "WARNINGS")
+    == ["Tracing reached its limit, so later contacts of these dogs aren't counted: {names}."]
+}
+
 test "a contact that another test traces isn't warned of" {
   expect section(report_of(two_tests()), "WARNINGS") == []
 }
