@@ -4,7 +4,9 @@ part promises
 import ./calendar { Day }
 import ./contacts { Contact, DogId, find_contacts, match_stays, met, shared_pen }
 import ./disease { Timings }
-import ./exposure { Link, Positive, is_complete, is_founded, trace_exposures }
+import ./exposure {
+  Exposure, Link, Positive, Traced, is_averted, is_complete, is_founded, trace_exposures,
+}
 import ./housing { Housing, lasts_beyond, stays_put }
 import ./protection { Protection, protects }
 import ./records { Move, Name, TestResult }
@@ -24,6 +26,7 @@ pub type Assessment {
   pub readonly today: Day,
   pub readonly positives: List<Positive>,
   pub readonly links: List<Link>,
+  pub readonly averted: Map<DogId, List<Exposure>>,  // But for protection, these would be links.
   pub readonly look_alikes: List<LookAlike>,
 
   // These have an item for each dog, in order of their names.
@@ -39,6 +42,14 @@ pub type Assessment {
   claim match_stays(@contacts, @housings)
   claim is_founded(@contacts, @protections, @positives, @timings, @links)
   claim is_complete(@contacts, @protections, @positives, @timings, @links)
+  claim every dog, own in @averted {
+    not own.is_empty() and every next in own { next.dog == dog }
+  }
+  claim every next: Exposure {
+    (@averted.get(next.dog) is some(own) and own.has(next))
+      == is_averted(@contacts, @protections, @positives, @timings, @links, next)
+  }
+
   claim are_safe(@releases, @positives, @links, @timings)
   claim are_justified(@releases, @positives, @links, @timings)
 
@@ -98,13 +109,14 @@ pub fn Assessment.new(facts: Facts) -> Assessment {
   contacts = find_contacts(housings)
   positives = find_positives(names, facts.results)
   protections = results_by_dog(names, facts.results).map(own => Protection(own, facts.timings))
-  links = trace_exposures(contacts, protections, positives, facts.timings)
+  Traced { links, averted } = trace_exposures(contacts, protections, positives, facts.timings)
   releases = find_releases(names.size, positives, links, facts.timings)
   Assessment {
     timings: facts.timings,
     today: facts.today,
     positives,
     links,
+    averted: averted.keys().group_by(each => each.dog),
     look_alikes: find_look_alikes(facts.moves),
     names,
     housings,
@@ -126,14 +138,20 @@ pub fn Assessment.status(self, dog: DogId) -> Status {
   claim (result is :held) == (@housings[dog].flags.size > 0)
   claim (result is :cleared)
     == (result is not :held and @releases[dog] is some(due) and due.day <= @today)
-  claim (result is :not_exposed) == (result is not :held and @releases[dog] is none)
+  claim (result is :protected | :not_exposed) == (result is not :held and @releases[dog] is none)
+  claim if result is :protected | :not_exposed {
+    (result is :protected) == any next: Exposure {
+      next.dog == dog and is_averted(@contacts, @protections, @positives, @timings, @links, next)
+    }
+  }
+
   claim (result is :positive)
     == (result is not :held and any test in @positives {
       test.dog == dog and @today <= test.day + @timings.after_positive
     })
 
   // The harm: a dog that's free to go has no day of infection left, and none to come.
-  claim if result is :cleared | :not_exposed {
+  claim if result is :cleared | :protected | :not_exposed {
     every test in @positives {
       if test.dog == dog { test.day + @timings.after_positive < @today }
     }
@@ -143,7 +161,7 @@ pub fn Assessment.status(self, dog: DogId) -> Status {
   }
 
   is_ill = @positives.any(test => test.dog == dog and @today < day_after_test(@timings, test.day))
-  status_of(@releases[dog], @is_flagged(dog), is_ill, @today)
+  status_of(@releases[dog], @is_flagged(dog), is_ill, @averted.has(dog), @today)
 }
 
 // A dog that's only in the test results is included, so that a misspelled name gets flagged.

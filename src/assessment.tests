@@ -158,10 +158,10 @@ const chain: List<Str> = ["01,Rex,outside,A", "01,Bo,outside,A", "01,Ann,outside
 
 test "a contact on a protected day isn't passed on, and an earlier one is" {
   (row, expected) = each(
-    ("05,Bo,vaccinated", "Ann not exposed, Bo not exposed"),
+    ("05,Bo,vaccinated", "Ann not exposed, Bo protected"),
     ("06,Bo,vaccinated", "Ann quarantine 22, Bo quarantine 17"),
     ("07,Bo,vaccinated", "Ann quarantine 23, Bo quarantine 18"),
-    ("12,Bo,protective titer", "Ann not exposed, Bo not exposed"),
+    ("12,Bo,protective titer", "Ann not exposed, Bo protected"),
     ("13,Bo,protective titer", "Ann quarantine 22, Bo quarantine 17"),
   )
   expect standings(guarded_facts(chain, ["10,Rex,positive", row], on: 14))

@@ -6,7 +6,7 @@ import ./calendar { day_text }
 import ./inputs { Inputs }
 import ./model {
   Dog, FewDays, Hour, Illness, LoggedDay, Meetings, Record, Shield, Spot, Step, Swab, dog_count,
-  horizon, last_logged_day, model_release, model_steps,
+  horizon, last_logged_day, model_averted, model_release, model_steps,
 }
 
 const first_day = -4  // No dog is infectious before this.
@@ -285,6 +285,11 @@ pub fn Case.shields(self) -> List<Shield> {
 pub fn Case.steps(self, meetings: Set<Meeting>) -> List<Step> {
   days: Meetings = Set.of(meetings.map(meeting => (meeting.dog, meeting.other, meeting.day)))
   model_steps(days, @swabs, @illness, @shields())
+}
+
+pub fn Case.averted(self, meetings: Set<Meeting>) -> List<Step> {
+  days: Meetings = Set.of(meetings.map(meeting => (meeting.dog, meeting.other, meeting.day)))
+  model_averted(days, @swabs, @illness, @shields())
 }
 
 pub fn Case.release(self, dog: Int, steps: [Step]) -> Int? {

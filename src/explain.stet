@@ -2,7 +2,7 @@
 import ./assessment { Assessment }
 import ./calendar { Day, Span, day_text, days_text }
 import ./contacts { DogId }
-import ./exposure { Cause, Exposure, Link, Positive, chain_to }
+import ./exposure { Cause, Exposure, Positive, chain_to }
 import ./housing { Flag }
 import ./protection { Cover, Protection }
 import ./records { Move }
@@ -65,23 +65,20 @@ pub fn chain_lines(found: Assessment, cause: Cause) -> List<Text> {
 // Days of exposure go on one line if they're consecutive and have all of this in common.
 data Occasion { giver: DogId, is_positive: Bool, pen: Text, is_doubtful: Bool, is_expected: Bool }
 
-// Lists every contact that exposed the dog, in order of date. `links` are the dog's own.
-pub fn contact_lines(found: Assessment, dog: DogId, links: [Link]) -> List<Text> {
-  // For each giver, the days of exposure and whether the giver was infectious by its own test.
-  var exposures = Map<DogId, Map<Day, Bool>>()
-  for link in links {
-    edit days = exposures.get_or_insert(link.exposure.giver, Map())
-    edit is_positive = days.get_or_insert(link.exposure.day, false)
-    if link.cause is :tested(_) { is_positive = true }
+// Lists every contact behind these exposures of the dog, in order of date.
+pub fn contact_lines(found: Assessment, dog: DogId, exposures: [Exposure]) -> List<Text> {
+  var days_by_giver = Map<DogId, Set<Day>>()
+  for exposure in exposures {
+    days_by_giver.get_or_insert(exposure.giver, Set()).add(exposure.day)
   }
 
   var occasions = Map<Occasion, List<Day>>()
   for contact in found.contacts[dog] {
-    for day, is_positive in exposures.get(contact.companion) else continue {
+    for day in days_by_giver.get(contact.companion) else continue {
       if not contact.days.has(day) { continue }
       occasion = Occasion {
         giver: contact.companion,
-        is_positive,
+        is_positive: is_positive_on(found, contact.companion, day),
         pen: contact.pen,
         is_doubtful: contact.is_doubtful,
         is_expected: day > found.today,
@@ -97,6 +94,13 @@ pub fn contact_lines(found: Assessment, dog: DogId, links: [Link]) -> List<Text>
   }
 
   lines.sorted().map(line => line.1)
+}
+
+// Whether the dog is infectious by a test of its own.
+fn is_positive_on(found: Assessment, dog: DogId, day: Day) -> Bool {
+  found.positives.any(
+    test => test.dog == dog and found.timings.infectious_around(test.day).has(day)
+  )
 }
 
 fn contact_line(found: Assessment, occasion: Occasion, days: Span) -> Text {

@@ -1,7 +1,11 @@
 import ./samples { facts_of }
 
 fn contacts_of(found: Assessment, dog: DogId) -> List<Text> {
-  contact_lines(found, dog, found.links.filter(link => link.exposure.dog == dog))
+  contact_lines(
+    found,
+    dog,
+    found.links.filter(link => link.exposure.dog == dog).map(link => link.exposure),
+  )
 }
 
 test "a chain is told from its test, with the steps that are still to come marked" {

@@ -163,6 +163,23 @@ pub spec fn is_complete(
   }
 }
 
+// A test, or a link within its limit, would be passed straight on to the dog, but for its
+// protection.
+pub spec fn is_averted(
+  contacts: [List<Contact>],
+  protections: [Protection],
+  positives: [Positive],
+  timings: Timings,
+  links: [Link],
+  next: Exposure,
+) -> Bool {
+  is_blocked(protections, next)
+    and (any positive in positives { follows_test(contacts, timings, positive, next) }
+      or any link in links {
+        follows(contacts, timings, link, next) and next.day <= link.limit
+      })
+}
+
 // The latest limit among an exposure's links: among all of them, among those that can pass it on to
 // every dog that was there, and among those that can pass it on to each newcomer.
 data Reach { listed: Day, everyone: Day? = none, newcomers: Map<DogId, Day> = Map() }
@@ -173,18 +190,25 @@ fn Reach.has(self, dog: DogId, limit: Day) -> Bool {
   @has_everyone(limit) or (@newcomers.get(dog) is some(day) and day >= limit)
 }
 
+pub data Traced { links: List<Link>, averted: Set<Exposure> }
+
 // Returns every exposure, with its shortest chain first. It's listed again for another chain only
-// if that lets it reach another dog or a later day, since in a shared yard it has hundreds.
+// if that lets it reach another dog or a later day, since in a shared yard it has hundreds. Also
+// returns those that protection averts.
 pub fn trace_exposures(
   contacts: [List<Contact>],
   protections: [Protection],
   positives: [Positive],
   timings: Timings,
-) -> List<Link> {
-  claim is_founded(contacts, protections, positives, timings, result)
-  claim is_complete(contacts, protections, positives, timings, result)
+) -> Traced {
+  claim is_founded(contacts, protections, positives, timings, result.links)
+  claim is_complete(contacts, protections, positives, timings, result.links)
+  claim every next: Exposure {
+    result.averted.has(next)
+      == is_averted(contacts, protections, positives, timings, result.links, next)
+  }
 
-  var links = List<Link>(), seen = Map<Exposure, Reach>()
+  var links = List<Link>(), seen = Map<Exposure, Reach>(), averted = Set<Exposure>()
   for at, positive in positives {
     invariant every next: Exposure {
       every test in positives[..at] {
@@ -197,6 +221,7 @@ pub fn trace_exposures(
     caused = Caused { exposures: caused_by_test(contacts, timings, positive) }
     limit = timings.last_traced_day(positive.day)
     add_links(contacts, protections, edit links, edit seen, caused, :tested(positive), limit)
+    add_averted(protections, edit averted, caused.exposures)
   }
 
   var done = 0
@@ -222,10 +247,22 @@ pub fn trace_exposures(
     limit = links[done].limit
     caused = passed_on(contacts, timings, links[done], through: limit)
     add_links(contacts, protections, edit links, edit seen, caused, :exposed(done), limit)
+    add_averted(protections, edit averted, caused.exposures)
     done += 1
   }
 
-  links
+  Traced { links, averted }
+}
+
+fn add_averted(protections: [Protection], edit averted: Set<Exposure>, exposures: [Exposure]) {
+  claim every next: Exposure {
+    averted.has(next)
+      == ((old averted).has(next) or (exposures.has(next) and is_blocked(protections, next)))
+  }
+
+  for exposure in exposures {
+    if protections[exposure.dog].has(exposure.day) { averted.add(exposure) }
+  }
 }
 
 // What follows from a test, or from the exposure `earlier`. Newcomers are the dogs that weren't

@@ -21,7 +21,12 @@ fn links_of(meetings: [Meeting]) -> List<Link> {
     contacts[one].push(contact)
   }
 
-  trace_exposures(contacts, List.filled(5, Protection {}), [Positive { dog: 0, day: 10 }], timings)
+  trace_exposures(
+    contacts,
+    List.filled(5, Protection {}),
+    [Positive { dog: 0, day: 10 }],
+    timings,
+  ).links
 }
 
 fn last_exposures(meetings: [Meeting]) -> List<Day?> {

@@ -182,6 +182,15 @@ pub fn Step.is_blocked(self, shields: [Shield]) -> Bool {
   shields.any(((dog, from)) => dog == @dog and from <= @day)
 }
 
+fn first_steps(meetings: Meetings, swab: Swab, illness: Illness) -> List<Step> {
+  var steps = List<Step>()
+  for (giver, dog, day) in meetings {
+    if illness.is_shed(swab, giver, day) { steps.push(Step { giver, dog, day }) }
+  }
+
+  steps
+}
+
 // Walks every chain of one test, straight from the README's words. Each step comes with the length
 // of its shortest chain.
 pub fn model_chains(
@@ -190,11 +199,7 @@ pub fn model_chains(
   illness: Illness,
   shields: [Shield] = [],
 ) -> Map<Step, Int> {
-  var steps = List<Step>()
-  for (giver, dog, day) in meetings {
-    if illness.is_shed(swab, giver, day) { steps.push(Step { giver, dog, day }) }
-  }
-
+  var steps = first_steps(meetings, swab, illness)
   var lengths = Map<Step, Int>(), length = 1
   while not steps.is_empty() {
     steps.retain(step => not step.is_blocked(shields))
@@ -215,6 +220,23 @@ pub fn model_steps(
   shields: [Shield] = [],
 ) -> List<Step> {
   Set.of(swabs.flat_map(swab => model_chains(meetings, swab, illness, shields).keys())).keys()
+}
+
+// The steps that would come next in some test's chain, if their dogs weren't protected.
+pub fn model_averted(
+  meetings: Meetings,
+  swabs: [Swab],
+  illness: Illness,
+  shields: [Shield],
+) -> List<Step> {
+  swabs.flat_map(swab => {
+    later = model_chains(meetings, swab, illness, shields)
+      .keys()
+      .flat_map(step => steps_after(step, meetings, illness))
+    (first_steps(meetings, swab, illness) + later).filter(
+      step => step.day <= illness.limit(swab) and step.is_blocked(shields)
+    )
+  })
 }
 
 pub fn model_release(dog: Int, steps: [Step], swabs: [Swab], illness: Illness) -> Int? {

@@ -1,7 +1,7 @@
 // Reads the printed report back, as the manager would, and compares what it says with the model.
 import ./calendar { Day, When, day_text }
 import ./cases { Case, dog_name, each_case, spot_name }
-import ./model { Illness, Step, Swab, dog_count, steps_after }
+import ./model { Illness, Record, Step, Swab, dog_count, steps_after }
 import ./report
 
 // Returns the lines under a heading, without their first indent.
@@ -44,7 +44,14 @@ fn standing(case: Case, dog: Int, steps: [Step]) -> (Text, Text) {
     return ("HOLD", "{name}: HOLD until its housing history is corrected")
   }
 
-  day = case.release(dog, steps) else return ("not exposed", "{name}: not exposed")
+  day = case.release(dog, steps) else {
+    // Judged by what the dog would get with no rows of its own.
+    bare = Case { ..case, records: case.records.filter(record => record.dog != dog) }
+    is_spared = bare != case and bare.steps(case.meetings()).any(step => step.dog == dog)
+    status = if is_spared { "protected" } else { "not exposed" }
+    return (status, "{name}: {status}")
+  }
+
   if day <= case.today { return ("cleared", "{name}: cleared since {day_text(day)}") }
 
   is_ill = case.swabs.any(swab => case.illness.is_shed(swab, dog, case.today))
@@ -59,7 +66,7 @@ test "the table has the model's row for each dog, with the most urgent first" (s
   case = each_case(seed)
   steps = case.steps(case.meetings())
   var rows: List<List<Text>> = [["Dog", "Place", "Status", "Last exposure", "Release"]]
-  for status in ["HOLD", "positive", "quarantine", "cleared", "not exposed"] {
+  for status in ["HOLD", "positive", "quarantine", "cleared", "protected", "not exposed"] {
     for dog in case.dogs().filter(each => standing(case, each, steps).0 == status) {
       last = steps.filter(step => step.dog == dog).map(step => step.day).max()
       rows.push([
@@ -138,15 +145,19 @@ fn day_by_day(line: Str) -> List<Text> {
   List.filled_by(through - from + 1, i => "{day_text(from + i)}  {rest}")
 }
 
-test "a dog's contacts cover each day of its exposure once, and no other day" (seed: u64) {
+test "a dog's contacts cover each day of exposure, real or averted, once, and no other" (
+  seed: u64,
+) {
   case = each_case(seed)
   meetings = case.meetings()
   steps = case.steps(meetings)
+  (heading, listed) =
+    each(("Contacts:", steps), ("Contacts that don't count:", case.averted(meetings)))
   for dog in case.dogs() {
     var expected = List<Text>()
     for meeting in meetings.filter(each => each.dog == dog) {
       (giver, day) = (meeting.other, meeting.day)
-      if not steps.any(step => (step.giver, step.dog, step.day) == (giver, dog, day)) { continue }
+      if not listed.any(step => (step.giver, step.dog, step.day) == (giver, dog, day)) { continue }
       is_positive = case.swabs.any(swab => case.illness.is_shed(swab, giver, day))
       why = if is_positive { "positive" } else { "exposed earlier" }
       doubt = if meeting.is_doubtful { " [housing in doubt]" } else { "" }
@@ -154,7 +165,7 @@ test "a dog's contacts cover each day of its exposure once, and no other day" (s
       expected.push("{day_text(day)}  {who}{doubt}{expected_mark(case, day)}")
     }
 
-    contacts = lines_under(details_of(case, dog, steps), "Contacts:")
+    contacts = lines_under(details_of(case, dog, steps), heading)
     expect contacts.flat_map(day_by_day).sorted() == expected.sorted()
     expect contacts.map(line => read_day(line[..10])).is_sorted()
   }
@@ -175,6 +186,31 @@ test "a dog's section gives each of its positive tests, and a flag just if it's 
     expect details.any(line => line.starts_with("Gap: ") or line.starts_with("Contradiction: "))
       == case.is_flagged(dog)
   }
+}
+
+test "a dog's section says which of its rows are set aside, and which protects it" (seed: u64) {
+  case = each_case(seed)
+  steps = case.steps(case.meetings())
+  for dog in case.dogs().filter(each => standing(case, each, steps).0 != "not exposed") {
+    own = Set.of(case.records.filter(record => record.dog == dog))
+      .keys()
+      .sorted_by(record => (record.day, record.is_titer))
+    var expected = own
+      .filter(record => record.start(case.swabs, case.illness) is none)
+      .map(record => "Its {record_text(record)} is set aside by a positive test.")
+    starts = own.filter_map(record => (try record.start(case.swabs, case.illness), record))
+    if starts.min_by(start => start.0) is some((day, record)) {
+      expected.push("Protected from {day_text(day)}, by its {record_text(record)}.")
+    }
+
+    expect details_of(case, dog, steps)
+        .filter(line => line.starts_with("Its ") or line.starts_with("Protected "))
+      == expected
+  }
+}
+
+pub fn record_text(record: Record) -> Text {
+  "{if record.is_titer { "protective titer" } else { "vaccination" }} of {day_text(record.day)}"
 }
 
 // Follows a printed chain from its test, and returns the dog that it ends at and the date that it

@@ -118,11 +118,18 @@ pub table Status | text: Str {
   positive       | "positive"
   quarantined    | "quarantine"
   cleared        | "cleared"
+  protected      | "protected"
   not_exposed    | "not exposed"
 }
 
-pub fn status_of(release: Release?, is_flagged: Bool, is_ill: Bool, today: Day) -> Status {
+pub fn status_of(
+  release: Release?,
+  is_flagged: Bool,
+  is_ill: Bool,
+  was_spared: Bool,
+  today: Day,
+) -> Status {
   if is_flagged { return :held }
-  due = release else return :not_exposed
+  due = release else return if was_spared { :protected } else { :not_exposed }
   if due.day <= today { :cleared } else if is_ill { :positive } else { :quarantined }
 }

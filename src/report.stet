@@ -195,6 +195,7 @@ fn verdict(found: Assessment, dog: DogId) -> Text {
     :held => "HOLD until its housing history is corrected"
     :positive | :quarantined => "may leave on {release_text(found, dog)}"
     :cleared => "cleared since {release_text(found, dog)}"
+    :protected => "protected"
     :not_exposed => "not exposed"
   }
 }
@@ -213,7 +214,12 @@ fn details(found: Assessment, dog: DogId, links: [Link]) -> List<Text> {
   lines.append(protection_lines(found.protections[dog]))
   if not links.is_empty() {
     lines.push("Contacts:")
-    lines.append(indented(contact_lines(found, dog, links)))
+    lines.append(indented(contact_lines(found, dog, links.map(link => link.exposure))))
+  }
+
+  if found.averted.get(dog) is some(averted) {
+    lines.push("Contacts that don't count:")
+    lines.append(indented(contact_lines(found, dog, averted)))
   }
 
   if found.releases[dog] is some(release) and release.cause is :exposed(_) {
