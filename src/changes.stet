@@ -5,9 +5,10 @@
 import ./assessment { Assessment, Facts, Outcome }
 import ./calendar { Day, day_text }
 import ./disease { Timings }
-import ./explain { chain_lines, origin }
-import ./exposure { Positive }
+import ./explain { chain_lines, cover_text, origin }
+import ./exposure { Exposure, Positive }
 import ./housing { in_time_order }
+import ./protection { Cover }
 import ./records { Move, Name }
 import ./release { Release }
 
@@ -112,7 +113,7 @@ fn find_reasons(
       reasons[i].append(match step {
         :new_timings => ["The disease's timings changed."]
         :new_housing => housing_reasons(before, after, name, edits)
-        :new_results => [result_reason(before, after, name)]
+        :new_results => result_reasons(before, after, name)
       })
     }
 
@@ -176,19 +177,69 @@ fn date_reason(was: Day, now: Day) -> Text {
   "This report is for an earlier day, when a housing history had been in doubt for less time."
 }
 
-// When only the results differ, a later date can only come from a test that's new, and an earlier
-// one only from withdrawing the test that set the old date.
-fn result_reason(before: Assessment, after: Assessment, name: Name) -> Text {
+// When only the results differ, the chain that sets the later of a dog's two dates is missing from
+// the other report. The reasons are the rows that make it so.
+fn result_reasons(before: Assessment, after: Assessment, name: Name) -> List<Text> {
+  claim not result.is_empty()
+
   (was, now) = (release_of(before, name), release_of(after, name))
-  if now is some(release) and is_later(release, was) {
-    return "Because of {test_text(after, origin(after, release.cause).0)}, which is new."
+  reasons = if now is some(release) and is_later(release, was) {
+    differences(after, before, release).map(each => row_reason(each.row, is_new: each.is_added))
+  } else if was is some(release) and is_later(release, now) {
+    differences(before, after, release).map(each => row_reason(each.row, is_new: not each.is_added))
+  } else {
+    return ["A result was added or withdrawn for this dog, which isn't in the move log."]
   }
 
-  if was is some(release) and is_later(release, now) {
-    return "Because {test_text(before, origin(before, release.cause).0)} was withdrawn."
+  if reasons.is_empty() { ["The results changed."] } else { reasons }
+}
+
+fn row_reason(row: Str, is_new: Bool) -> Text {
+  if is_new { "Because of {row}, which is new." } else { "Because {row} was withdrawn." }
+}
+
+// A row that's added or removed in going from `other` to `found`.
+data Difference { row: Text, is_added: Bool }
+
+// Why `other` lacks the chain behind this release of `found`: it doesn't have the chain's test, or
+// it protects one of the chain's dogs.
+fn differences(found: Assessment, other: Assessment, release: Release) -> List<Difference> {
+  (positive, chain) = origin(found, release.cause)
+  var rows = Set<Difference>()
+  if not has_test(other, found.names[positive.dog], positive.day) {
+    rows.add(Difference { row: test_text(found, positive), is_added: true })
   }
 
-  "A result was added or withdrawn for this dog, which isn't in the move log."
+  for step in chain {
+    dog = other.find(found.names[step.dog]) else panic("both have the same moves")
+    for cover in other.protections[dog].covers {
+      if cover.from is some(day) and day <= step.day {
+        rows.extend(why_unprotected(found, step, cover))
+      }
+    }
+  }
+
+  rows.into_list()
+}
+
+// `cover` would have stopped the exposure. Either `found` doesn't have its row, or it has a
+// positive test that sets the row aside or delays it.
+fn why_unprotected(found: Assessment, step: Exposure, cover: Cover) -> List<Difference> {
+  own = found.protections[step.dog].covers
+  if not own.any(each => each.safeguard == cover.safeguard and each.day == cover.day) {
+    return [Difference { row: "{found.name(step.dog)}'s {cover_text(cover)}", is_added: false }]
+  }
+
+  found.positives
+    .filter(
+      test => test.dog == step.dog
+        and found.timings.infectious_around(test.day).last >= min(cover.day, step.day)
+    )
+    .map(test => Difference { row: test_text(found, test), is_added: true })
+}
+
+fn has_test(found: Assessment, name: Name, day: Day) -> Bool {
+  found.find(name) is some(dog) and found.positives.has(Positive { dog, day })
 }
 
 fn is_later(release: Release, other: Release?) -> Bool {

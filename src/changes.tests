@@ -132,3 +132,67 @@ test "a timing of protection can be dropped along with its rows" {
   expect summary(old_facts, facts_of(moves + ["01,Cy,A,B"], []))
     == ["Cy none > none!: A move was added: Cy from A to B on 2027-01-01."]
 }
+
+// Rex exposes Bo on the 9th and the 10th, and Bo exposes Ann.
+fn outbreak_with(results: [Str]) -> Facts {
+  rows: List<Str> = ["10,Rex,positive"]
+  guarded_facts(moves, rows + results)
+}
+
+test "a vaccination or titer is a reason all down the chain, but isn't news" {
+  (row, text) = each(
+    ("02,Bo,vaccinated", "Bo's vaccination of 2027-01-02"),
+    ("12,Bo,protective titer", "Bo's protective titer of 2027-01-12"),
+  )
+  (bare, guarded) = (outbreak_with([]), outbreak_with([row]))
+  (added, removed) = ("Because of {text}, which is new.", "Because {text} was withdrawn.")
+  expect summary(bare, guarded) == ["Ann 23 > none: {added}", "Bo 18 > none: {added}"]
+  expect changes_between(bare, guarded).news == [] and changes_between(guarded, bare).news == []
+
+  // The rows are blamed even if their timings come and go with them.
+  untimed = facts_of(moves, ["10,Rex,positive"])
+  expect summary(untimed, guarded) == summary(bare, guarded)
+  expect summary(guarded, each(bare, untimed))
+    == ["Ann none > 23: {removed}", "Bo none > 18: {removed}"]
+}
+
+test "a positive test that sets protection aside is named, whether it's new or withdrawn" {
+  guarded = outbreak_with(["02,Bo,vaccinated"])
+  ill = outbreak_with(["02,Bo,vaccinated", "03,Bo,positive"])
+  text = "Bo's positive test of 2027-01-03"
+  expect summary(guarded, ill)[0] == "Ann none > 23: Because of {text}, which is new."
+  expect summary(ill, guarded)[0] == "Ann 23 > none: Because {text} was withdrawn."
+}
+
+test "a positive test that only delays protection is named" {
+  guarded = outbreak_with(["11,Bo,protective titer"])
+  ill = outbreak_with(["11,Bo,protective titer", "07,Bo,positive"])
+  text = "Bo's positive test of 2027-01-07"
+  expect summary(guarded, ill)[0] == "Ann none > 22: Because of {text}, which is new."
+  expect summary(ill, guarded)[0] == "Ann 22 > none: Because {text} was withdrawn."
+}
+
+test "a date that took two rows to move names both" {
+  expect summary(guarded_facts(moves, ["02,Bo,vaccinated"]), outbreak_with([]))[0]
+    == "Ann none > 23: Because of Rex's positive test of 2027-01-10, which is new. "
+      + "Because Bo's vaccination of 2027-01-02 was withdrawn."
+}
+
+test "a row that's still there isn't blamed, even if it loses a repeat or takes over" {
+  old_facts = outbreak_with(["06,Bo,vaccinated", "06,Bo,vaccinated", "12,Bo,protective titer"])
+  expect summary(old_facts, outbreak_with(["06,bo,vaccinated"]))[1]
+    == "Bo none > 17: Because Bo's protective titer of 2027-01-12 was withdrawn."
+}
+
+test "changing a timing of protection is a change of timings" {
+  var facts = outbreak_with(["05,Bo,vaccinated"])
+  facts.timings.after_vaccination = 5
+  expect summary(outbreak_with(["05,Bo,vaccinated"]), facts)[1]
+    == "Bo none > 17: The disease's timings changed."
+}
+
+test "a vaccination of a dog that isn't in the log is said to be why it's held" {
+  expect summary(outbreak_with([]), outbreak_with(["02,Zed,vaccinated"])) == [
+    "Zed none > none!: A result was added or withdrawn for this dog, which isn't in the move log.",
+  ]
+}

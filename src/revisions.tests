@@ -1,10 +1,10 @@
 // Edits a shelter's files between two reports, and compares the printed changes with the model.
 import random
 import ./calendar { day_text }
-import ./cases { Case, Entry, dog_name, draw_case, spot_name }
+import ./cases { Case, Entry, dog_name, draw_case, each_case, spot_name }
 import ./changes
-import ./model { Spot, Swab, dog_count, last_logged_day }
-import ./printed { follow_chain, lines_under, release_text, section }
+import ./model { Record, Spot, Swab, dog_count, last_logged_day }
+import ./printed { follow_chain, lines_under, record_text, release_text, section }
 import ./report
 
 fn what_moved(old_case: Case, case: Case) -> List<Text> {
@@ -55,14 +55,12 @@ fn shift_text(was: Int?, now: Int?) -> Text {
   if after > before { " ({days} later)" } else if after < before { " ({days} earlier)" } else { "" }
 }
 
-fn drawn(seed: u64) -> Case { draw_case(seed, percent_wrong: each(0, 15)) }
-
 fn test_text(swab: Swab) -> Text {
   "{dog_name(swab.dog)}'s positive test of {day_text(swab.day)}"
 }
 
 test "whatever changes, just the dogs that moved are shown, each with a reason" (seeds: [u64; 2]) {
-  expect revisions(drawn(seeds[0]), drawn(seeds[1]))
+  expect revisions(each_case(seeds[0]), each_case(seeds[1]))
     .all(revision => not revision.reasons.is_empty())
 }
 
@@ -70,7 +68,7 @@ test "a result that's corrected is blamed on the new row if a date is later, or 
   seed: u64,
   swab: Swab,
 ) {
-  old_case = drawn(seed)
+  old_case = each_case(seed)
   withdrawn = old_case.swabs[0]
   case = Case { ..old_case, swabs: old_case.swabs[1..] + [swab] }
   for revision in revisions(old_case, case) {
@@ -91,12 +89,56 @@ test "a result that's corrected is blamed on the new row if a date is later, or 
     == news
 }
 
+fn row_text(record: Record) -> Text { "{dog_name(record.dog)}'s {record_text(record)}" }
+
+test "a vaccination or titer only brings dates forward, and is named for each" (seed: u64) {
+  full = draw_case(seed, percent_wrong: each(0, 15)).with_records(seed)
+  for at, record in full.records {
+    var short = copy full
+    _ = short.records.remove(at)
+    if short.dogs() != full.dogs() { continue }  // That's a hold, which changes.tests covers.
+
+    for revision in revisions(short, full) {
+      expect (revision.now else -1) < (revision.was else -1)
+      expect revision.reasons == ["Because of {row_text(record)}, which is new."]
+    }
+
+    for revision in revisions(full, short) {
+      expect revision.reasons == ["Because {row_text(record)} was withdrawn."]
+    }
+  }
+}
+
+test "however the results change, a row is only called new or withdrawn if it is" (
+  seeds: [u64; 2],
+) {
+  old_case = draw_case(seeds[0], percent_wrong: 0).with_records(seeds[0])
+  other = draw_case(seeds[1], percent_wrong: 0).with_records(seeds[1])
+  case = Case {
+    ..old_case,
+    swabs: old_case.swabs[each(0, 1)..] + other.swabs[1..],
+    records: old_case.records[..old_case.records.size / 2] + other.records[1..],
+  }
+
+  (was, now) = (rows_of(old_case), rows_of(case))
+  allowed = now.difference(was).map(row => "Because of {row}, which is new.")
+    + was.difference(now).map(row => "Because {row} was withdrawn.")
+  for revision in revisions(old_case, case).filter(each => each.was != each.now) {
+    expect not revision.reasons.is_empty() and revision.reasons.all(reason => allowed.has(reason))
+    expect Set.of(revision.reasons).size == revision.reasons.size
+  }
+}
+
+fn rows_of(case: Case) -> Set<Text> {
+  Set.of(case.swabs.map(test_text) + case.records.map(row_text))
+}
+
 fn Entry.described(self) -> Text {
   "{dog_name(@dog)} from {spot_name(@from)} to {spot_name(@to)} on {@date()}"
 }
 
 test "a move that's added or removed is named for every dog that it frees or keeps" (seed: u64) {
-  full = drawn(seed)
+  full = each_case(seed)
   if full.entries.is_empty() { return }
   var rng = random.new(seed), short = copy full
   entry = short.entries.remove(rng.below(full.entries.size))
@@ -111,7 +153,7 @@ test "a move that's added or removed is named for every dog that it frees or kee
 }
 
 test "moves that trade places are named for every dog that this frees or keeps" (seed: u64) {
-  old_case = drawn(seed)
+  old_case = each_case(seed)
   for i in 1..old_case.entries.size {
     var case = copy old_case
     case.entries.swap(i - 1, i)
@@ -142,7 +184,7 @@ test "moves that trade places are named, whatever else is added to their day or 
 
 test "a later report blames a lasting doubt only until the log is corrected" (seed: u64) {
   reason = "A housing history has stayed in doubt for longer."
-  var old_case = drawn(seed)
+  var old_case = each_case(seed)
   old_case.swabs.push(Swab { dog: 0, day: last_logged_day })
   for to in [Spot.pen_a, Spot.pen_b] {
     old_case.entries.push(Entry { dog: 0, day: last_logged_day, hour: :noon, from: Spot.yard, to })
