@@ -1,7 +1,9 @@
 // Reads the printed report back, as the manager would, and compares what it says with the model.
+import ./assessment { Assessment }
 import ./calendar { Day, When, day_text }
-import ./cases { Case, dog_name, each_case, spot_name }
-import ./model { Illness, Record, Step, Swab, dog_count, steps_after }
+import ./cases { Case, dog_name, draw_case, each_case, spot_name }
+import ./model { Illness, Record, Step, Swab, dog_count, horizon, last_logged_day, steps_after }
+import ./records { Name, TestResult }
 import ./report
 
 // Returns the lines under a heading, without their first indent.
@@ -275,5 +277,36 @@ test "what's said of housing a dog alone is what the model gives once it is" (se
     expect advice == [
       "Expected contacts assume that nobody is moved. If it's housed alone from today, {outcome}.",
     ]
+  }
+}
+
+// This doesn't use the rule for the advice, but tries a titer on each day to come.
+test "a titer is suggested just where one would end a quarantine, with its last day" (seed: u64) {
+  var case = draw_case(seed, percent_wrong: each(0, 15)).with_records(seed)
+  case.today = last_logged_day
+  meetings = case.meetings()
+  steps = case.steps(meetings)
+  for dog in case.dogs() {
+    var expected = List<Text>()
+    if standing(case, dog, steps).0 == "quarantine"
+        and not case.swabs.any(swab => swab.dog == dog) {
+      for day in case.today..horizon {
+        var facts = case.inputs().facts()
+        facts.results.push(TestResult {
+          line: 0,
+          day,
+          dog: Name(dog_name(dog)),
+          finding: :protective(:titer),
+        })
+
+        found = Assessment(facts)
+        if found.status(found.find(Name(dog_name(dog))) else panic("it's in the files"))
+            is :protected {
+          expected = ["A protective titer taken by {day_text(day)} would end its quarantine."]
+        }
+      }
+    }
+
+    expect details_of(case, dog, steps).filter(line => line.starts_with("A protective")) == expected
   }
 }

@@ -112,6 +112,21 @@ pub fn release_if_separated(timings: Timings, tests: [Day], links: [Link], today
   dates.max()
 }
 
+// The last day on which a titer would reach back to every one of a dog's own exposures. Returns
+// none if that day has passed, or titers have no timing.
+pub fn titer_deadline(timings: Timings, links: [Link], today: Day) -> Day? {
+  claim every day: Day {
+    (result is some(last) and today <= day <= last)
+      == (links.size > 0
+        and day >= today
+        and timings.before_titer is some(reach)
+        and every link in links { day - reach <= link.exposure.day })
+  }
+
+  last = (try links.map(link => link.exposure.day).min()) + (try timings.before_titer)
+  if last < today { none } else { last }
+}
+
 // In order of urgency.
 pub table Status | text: Str {
   held           | "HOLD"

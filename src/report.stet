@@ -7,7 +7,7 @@ import ./contacts { DogId }
 import ./disease { Timings }
 import ./explain { chain_lines, contact_lines, flag_text, protection_lines }
 import ./exposure { Link, find_cut_off, is_cut_off }
-import ./release { release_if_separated }
+import ./release { release_if_separated, titer_deadline }
 import ./spelling { LookAlike }
 
 // `changes` is none for a first report.
@@ -202,7 +202,8 @@ fn verdict(found: Assessment, dog: DogId) -> Text {
 
 // `links` are the dog's own.
 fn details(found: Assessment, dog: DogId, links: [Link]) -> List<Text> {
-  if found.status(dog) is :not_exposed { return [] }
+  status = found.status(dog)
+  if status is :not_exposed { return [] }
 
   var lines = found.housings[dog].flags.map(flag_text)
   tests = found.positives.filter(positive => positive.dog == dog).map(positive => positive.day)
@@ -229,6 +230,12 @@ fn details(found: Assessment, dog: DogId, links: [Link]) -> List<Text> {
 
   if not found.is_flagged(dog) and links.any(link => link.exposure.day > found.today) {
     lines.push(if_separated(found, tests, links))
+  }
+
+  if status is :quarantined
+      and tests.is_empty()
+      and titer_deadline(found.timings, links, found.today) is some(day) {
+    lines.push("A protective titer taken by {day_text(day)} would end its quarantine.")
   }
 
   lines

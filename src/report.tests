@@ -121,3 +121,23 @@ test "a dog's rows go by date and then vaccination first, and repeats count once
 test "a dog that isn't exposed has no details, even if it's vaccinated" {
   expect not guarded_report(pen_mates, ["02,Bo,vaccinated"]).contains("Bo:")
 }
+
+test "a titer is suggested last, through the last day on which it would help" {
+  advice = "\n  A protective titer taken by 2027-01-12 would end its quarantine.\n"
+  expect guarded_report(pen_mates, ["10,Rex,positive"], on: 10)
+    .ends_with("its date is 2027-01-18.{advice}")
+  expect guarded_report(pen_mates, ["10,Rex,positive"], on: 12).ends_with(advice)
+  expect not guarded_report(pen_mates, ["10,Rex,positive"], on: 13).contains("titer taken")
+}
+
+test "no titer is suggested without its timing, or for a dog that's held or has tested positive" {
+  expect not each(
+    report_of(pen_mates, ["10,Rex,positive"], on: 10),
+    guarded_report(pen_mates + ["10,Bo,B,C"], ["10,Rex,positive"], on: 10),
+    guarded_report(
+      ["08,Rex,outside,A", "01,Bo,outside,A"],
+      ["10,Rex,positive", "01,Bo,positive"],
+      on: 10,
+    ),
+  ).contains("titer taken")
+}
