@@ -1,0 +1,463 @@
+// Whole reports with vaccinations and titers, as the owner wrote them out.
+import time
+import ./assessment { Assessment }
+import ./changes
+import ./inputs { BadInput, Inputs }
+import ./report
+import ./samples { january }
+import ./sheet { Mistake }
+
+// A disease file, and what TIMINGS says of it.
+data Disease { file: Text, timings: Text }
+
+const both_timings = Disease {
+  file: """
+    timing,days
+    infectious_before_positive,2
+    infectious_after_positive,10
+    infectious_from_exposure,3
+    infectious_through_exposure,7
+    quarantine,14
+    protected_after_vaccination,7
+    protected_before_titer,5
+    """,
+  timings: """
+    TIMINGS
+      A dog is infectious from 2 days before a positive test to 10 days after it.
+      It may be infectious from day 3 to day 7 after an exposure.
+      Quarantine runs for 14 days after the last exposure.
+      A positive test is traced for 56 days after the dog's last infectious day.
+      A vaccination protects a dog from 7 days after it.
+      A protective titer protects a dog from 5 days before it.
+    """,
+}
+
+const short_quarantine = Disease {
+  file: """
+    timing,days
+    infectious_before_positive,2
+    infectious_after_positive,10
+    infectious_from_exposure,3
+    infectious_through_exposure,7
+    quarantine,5
+    protected_after_vaccination,7
+    """,
+  timings: """
+    TIMINGS
+      A dog is infectious from 2 days before a positive test to 10 days after it.
+      It may be infectious from day 3 to day 7 after an exposure.
+      Quarantine runs for 5 days after the last exposure.
+      A positive test is traced for 56 days after the dog's last infectious day.
+      A vaccination protects a dog from 7 days after it.
+      Quarantine would end while a dog may be infectious, so it's kept for 7 days.
+    """,
+}
+
+fn files(moves: Str, tests: [Str], disease: Disease, on: Int) -> Inputs {
+  Inputs {
+    moves: "date,dog,from,to\n{moves}",
+    tests: "date,dog,result\n{tests.join("\n")}",
+    disease: disease.file,
+    date: time.Date.from_day_number(january(on)),
+  }
+}
+
+fn expect_report(before: Inputs?, inputs: Inputs, disease: Disease, rest: Str) {
+  found = Assessment(inputs.facts())
+  moved = before.map(was => changes.compare(was.facts(), inputs.facts(), found))
+  expect report.render(found, moved)
+    == "Kennel exposure report for {inputs.date}\n\n{disease.timings}\n\n{rest}\n"
+}
+
+const five_dogs = """
+  2026-12-20 09:00,Rex,outside,Pen 1
+  2026-12-20 09:00,Ann,outside,Pen 1
+  2026-12-20 09:00,Cy,outside,Pen 1
+  2026-12-20 09:00,Bo,outside,Pen 2
+  2026-12-20 09:00,Di,outside,Pen 4
+  2027-01-01 09:00,Ann,Pen 1,Pen 2
+  2027-01-03 10:00,Rex,Pen 1,Isolation
+  2027-01-05 09:00,Ann,Pen 2,Pen 3
+  """
+
+const four_dogs = """
+  2026-12-20 09:00,Rex,outside,Pen 1
+  2026-12-26 09:00,Ann,outside,Pen 1
+  2026-12-20 09:00,Bo,outside,Pen 2
+  2026-12-20 09:00,Cy,outside,Pen 2
+  2027-01-03 09:00,Ann,Pen 1,Pen 2
+  2027-01-06 09:00,Cy,Pen 2,Pen 3
+  """
+
+fn first_report() -> Inputs {
+  files(
+    five_dogs,
+    ["2026-12-20,Cy,vaccinated", "2026-12-20,Di,vaccinated", "2027-01-03,Rex,positive"],
+    both_timings,
+    on: 6,
+  )
+}
+
+test "a vaccinated dog is protected, and titers are suggested for the others" {
+  rest = """
+    WHAT MOVED
+      This is the first report.
+
+    RELEASE DATES
+      Dog  Place      Status       Last exposure  Release
+      Rex  Isolation  positive     -              2027-01-14
+      Ann  Pen 3      quarantine   2027-01-01     2027-01-16
+      Bo   Pen 2      quarantine   2027-01-05     2027-01-20
+      Cy   Pen 1      protected    -              no quarantine
+      Di   Pen 4      not exposed  -              no quarantine
+
+    Rex: may leave on 2027-01-14
+      Tested positive on 2027-01-03, so infectious 2027-01-01 to 2027-01-13.
+
+    Ann: may leave on 2027-01-16
+      Contacts:
+        2027-01-01  in Pen 1 with Rex (positive)
+      The chain that sets its date:
+        2027-01-03  Rex tested positive
+        2027-01-01  Rex exposed Ann in Pen 1
+      A protective titer taken by 2027-01-06 would end its quarantine.
+
+    Bo: may leave on 2027-01-20
+      Contacts:
+        2027-01-04 to 2027-01-05  in Pen 2 with Ann (exposed earlier)
+      The chain that sets its date:
+        2027-01-03  Rex tested positive
+        2027-01-01  Rex exposed Ann in Pen 1
+        2027-01-05  Ann exposed Bo in Pen 2
+      A protective titer taken by 2027-01-09 would end its quarantine.
+
+    Cy: protected
+      Protected from 2026-12-27, by its vaccination of 2026-12-20.
+      Contacts that don't count:
+        2027-01-01 to 2027-01-03  in Pen 1 with Rex (positive)
+    """
+  expect_report(none, first_report(), both_timings, rest)
+}
+
+fn with_titer() -> Inputs {
+  files(
+    five_dogs,
+    [
+      "2026-12-20,Cy,vaccinated",
+      "2026-12-20,Di,vaccinated",
+      "2027-01-03,Rex,positive",
+      "2027-01-06,Ann,protective titer",
+    ],
+    both_timings,
+    on: 7,
+  )
+}
+
+test "a titer frees its dog and the next one down the chain" {
+  rest = """
+    WHAT MOVED
+      2 dogs have been revised since the report of 2027-01-06.
+      Ann: 2027-01-16 -> no quarantine
+        Because of Ann's protective titer of 2027-01-06, which is new.
+      Bo: 2027-01-20 -> no quarantine
+        Because of Ann's protective titer of 2027-01-06, which is new.
+
+    RELEASE DATES
+      Dog  Place      Status       Last exposure  Release
+      Rex  Isolation  positive     -              2027-01-14
+      Ann  Pen 3      protected    -              no quarantine
+      Cy   Pen 1      protected    -              no quarantine
+      Bo   Pen 2      not exposed  -              no quarantine
+      Di   Pen 4      not exposed  -              no quarantine
+
+    Rex: may leave on 2027-01-14
+      Tested positive on 2027-01-03, so infectious 2027-01-01 to 2027-01-13.
+
+    Ann: protected
+      Protected from 2027-01-01, by its protective titer of 2027-01-06.
+      Contacts that don't count:
+        2027-01-01  in Pen 1 with Rex (positive)
+
+    Cy: protected
+      Protected from 2026-12-27, by its vaccination of 2026-12-20.
+      Contacts that don't count:
+        2027-01-01 to 2027-01-03  in Pen 1 with Rex (positive)
+    """
+  expect_report(first_report(), with_titer(), both_timings, rest)
+}
+
+fn with_positive() -> Inputs {
+  files(
+    five_dogs,
+    [
+      "2026-12-20,Cy,vaccinated",
+      "2026-12-20,Di,vaccinated",
+      "2027-01-03,Rex,positive",
+      "2027-01-06,Ann,protective titer",
+      "2027-01-09,Ann,positive",
+    ],
+    both_timings,
+    on: 9,
+  )
+}
+
+test "a positive test sets the titer aside again" {
+  rest = """
+    WHAT MOVED
+      2 dogs have been revised since the report of 2027-01-07.
+      New: Ann's positive test of 2027-01-09.
+      Ann: no quarantine -> 2027-01-20
+        Because of Ann's positive test of 2027-01-09, which is new.
+          2027-01-09  Ann tested positive
+      Bo: no quarantine -> 2027-01-20
+        Because of Ann's positive test of 2027-01-09, which is new.
+          2027-01-03  Rex tested positive
+          2027-01-01  Rex exposed Ann in Pen 1
+          2027-01-05  Ann exposed Bo in Pen 2
+
+    RELEASE DATES
+      Dog  Place      Status       Last exposure  Release
+      Ann  Pen 3      positive     2027-01-01     2027-01-20
+      Rex  Isolation  positive     -              2027-01-14
+      Bo   Pen 2      quarantine   2027-01-05     2027-01-20
+      Cy   Pen 1      protected    -              no quarantine
+      Di   Pen 4      not exposed  -              no quarantine
+
+    Ann: may leave on 2027-01-20
+      Tested positive on 2027-01-09, so infectious 2027-01-07 to 2027-01-19.
+      Its protective titer of 2027-01-06 is set aside by a positive test.
+      Contacts:
+        2027-01-01  in Pen 1 with Rex (positive)
+
+    Rex: may leave on 2027-01-14
+      Tested positive on 2027-01-03, so infectious 2027-01-01 to 2027-01-13.
+
+    Bo: may leave on 2027-01-20
+      Contacts:
+        2027-01-04 to 2027-01-05  in Pen 2 with Ann (exposed earlier)
+      The chain that sets its date:
+        2027-01-03  Rex tested positive
+        2027-01-01  Rex exposed Ann in Pen 1
+        2027-01-05  Ann exposed Bo in Pen 2
+      A protective titer taken by 2027-01-09 would end its quarantine.
+
+    Cy: protected
+      Protected from 2026-12-27, by its vaccination of 2026-12-20.
+      Contacts that don't count:
+        2027-01-01 to 2027-01-03  in Pen 1 with Rex (positive)
+    """
+  expect_report(with_titer(), with_positive(), both_timings, rest)
+}
+
+fn late_vaccination() -> Inputs {
+  files(
+    four_dogs,
+    ["2026-12-20,Cy,vaccinated", "2026-12-26,Ann,vaccinated", "2027-01-03,Rex,positive"],
+    short_quarantine,
+    on: 6,
+  )
+}
+
+test "an exposure before protection starts is still passed on" {
+  rest = """
+    WHAT MOVED
+      This is the first report.
+
+    RELEASE DATES
+      Dog  Place  Status      Last exposure          Release
+      Rex  Pen 1  positive    -                      2027-01-14
+      Ann  Pen 2  quarantine  2027-01-01             2027-01-09
+      Bo   Pen 2  quarantine  2027-01-08 [expected]  2027-01-16
+      Cy   Pen 3  protected   -                      no quarantine
+
+    Rex: may leave on 2027-01-14
+      Tested positive on 2027-01-03, so infectious 2027-01-01 to 2027-01-13.
+
+    Ann: may leave on 2027-01-09
+      Protected from 2027-01-02, by its vaccination of 2026-12-26.
+      Contacts:
+        2027-01-01  in Pen 1 with Rex (positive)
+      Contacts that don't count:
+        2027-01-02 to 2027-01-03  in Pen 1 with Rex (positive)
+      The chain that sets its date:
+        2027-01-03  Rex tested positive
+        2027-01-01  Rex exposed Ann in Pen 1
+
+    Bo: may leave on 2027-01-16
+      Contacts:
+        2027-01-04 to 2027-01-06  in Pen 2 with Ann (exposed earlier)
+        2027-01-07 to 2027-01-08  in Pen 2 with Ann (exposed earlier) [expected]
+      The chain that sets its date:
+        2027-01-03  Rex tested positive
+        2027-01-01  Rex exposed Ann in Pen 1
+        2027-01-08  Ann exposed Bo in Pen 2 [expected]
+      Expected contacts assume that nobody is moved. If it's housed alone from today, its date is 2027-01-14.
+
+    Cy: protected
+      Protected from 2026-12-27, by its vaccination of 2026-12-20.
+      Contacts that don't count:
+        2027-01-04 to 2027-01-06  in Pen 2 with Ann (exposed earlier)
+    """
+  expect_report(none, late_vaccination(), short_quarantine, rest)
+}
+
+fn withdrawn_vaccination() -> Inputs {
+  files(
+    four_dogs,
+    ["2026-12-26,Ann,vaccinated", "2027-01-03,Rex,positive"],
+    short_quarantine,
+    on: 7,
+  )
+}
+
+test "a withdrawn vaccination is the reason for a new quarantine" {
+  rest = """
+    WHAT MOVED
+      1 dog has been revised since the report of 2027-01-06.
+      Cy: no quarantine -> 2027-01-14
+        Because Cy's vaccination of 2026-12-20 was withdrawn.
+          2027-01-03  Rex tested positive
+          2027-01-01  Rex exposed Ann in Pen 1
+          2027-01-06  Ann exposed Cy in Pen 2
+
+    RELEASE DATES
+      Dog  Place  Status      Last exposure          Release
+      Rex  Pen 1  positive    -                      2027-01-14
+      Ann  Pen 2  quarantine  2027-01-01             2027-01-09
+      Bo   Pen 2  quarantine  2027-01-08 [expected]  2027-01-16
+      Cy   Pen 3  quarantine  2027-01-06             2027-01-14
+
+    Rex: may leave on 2027-01-14
+      Tested positive on 2027-01-03, so infectious 2027-01-01 to 2027-01-13.
+
+    Ann: may leave on 2027-01-09
+      Protected from 2027-01-02, by its vaccination of 2026-12-26.
+      Contacts:
+        2027-01-01  in Pen 1 with Rex (positive)
+      Contacts that don't count:
+        2027-01-02 to 2027-01-03  in Pen 1 with Rex (positive)
+      The chain that sets its date:
+        2027-01-03  Rex tested positive
+        2027-01-01  Rex exposed Ann in Pen 1
+
+    Bo: may leave on 2027-01-16
+      Contacts:
+        2027-01-04 to 2027-01-07  in Pen 2 with Ann (exposed earlier)
+        2027-01-08  in Pen 2 with Ann (exposed earlier) [expected]
+      The chain that sets its date:
+        2027-01-03  Rex tested positive
+        2027-01-01  Rex exposed Ann in Pen 1
+        2027-01-08  Ann exposed Bo in Pen 2 [expected]
+      Expected contacts assume that nobody is moved. If it's housed alone from today, its date is 2027-01-15.
+
+    Cy: may leave on 2027-01-14
+      Contacts:
+        2027-01-04 to 2027-01-06  in Pen 2 with Ann (exposed earlier)
+      The chain that sets its date:
+        2027-01-03  Rex tested positive
+        2027-01-01  Rex exposed Ann in Pen 1
+        2027-01-06  Ann exposed Cy in Pen 2
+    """
+  expect_report(late_vaccination(), withdrawn_vaccination(), short_quarantine, rest)
+}
+
+test "only rows after the last infectious day count, and a late titer ends nothing" {
+  moves = """
+    2026-12-01 09:00,Ann,outside,Pen 1
+    2026-12-01 09:00,Rex,outside,Pen 2
+    2026-12-01 09:00,Bo,outside,Pen 3
+    2027-01-01 09:00,Ann,Pen 1,Pen 2
+    2027-01-02 09:00,Ann,Pen 2,Pen 1
+    2027-01-03 09:00,Bo,Pen 3,Pen 2
+    2027-01-03 10:00,Bo,Pen 2,Pen 3
+    """
+  inputs = files(
+    moves,
+    [
+      "2026-12-01,Ann,vaccinated",
+      "2026-12-01,Ann,vaccinated",
+      "2026-12-10,Ann,positive",
+      "2026-12-20,Ann,protective titer",
+      "2026-12-21,Ann,protective titer",
+      "2027-01-03,Rex,positive",
+      "2027-01-09,Bo,protective titer",
+    ],
+    both_timings,
+    on: 9,
+  )
+  rest = """
+    WHAT MOVED
+      This is the first report.
+
+    RELEASE DATES
+      Dog  Place  Status      Last exposure  Release
+      Rex  Pen 2  positive    -              2027-01-14
+      Bo   Pen 3  quarantine  2027-01-03     2027-01-18
+      Ann  Pen 1  cleared     -              2026-12-21
+
+    Rex: may leave on 2027-01-14
+      Tested positive on 2027-01-03, so infectious 2027-01-01 to 2027-01-13.
+
+    Bo: may leave on 2027-01-18
+      Protected from 2027-01-04, by its protective titer of 2027-01-09.
+      Contacts:
+        2027-01-03  in Pen 2 with Rex (positive)
+      The chain that sets its date:
+        2027-01-03  Rex tested positive
+        2027-01-03  Rex exposed Bo in Pen 2
+
+    Ann: cleared since 2026-12-21
+      Tested positive on 2026-12-10, so infectious 2026-12-08 to 2026-12-20.
+      Its vaccination of 2026-12-01 is set aside by a positive test.
+      Its protective titer of 2026-12-20 is set aside by a positive test.
+      Protected from 2026-12-21, by its protective titer of 2026-12-21.
+      Contacts that don't count:
+        2027-01-01 to 2027-01-02  in Pen 2 with Rex (positive)
+    """
+  expect_report(none, inputs, both_timings, rest)
+}
+
+test "a protected dog stays on hold" {
+  moves = """
+    2026-12-20 09:00,Rex,outside,Pen 1
+    2026-12-20 09:00,Ann,Pen 9,Pen 1
+    """
+  inputs =
+    files(moves, ["2026-12-20,Ann,Vaccinated", "2027-01-03,Rex,positive"], both_timings, on: 6)
+  rest = """
+    WHAT MOVED
+      This is the first report.
+
+    RELEASE DATES
+      Dog  Place  Status    Last exposure  Release
+      Ann  Pen 1  HOLD      -              on hold
+      Rex  Pen 1  positive  -              2027-01-14
+
+    Ann: HOLD until its housing history is corrected
+      Gap: its first move is from Pen 9 (2026-12-20, line 3), with no arrival from outside.
+      Protected from 2026-12-27, by its vaccination of 2026-12-20.
+      Contacts that don't count:
+        2027-01-01 to 2027-01-06  in Pen 1 with Rex (positive)
+        2027-01-07 to 2027-01-13  in Pen 1 with Rex (positive) [expected]
+
+    Rex: may leave on 2027-01-14
+      Tested positive on 2027-01-03, so infectious 2027-01-01 to 2027-01-13.
+    """
+  expect_report(none, inputs, both_timings, rest)
+}
+
+test "a titer is refused if only vaccinations have a timing" {
+  moves = """
+    2026-12-20 09:00,Rex,outside,Pen 1
+    2026-12-20 09:00,Ann,outside,Pen 1
+    """
+  var inputs = files(
+    moves,
+    ["2027-01-03,Rex,positive", "2027-01-04,Ann,protective titer"],
+    both_timings,
+    on: 6,
+  )
+  inputs.disease = inputs.disease.replace("protected_before_titer,5", "")
+  message = "a protective titer needs a row for protected_before_titer in the disease file"
+  expect inputs.facts() fails BadInput { source: :tests, mistake: Mistake { line: 3, message } }
+}
