@@ -47,10 +47,11 @@ def report():
 
 write("moves.csv", "date,dog,from,to", moves)
 write("tests.csv", "date,dog,result", tests)
-write("disease.csv", "timing,days", [
+timings = [
     "infectious_before_positive,3", "infectious_after_positive,14", "infectious_from_exposure,2",
     "infectious_through_exposure,14", "quarantine,14",
-])
+]
+write("disease.csv", "timing,days", timings)
 first = report()
 table = first.split("RELEASE DATES\n")[1].split("\n\n")[0]
 assert len(table.splitlines()) == dog_count + 1, "every dog has a row"
@@ -58,3 +59,18 @@ assert "HOLD" not in first, "the log is faultless"
 
 write("tests.csv", "date,dog,result", [*tests, "2026-01-01,dog0,positive"])
 assert "New: dog0's positive test of 2026-01-01." in report()
+
+# Every other dog turns out to have been vaccinated on arrival, and some have had a titer.
+for dog in range(0, dog_count, 2):
+    arrival = start + datetime.timedelta(dog // ARRIVALS_A_DAY)
+    tests.append(f"{arrival},dog{dog},vaccinated")
+    if dog % 10 == 0:
+        tests.append(f"{arrival},dog{dog},protective titer")
+write("tests.csv", "date,dog,result", [*tests, "2026-01-01,dog0,positive"])
+write("disease.csv", "timing,days", [
+    *timings, "protected_after_vaccination,7", "protected_before_titer,5",
+])
+protected = report()
+assert ": protected\n" in protected and "'s vaccination of" in protected
+assert "later)" not in protected and "no quarantine ->" not in protected, "no date is later"
+assert "withdrawn" not in protected and "changed." not in protected, "only new rows are blamed"
