@@ -116,7 +116,7 @@ pub fn Assessment.new(facts: Facts) -> Assessment {
     today: facts.today,
     positives,
     links,
-    averted: averted.keys().group_by(each => each.dog),
+    averted: exposures_by_dog(averted),
     look_alikes: find_look_alikes(facts.moves),
     names,
     housings,
@@ -212,6 +212,18 @@ fn results_by_dog(names: [Name], results: [TestResult]) -> List<List<TestResult>
   }
 
   by_dog
+}
+
+fn exposures_by_dog(exposures: Set<Exposure>) -> Map<DogId, List<Exposure>> {
+  claim every dog, own in result {
+    not own.is_empty() and every next in own { next.dog == dog }
+  }
+
+  claim every next: Exposure {
+    (result.get(next.dog) is some(own) and own.has(next)) == exposures.has(next)
+  }
+
+  exposures.keys().group_by(each => each.dog)
 }
 
 fn find_positives(names: [Name], results: [TestResult]) -> List<Positive> {

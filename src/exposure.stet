@@ -218,6 +218,10 @@ pub fn trace_exposures(
       }
     }
 
+    invariant every next: Exposure {
+      averted.has(next) == is_averted(contacts, protections, positives[..at], timings, [], next)
+    }
+
     caused = Caused { exposures: caused_by_test(contacts, timings, positive) }
     limit = timings.last_traced_day(positive.day)
     add_links(contacts, protections, edit links, edit seen, caused, :tested(positive), limit)
@@ -242,6 +246,11 @@ pub fn trace_exposures(
           )
         }
       }
+    }
+
+    invariant every next: Exposure {
+      averted.has(next)
+        == is_averted(contacts, protections, positives, timings, links[..done], next)
     }
 
     limit = links[done].limit

@@ -21,6 +21,7 @@ pub data Housing { stays: List<Stay>, flags: List<Flag>, place: Place }
 pub fn Housing.new(logged: [Move], today: Day) -> Housing {
   claim result.flags.is_empty() == is_unbroken(in_time_order(logged))
   claim match_moves(result.stays, in_time_order(logged), today)
+  claim if logged.is_empty() { result.stays.is_empty() }
   claim every day: Day {
     if every move in logged { move.when.day <= day } { stays_put(result.stays, result.place, day) }
   }

@@ -103,6 +103,8 @@ proof fn quiet_dog_stays_put(facts: Facts, name: Name, housing: Housing, last: D
   require housing == Housing(facts.moves.filter(move => move.dog.key == name.key), facts.today)
   require is_quiet_after(facts, name, housing, last)
   claim stays_put(housing.stays, housing.place, last)
+
+  prove every move in facts.moves.filter(each => each.dog.key == name.key) { move.when.day <= last }
 }
 
 proof fn pen_is_closed(
@@ -181,22 +183,127 @@ pub proof fn new_results_free_no_dog(
     and after.housings[id] == before.housings[dog]
     and if before.releases[dog] is some(due) { is_kept_through(after.releases[id], due.day - 1) }
 
-  prove every name in before.names { is_named(after.names, name.key) } by {
-    prove is_in_files(old_facts, name.key)
+  prove is_in_files(old_facts, before.names[dog].key)
+  prove is_named(after.names, before.names[dog].key)
+
+  date_is_kept(old_facts, facts, before, after, dog)
+}
+
+// New vaccinations and titers, on any dates and for any dogs, make no date later, and give no dog a
+// date that had none.
+pub proof fn protection_delays_no_dog(
+  old_facts: Facts,
+  facts: Facts,
+  before: Assessment,
+  after: Assessment,
+  dog: DogId,
+) {
+  require facts == Facts { ..old_facts, results: facts.results }
+  require every row in old_facts.results { has_row(facts.results, row) }
+  require every row in facts.results {
+    row.finding is :protective(_) or has_row(old_facts.results, row)
   }
 
-  // A result for a dog that wasn't in the files renumbers the others.
-  ids = before.names.map(name => position_of(after.names, name.key))
-  prove every id, housing in before.housings { after.housings[ids[id]] == housing }
+  require before == Assessment(old_facts), after == Assessment(facts), dog < after.names.size
+  claim if after.releases[dog] is some(due) {
+    before.find(after.names[dog]) is some(id) and is_kept_through(before.releases[id], due.day - 1)
+  }
+
+  date_is_kept(facts, old_facts, after, before, dog)
+}
+
+// Take any chain that would count if no dog were protected. Unless one of its dogs is protected on
+// the day that it's reached, each of its exposures does count.
+pub proof fn only_protection_removes_exposure(
+  facts: Facts,
+  found: Assessment,
+  chain: [Link],
+  at: Size,
+) {
+  require found == Assessment(facts), at < chain.size
+  require is_founded(found.contacts, [], found.positives, facts.timings, chain)
+  require every link in chain {
+    link.exposure.dog < found.names.size
+      and not is_protected_by(facts, found.names[link.exposure.dog].key, link.exposure.day)
+  }
+
+  claim any link in found.links { link.exposure == chain[at].exposure }
+
+  ids = List.filled_by(found.names.size, dog => DogId(dog))
+  prove is_founded(found.contacts, found.protections, found.positives, facts.timings, chain)
+  same_stays_same_contacts(found.contacts, found.housings, found.contacts, found.housings, ids)
+  exposure.exposure_is_kept(
+    found.contacts, found.protections, found.positives, chain, found.contacts, found.protections,
+    found.positives, found.links, facts.timings, ids, at,
+  )
+}
+
+// `results` has every positive row of `earlier`, and no vaccination or titer that it lacks.
+spec fn is_no_safer(results: [TestResult], earlier: [TestResult]) -> Bool {
+  every row in earlier {
+    if row.finding is :positive { has_row(results, row) }
+  }
+    and every row in results {
+      if row.finding is :protective(_) { has_row(earlier, row) }
+    }
+}
+
+proof fn protection_only_shrinks(old_facts: Facts, facts: Facts, key: Text, day: Day) {
+  require facts.timings == old_facts.timings, is_no_safer(facts.results, old_facts.results)
+  claim if is_protected_by(facts, key, day) { is_protected_by(old_facts, key, day) }
+}
+
+// More positive tests and less protection bring no date forward.
+proof fn date_is_kept(
+  old_facts: Facts,
+  facts: Facts,
+  before: Assessment,
+  after: Assessment,
+  dog: DogId,
+) {
+  require facts == Facts { ..old_facts, results: facts.results }
+  require is_no_safer(facts.results, old_facts.results)
+  require before == Assessment(old_facts), after == Assessment(facts), dog < before.names.size
+  claim if before.releases[dog] is some(due) {
+    after.find(before.names[dog]) is some(id) and is_kept_through(after.releases[id], due.day - 1)
+  }
+
+  // A dog that's only in one file of results renumbers the others.
+  ids = List.filled_by(
+    before.names.size,
+    id => DogId(new_id(after.names, before.names[id].key, id)),
+  )
+  prove every id, housing in before.housings {
+    if ids[id] < after.names.size {
+      after.housings[ids[id]] == housing
+    } else {
+      housing.stays.is_empty()
+    }
+  } by {
+    housing_is_kept(old_facts, facts, before, after, id)
+  }
 
   same_stays_same_contacts(before.contacts, before.housings, after.contacts, after.housings, ids)
   prove every positive in before.positives {
     positive.dog < ids.size and after.positives.has(Positive { ..positive, dog: ids[positive.dog] })
   } by {
-    prove tested_positive(old_facts.results, before.names[positive.dog].key, positive.day)
+    key = before.names[positive.dog].key
+    prove tested_positive(old_facts.results, key, positive.day)
+    prove tested_positive(facts.results, key, positive.day)
+    prove is_in_files(facts, key)
+    prove is_named(after.names, key)
+    prove ids[positive.dog] < after.names.size and after.names[ids[positive.dog]].key == key
   }
 
-  prove after.find(before.names[dog]) == ids[dog]
+  prove every id in 0..ids.size, day: Day {
+    if after.protections.get(ids[id]) is some(protection) and protection.has(day) {
+      before.protections[id].has(day)
+    }
+  } by {
+    protection_only_shrinks(old_facts, facts, before.names[id].key, day)
+  }
+
+  prove if ids[dog] < after.names.size { after.find(before.names[dog]) == ids[dog] }
 
   if before.releases[dog] is some(due) and due.cause is :exposed(at) {
     exposure.exposure_is_kept(
@@ -206,8 +313,31 @@ pub proof fn new_results_free_no_dog(
   }
 }
 
-spec fn position_of(names: [Name], key: Str) -> Int {
-  names.find_where(name => name.key == key) else 0
+proof fn housing_is_kept(
+  old_facts: Facts,
+  facts: Facts,
+  before: Assessment,
+  after: Assessment,
+  dog: DogId,
+) {
+  require facts == Facts { ..old_facts, results: facts.results }
+  require before == Assessment(old_facts), after == Assessment(facts), dog < before.names.size
+  claim every id, name in after.names {
+    if name.key == before.names[dog].key { after.housings[id] == before.housings[dog] }
+  }
+
+  claim is_named(after.names, before.names[dog].key) or before.housings[dog].stays.is_empty()
+
+  key = before.names[dog].key
+  if not is_named(after.names, key) {
+    prove not is_in_files(facts, key)
+    prove old_facts.moves.filter(move => move.dog.key == key).is_empty()
+  }
+}
+
+// A dog that's gone from the files had no moves, and gets a number that no dog has.
+spec fn new_id(names: [Name], key: Str, old_id: Int) -> Int {
+  names.find_where(name => name.key == key) else (names.size + old_id)
 }
 
 proof fn same_stays_same_contacts(
@@ -223,6 +353,19 @@ proof fn same_stays_same_contacts(
     (ids[dog] == ids[other]) == (dog == other)
   }
 
-  require every dog, id in ids { id < new_housings.size and new_housings[id] == housings[dog] }
+  require every dog, id in ids {
+    if id < new_housings.size {
+      new_housings[id] == housings[dog]
+    } else {
+      housings[dog].stays.is_empty()
+    }
+  }
+
   claim exposure.are_renumbered(contacts, new_contacts, ids)
+
+  prove every dog in 0..ids.size, other in 0..ids.size, day: Day {
+    shared_pen(housings, dog, other, day) == shared_pen(new_housings, ids[dog], ids[other], day)
+  } by {
+    cases ids[dog] < new_housings.size and ids[other] < new_housings.size
+  }
 }

@@ -35,16 +35,40 @@ pub spec fn protects(own: [TestResult], timings: Timings, day: Day) -> Bool {
 pub fn Protection.new(own: [TestResult], timings: Timings) -> Protection {
   claim every day: Day { result.has(day) == protects(own, timings, day) }
 
-  last_infectious =
-    own.filter(row => row.is_positive()).map(row => timings.infectious_around(row.day).last).max()
+  last_infectious = last_infectious_day(own, timings)
   var covers = own.filter_map(row => cover_of(row, timings, last_infectious))
   from = covers.filter_map(cover => cover.from).min()
+  prove every day: Day {
+    (from is some(first) and first <= day) == any row in own {
+      has_begun(row, timings, day) and is_over(last_infectious, min(row.day, day))
+    }
+  }
+
   covers.sort_by(cover => (cover.day, Int(cover.safeguard)))
   covers.dedup()
   Protection { covers, from }
 }
 
+spec fn is_over(last_infectious: Day?, day: Day) -> Bool {
+  if last_infectious is some(last) { last < day }
+}
+
+fn last_infectious_day(own: [TestResult], timings: Timings) -> Day? {
+  claim every day: Day {
+    is_over(result, day) == every test in own {
+      if test.finding is :positive { test.day + timings.after_positive < day }
+    }
+  }
+
+  own.filter(row => row.is_positive()).map(row => timings.infectious_around(row.day).last).max()
+}
+
 fn cover_of(row: TestResult, timings: Timings, last_infectious: Day?) -> Cover? {
+  claim every day: Day {
+    (result is some(cover) and cover.from is some(first) and first <= day)
+      == (has_begun(row, timings, day) and is_over(last_infectious, min(row.day, day)))
+  }
+
   :protective(safeguard) = row.finding else return none
   from = timings.protected_from(safeguard, row.day)
     else panic("a row without its timing is refused when it's read")
