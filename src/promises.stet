@@ -104,6 +104,7 @@ proof fn quiet_dog_stays_put(facts: Facts, name: Name, housing: Housing, last: D
   require is_quiet_after(facts, name, housing, last)
   claim stays_put(housing.stays, housing.place, last)
 
+  // This is what Housing.new asks for, to promise that the dog stays put.
   prove every move in facts.moves.filter(each => each.dog.key == name.key) { move.when.day <= last }
 }
 
@@ -184,7 +185,6 @@ pub proof fn new_results_free_no_dog(
     and if before.releases[dog] is some(due) { is_kept_through(after.releases[id], due.day - 1) }
 
   prove is_in_files(old_facts, before.names[dog].key)
-  prove is_named(after.names, before.names[dog].key)
 
   date_is_kept(old_facts, facts, before, after, dog)
 }
@@ -230,8 +230,6 @@ pub proof fn only_protection_removes_exposure(
   claim any link in found.links { link.exposure == chain[at].exposure }
 
   ids = List.filled_by(found.names.size, dog => DogId(dog))
-  prove is_founded(found.contacts, found.protections, found.positives, facts.timings, chain)
-  same_stays_same_contacts(found.contacts, found.housings, found.contacts, found.housings, ids)
   exposure.exposure_is_kept(
     found.contacts, found.protections, found.positives, chain, found.contacts, found.protections,
     found.positives, found.links, facts.timings, ids, at,
@@ -289,10 +287,7 @@ proof fn date_is_kept(
   } by {
     key = before.names[positive.dog].key
     prove tested_positive(old_facts.results, key, positive.day)
-    prove tested_positive(facts.results, key, positive.day)
-    prove is_in_files(facts, key)
     prove is_named(after.names, key)
-    prove ids[positive.dog] < after.names.size and after.names[ids[positive.dog]].key == key
   }
 
   prove every id in 0..ids.size, day: Day {
@@ -363,6 +358,7 @@ proof fn same_stays_same_contacts(
 
   claim exposure.are_renumbered(contacts, new_contacts, ids)
 
+  // Either both dogs keep their stays, or one of them is gone and had none.
   prove every dog in 0..ids.size, other in 0..ids.size, day: Day {
     shared_pen(housings, dog, other, day) == shared_pen(new_housings, ids[dog], ids[other], day)
   } by {
