@@ -1,7 +1,7 @@
 # Notes
 
 ## Open questions about the spec
-None.
+- **Should a quarantine that's already over stop a titer from being suggested?** The advice counts from a dog's first exposure, as asked. So a dog that was exposed and cleared months ago, and is now exposed again, gets none, though a titer today would end its new quarantine.
 
 ## Rules that must always hold
 1. A dog is only called exposed if it shared a pen with a dog that counted as infectious then, on a day when it wasn't protected itself, and every exposure leads back to a positive test.

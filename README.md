@@ -21,9 +21,9 @@ All three are CSV in UTF-8, with a header. Other columns are ignored. Capitals, 
 
 **Moves** has `date,dog,from,to`. A date is `2027-01-06` or `2027-01-06 14:30`. Write `outside` for an intake, an adoption or a foster stay, and `unknown` (or `?`, or nothing) if you don't know. Any other word is a pen, so spell each pen the same way every time. Pens whose names match once capitals, spaces and hyphens are ignored, such as `Pen 1` and `Pen1`, are still different pens, but the report warns about them. Rows may be in any order, except that a dog's moves on one day go in the order they happened unless they have times.
 
-**Tests** has `date,dog,result`. The date is when the sample was taken, and the result is `positive` or `negative`.
+**Tests** has `date,dog,result`. The date is when the sample was taken or the vaccine given. The result is `positive`, `negative`, `vaccinated` or `protective titer`, whatever its capitals. **Only a vet can judge which dogs' vaccinations and titers to enter, and for which illnesses.** The tool takes every such row as full protection against this disease.
 
-**Disease** has `timing,days`, with these six rows, of which the last may be left out. Each is a whole number of days from 0 to 365. The example's numbers are made up, so get yours from a vet.
+**Disease** has `timing,days`, with these eight rows, of which the last three may be left out. A vaccination or a titer whose timing is missing stops the run. Each is a whole number of days from 0 to 365. The example's numbers are made up, so get yours from a vet.
 
 | Timing | Meaning |
 |-|-|
@@ -33,16 +33,23 @@ All three are CSV in UTF-8, with a header. Other columns are ignored. Capitals, 
 | `infectious_through_exposure` | through this many days after it. |
 | `quarantine` | Quarantine covers this many whole days after the last exposure. |
 | `trace_after_infectious` | A positive test is traced through this many days after the last day on which it makes its dog infectious. Without this row, it's eight times `infectious_through_exposure`, even if that's over 365. |
+| `protected_after_vaccination` | A vaccination protects a dog from this many days after its date. |
+| `protected_before_titer` | A protective titer protects a dog from this many days before its date. |
 
 ## The rules
-- **Exposure.** A dog is exposed on each day that it's in a pen at the same time as a dog that counts as infectious that day, by a test or by an exposure of its own. A move with no time puts the dog in both pens for the whole day, as far as its timed moves allow. If the dog is on HOLD, or left the same place twice that day, its rows may be out of turn, so a stay is only shortened by the times of its own two moves.
+- **Exposure.** A dog is exposed on each day that it's in a pen at the same time as a dog that counts as infectious that day, by a test or by an exposure of its own, unless it's protected that day. A move with no time puts the dog in both pens for the whole day, as far as its timed moves allow. If the dog is on HOLD, or left the same place twice that day, its rows may be out of turn, so a stay is only shortened by the times of its own two moves.
 - **Release.** A dog may leave the day after its quarantine has run and it no longer counts as infectious. A negative test shortens nothing.
+- **Protection.** It starts on the earliest day that any of the dog's vaccinations or titers gives, and doesn't lapse. Contacts on protected days bring no quarantine and aren't passed on, and are listed under `Contacts that don't count`. An earlier exposure counts in full, and is still passed on. A dog that has no date is `protected` if a contact would have exposed it but for its own protection, and otherwise `not exposed`. Protection lifts no hold, and doesn't change the rules against mutual exposure.
+- **A positive test outranks protection.** It counts in full, and sets aside that dog's vaccinations and titers dated up to its last infectious day, so the dog's earlier contacts count again. Later rows count, but protect no day up to then.
+- **Where a titer would help.** If titers have a timing, a dog in `quarantine` that has never tested positive is given the last day on which a protective titer would reach back to its first exposure, unless that day has passed.
+- **What moved.** Vaccinations and titers get no `New:` or `Withdrawn:` line, but are named as reasons, also for dogs further down a chain. So is a positive test that moves a date by setting protection aside.
 - **Days to come.** Dogs are taken to stay where they are. Contacts that haven't happened yet count, and are marked `[expected]`. The report says what separating the dogs would gain.
 - **Mutual exposure.** An exposure never goes straight back to the dog that it came from. Dogs that met the same infectious dog on the same day can pass that exposure to each other once. That second round doesn't start a third among them, but it still reaches any other companion. So once a pen's dogs stop moving and testing positive, their quarantine ends. But dogs that keep parting and meeting again, as for weekly outings or a playgroup, can keep exposure going until tracing reaches its limit. So can a log that leaves several dogs in two pens at once.
-- **The limit on tracing.** A positive test's chains expose nobody after its last traced day, expected contacts included. Up to then, a chain may have any length. An exposure counts if any one test's chain reaches it within that test's own limit, and it brings the full quarantine. The chain that's shown is a shortest of those that count. A warning names each dog that a counted exposure would have been passed straight on to but for the limit, if that day is after its last counted exposure or it has none. It leaves out dogs that are outside, and holds no dog.
+- **The limit on tracing.** A positive test's chains expose nobody after its last traced day, expected contacts included. Up to then, a chain may have any length. An exposure counts if any one test's chain reaches it within that test's own limit, and it brings the full quarantine. The chain that's shown is a shortest of those that count. A warning names each dog that a counted exposure would have been passed straight on to but for the limit, if that day is after its last counted exposure or it has none. It leaves out contacts on protected days and dogs that are outside, and holds no dog.
 - **Gaps and contradictions.** A dog is put on HOLD until the log is corrected if it has no moves, didn't arrive from `outside`, leaves a place that it wasn't in, or spends time in an unknown place. Meanwhile it counts as being in every pen that the conflicting rows name, and those contacts are marked `[housing in doubt]`.
 
 ## Limits
+- **Protection is all or nothing.** The tool can't tell whether a vaccine took, a course is complete or a titer came from a fresh infection, and it never lets protection run out. A row that shouldn't be there can free its dog and every dog further down the chain.
 - **The limit on tracing can miss an exposure.** The files can't tell when an illness has died out, and it may still be spreading after the last traced day. Get the number for `trace_after_infectious` from a vet.
 - **Other slips in a pen's name aren't caught.** A dog that's logged into `Pne 1` or `Pen 11` in place of `Pen 1` may be "not exposed", and nothing is flagged until its next move.
 - **An extra contact may bring a date forward.** It can turn a first round into a second, which then goes no further among those dogs (NOTES.md has an example). A new positive result never brings a date forward.
@@ -56,24 +63,28 @@ The proofs start from the rows of the three files, once those have been read. Th
 - **The files.** Each dog in them is listed once, with just its own moves. Every positive row counts, for its own dog and day, and no other row does. Putting a dog's moves in order loses none, and puts none before one that surely came earlier.
 - **Flags (5).** A dog is flagged just when its ordered moves don't make an unbroken history. A flagged dog's status is always HOLD.
 - **Contacts (1, 2).** A dog counts as being in a pen at just the times that its ordered moves say, doubtful stays included. Two dogs are in contact on just the days when their stays in one pen overlap.
-- **Exposure (1, 2).** Every exposure follows the rules above, by a chain that starts at a positive test and stays within that test's limit, and no exposure that follows from them is left out. Within the limit, a second round reaches a dog that had no part in the first, whenever it joined the others.
+- **Protected days (8).** A dog is protected on just the days that the rules above give, from its own rows and positive tests.
+- **Exposure (1, 2).** Every exposure follows the rules above, by a chain that starts at a positive test, stays within that test's limit and reaches no dog on a protected day. No exposure that follows from them is left out. The contacts that don't count are just those that would come next in such a chain, but fall on a protected day. Within the limit, a second round reaches an unprotected dog that had no part in the first, whenever it joined the others.
 - **Release (3).** No release date comes before the dog's quarantine has run, or while it counts as infectious. None is later than one of the dog's own tests or exposures asks. The same holds of the date that it would have if it were housed alone, given its tests and its exposures so far.
-- **Status (3, 5).** A dog with no flag is "cleared" just when its date has come, "not exposed" just when it has no positive test or exposure, and "positive" just while a positive test makes it infectious.
+- **Status (3, 5).** A dog with no flag is "cleared" just when its date has come, and "positive" just while a positive test makes it infectious. With no positive test or exposure, it's "protected" if it has a contact that doesn't count, and otherwise "not exposed".
 - **Quarantine ends (4).** Whatever the log says, no date is later than an exposure on the last traced day of the latest positive test would give.
 - **A settled pen gets out (4),** however high the limit is. Say that after some day, none of the dogs in one pen moves, tests positive or has a stay in doubt. Then whatever happens in other pens, and however late the report, its dogs may leave by the date that one last exposure would give. That exposure is counted from the day: the longer of `infectious_after_positive` and `infectious_through_exposure`, and then `infectious_through_exposure` once more. This doesn't hold while its dogs keep moving, or their stays are in doubt.
 - **The limit's warning.** Given the chains that were traced, it has just the dogs that its rule names.
-- **New results (6).** Adding results, for any dogs and days, brings no date forward and lifts no hold.
+- **New results (6).** Adding positive or negative results, for any dogs and days, brings no date forward and lifts no hold.
+- **New vaccinations and titers (7).** Adding them, for any dogs and days, makes no date later, and gives none to a dog that had none. A chain that would count without protection still counts, unless it reaches a dog on one of its protected days.
+- **A titer's last day.** Given a dog's exposures, it's the last day from today on when a titer would reach back to all of them.
 - **Changes (6).** The list of changes has just the dogs whose date or hold has moved, each with the old one, the new one and at least one reason. The history file is only saved after the whole report has been written out.
 
 **Only tested**
 - Reading the files, matching names whatever their capitals and spaces, and ordering a day's moves that have no times or the same time.
-- What's printed. The table, warnings, contacts, chains, advice and changes are read back from the report's text and compared with a slow model. That uses generated logs of five dogs, with mistakes and several moves a day. The rest of the wording is checked by examples.
+- What's printed. The table, warnings, contacts, chains, advice and changes are read back from the report's text and compared with a slow model. That uses generated logs of five dogs, with mistakes and several moves a day, with and without vaccinations and titers. The rest of the wording is checked by examples.
 - Finding the pens whose names look alike.
 - That the chain that's shown is a shortest one.
-- That the reason given for a change is the right one, and that a contact names the right pen and is marked if it's in doubt.
+- Which rows are named as set aside or as starting a dog's protection, which dogs are advised a titer, and that taking it ends their quarantine.
+- That the reason given for a change is the right one, that no row is wrongly called new or withdrawn, and that a contact names the right pen and is marked if it's in doubt.
 - That leaving out a move's time, or a move that the dog's next one gives away, hides no contact. A visit that took no time at all can be hidden that way.
 - That the command compares with the right report, and that the history survives a crash.
 - Size: a year of 5,000 dogs and 32,000 moves, which takes a few seconds. A yard that 40 dogs share every day is slower, and more so with many positive tests close together, since each is traced to its own limit. Timed by hand, a year with four tests took about 15 seconds, and two months with one every day about 25.
 
 **Checked as it runs**
-- Any index or sum that the compiler couldn't show to be safe, and that each step of a printed chain has a contact behind it. If one of those fails, the tool stops with 101 and leaves the history as it was.
+- Any index or sum that the compiler couldn't show to be safe, that each step of a printed chain has a contact behind it, and that each vaccination or titer that's assessed has its timing. If one of those fails, the tool stops with 101 and leaves the history as it was.

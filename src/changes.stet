@@ -135,7 +135,7 @@ fn with_step(facts: Facts, step: Step, target: Facts) -> Facts {
       },
     }
     :new_housing => Facts { ..facts, moves: target.moves, today: target.today }
-    :new_results => target
+    :new_results => target  // This is the last step, so it drops those timings too.
   }
 }
 

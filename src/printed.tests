@@ -281,7 +281,9 @@ test "what's said of housing a dog alone is what the model gives once it is" (se
 }
 
 // This doesn't use the rule for the advice, but tries a titer on each day to come.
-test "a titer is suggested just where one would end a quarantine, with its last day" (seed: u64) {
+test "a titer is suggested just where one would stop every exposure, with its last day" (
+  seed: u64,
+) {
   var case = draw_case(seed, percent_wrong: each(0, 15)).with_records(seed)
   case.today = last_logged_day
   meetings = case.meetings()
