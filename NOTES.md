@@ -1,7 +1,8 @@
 # Notes
 
 ## Open questions about the spec
-- **Should a quarantine that's already over stop a titer from being suggested?** The advice counts from a dog's first exposure, as asked. So a dog that was exposed and cleared months ago, and is now exposed again, gets none, though a titer today would end its new quarantine.
+- **Should `--current` leave out a dog that has left but is on HOLD?** The ticket makes no exception for it, but rule 5 says that it's flagged, and its real date may be later than the log shows. So it's shown until its history is corrected.
+- **Should `--current` leave a dog that has left out of WHAT MOVED?** The ticket gives it no entry of its own, but rule 6 says that every date that moves is shown, and the next report wouldn't show that move either. So it keeps its entry there, also when its hold is lifted.
 
 ## Rules that must always hold
 1. A dog is only called exposed if it shared a pen with a dog that counted as infectious then, on a day when it wasn't protected itself, and every exposure leads back to a positive test.
@@ -12,6 +13,8 @@
 6. A new positive result, even a backdated one, never brings a release date forward, and every date that moves is shown with its reason. No row is called new or withdrawn unless it is.
 7. Adding a vaccination or titer never makes any date later, and removes an exposure only if every chain to it needs a dog exposed while protected.
 8. A dog isn't protected on any day up to the last that a positive test makes it infectious, nor ever by a row that's dated up to then.
+9. With `--current`, every dog that's shown has just the status, date and details that it has without it, and the dogs keep their order. The saved history is the same too.
+10. A dog whose release date is still to come is always shown.
 
 ## Other rules
 - An extra contact may bring a date forward, through the rule against mutual exposure. If Bo exposes Ann and Cy, Ann can pass that to Cy. But if Ann and Cy had both met the dog that exposed Bo, on the same day, Bo's exposing her is already the second round among them, so she doesn't, and Cy leaves sooner. A contact that's in doubt can do this too, to a dog that isn't on HOLD.
@@ -36,6 +39,8 @@
 - A dog that's `not exposed` has no details, even if it has a vaccination or a titer.
 - The warning about the limit on tracing follows those about single dogs, and gives its dogs in order of name.
 - Warnings about pens that look alike come last, in the order that the later pens appear in the file, reading `from` before `to`. Each later pen is paired with the first that it matches, and both are given as they're first written. They change no date or status. Unicode's hyphen and non-breaking hyphen count as hyphens, but dashes don't. `outside` and `unknown` aren't pens, so nothing is paired with them.
-- Dogs that have left stay in the report, with a warning until their release date.
+- A dog that has left gets a warning until its release date. Without `--current`, it stays in the report for good.
+- The count under the table is of the dogs that have no row, including any that WHAT MOVED lists.
+- An exposure whose quarantine is over doesn't stop the advice on titers, but a positive test does, however old it is.
 - The last report's dates are worked out again from its files. So a date that moves because the tool itself has changed isn't shown as moved.
 - A `--history` file that isn't a history is never overwritten. If two different reports are run at once, the next is compared with the one that finished last.
