@@ -41,7 +41,7 @@ All three are CSV in UTF-8, with a header. Other columns are ignored. Capitals, 
 - **Release.** A dog may leave the day after its quarantine has run and it no longer counts as infectious. A negative test shortens nothing.
 - **Protection.** It starts on the earliest day that any of the dog's vaccinations or titers gives, and doesn't lapse. Contacts on protected days bring no quarantine and aren't passed on, and are listed under `Contacts that don't count`. An earlier exposure counts in full, and is still passed on. A dog that has no date is `protected` if a contact would have exposed it but for its own protection, and otherwise `not exposed`. Protection lifts no hold, and doesn't change the rules against mutual exposure.
 - **A positive test outranks protection.** It counts in full, and sets aside that dog's vaccinations and titers dated up to its last infectious day, so the dog's earlier contacts count again. Later rows count, but protect no day up to then.
-- **Where a titer would help.** If titers have a timing, a dog in `quarantine` that has never tested positive is given the last day on which a protective titer would reach back to its first exposure, unless that day has passed.
+- **Where a titer would help.** If titers have a timing, a dog in `quarantine` that has never tested positive is given the last day on which a protective titer would reach back to its first exposure that would, by itself, give a release date after the report's date. There's no advice if that last day has passed.
 - **What moved.** Vaccinations and titers get no `New:` or `Withdrawn:` line, but are named as reasons, also for dogs further down a chain. So is a positive test that moves a date by setting protection aside.
 - **Days to come.** Dogs are taken to stay where they are. Contacts that haven't happened yet count, and are marked `[expected]`. The report says what separating the dogs would gain.
 - **Mutual exposure.** An exposure never goes straight back to the dog that it came from. Dogs that met the same infectious dog on the same day can pass that exposure to each other once. That second round doesn't start a third among them, but it still reaches any other companion. So once a pen's dogs stop moving and testing positive, their quarantine ends. But dogs that keep parting and meeting again, as for weekly outings or a playgroup, can keep exposure going until tracing reaches its limit. So can a log that leaves several dogs in two pens at once.
@@ -72,7 +72,7 @@ The proofs start from the rows of the three files, once those have been read. Th
 - **The limit's warning.** Given the chains that were traced, it has just the dogs that its rule names.
 - **New results (6).** Adding positive or negative results, for any dogs and days, brings no date forward and lifts no hold.
 - **New vaccinations and titers (7).** Adding them, for any dogs and days, makes no date later, and gives none to a dog that had none. A chain that would count without protection still counts, unless it reaches a dog on one of its protected days.
-- **A titer's last day.** Given a dog's exposures, it's the last day from today on when a titer would reach back to all of them.
+- **A titer's last day.** Given a dog's exposures, it's the last day from today on when a titer would reach back to all of those that give a release date after today.
 - **Changes (6).** The list of changes has just the dogs whose date or hold has moved, each with the old one, the new one and at least one reason. The history file is only saved after the whole report has been written out.
 
 **Only tested**

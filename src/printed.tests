@@ -281,9 +281,7 @@ test "what's said of housing a dog alone is what the model gives once it is" (se
 }
 
 // This doesn't use the rule for the advice, but tries a titer on each day to come.
-test "a titer is suggested just where one would stop every exposure, with its last day" (
-  seed: u64,
-) {
+test "a titer is suggested just where one would end the quarantine, with its last day" (seed: u64) {
   var case = draw_case(seed, percent_wrong: each(0, 15)).with_records(seed)
   case.today = last_logged_day
   meetings = case.meetings()
@@ -302,8 +300,8 @@ test "a titer is suggested just where one would stop every exposure, with its la
         })
 
         found = Assessment(facts)
-        if found.status(found.find(Name(dog_name(dog))) else panic("it's in the files"))
-            is :protected {
+        id = found.find(Name(dog_name(dog))) else panic("it's in the files")
+        if found.status(id) is :protected | :cleared {
           expected = ["A protective titer taken by {day_text(day)} would end its quarantine."]
         }
       }

@@ -112,18 +112,23 @@ pub fn release_if_separated(timings: Timings, tests: [Day], links: [Link], today
   dates.max()
 }
 
-// The last day on which a titer would reach back to every one of a dog's own exposures. Returns
-// none if that day has passed, or titers have no timing.
+// The last day on which a titer would reach back to every one of a dog's own exposures that still
+// keeps it. Returns none if that day has passed, or titers have no timing.
 pub fn titer_deadline(timings: Timings, links: [Link], today: Day) -> Day? {
+  spec wait = max(timings.quarantine, timings.through_exposure)
   claim every day: Day {
     (result is some(last) and today <= day <= last)
-      == (links.size > 0
+      == (any link in links { link.exposure.day + wait >= today }
         and day >= today
         and timings.before_titer is some(reach)
-        and every link in links { day - reach <= link.exposure.day })
+        and every link in links {
+          day - reach <= link.exposure.day or link.exposure.day + wait < today
+        })
   }
 
-  last = (try links.map(link => link.exposure.day).min()) + (try timings.before_titer)
+  running =
+    links.map(link => link.exposure.day).filter(day => day_after_exposure(timings, day) > today)
+  last = (try running.min()) + (try timings.before_titer)
   if last < today { none } else { last }
 }
 

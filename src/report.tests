@@ -130,6 +130,22 @@ test "a titer is suggested last, through the last day on which it would help" {
   expect not guarded_report(pen_mates, ["10,Rex,positive"], on: 13).contains("titer taken")
 }
 
+test "an earlier exposure stops the advice on titers only until its own release date" {
+  // Rex exposes Bo on the 2nd, and Ann does on the 7th.
+  moves = pen_mates + ["02,Rex,A,B", "07,Ann,outside,A", "07,Ann,A,C"]
+  (quarantine, release) = each((7, 10), (2, 8))  // The second is shorter than Bo is infectious.
+  today = each(release - 1, release)
+  var facts = guarded_facts(moves, ["03,Rex,positive", "07,Ann,positive"], on: today)
+  facts.timings.quarantine = quarantine
+  lines = render(Assessment(facts), none).lines().map(line => "{line}")
+  expect lines.filter(line => line.contains("titer taken"))
+    == if today == release {
+      ["  A protective titer taken by 2027-01-10 would end its quarantine."]
+    } else {
+      List<Text>()
+    }
+}
+
 test "no titer is suggested without its timing, or for a dog that's held or has tested positive" {
   expect not each(
     report_of(pen_mates, ["10,Rex,positive"], on: 10),
