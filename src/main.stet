@@ -18,6 +18,7 @@ data Options {
   disease: cli.File,  // CSV of the disease's timings: timing,days
   history: cli.File,  // where to remember this report, so that the next can show what moved
   today: time.Date?,  // the report's date, if it isn't today
+  current: Bool,      // omit dogs that have left, unless on HOLD or with a release date to come
 }
 
 Options is cli.Cli {
@@ -97,7 +98,7 @@ fn run(options: Options) {
   found = Assessment(facts)
   moved = baseline_facts(options.history, updated)
     .map(old_facts => changes.compare(old_facts, facts, found))
-  io.write_stdout(report.render(found, moved)) catch e {
+  io.write_stdout(report.render(found, moved, options.current)) catch e {
     fail Failure { problem: :cannot_write, message: "the report is incomplete: {e.text()}" }
   }
 

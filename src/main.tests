@@ -80,6 +80,28 @@ test "a backdated positive shows what moved, each time that report is run" with 
   })
 }
 
+test "--current still shows what moved, saves the same history and isn't remembered"
+    with scenarios {
+  with_example(() => {
+    write_file("moves", concat([
+      moves,
+      "2026-11-01,Zed,outside,Yard\n2026-11-05,Zed,Yard,outside\n",
+    ]))
+    write_file("tests", concat([tests, "2026-11-02,Zed,positive\n"]))
+    write_file("history", old_history)
+    full = run_command(command)
+    saved = read_file("history")
+
+    write_file("history", old_history)
+    current = run_command("{command} --current").stdout
+    expect full.stdout.contains("\nZed: cleared") and not current.contains("\nZed: cleared")
+    expect current.contains("  Zed: no quarantine -> 2026-11-")
+    expect current.contains("    Because of Zed's positive test of 2026-11-02, which is new.")
+    expect read_file("history") == saved
+    expect run_command(command) == full
+  })
+}
+
 test "a history from before there was a limit on tracing still opens" with scenarios {
   with_example(() => {
     write_file("history", old_history)

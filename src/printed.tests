@@ -2,6 +2,7 @@
 import ./assessment { Assessment }
 import ./calendar { Day, When, day_text }
 import ./cases { Case, dog_name, draw_case, each_case, spot_name }
+import ./changes
 import ./model { Illness, Record, Step, Swab, dog_count, horizon, last_logged_day, steps_after }
 import ./records { Name, TestResult }
 import ./report
@@ -82,9 +83,41 @@ test "the table has the model's row for each dog, with the most urgent first" (s
   }
 
   printed = section(report.render(case.assess(), none), "RELEASE DATES")
-  expect printed.map(
-    line => line.split_text("  ").filter(cell => not cell.is_empty()).map(cell => "{cell.trim()}")
-  ) == rows
+  expect printed.map(cells) == rows
+}
+
+fn cells(line: Str) -> List<Text> {
+  line.split_text("  ").filter(cell => not cell.is_empty()).map(cell => "{cell.trim()}")
+}
+
+fn all_but_the_table(text: Str) -> List<Text> {
+  text.trim()
+    .split_text("\n\n")
+    .map(block => "{block}")
+    .filter(block => not block.starts_with("RELEASE DATES"))
+}
+
+test "a current report is the full one without the rows and details of the dogs that have gone" (
+  seeds: [u64; 2],
+) {
+  case = each_case(seeds[0])
+  steps = case.steps(case.meetings())
+  gone = case.dogs()
+    .filter(dog => spot_name(case.history(dog).last()?.to) == "outside")
+    .filter(dog => standing(case, dog, steps).0 is "cleared" | "protected" | "not exposed")
+    .map(dog_name)
+
+  found = case.assess()
+  old_facts = draw_case(seeds[1], percent_wrong: 15).inputs().facts()
+  moved = changes.compare(old_facts, case.inputs().facts(), found)
+  (full, current) = (report.render(found, moved), report.render(found, moved, only_current: true))
+  expect all_but_the_table(current)
+    == all_but_the_table(full).filter(block => not gone.any(name => block.starts_with("{name}: ")))
+
+  var rows = section(full, "RELEASE DATES").map(cells).filter(row => not gone.has(row[0]))
+  if gone.size == 1 { rows.push(["1 dog that has left isn't shown."]) }
+  if gone.size > 1 { rows.push(["{gone.size} dogs that have left aren't shown."]) }
+  expect section(current, "RELEASE DATES").map(cells) == rows
 }
 
 fn limit_warning(case: Case) -> List<Text> {

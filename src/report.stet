@@ -10,22 +10,37 @@ import ./exposure { Link, find_cut_off, is_cut_off }
 import ./release { release_if_separated, titer_deadline }
 import ./spelling { LookAlike }
 
-// `changes` is none for a first report.
-pub fn render(found: Assessment, changes: Changes?) -> Text {
-  dogs =
-    List.filled_by(found.names.size, dog => DogId(dog)).sorted_by(dog => Int(found.status(dog)))
+// `changes` is none for a first report. They're all given, even for dogs that `only_current` leaves
+// out, since no later report would show them.
+pub fn render(found: Assessment, changes: Changes?, only_current: Bool = false) -> Text {
+  dogs = shown_dogs(found, only_current)
+  left_out = found.names.size - dogs.size
   links = links_by_dog(found)
 
   var text = "Kennel exposure report for {day_text(found.today)}\n"
   text.add(section("TIMINGS", timing_lines(found.timings)))
   text.add(section("WARNINGS", warnings(found)))
   text.add(section("WHAT MOVED", changes.map(changes_lines) else ["This is the first report."]))
-  text.add(section("RELEASE DATES", table_lines(found, dogs, links)))
+  text.add(section("RELEASE DATES", table_lines(found, dogs, links) + left_out_lines(left_out)))
   for dog in dogs {
     text.add(section("{found.name(dog)}: {verdict(found, dog)}", details(found, dog, links[dog])))
   }
 
   text
+}
+
+// The dogs that get a row and their details, with the most urgent first.
+fn shown_dogs(found: Assessment, only_current: Bool) -> List<DogId> {
+  dogs =
+    List.filled_by(found.names.size, dog => DogId(dog)).sorted_by(dog => Int(found.status(dog)))
+  dogs.filter(dog => not only_current or is_current(found, dog))
+}
+
+// Leaving out a flagged dog would quietly clear it.
+fn is_current(found: Assessment, dog: DogId) -> Bool {
+  found.housings[dog].place is not :outside
+    or found.is_flagged(dog)
+    or (found.releases[dog] is some(due) and due.day > found.today)
 }
 
 fn links_by_dog(found: Assessment) -> List<List<Link>> {
@@ -169,6 +184,11 @@ fn table_lines(found: Assessment, dogs: [DogId], links: [List<Link>]) -> List<Te
   }
 
   unicode.format_table(rows, []).lines().map(line => "{line}")
+}
+
+fn left_out_lines(count: Int) -> List<Text> {
+  if count == 0 { return [] }
+  ["{count.with_noun("dog that has left isn't", "dogs that have left aren't")} shown."]
 }
 
 fn last_exposure(links: [Link]) -> Day? {

@@ -157,3 +157,27 @@ test "no titer is suggested without its timing, or for a dog that's held or has 
     ),
   ).contains("titer taken")
 }
+
+fn current_report(moves: [Str], results: [Str], on: Int = 20) -> Text {
+  render(Assessment(facts_of(moves, results, on)), none, only_current: true)
+}
+
+test "a dog that has left is current until its release date" {
+  moves = pen_mates + ["11,Bo,A,outside"]
+  expect current_report(moves, ["10,Rex,positive"], on: 18)
+    == report_of(moves, ["10,Rex,positive"], on: 18)
+  expect not current_report(moves, ["10,Rex,positive"], on: 19).contains("Bo")
+}
+
+test "a dog on hold is current, however long ago it left" {
+  moves = pen_mates + ["11,Bo,B,outside", "02,Ann,C,outside"]
+  text = current_report(moves, ["10,Rex,positive"], on: 400)
+  expect text == report_of(moves, ["10,Rex,positive"], on: 400)
+  expect text.contains("Ann  outside  HOLD") and text.contains("Bo   outside  HOLD")
+}
+
+test left_out_lines {
+  0    => []
+  1    => ["1 dog that has left isn't shown."]
+  5001 => ["5,001 dogs that have left aren't shown."]
+}
