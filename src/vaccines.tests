@@ -8,9 +8,9 @@ import ./samples { january }
 import ./sheet { Mistake }
 
 // A disease file, and what TIMINGS says of it.
-data Disease { file: Text, timings: Text }
+pub data Disease { file: Text, timings: Text }
 
-const both_timings = Disease {
+pub const both_timings = Disease {
   file: """
     timing,days
     infectious_before_positive,2
@@ -53,7 +53,7 @@ const short_quarantine = Disease {
     """,
 }
 
-fn files(moves: Str, tests: [Str], disease: Disease, on: Int) -> Inputs {
+pub fn files(moves: Str, tests: [Str], disease: Disease, on: Int) -> Inputs {
   Inputs {
     moves: "date,dog,from,to\n{moves}",
     tests: "date,dog,result\n{tests.join("\n")}",
@@ -62,10 +62,16 @@ fn files(moves: Str, tests: [Str], disease: Disease, on: Int) -> Inputs {
   }
 }
 
-fn expect_report(before: Inputs?, inputs: Inputs, disease: Disease, rest: Str) {
+pub fn expect_report(
+  before: Inputs?,
+  inputs: Inputs,
+  disease: Disease,
+  rest: Str,
+  only_current: Bool = false,
+) {
   found = Assessment(inputs.facts())
   moved = before.map(was => changes.compare(was.facts(), inputs.facts(), found))
-  expect report.render(found, moved)
+  expect report.render(found, moved, only_current)
     == "Kennel exposure report for {inputs.date}\n\n{disease.timings}\n\n{rest}\n"
 }
 
