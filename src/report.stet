@@ -7,7 +7,7 @@ import ./contacts { DogId }
 import ./disease { Timings }
 import ./explain { chain_lines, contact_lines, flag_text, protection_lines }
 import ./exposure { Link, find_cut_off, is_cut_off }
-import ./release { release_if_separated, titer_deadline }
+import ./release { is_kept_through, release_if_separated, titer_deadline }
 import ./spelling { LookAlike }
 
 // `changes` is none for a first report. They're all given, even for dogs that `only_current` leaves
@@ -31,9 +31,32 @@ pub fn render(found: Assessment, changes: Changes?, only_current: Bool = false) 
 
 // The dogs that get a row and their details, with the most urgent first.
 fn shown_dogs(found: Assessment, only_current: Bool) -> List<DogId> {
+  claim every dog, housing in found.housings {
+    result.has(dog)
+      == not (only_current
+        and housing.place is :outside
+        and housing.flags.is_empty()
+        and not is_kept_through(found.releases[dog], found.today))
+  }
+
+  // The harm: no dog is hidden while it has a day of infection or of quarantine left.
+  claim every test in found.positives {
+    if test.day + found.timings.after_positive >= found.today { result.has(test.dog) }
+  }
+
+  spec wait = max(found.timings.quarantine, found.timings.through_exposure)
+  claim every link in found.links {
+    if link.exposure.day + wait >= found.today { result.has(link.exposure.dog) }
+  }
+
   dogs =
     List.filled_by(found.names.size, dog => DogId(dog)).sorted_by(dog => Int(found.status(dog)))
   dogs.filter(dog => not only_current or is_current(found, dog))
+}
+
+pub proof fn current_dogs_keep_their_order(found: Assessment) {
+  spec current = shown_dogs(found, only_current: true)
+  claim current == shown_dogs(found, only_current: false).filter(dog => current.has(dog))
 }
 
 // Leaving out a flagged dog would quietly clear it.
