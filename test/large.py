@@ -39,9 +39,9 @@ def write(name, header, rows):
         file.write("\n".join([header, *rows, ""]))
 
 
-def report():
+def report(*options):
     files = ["moves.csv", "tests.csv", "disease.csv", "--history", "history.json"]
-    command = [os.environ["PROGRAM"], *files, "--today", "2026-12-31"]
+    command = [os.environ["PROGRAM"], *files, "--today", "2026-12-31", *options]
     return subprocess.run(command, check=True, capture_output=True, text=True, timeout=120).stdout
 
 
@@ -56,6 +56,12 @@ first = report()
 table = first.split("RELEASE DATES\n")[1].split("\n\n")[0]
 assert len(table.splitlines()) == dog_count + 1, "every dog has a row"
 assert "HOLD" not in first, "the log is faultless"
+
+rows = [row.split() for row in table.splitlines()]
+kept = [row for row in rows if row[1] != "outside" or row[2] in ("positive", "quarantine")]
+*shown, count = report("--current").split("RELEASE DATES\n")[1].split("\n\n")[0].splitlines()
+assert [row.split() for row in shown] == kept, "just the current dogs have a row"
+assert count == f"  {len(rows) - len(kept):,} dogs that have left aren't shown."
 
 write("tests.csv", "date,dog,result", [*tests, "2026-01-01,dog0,positive"])
 assert "New: dog0's positive test of 2026-01-01." in report()
