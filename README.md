@@ -16,6 +16,13 @@ The tool creates the `--history` file, and keeps in it the inputs of the last tw
 
 It exits with 0 after a report, 1 for a mistake in a file, 2 for a wrong command or a file that can't be read, and 3 if the report or the history couldn't be written.
 
+## A report to print each morning
+Add `--current` to leave out the dogs that have gone. A dog whose place is `outside` then gets no row and no details, unless its release date is after the report's date or it's on HOLD. A dog that has come back is shown as usual. A line under the table counts the rest:
+
+    4 dogs that have left aren't shown.
+
+They still expose others, and are still named in their contacts, chains and reasons. TIMINGS, WARNINGS and WHAT MOVED are unchanged, so a date that moves is shown even if its dog has gone. The option isn't remembered, and the history is the same with it or without.
+
 ## The files
 All three are CSV in UTF-8, with a header. Other columns are ignored. Capitals, repeated spaces and invisible characters in names don't matter, but two dogs need different names.
 
@@ -73,11 +80,13 @@ The proofs start from the rows of the three files, once those have been read. Th
 - **New results (6).** Adding positive or negative results, for any dogs and days, brings no date forward and lifts no hold.
 - **New vaccinations and titers (7).** Adding them, for any dogs and days, makes no date later, and gives none to a dog that had none. A chain that would count without protection still counts, unless it reaches a dog on one of its protected days.
 - **A titer's last day.** Given a dog's exposures, it's the last day from today on when a titer would reach back to all of those that give a release date after today.
+- **The dogs that are shown (5, 9, 10).** A dog is left off the list only with `--current`, and then just if it's outside, has no flag and has no release date still to come. So none is left off while it has a day of infection or quarantine to run. The rest keep their order.
 - **Changes (6).** The list of changes has just the dogs whose date or hold has moved, each with the old one, the new one and at least one reason. The history file is only saved after the whole report has been written out.
 
 **Only tested**
 - Reading the files, matching names whatever their capitals and spaces, and ordering a day's moves that have no times or the same time.
 - What's printed. The table, warnings, contacts, chains, advice and changes are read back from the report's text and compared with a slow model. That uses generated logs of five dogs, with mistakes and several moves a day, with and without vaccinations and titers. The rest of the wording is checked by examples.
+- That `--current` removes just those dogs' rows and details, counts them, and changes nothing else in the report or the history.
 - Finding the pens whose names look alike.
 - That the chain that's shown is a shortest one.
 - Which rows are named as set aside or as starting a dog's protection, which dogs are advised a titer, and that taking it ends their quarantine.
