@@ -1,0 +1,69 @@
+# Reviews
+
+## 2027-01-06, of ffcc256
+Every case uses example/disease.csv and `--today 2027-01-06`, unless it says otherwise.
+
+### Bugs, worst first
+**1. Two ditto marks and a date in the wrong form make a row vanish, even a positive test.**
+
+    date,dog,from,to
+    2027-01-01,Rex,outside,Pen 1
+    2027-01-01,Bo,outside,Pen 1
+
+    date,dog,result,notes
+    2027-01-02,Bo,negative,"
+    2027-01-03 9:30,Rex,positive,"
+
+- Right: exit 1, with the file and line. NOTES.md says that a row that can't be understood stops the run, and that no row is skipped. Either slip alone does stop it. With both corrected, Rex is positive, and Bo stays until 2027-01-28.
+- Seen: exit 0 with no warning, and both dogs are `not exposed`, with `no quarantine`. The date `2027-01-3` does the same. A move is lost in the same way, with no HOLD if it's the dog's last.
+
+**2. A 40-dog shelter with a daily yard and weekly positive tests takes minutes for each report.** This writes its 29,240 moves and 40 tests, one for each dog:
+
+    import datetime as dt
+    moves = ["date,dog,from,to"] + [f"2026-01-01 07:00,d{i},outside,P{i//2}" for i in range(40)]
+    tests = ["date,dog,result"]
+    for k in range(365):
+        day = dt.date(2026, 1, 1) + dt.timedelta(k)
+        for i in range(40):
+            moves += [f"{day} 10:00,d{i},P{i//2},Yard", f"{day} 11:00,d{i},Yard,P{i//2}"]
+        if k % 7 == 0 and k // 7 < 40:
+            tests.append(f"{day},d{k//7},positive")
+    open("moves.csv", "w").write("\n".join(moves) + "\n")
+    open("tests.csv", "w").write("\n".join(tests) + "\n")
+
+- Right: seconds, since it's run each morning and after each correction. README.md warns that a yard is slower, but gave 15 and 25 seconds. With just the last of the 40 tests, the same log takes 4 seconds, and 39 of the table's 40 rows are the same.
+- Seen: 162 seconds for `--today 2026-12-31`. The next morning's report, with `2026-12-31,d0,positive` added, took 491 seconds. Each ran alone. A similar year with 52 tests and the timings of test/large.py took 368 seconds for its first report, beside other runs.
+
+**3. A faultless log that's listed newest first gets a HOLD and a false exposure, if two of a dog's moves have the same time.** It errs on the safe side, and isn't quiet.
+
+    date,dog,from,to
+    2027-01-05 10:00,Bo,Intake,Pen 2
+    2027-01-05 10:00,Bo,outside,Intake
+    2027-01-02 09:00,Rex,Intake,Isolation
+    2026-12-20 09:00,Rex,outside,Intake
+
+    date,dog,result
+    2027-01-03,Rex,positive
+
+- Right: Bo is in Pen 2 and `not exposed`, as when these rows are reversed. README.md says that rows with times may be in any order.
+- Seen: Bo is in Intake, `on hold, 2027-01-17 or later`, for a contact with Rex three days before he arrived. The same happens if the first row has no time, which README.md doesn't clearly allow or forbid.
+
+### For the owner to decide
+README.md or NOTES.md names each of these. I tried them, and each could hurt.
+- **Should a name that comes back get a warning?** A Max is vaccinated in March and adopted in April. Another Max arrives in January, and shares a pen with a positive dog. He's `protected`, with `no quarantine`, by the first one's row (given `protected_after_vaccination`). Two dogs need different names, but `--current` now hides the names that have been used.
+- **Should the limit's warning name a dog that has just left?** With `trace_after_infectious` at 0, Bo is last exposed on 30 December and joins Cy on the 31st. Cy is adopted on 5 January, after four days on which Bo may have been infectious. There's no warning, and with `--current` Cy isn't mentioned at all.
+- **Should going `outside` and back on one day get a warning?** If staff write `Outside` for the yard, a dog that's there with a positive one is `not exposed`. The opposite slip is quiet too: `Adopted` is a pen, where a dog that left last February gets a quarantine.
+- **Should `--current` keep a dog that left on HOLD for good?** One that left eleven months ago still has its row and details. It's the first open question in NOTES.md.
+- **The limits that the owner has already accepted** behave as README.md says, with no warning:
+  - An extra contact with the positive dog brought two dates forward by a week, from `quarantine` to `cleared`.
+  - A dog that joins three quarantined dogs after their second round is `not exposed`.
+  - So is the new pen mate of a dog that was in an unknown place.
+  - So is a dog in `Pen 01` when the positive one is in `Pen 1`, or one whose pen is cut to `Pen` by a file that ends early.
+
+### What else I tried, and found right
+- 4,000 random unbroken logs of seven dogs, with and without times, with vaccinations, titers and timings down to 0. Every date, and which dogs are `protected`, matched a separate model in Python.
+- On those logs, `--current` kept just the right rows, in order, with the same details and history. Taking each advised titer on its last day (4,602 of them) ended the quarantine, and housing a dog alone (3,733) gave the date that was promised.
+- Up to three rounds of edits to each: results and moves added and removed, dogs deleted, and timings and the day changed. WHAT MOVED had every change to the table's dates and holds, no reason wrongly called a result new or withdrawn, and nothing panicked.
+- CR and CR LF, a byte-order mark, UTF-16, control characters, accents, wide letters, repeated columns, rows and files, short and long rows, 24:00, a leap second, and the years 0 and 9999.
+- A history that's a link, a folder, an input, empty or cut short. Also tests from a pipe, output to a full disk, six runs at once and another time zone.
+- A year of 5,775 dogs took 8 seconds with a positive test every day, and 57 with weekly tests and daily playgroups of ten (230,000 moves).
