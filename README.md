@@ -64,7 +64,7 @@ All three are CSV in UTF-8, with a header. Other columns are ignored. Capitals, 
 - **A flagged dog's companions aren't held.** A dog may have been exposed while it was in an unknown place, but its next pen mate is still "not exposed", with no warning.
 
 ## What's proved, and what's only tested
-The proofs start from the rows of the three files, once those have been read. They end at the dates, statuses and changes, before those are put into words. They cover every run that finishes, and don't show that a run does. The numbers are those of the rules in NOTES.md.
+The proofs start from the rows of the three files, once those have been read, so they can't catch a row that's misread or lost in reading. They end at the dates, statuses, changes and lists of dogs, before those are printed. They cover every run that finishes, and don't show that a run does. The numbers are those of the rules in NOTES.md.
 
 **Proved**
 - **The files.** Each dog in them is listed once, with just its own moves. Every positive row counts, for its own dog and day, and no other row does. Putting a dog's moves in order loses none, and puts none before one that surely came earlier.
@@ -75,13 +75,14 @@ The proofs start from the rows of the three files, once those have been read. Th
 - **Release (3).** No release date comes before the dog's quarantine has run, or while it counts as infectious. None is later than one of the dog's own tests or exposures asks. The same holds of the date that it would have if it were housed alone, given its tests and its exposures so far.
 - **Status (3, 5).** A dog with no flag is "cleared" just when its date has come, and "positive" just while a positive test makes it infectious. With no positive test or exposure, it's "protected" if it has a contact that doesn't count, and otherwise "not exposed".
 - **Quarantine ends (4).** Whatever the log says, no date is later than an exposure on the last traced day of the latest positive test would give.
-- **A settled pen gets out (4),** however high the limit is. Say that after some day, none of the dogs in one pen moves, tests positive or has a stay in doubt. Then whatever happens in other pens, and however late the report, its dogs may leave by the date that one last exposure would give. That exposure is counted from the day: the longer of `infectious_after_positive` and `infectious_through_exposure`, and then `infectious_through_exposure` once more. This doesn't hold while its dogs keep moving, or their stays are in doubt.
-- **The limit's warning.** Given the chains that were traced, it has just the dogs that its rule names.
+- **A settled pen gets out (4),** however high the limit on tracing is, and whatever happens in other pens. Say that after some day, no dog enters or leaves a pen, and none of its dogs tests positive or has a stay in doubt. Then none of their dates is later than two more rounds of exposure and a quarantine would give. The first round takes the longer of `infectious_after_positive` and `infectious_through_exposure`, and the second takes `infectious_through_exposure`. With the example's timings, they may all leave within 32 days.
+- **The limit's warning** has just the dogs that are described under "The limit on tracing" in the rules.
 - **New results (6).** Adding positive or negative results, for any dogs and days, brings no date forward and lifts no hold.
 - **New vaccinations and titers (7).** Adding them, for any dogs and days, makes no date later, and gives none to a dog that had none. A chain that would count without protection still counts, unless it reaches a dog on one of its protected days.
-- **A titer's last day.** Given a dog's exposures, it's the last day from today on when a titer would reach back to all of those that give a release date after today.
-- **The dogs that are shown (5, 9, 10).** A dog is left off the list only with `--current`, and then just if it's outside, has no flag and has no release date still to come. So none is left off while it has a day of infection or quarantine to run. The rest keep their order.
-- **Changes (6).** The list of changes has just the dogs whose date or hold has moved, each with the old one, the new one and at least one reason. The history file is only saved after the whole report has been written out.
+- **A titer's last day** is the last on which a titer would reach back to each of the dog's exposures whose quarantine isn't over. It's never before the report's date.
+- **The dogs that are shown (5, 9, 10).** Without `--current`, every dog is listed. With it, a dog is left out just when it's outside, has no flag and has no release date still to come. So none is left out while it has a day of infection or quarantine to run. The rest keep their order. That their rows and details stay the same is only tested.
+- **Changes (6).** The list of changes has just the dogs whose date or hold has moved, each with the old one and the new one. The old one is worked out again from the last report's files, so a date that a new version of the tool moves isn't listed. Each change has a reason, but the proof would accept any words for it.
+- **The history** is only saved after the report has been written out.
 
 **Only tested**
 - Reading the files, matching names whatever their capitals and spaces, and ordering a day's moves that have no times or the same time.
@@ -93,7 +94,7 @@ The proofs start from the rows of the three files, once those have been read. Th
 - That the reason given for a change is the right one, that no row is wrongly called new or withdrawn, and that a contact names the right pen and is marked if it's in doubt.
 - That leaving out a move's time, or a move that the dog's next one gives away, hides no contact. A visit that took no time at all can be hidden that way.
 - That the command compares with the right report, and that the history survives a crash.
-- Size: a year of 5,000 dogs and 32,000 moves, which takes a few seconds. A yard that 40 dogs share every day is slower, and more so with many positive tests close together, since each is traced to its own limit. Timed by hand, a year with four tests took about 15 seconds, and two months with one every day about 25.
+- Size: a year of 5,000 dogs and 32,000 moves, which takes a few seconds. A yard that 40 dogs share every day is slower, and more so with many positive tests close together, since each is traced to its own limit. Timed by hand, a year with four tests took about 15 seconds, and two months with one every day about 25. A year with 40 weekly tests took nearly three minutes, and the next morning's report took eight.
 
 **Checked as it runs**
 - Any index or sum that the compiler couldn't show to be safe, that each step of a printed chain has a contact behind it, and that each vaccination or titer that's assessed has its timing. If one of those fails, the tool stops with 101 and leaves the history as it was.
