@@ -67,3 +67,83 @@ README.md or NOTES.md names each of these. I tried them, and each could hurt.
 - CR and CR LF, a byte-order mark, UTF-16, control characters, accents, wide letters, repeated columns, rows and files, short and long rows, 24:00, a leap second, and the years 0 and 9999.
 - A history that's a link, a folder, an input, empty or cut short. Also tests from a pipe, output to a full disk, six runs at once and another time zone.
 - A year of 5,775 dogs took 8 seconds with a positive test every day, and 57 with weekly tests and daily playgroups of ten (230,000 moves).
+
+## 2027-01-06, a second review, of b516fcd
+The code is the same as above, so those three bugs still stand. These are others, with the same defaults.
+
+### Bugs, worst first
+**1. Ditto marks alone can make a row vanish, with every date in the right form.** In the disease file, two are enough:
+
+    timing,days,source
+    infectious_before_positive,2,textbook
+    infectious_after_positive,10,textbook
+    infectious_from_exposure,3,textbook
+    infectious_through_exposure,7,Dr Lee
+    quarantine,14,"
+    trace_after_infectious,120,"
+
+The only test is `2026-10-03,d0,positive`, and each week a new dog takes over the pen:
+
+    import datetime as dt
+    moves = ["date,dog,from,to", "2026-10-03,d0,outside,Pen 1"]
+    for i in range(1, 14):
+        day = dt.date(2026, 10, 3) + dt.timedelta(7 * i)
+        moves += [f"{day},d{i},outside,Pen 1", f"{day},d{i-1},Pen 1,outside"]
+    open("moves.csv", "w").write("\n".join(moves) + "\n")
+
+- Right: exit 1, with the file and line, or else the vet's 120 days. NOTES.md says that no row is skipped. With `Dr Lee` for each mark, d13 stays until 2027-01-17, and a warning says that d12 has left but should be kept apart.
+- Seen: exit 0 with no warning, and d13 is `not exposed`, with `no quarantine`. The only sign is that TIMINGS says 56 days.
+
+A test or a move can be lost too. Each of these should exit with 1, but exits with 0 and no warning. With Rex and Bo in Pen 1 since 2027-01-01, Rex's positive test is lost, and both are `not exposed`, if Bo's row leaves off its empty last cell:
+
+    date,dog,result,vet,notes
+    2027-01-02,Bo,negative,"
+    2027-01-03,Rex,positive,",cough
+
+The same happens with a stray quote in the header, and an inch mark:
+
+    date,dog,result,"notes
+    2027-01-03,Rex,positive,cut 2"
+
+Here every row has all of its cells, but Rex's is lost, so he's in `quarantine` and never `positive`:
+
+    date,dog,result,vet,lab,notes
+    2027-01-03,Bo,positive,",Idexx,cough
+    ",Rex,",Dr Lee,Idexx,"
+
+And with `2027-01-03,Rex,positive`, this log leaves Bo in Pen 2, `not exposed`:
+
+    date,dog,from,to,by,notes
+    2027-01-01,Rex,outside,Pen 1,Jo,
+    2027-01-01,Bo,outside,Pen 2,"
+    2027-01-04,Bo,Pen 2,Pen 1,",barks
+
+**2. If intakes come from `Stray` in place of `outside`, one positive test leaves a 4,000-row log with no report after 15 minutes.** The shelter holds about 60 dogs, each in its own pen. The test is `2026-06-16,d1000,positive`, taken on the day that the dog arrived.
+
+    import datetime as dt
+    moves = ["date,dog,from,to"]
+    for i in range(2000):
+        day = dt.date(2026, 1, 1) + dt.timedelta(i // 6)
+        moves += [f"{day},d{i},Stray,P{i%100}", f"{day + dt.timedelta(10)},d{i},P{i%100},outside"]
+    open("moves.csv", "w").write("\n".join(moves) + "\n")
+
+- Right: within seconds, the manager is told that these dogs have no arrival from outside. SPEC.md expects gaps in a log, and only the report would show her this one. The same log takes 0.4 seconds without the test, and 0.1 with `unknown` or `outside` for `Stray`.
+- Seen: nothing was printed in 900 seconds, when I stopped it, at 1.7 GB. With 1,000 dogs and the middle one positive on arrival, it took 87 seconds and printed 253,111 lines. With 500 it took 4 seconds. `Adopted` for `outside` is slow too: 33 seconds for a year of 400 dogs.
+
+### For the owner to decide
+Each follows README.md and NOTES.md, and each could hurt.
+- **Should a repeated row with no time get a warning?** Bo goes from Pen 1 to Clinic and back on 22 December, and the first of those rows is then entered again. He's now in Clinic for good, with no HOLD, and is `not exposed` when his pen mate tests positive.
+- **Should a dog that's sent to two pens at once stay in both for the days to come?** Cy is exposed on 5 January, and at 12:00 is logged into both A and B. The dog in B stays until 2027-01-27, but the one in A is `not exposed`, only because its row came first. Cy is on HOLD, with a warning that names no companion.
+- **Should a second arrival end a dog's stay in its first pen?** Max shares Pen 1 with Bo, another Max arrives in Pen 2, and weeks later one of them tests positive. Max is on HOLD, with that same warning, but Bo is `not exposed`.
+- **Should a negative test of a dog that has left get a warning?** It may be the only sign of a return that wasn't logged. There's none, and `--current` hides the dog.
+- **Should `00:00` count as no time?** A spreadsheet may write it for every plain date. Then a dog that enters a pen on the day that a positive dog leaves is `not exposed`, with no warning.
+- **Should saving a file again clear WHAT MOVED?** After a new positive, add a blank line or change the line endings, and run the report again to print it. It now says `No release date has moved`, and the `New:` line is gone.
+
+### What else I tried
+- 4,000 random timed logs of four dogs, each then shuffled, doubled, or given a repeated row or a blank `to`. None lost a contact with the positive dog up to the report's date. Shuffling changed no row of the table, and each other slip gave a HOLD.
+- 2,000 more with half of their times removed. A repeated row gave no HOLD in 8 of 1,000, as in the first question above. Shuffling, which README.md rules out for such rows, lost a contact in 49 of 1,000. Nothing panicked, and WHAT MOVED never had to fall back on `The move log changed.`
+- WHAT MOVED was right for a renamed dog, and for moves and results that changed together.
+- Unnamed columns, files given in the wrong order, a report given as an input, two logs joined with both headers, and dates with `T`, `Z` or `PM`. Each was read rightly or refused.
+- A curly apostrophe, a full-width digit or the Turkish capital `İ` makes another pen, with no warning. I count those among the slips that README.md says aren't caught.
+- A history in a missing folder, an old one, a private one, one that's also the output, and a closed output.
+- One positive test among 200 dogs in one room took 5 seconds. Among 60 dogs with a 90-day illness it took 1, and among six with timings of 365 days, less.
