@@ -147,3 +147,46 @@ Each follows README.md and NOTES.md, and each could hurt.
 - A curly apostrophe, a full-width digit or the Turkish capital `İ` makes another pen, with no warning. I count those among the slips that README.md says aren't caught.
 - A history in a missing folder, an old one, a private one, one that's also the output, and a closed output.
 - One positive test among 200 dogs in one room took 5 seconds. Among 60 dogs with a 90-day illness it took 1, and among six with timings of 365 days, less.
+
+## 2027-01-07, a third review, of 6be9bd8
+The code is still the same, so the five bugs above stand. These are others, with the same defaults. Unless a case gives its own tests, the only one is `2027-01-03,Rex,positive`.
+
+### Bugs, worst first
+**1. Some invisible characters in a pen's name still hide an exposure.** Here the last one is U+FFFC, which pasted text can carry in place of a picture:
+
+    printf 'date,dog,from,to\n2027-01-01,Rex,outside,Pen 1\n2027-01-01,Bo,outside,Pen 1\357\277\274' > moves.csv
+
+- Right: Bo stays until 2027-01-28, as he does with a zero-width space there. README.md says that invisible characters in names don't matter. Failing that, the row is refused, or the two pens get a warning.
+- Seen: exit 0 with no warning, and Bo is `not exposed`, with `no quarantine`. Nothing is flagged until his next move. The same happens with U+2800, and with control characters such as `\032` (Ctrl-Z, an old mark for the end of a file), `\035` and `\177`. Those three at least show in the table, as `Pen 1�`.
+
+**2. An ordinary note of two lines, with no date in it, stops the run if a later column has a date.** This is valid CSV, as a spreadsheet writes it:
+
+    date,dog,result,notes,reported
+    2027-01-03,Rex,positive,"Lethargic, off food
+    Started fluids, Cerenia, ampicillin, famotidine",2027-01-04
+
+- Right: a report in which Rex is positive, as when the note is on one line. README.md says that other columns are ignored. NOTES.md allows a note of several lines unless it looks like another dated row, and this one doesn't.
+- Seen: exit 1 and no report, with `line 2: a quote mark joins this row to the next: remove it, even if it's a ditto mark`. Removing the quotes only gives another error. A note in the move log does the same.
+
+**3. Two ignored columns with the same heading stop the run.** It's loud, and easy to get round.
+
+    date,dog,from,initials,to,initials
+    2027-01-01,Rex,outside,Jo,Pen 1,Al
+
+- Right: a report, since README.md says that other columns are ignored. Two with no heading are accepted.
+- Seen: exit 1, with `line 1: two columns have the same name`.
+
+### For the owner to decide
+The first could go either way. The rest follow README.md and NOTES.md, and each could hurt.
+- **Has a dog met one that passes through at the very time that it enters?** Rex is logged into Clinic and out again at 10:00, and Bo enters at 10:00. Bo stays until 2027-01-18, though NOTES.md says that a dog that enters as another leaves hasn't met it. If Rex came in at 09:59, and so stayed longer, Bo is `not exposed`.
+- **Should a pen's name with no letter or digit, or one such as `n/a`, be an unknown place?** Bo spends two days in `??`, `-`, `n/a` or `TBD`, and is `not exposed` with no flag, where `?` gives a HOLD. A ditto mark that a spreadsheet has saved (`""""`) is a pen too. So Bo, entered under Rex with a ditto for `Pen 1`, is `not exposed`.
+- **Should a report for a later day use up WHAT MOVED?** After adding a positive, look a week ahead with `--today 2027-01-13`, and then print the day's report. It says `No release date has moved since the report of 2027-01-13`, and has no `New:` line.
+- **Should a positive test that's new, but long over, get a warning?** In January it's easy to write `2026-01-03` for `2027-01-03`. If Rex was already in the shelter then, he's `cleared` and his new pen mate is `not exposed`, with no warning.
+- **Should the history be as private as the files?** It copies them whole, with any ignored column, such as adopters' phone numbers. From files that only their owner can read, it's created readable by everyone.
+
+### What else I tried
+- 1,500 random logs of six dogs, with wrong and missing rows, half of their times left out, late results, vaccinations and titers. Each was replayed over 25 mornings with one history. WHAT MOVED had just the changes to the table, never called an old move added, and never fell back on a vague reason. Nothing panicked.
+- On those damaged logs, housing a dog alone (7,958 times) gave the promised date, and made no other dog's later. Each advised titer (7,198), taken on its last day, ended the quarantine. Each printed chain ended at its dog's last exposure.
+- Line numbers after blank lines and long notes, wrong options, `/dev/null` as the history, and seven forms of `TZ`. Ctrl-C or SIGTERM during a slow run stops it at once, and writes no history. README.md's example prints its two reports exactly.
+- A disease file that's cut short inside its last number is accepted, but TIMINGS and WHAT MOVED show it.
+- None of these took minutes: ten years of 54,750 dogs (1 second), a year with a shared intake pen (1), 100 dogs in one barn that all test positive within a month (12), and an isolation ward that takes two positive dogs a day for a year (11, or 22 for a later report, at under 1 GB).
