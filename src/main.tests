@@ -36,6 +36,41 @@ test "a mistake gives its file and line, and no report" with scenarios {
   })
 }
 
+const open_quote = "a quote isn't closed on this line: "
+  + "remove a stray quote, even if it's a ditto mark, or put the note on one line"
+
+test "a line break in a cell stops the run, whether it's from ditto marks or a note"
+    with scenarios {
+  (file, text, line) = each(
+    (
+      "tests",
+      "date,dog,result,notes\n2027-01-02,Bo,negative,\"\n2027-01-03 9:30,Rex,positive,\"\n",
+      2,
+    ),
+    ("tests", "date,dog,result,\"notes\n2027-01-03,Rex,positive,cut 2\"\n", 1),
+    ("moves", "date,dog,from,to,by\n2027-01-01,Rex,outside,Pen 1,\"day shift\nfront desk\"\n", 2),
+    (
+      "disease",
+      """
+        timing,days,source
+        infectious_before_positive,2,textbook
+        infectious_after_positive,10,textbook
+        infectious_from_exposure,3,textbook
+        infectious_through_exposure,7,vet
+        quarantine,14,"
+        trace_after_infectious,120,"
+
+        """,
+      6,
+    ),
+  )
+  with_example(() => {
+    write_file(file, text)
+    expect run_command(command)
+      == CommandResult { exit_code: 1, stderr: "kennel: {file}, line {line}: {open_quote}\n" }
+  })
+}
+
 test "a result whose timing is missing gives its line and that timing" with scenarios {
   (result, noun, missing, given) = each(
     ("vaccinated", "vaccination", "protected_after_vaccination", "protected_before_titer"),
