@@ -3,6 +3,7 @@ import server/scenarios {
   CommandResult, check_all_or_nothing, check_concurrent, read_file, run_command, start_command,
   write_file,
 }
+import ./samples { open_quote }
 
 const moves: [u8] = embed "../example/moves.csv"
 const tests: [u8] = embed "../example/tests.csv"
@@ -35,9 +36,6 @@ test "a mistake gives its file and line, and no report" with scenarios {
     expect run_command(command) == CommandResult { exit_code: 1, stderr: "kennel: {message}\n" }
   })
 }
-
-const open_quote = "a quote isn't closed on this line: "
-  + "remove a stray quote, even if it's a ditto mark, or put the note on one line"
 
 test "a line break in a cell stops the run, whether it's from ditto marks or a note"
     with scenarios {

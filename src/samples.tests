@@ -15,6 +15,9 @@ pub const timings = Timings {
 
 pub const safeguard_timings = Timings { ..timings, after_vaccination: 4, before_titer: 3 }
 
+pub const open_quote = "a quote isn't closed on this line: "
+  + "remove a stray quote, even if it's a ditto mark, or put the note on one line"
+
 pub fn january(day: Int) -> Day {
   (When.parse("2027-01-01") else panic("that's a date")).day + day - 1
 }
