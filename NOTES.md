@@ -15,6 +15,8 @@
 8. A dog isn't protected on any day up to the last that a positive test makes it infectious, nor ever by a row that's dated up to then.
 9. With `--current`, every dog that's shown has just the status, date and details that it has without it, and the dogs keep their order. The saved history is the same too.
 10. A dog whose release date is still to come is always shown.
+11. Every line after the header is blank or is read as a row of its own, or else the run stops.
+12. A history that's already saved still opens, even if its files would now be refused.
 
 ## Other rules
 - An extra contact may bring a date forward, through the rule against mutual exposure. If Bo exposes Ann and Cy, Ann can pass that to Cy. But if Ann and Cy had both met the dog that exposed Bo, on the same day, Bo's exposing her is already the second round among them, so she doesn't, and Cy leaves sooner. A contact that's in doubt can do this too, to a dog that isn't on HOLD.
@@ -23,7 +25,8 @@
 - If quarantine is shorter than the time that an exposed dog may be infectious, the dog is kept for the longer of the two, and the report says so.
 - Release is the day after the last day of quarantine. The day of exposure is day 0, so 14 days of quarantine after 1 January cover all of 15 January, and the dog may leave on the 16th.
 - A dog that tested positive may leave the day after it stops counting as infectious, or later if an exposure of its own says so.
-- A row that can't be understood, or that's dated after the report, stops the run with its file and line. No row is skipped, unless it's blank. A quoted note may have several lines, but one that looks like another dated row stops the run too, since it's probably a stray quote.
+- A row that can't be understood, or that's dated after the report, stops the run with its file and line. A row is blank if all of its cells are.
+- A CR by itself is a line break too. Other white space in a cell, even Unicode's line separator, is a space.
 - Infectious days are whole calendar days. With `infectious_from_exposure` at 0, a dog counts as infectious for all of the day of its exposure, even the hours before it, so it can expose a dog that it had already left.
 - Times are the shelter's own clock, with no zones. A dog that enters a pen at the very time that another leaves hasn't met it.
 - An exposure can come back to a dog by a longer way round, through companions that met it on different days. That errs toward a longer quarantine, and also applies to a dog that tested positive.

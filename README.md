@@ -12,7 +12,7 @@ Build it with `stet build`, and try the example:
 
 That prints [a first report](example/first-report.txt), and then [one that the backdated result has revised](example/second-report.txt). Leave out `--today` to report on today.
 
-The tool creates the `--history` file, and keeps in it the inputs of the last two reports. Use the same one each time, and a separate one for each disease. Running a report again, on the same day with the same files, shows the same changes again.
+The tool creates the `--history` file, and keeps in it the inputs of the last two reports. Use the same one each time, and a separate one for each disease. Running a report again, on the same day with the same files, shows the same changes again. A history from an earlier version still opens, even if the files in it would now be refused.
 
 It exits with 0 after a report, 1 for a mistake in a file, 2 for a wrong command or a file that can't be read, and 3 if the report or the history couldn't be written.
 
@@ -25,6 +25,8 @@ They still expose others, and are still named in their contacts, chains and reas
 
 ## The files
 All three are CSV in UTF-8, with a header. Other columns are ignored. Capitals, repeated spaces and invisible characters in names don't matter, but two dogs need different names.
+
+**A row is one line.** A line break inside any cell, even in the header or an ignored column, stops the run with the file and the row's first line. Remove the stray quote, which may be a ditto mark, or put the note on one line. A real note of several lines is refused too, since nobody can tell it from rows that are lost between two stray quotes. Quoted cells on one line work as usual.
 
 **Moves** has `date,dog,from,to`. A date is `2027-01-06` or `2027-01-06 14:30`. Write `outside` for an intake, an adoption or a foster stay, and `unknown` (or `?`, or nothing) if you don't know. Any other word is a pen, so spell each pen the same way every time. Pens whose names match once capitals, spaces and hyphens are ignored, such as `Pen 1` and `Pen1`, are still different pens, but the report warns about them. Rows may be in any order, except that a dog's moves on one day go in the order they happened unless they have times.
 

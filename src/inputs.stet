@@ -3,21 +3,24 @@ import time
 import ./assessment { Facts }
 import ./disease
 import ./records
-import ./sheet { Mistake }
+import ./sheet { Mistake, Origin }
 
 pub data Inputs { moves: Text, tests: Text, disease: Text, date: time.Date }
 
 pub type Source = moves | tests | disease
 pub data BadInput { source: Source, mistake: Mistake }
 
-pub fn Inputs.facts(self) -> Facts {
+pub fn Inputs.facts(self, origin: Origin = :manager) -> Facts {
   today = @date.day_number()
-  moves = records.read_moves(@moves, today) catch e { fail BadInput { source: :moves, mistake: e } }
-  results = records.read_results(@tests, today) catch e {
+  moves = records.read_moves(@moves, today, origin) catch e {
+    fail BadInput { source: :moves, mistake: e }
+  }
+
+  results = records.read_results(@tests, today, origin) catch e {
     fail BadInput { source: :tests, mistake: e }
   }
 
-  timings = disease.read_timings(@disease) catch e {
+  timings = disease.read_timings(@disease, origin) catch e {
     fail BadInput { source: :disease, mistake: e }
   }
 

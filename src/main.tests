@@ -3,7 +3,7 @@ import server/scenarios {
   CommandResult, check_all_or_nothing, check_concurrent, read_file, run_command, start_command,
   write_file,
 }
-import ./samples { open_quote }
+import ./samples { january, open_quote }
 
 const moves: [u8] = embed "../example/moves.csv"
 const tests: [u8] = embed "../example/tests.csv"
@@ -138,6 +138,53 @@ test "--current still shows what moved, saves the same history and isn't remembe
 test "a history from before there was a limit on tracing still opens" with scenarios {
   with_example(() => {
     write_file("history", old_history)
+    add_backdated_positive()
+    expect run_command(command) == CommandResult { stdout: second_report.utf8_lossy() }
+  })
+}
+
+// Saves a history as an earlier version would have, without asking whether its files are sound.
+fn save_history(inputs: Inputs) {
+  write_file("history", json.encode(history.record(none, inputs)))
+}
+
+fn example_inputs() -> Inputs {
+  Inputs {
+    moves: moves.utf8_lossy(),
+    tests: tests.utf8_lossy(),
+    disease: disease.utf8_lossy(),
+    date: time.Date.from_day_number(january(6)),
+  }
+}
+
+// Adds a column, with this cell in the header and in every row.
+fn with_column(file: Str, cell: Str) -> Text {
+  file.lines().map(line => "{line},{cell}").join("\n")
+}
+
+test "a history whose files have notes of two lines still opens" with scenarios {
+  (plain, note) = (example_inputs(), "\"seen by\nthe vet\"")
+  with_example(() => {
+    save_history(Inputs {
+      ..plain,
+      moves: with_column(plain.moves, note),
+      tests: with_column(plain.tests, note),
+      disease: with_column(plain.disease, note),
+    })
+
+    add_backdated_positive()
+    for _ in 0..2 {
+      expect run_command(command) == CommandResult { stdout: second_report.utf8_lossy() }
+    }
+  })
+}
+
+test "a positive test that the last report lost to ditto marks is new once they're removed"
+    with scenarios {
+  plain = example_inputs()
+  with_example(() => {
+    lost = with_column(plain.tests, "") + "\"\n2027-01-01,Milo,positive,\"\n"
+    save_history(Inputs { ..plain, tests: lost })
     add_backdated_positive()
     expect run_command(command) == CommandResult { stdout: second_report.utf8_lossy() }
   })

@@ -2,7 +2,7 @@
 import unicode
 import ./calendar { Day, When, day_text }
 import ./disease { Safeguard, Timings }
-import ./sheet { Mistake, Row }
+import ./sheet { Mistake, Origin, Row }
 
 // The name of a dog or a pen. Names with the same key are the same, whatever their capitals.
 pub data Name { key: Text, text: Text }
@@ -34,8 +34,8 @@ pub data TestResult { line: Int, day: Day, dog: Name, finding: Finding }
 
 pub fn TestResult.is_positive(self) -> Bool { @finding is :positive }
 
-pub fn read_moves(text: Str, today: Day) -> List<Move> {
-  sheet.read_rows(text, ["date", "dog", "from", "to"]).map(row => Move {
+pub fn read_moves(text: Str, today: Day, origin: Origin = :manager) -> List<Move> {
+  sheet.read_rows(text, ["date", "dog", "from", "to"], origin).map(row => Move {
     line: row.line,
     when: read_when(row, row.cells[0], today),
     dog: read_dog(row, row.cells[1]),
@@ -44,8 +44,8 @@ pub fn read_moves(text: Str, today: Day) -> List<Move> {
   })
 }
 
-pub fn read_results(text: Str, today: Day) -> List<TestResult> {
-  sheet.read_rows(text, ["date", "dog", "result"]).map(row => TestResult {
+pub fn read_results(text: Str, today: Day, origin: Origin = :manager) -> List<TestResult> {
+  sheet.read_rows(text, ["date", "dog", "result"], origin).map(row => TestResult {
     line: row.line,
     day: read_when(row, row.cells[0], today).day,
     dog: read_dog(row, row.cells[1]),

@@ -1,3 +1,4 @@
+import ./samples { open_quote }
 import ./sheet { Mistake }
 
 const today = 9  // 1970-01-10
@@ -50,20 +51,19 @@ test "a row that can't be understood is refused, and not skipped" {
 
 test "a result between two ditto marks isn't lost" {
   tests = "date,dog,result,lab\n1970-01-02,Bo,negative,\"\n1970-01-02,Rex,positive,\"\n"
-  message = "a quote mark joins this row to the next: remove it, even if it's a ditto mark"
-  expect read_results(tests, today) fails Mistake { line: 2, message }
+  expect read_results(tests, today) fails Mistake { line: 2, message: open_quote }
 }
 
-table Note | text: Str       | is_stray: Bool {
+table Note | text: Str       | is_refused: Bool {
   plain    | "shy"           | false
   quoted   | "\"shy, thin\"" | false
-  long     | "\"Seen on:\n1970-01-01, by the vet\nshy, thin, hot, tired, sore, sick\"" | false
+  long     | "\"Seen on:\n1970-01-01, by the vet\nshy, thin, hot, tired, sore, sick\"" | true
   ditto    | "\""            | true
   unclosed | "\"shy"         | true
   inches   | "12\""          | true
 }
 
-test "whatever the notes hold, every row is read, or a stray quote stops the run" {
+test "whatever the notes hold, every row is read, or a stray quote or a line break stops the run" {
   notes = [each(Note.all), each(Note.all), each(Note.all)]
   var rows: List<List<Text>> = [["date", "dog", "result"]]
   dogs: List<Text> = ["Ann", "Bo", "Cy"]
@@ -75,7 +75,7 @@ test "whatever the notes hold, every row is read, or a stray quote stops the run
   }
 
   results = read_results(rows.map(row => row.join(",")).join("\n"), today) catch _ {
-    expect notes.any(note => note.is_stray)
+    expect notes.any(note => note.is_refused)
     return
   }
 

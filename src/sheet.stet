@@ -2,7 +2,8 @@
 import csv
 import printf
 import unicode
-import ./calendar { When }
+
+const line_breaks = ascii_set("\r\n")
 
 // What's wrong with a file. It has no line if it's about the file as a whole.
 pub data Mistake { line: Int?, message: Text }
@@ -11,9 +12,14 @@ pub data Row { line: Int, cells: List<Text> }
 
 pub fn Row.mistake(self, message: Str) -> Mistake { Mistake { line: @line, message } }
 
+// A file in a history was accepted when it was saved, perhaps by a version that refused less, and
+// the manager can't correct it now.
+pub type Origin = manager | history
+
 // Returns the rows that aren't blank, each with the cells of `columns` in that order. The file may
 // have its columns in any order, and others besides.
-pub fn read_rows(text: Str, columns: [Str]) -> List<Row> {
+pub fn read_rows(text: Str, columns: [Str], origin: Origin = :manager) -> List<Row> {
+  if origin is :manager { check_line_breaks(text) }
   read_columns(text, columns) catch csv.ParseError(e) {
     fail Mistake { line: e.line, message: "{e.kind.message()}" }
   }
@@ -36,11 +42,6 @@ fn read_columns(text: Str, columns: [Str]) -> List<Row> {
   var rows = List<Row>()
   while reader.next() {
     if reader.row.all(cell => cell.is_blank()) { continue }
-    if is_several_rows(reader.row) {
-      message = "a quote mark joins this row to the next: remove it, even if it's a ditto mark"
-      fail Mistake { line: reader.line, message }
-    }
-
     rows.push(Row {
       line: reader.line,
       cells: positions.map(position => tidy(reader.row[position])),
@@ -50,15 +51,21 @@ fn read_columns(text: Str, columns: [Str]) -> List<Row> {
   rows
 }
 
-// To CSV, all that's between two stray quotes is one cell. A real note may have several lines too,
-// but they don't each have a date and a cell for every column.
-fn is_several_rows(cells: [Text]) -> Bool {
-  text = cells.join(",")
-  lines = text.lines().map(line => line.split(',').list())
-  lines.size > 1 and lines.count(line => line.size >= cells.size and line.any(is_date)) > 1
+// To CSV, all that's between two stray quotes is one cell, even whole rows. Nobody can tell that
+// from a note of several lines, so a row has to be one line.
+fn check_line_breaks(text: Str) {
+  lines = text.replace("\r\n", "\n").split_in(line_breaks)
+  at = lines[..lines.size - 1].find_where(ends_inside_quotes) else return
+  message = "a quote isn't closed on this line: "
+    + "remove a stray quote, even if it's a ditto mark, or put the note on one line"
+  fail Mistake { line: at + 1, message }
 }
 
-fn is_date(cell: Str) -> Bool { When.parse(tidy(cell)) is not none }
+fn ends_inside_quotes(line: Str) -> Bool {
+  if not line.has('"') { return false }
+  _ = csv.rows(line, ',') catch e { return e.kind is :unclosed_quote }
+  false
+}
 
 // Drops stray spaces and invisible characters, which would make two pens out of one, and makes the
 // cell safe to print on a terminal.
