@@ -2,7 +2,7 @@
 import ./inputs { Inputs }
 import ./vaccines { Disease, both_timings, expect_report, files }
 
-const no_protection = Disease {
+pub const no_protection = Disease {
   file: """
     timing,days
     infectious_before_positive,2

@@ -1,0 +1,42 @@
+// Whole reports from files that are easy to misread, as the owner wrote them out.
+import ./current { no_protection }
+import ./inputs { Inputs }
+import ./vaccines { expect_report, files }
+
+fn outbreak(moves: Str) -> Inputs {
+  files(moves, ["2027-01-03,Rex,positive"], no_protection, on: 6)
+}
+
+test "a ditto mark, question marks or a dash for a place puts the dog on hold" {
+  moves = """
+    2027-01-01,Rex,outside,Pen 1
+    2027-01-01,Bo,outside,\"\"\"\"
+    2027-01-01,Cy,outside,Pen 2
+    2027-01-02,Cy,Pen 2,??
+    2027-01-04,Cy,-,Pen 2
+    2027-01-01,Di,outside,n/a
+    2027-01-01,Ed,outside,Б
+    """
+  rest = """
+    WHAT MOVED
+      This is the first report.
+
+    RELEASE DATES
+      Dog  Place    Status       Last exposure  Release
+      Bo   unknown  HOLD         -              on hold
+      Cy   Pen 2    HOLD         -              on hold
+      Rex  Pen 1    positive     -              2027-01-14
+      Di   n/a      not exposed  -              no quarantine
+      Ed   Б        not exposed  -              no quarantine
+
+    Bo: HOLD until its housing history is corrected
+      Gap: its last move is to an unknown place (2027-01-01, line 3).
+
+    Cy: HOLD until its housing history is corrected
+      Gap: it went to unknown (2027-01-02, line 5), but next came from unknown (2027-01-04, line 6).
+
+    Rex: may leave on 2027-01-14
+      Tested positive on 2027-01-03, so infectious 2027-01-01 to 2027-01-13.
+    """
+  expect_report(none, outbreak(moves), no_protection, rest)
+}
