@@ -1,3 +1,4 @@
+import random
 import ./samples { open_quote }
 import ./sheet { Mistake }
 
@@ -21,6 +22,21 @@ test "capitals don't make a different dog or pen" {
   expect Name("ZOË").key == Name("zoë").key
   expect read_place("Run 1").is_same(read_place("RUN 1"))
   expect not read_place("Run 1").is_same(read_place("Run 2"))
+}
+
+const marks = `!"#$%&'()*+,-./:;<=>?@[\]^_{|}~ ` + "`“”„\u{2033}\u{3003}–—…¿？·×→✓🐕\u{301}\u{fffd}"
+const letters_and_digits = "aZ07éßБλאع犬あ한ก٣७３②Ⅳ"
+
+test "a place is a pen just if it has a letter or a digit, of any script" (seed: u64) {
+  var rng = random.new(seed)
+  (chars, letter) = (marks.char_list(), each(letters_and_digits.char_list()))
+  for mark in chars {
+    var name = [mark] + List.filled_by(rng.below(3), _ => chars[rng.below(chars.size)])
+    expect read_place(Text.from_chars(name)) == :unknown
+
+    name.insert(rng.below(name.size + 1), letter)
+    expect read_place(Text.from_chars(name)) == :pen(Name(Text.from_chars(name)))
+  }
 }
 
 test "a result may be positive or negative" {
