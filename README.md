@@ -28,7 +28,7 @@ All three are CSV in UTF-8, with a header. Other columns are ignored. Capitals, 
 
 **A row is one line.** A line break inside any cell, even in the header or an ignored column, stops the run with the file and the row's first line. Remove the stray quote, which may be a ditto mark, or put the note on one line. A real note of several lines is refused too, since nobody can tell it from rows that are lost between two stray quotes. Quoted cells on one line work as usual.
 
-**Moves** has `date,dog,from,to`. A date is `2027-01-06` or `2027-01-06 14:30`. Write `outside` for an intake, an adoption or a foster stay, and `unknown` (or `?`, or nothing) if you don't know. Any other word is a pen, so spell each pen the same way every time. Pens whose names match once capitals, spaces and hyphens are ignored, such as `Pen 1` and `Pen1`, are still different pens, but the report warns about them. Rows may be in any order, except that a dog's moves on one day go in the order they happened unless they have times.
+**Moves** has `date,dog,from,to`. A date is `2027-01-06` or `2027-01-06 14:30`. Write `outside` for an intake, an adoption or a foster stay, and `unknown` if you don't know. A place with no letter or digit, of any script, reads just as `unknown` does: a ditto mark, `??`, `-` or nothing. Any other word is a pen, even `n/a` or `ditto`, so spell each pen the same way every time. Pens whose names match once capitals, spaces and hyphens are ignored, such as `Pen 1` and `Pen1`, are still different pens, but the report warns about them. Rows may be in any order, except that a dog's moves on one day go in the order they happened unless they have times.
 
 **Tests** has `date,dog,result`. The date is when the sample was taken or the vaccine given. The result is `positive`, `negative`, `vaccinated` or `protective titer`, whatever its capitals. **Only a vet can judge which dogs' vaccinations and titers to enter, and for which illnesses.** The tool takes every such row as full protection against this disease.
 

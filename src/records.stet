@@ -81,11 +81,18 @@ fn read_dog(row: Row, cell: Str) -> Name {
 }
 
 fn read_place(cell: Str) -> Place {
+  if not cell.chars.any(is_letter_or_digit) { return :unknown }
   match cell.lower_ascii() {
     "outside" => :outside
-    "unknown" | "?" | "" => :unknown
+    "unknown" => :unknown
     else => :pen(Name(cell))
   }
+}
+
+// A pen may be numbered with such digits as ② and Ⅳ, which `unicode.is_digit` leaves out.
+fn is_letter_or_digit(char: Char) -> Bool {
+  unicode.is_letter(char)
+    or unicode.category(char) is :decimal_number | :letter_number | :other_number
 }
 
 fn read_finding(row: Row, cell: Str) -> Finding {
