@@ -68,3 +68,26 @@ test "each line is blank or is a row of its own, or else the run stops at a stra
       == rows.filter(row => lines[row.line - 2].any(cell => cell is not :empty))
   }
 }
+
+// Every control character but the line breaks, and others that can't be seen.
+fn unseen_codes() -> List<Int> {
+  List.filled_by(0xa0, code => code).filter(code => code is 0..=9 | 11 | 12 | 14..=31 | 0x7f..=0x9f)
+    + [0xa0, 0xad, 0x200b, 0x200e, 0x2028, 0x2800, 0x3000, 0x3164, 0xfeff, 0xfffc]
+}
+
+test "a character that can't be seen is a space or is nothing, in any cell and at any place" {
+  code = each(unseen_codes())
+  char = Char.of(u32(code)) else panic("that's a character")
+  seen = if code is 9 | 11 | 12 | 0x85 | 0xa0 | 0x2028 | 0x2800 | 0x3000 { " " } else { "" }
+  expect read_rows("{char}a,b{char}\n1,2", ["a", "b"]) == [Row { line: 2, cells: ["1", "2"] }]
+  for at in 0..=5 {
+    (start, end) = ("Pen 1"[..at], "Pen 1"[at..])
+    expect read_rows("a,b\n{start}{char}{end},{char}", ["a", "b"])
+      == read_rows("a,b\n{start}{seen}{end},", ["a", "b"])
+  }
+}
+
+test "a row is still blank with a character that counts as a space or a zero-width space" {
+  char = each(" ", "\u{2800}", "\u{200b}", "\u{fffc}", "\u{1a}")
+  expect read_rows("a,b\n{char},{char}\n", ["a", "b"]) == []
+}
