@@ -24,7 +24,9 @@ Add `--current` to leave out the dogs that have gone. A dog whose place is `outs
 They still expose others, and are still named in their contacts, chains and reasons. TIMINGS, WARNINGS and WHAT MOVED are unchanged, so a date that moves is shown even if its dog has gone. The option isn't remembered, and the history is the same with it or without.
 
 ## The files
-All three are CSV in UTF-8, with a header. Other columns are ignored. Capitals, repeated spaces and invisible characters in names don't matter, but two dogs need different names.
+All three are CSV in UTF-8, with a header. Other columns are ignored. Capitals and repeated spaces in names don't matter, but two dogs need different names.
+
+**Invisible characters.** In any cell, tabs, other white space and U+2800 count as spaces. Control characters such as Ctrl-Z are dropped, as are U+FFFC and all that Unicode says to ignore, such as a zero-width space. Any other character counts, even if your font shows nothing for it or it looks like another.
 
 **A row is one line.** A line break inside any cell, even in the header or an ignored column, stops the run with the file and the row's first line. Remove the stray quote, which may be a ditto mark, or put the note on one line. A real note of several lines is refused too, since nobody can tell it from rows that are lost between two stray quotes. Quoted cells on one line work as usual.
 

@@ -190,6 +190,42 @@ test "a positive test that the last report lost to ditto marks is new once they'
   })
 }
 
+test "a history opens even if an unseen character was a dog's name, or told two headings apart"
+    with scenarios {
+  (plain, char) = (example_inputs(), each("\u{1a}", "\u{2800}", "\u{fffc}"))
+  (file, message, first_line) = each(
+    (
+      "{plain.tests}2027-01-02,{char},negative\n",
+      "line 4: the dog has no name",
+      "1 dog has been revised",
+    ),
+    (
+      plain.tests.lines().map(line => "{char}dog,{line}").join("\n"),
+      "line 1: two columns have the same name",
+      "No release date has moved",
+    ),
+  )
+  with_example(() => {
+    save_history(Inputs { ..plain, tests: file })
+    write_file("tests", file)
+    expect run_command(command)
+      == CommandResult { exit_code: 1, stderr: "kennel: tests, {message}\n" }
+
+    write_file("tests", tests)
+    expect run_command(command).stdout.contains("WHAT MOVED\n  {first_line} since the report")
+  })
+}
+
+test "a test isn't called new or withdrawn for a control character in the last report's files"
+    with scenarios {
+  plain = example_inputs()
+  with_example(() => {
+    save_history(Inputs { ..plain, tests: plain.tests.replace("Rex", "R\u{7f}ex") })
+    add_backdated_positive()
+    expect run_command(command) == CommandResult { stdout: second_report.utf8_lossy() }
+  })
+}
+
 test "a run that's refused, or whose report is lost, doesn't use up the changes" with scenarios {
   with_example(() => {
     _ = run_command(command)

@@ -20,14 +20,19 @@ pub type Origin = manager | history
 // have its columns in any order, and others besides.
 pub fn read_rows(text: Str, columns: [Str], origin: Origin = :manager) -> List<Row> {
   if origin is :manager { check_line_breaks(text) }
-  read_columns(text, columns) catch csv.ParseError(e) {
+  read_columns(text, columns, origin) catch csv.ParseError(e) {
     fail Mistake { line: e.line, message: "{e.kind.message()}" }
   }
 }
 
-fn read_columns(text: Str, columns: [Str]) -> List<Row> {
+fn read_columns(text: Str, columns: [Str], origin: Origin) -> List<Row> {
   var reader = csv.named_reader(text, ',')
-  reader.rename_columns(name => tidy(name).lower_ascii())
+  reader.rename_columns(name => tidy(name).lower_ascii()) catch e {
+    if origin is :manager { fail e }
+
+    // When this was saved, a control character may have told two headings apart.
+    reader.rename_columns(name => printable(name).lower_ascii())
+  }
 
   var positions = List<Int>()
   for column in columns {
@@ -41,10 +46,10 @@ fn read_columns(text: Str, columns: [Str]) -> List<Row> {
 
   var rows = List<Row>()
   while reader.next() {
-    if reader.row.all(cell => cell.is_blank()) { continue }
+    if reader.row.all(cell => without_controls(cell).is_blank()) { continue }
     rows.push(Row {
       line: reader.line,
-      cells: positions.map(position => tidy(reader.row[position])),
+      cells: positions.map(position => read_cell(reader.row[position], origin)),
     })
   }
 
@@ -67,9 +72,28 @@ fn ends_inside_quotes(line: Str) -> Bool {
   false
 }
 
-// Drops stray spaces and invisible characters, which would make two pens out of one, and makes the
-// cell safe to print on a terminal.
-fn tidy(cell: Str) -> Text {
+fn read_cell(cell: Str, origin: Origin) -> Text {
+  text = tidy(cell)
+
+  // When this was saved, a control character may have been all of a dog's name.
+  if origin is :history and text.is_empty() { printable(cell) } else { text }
+}
+
+// Drops stray spaces and invisible characters, which would make two pens out of one.
+fn tidy(cell: Str) -> Text { printable(without_controls(cell)) }
+
+// U+2800 is a blank in Braille, and U+FFFC stands for a picture in pasted text.
+fn without_controls(cell: Str) -> Text {
+  Text.from_chars(cell.chars.filter_map(char => match char {
+    '\u{2800}' => ' '
+    '\u{fffc}' => none
+    else => if unicode.category(char) is :control and not char.is_space() { none } else { char }
+  }))
+}
+
+// Leaves single spaces between the words, and nothing that Unicode says to ignore or that's unsafe
+// to print on a terminal.
+fn printable(cell: Str) -> Text {
   visible = Text.from_chars(cell.char_list().filter(char => not unicode.is_default_ignorable(char)))
   printf.replace_control_chars(unicode.words(visible).join(" "))
 }

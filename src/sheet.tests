@@ -4,7 +4,7 @@ import ./samples { open_quote }
 test "columns are found by name, in any order, and cells are tidied" {
   expect read_rows("\u{feff}note, B ,a\r\n\"x, y\", Pen   1 ,Rex\u{1b}\r\n,,\r\n\r\n,2,3\r\n", [
     "a", "b",
-  ]) == [Row { line: 2, cells: ["Rex\u{fffd}", "Pen 1"] }, Row { line: 5, cells: ["3", "2"] }]
+  ]) == [Row { line: 2, cells: ["Rex", "Pen 1"] }, Row { line: 5, cells: ["3", "2"] }]
 }
 
 test "a missing column is refused, even in an empty file" {
