@@ -161,14 +161,25 @@ pub fn Case.dogs(self) -> List<Int> {
     .sorted()
 }
 
-// A move with no time goes with the last time that's listed above it for the same dog and day.
+// A flagged dog gets one more try, and keeps its first history unless that has no flag.
 pub fn Case.history(self, dog: Int) -> List<Entry> {
+  listed = @history_in_turn(dog, last_row_first: false)
+  retried = @history_in_turn(dog, last_row_first: true)
+  if is_damaged(listed) and not is_damaged(retried) { retried } else { listed }
+}
+
+// A move with no time goes with the last time that's listed above it for the same dog and day.
+fn Case.history_in_turn(self, dog: Int, last_row_first: Bool) -> List<Entry> {
   var history = List<Entry>()
   for day in 0..=last_logged_day {
     var morning = List<Entry>(), afternoon = List<Entry>(), is_afternoon = false
     for entry in @entries.filter(each => each.dog == dog and each.day == day) {
       if entry.hour is not :not_given { is_afternoon = entry.hour is :noon }
       if is_afternoon { afternoon.push(entry) } else { morning.push(entry) }
+    }
+
+    if last_row_first and (morning + afternoon).all(entry => entry.hour is not :not_given) {
+      (morning, afternoon) = (morning.reversed(), afternoon.reversed())
     }
 
     history += morning + afternoon
@@ -315,10 +326,12 @@ fn meetings_found(case: Case) -> Set<Meeting> {
 test "contacts, flags and dates match the model, with mistakes and several moves a day" (
   seed: u64,
   is_shuffled: Bool,
+  is_newest_first: Bool,
 ) {
   var case = draw_case(seed, percent_wrong: each(0, 10, 40)), rng = random.new(seed)
   if each(false, true) { case = case.with_records(seed) }
   if is_shuffled { rng.shuffle(edit case.entries) }
+  if is_newest_first { case.entries.reverse() }
 
   meetings = case.meetings()
   contacts = meetings_found(case)
@@ -346,6 +359,22 @@ fn days_really_together(case: Case) -> Meetings {
   visits = case.entries.chunks_by(entry => (entry.dog, entry.day, entry.hour))
   entries = visits.map(rows => Entry { ..rows[0], to: rows[rows.size - 1].to })
   days_together(Case { ..case, entries })
+}
+
+fn standings(case: Case) -> List<(Text, Text, Int?)> {
+  found = case.assess()
+  List.filled_by(found.names.size, dog => {
+    (found.housings[dog].place.text(), "{found.status(dog).text}", found.releases[dog]?.day)
+  })
+}
+
+test "listing a faultless, fully timed log newest first changes no place, status or date" (
+  seed: u64,
+) {
+  case = perfect_log(seed).with_records(seed)
+  newest_first = Case { ..case, entries: case.entries.reversed() }
+  expect standings(newest_first) == standings(case)
+  expect meetings_found(newest_first) == meetings_found(case)
 }
 
 test "leaving out the times of moves hides no contact, and flags no dog" (seed: u64) {

@@ -26,6 +26,12 @@ pub fn Housing.new(logged: [Move], today: Day) -> Housing {
     if every move in logged { move.when.day <= day } { stays_put(result.stays, result.place, day) }
   }
 
+  // The harm: a faultless, fully timed log is never flagged for being listed newest first.
+  claim if logged.all(move => move.when.second is not none)
+      and is_unbroken(in_time_order(logged.reversed())) {
+    result.flags.is_empty()
+  }
+
   // The harm: a pen is never in doubt without the manager being told.
   claim every stay in result.stays {
     if stay.is_doubtful { not result.flags.is_empty() }
