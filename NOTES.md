@@ -1,8 +1,7 @@
 # Notes
 
 ## Open questions about the spec
-- **Should `--current` leave out a dog that has left but is on HOLD?** The ticket makes no exception for it, but rule 5 says that it's flagged, and its real date may be later than the log shows. So it's shown until its history is corrected.
-- **Should `--current` leave a dog that has left out of WHAT MOVED?** The ticket gives it no entry of its own, but rule 6 says that every date that moves is shown, and the next report wouldn't show that move either. So it keeps its entry there, also when its hold is lifted.
+- **Should a dog whose history needed the second try get a warning?** A forgotten move can look just like a faultless log that's listed newest first. Say that Bo's move from A to B isn't logged, and he later goes from B to A and back, with one time on both rows. The second try makes that a visit from A to B and back, so he's in A with no flag, and his stay in B is missed. The ticket says to use such a history, so it doesn't count as a gap under rule 5, and there's no warning.
 
 ## Rules that must always hold
 1. A dog is only called exposed if it shared a pen with a dog that counted as infectious then, on a day when it wasn't protected itself, and every exposure leads back to a positive test.
@@ -17,6 +16,7 @@
 10. A dog whose release date is still to come is always shown.
 11. Every line after the header is blank or is read as a row of its own, or else the run stops.
 12. A history that's already saved still opens, even if its files would now be refused.
+13. Listing a faultless, fully timed log newest first changes no dog's place, status or date.
 
 ## Other rules
 - An extra contact may bring a date forward, through the rule against mutual exposure. If Bo exposes Ann and Cy, Ann can pass that to Cy. But if Ann and Cy had both met the dog that exposed Bo, on the same day, Bo's exposing her is already the second round among them, so she doesn't, and Cy leaves sooner. A contact that's in doubt can do this too, to a dog that isn't on HOLD.

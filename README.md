@@ -32,6 +32,8 @@ All three are CSV in UTF-8, with a header. Other columns are ignored. Capitals a
 
 **Moves** has `date,dog,from,to`. A date is `2027-01-06` or `2027-01-06 14:30`. Write `outside` for an intake, an adoption or a foster stay, and `unknown` if you don't know. A place with no letter or digit, of any script, reads just as `unknown` does: a ditto mark, `??`, `-` or nothing. Any other word is a pen, even `n/a` or `ditto`, so spell each pen the same way every time. Pens whose names match once capitals, spaces and hyphens are ignored, such as `Pen 1` and `Pen1`, are still different pens, but the report warns about them. Rows may be in any order, except that a dog's moves on one day go in the order they happened unless they have times.
 
+**Moves that share a time** are taken in the order of the file. If that gets a dog flagged, its history is tried once more, with every set of its moves that share a date and time taken last row first, so that a log may be listed newest first. A day on which one of its moves has no time is left alone. That history is used only if it has no flag at all, and no other order is tried. The second try can also cover up a forgotten move, if the dog's next moves share a time and make sense backward (NOTES.md has an example).
+
 **Tests** has `date,dog,result`. The date is when the sample was taken or the vaccine given. The result is `positive`, `negative`, `vaccinated` or `protective titer`, whatever its capitals. **Only a vet can judge which dogs' vaccinations and titers to enter, and for which illnesses.** The tool takes every such row as full protection against this disease.
 
 **Disease** has `timing,days`, with these eight rows, of which the last three may be left out. A vaccination or a titer whose timing is missing stops the run. Each is a whole number of days from 0 to 365. The example's numbers are made up, so get yours from a vet.

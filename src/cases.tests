@@ -397,6 +397,15 @@ test "forgetting a move hides no contact, and the dog's next move gets it held" 
 
     careless = Case { ..case, entries: case.entries[..i] + case.entries[i + 1..] }
     id = case.dogs().find(entry.dog) else panic("the dog has a later move")
+
+    // What's left may be just what a faultless log would have, if it were listed newest first.
+    is_tied =
+      careless.entries.count(each => each.dog == next.dog and each.date() == next.date()) > 1
+    if is_tied and not careless.is_flagged(entry.dog) {
+      expect careless.assess().status(id) is not :held
+      continue
+    }
+
     expect careless.assess().status(id) is :held
     expect days_together(careless).has_all(known)
   }

@@ -19,8 +19,8 @@ pub data Housing { stays: List<Stay>, flags: List<Flag>, place: Place }
 
 // Takes all of one dog's moves, in the order of the file.
 pub fn Housing.new(logged: [Move], today: Day) -> Housing {
-  claim result.flags.is_empty() == is_unbroken(in_time_order(logged))
-  claim match_moves(result.stays, in_time_order(logged), today)
+  claim result.flags.is_empty() == is_unbroken(in_settled_order(logged))
+  claim match_moves(result.stays, in_settled_order(logged), today)
   claim if logged.is_empty() { result.stays.is_empty() }
   claim every day: Day {
     if every move in logged { move.when.day <= day } { stays_put(result.stays, result.place, day) }
@@ -37,7 +37,7 @@ pub fn Housing.new(logged: [Move], today: Day) -> Housing {
     if stay.is_doubtful { not result.flags.is_empty() }
   }
 
-  moves = in_time_order(logged)
+  moves = in_settled_order(logged)
   place: Place = if moves.last() is some(last) { last.to } else { :unknown }
   flags = find_flags(moves)
   Housing { stays: find_stays(moves, today, is_whole: flags.is_empty()), flags, place }
@@ -49,6 +49,42 @@ pub fn Housing.is_in_a_pen_on(self, day: Day) -> Bool {
 
 pub fn Housing.is_in_doubt_at_end_of(self, day: Day) -> Bool {
   @stays.any(stay => stay.is_doubtful and stay.seconds.has(seconds_of(day).last))
+}
+
+// The log may be listed newest first, so a history that would be flagged gets one more try, with
+// the moves that share a time taken last row first.
+pub fn in_settled_order(logged: [Move]) -> List<Move> {
+  claim result.size == logged.size
+  claim is_permutation(result, logged)
+  claim every i, move in result {
+    every later in result[i..] { not surely_precedes(later.when, move.when) }
+  }
+
+  // The second try is only used to mend a history, and only if it mends all of it.
+  claim if result != in_time_order(logged) {
+    is_unbroken(result) and not is_unbroken(in_time_order(logged))
+  }
+
+  claim if logged.all(move => move.when.second is not none)
+      and is_unbroken(in_time_order(logged.reversed())) {
+    is_unbroken(result)
+  }
+
+  listed = in_time_order(logged)
+  if find_flags(listed).is_empty() { return listed }
+
+  retried = in_time_order(with_timed_days_reversed(logged))
+  if find_flags(retried).is_empty() { retried } else { listed }
+}
+
+// On a day when some move has no time, the rows have to be in the order that they happened.
+fn with_timed_days_reversed(logged: [Move]) -> List<Move> {
+  claim is_permutation(result, logged)
+  claim if logged.all(move => move.when.second is not none) { result == logged.reversed() }
+
+  untimed_days = Set.of(logged.filter(move => move.when.second is none).map(move => move.when.day))
+  logged.filter(move => untimed_days.has(move.when.day))
+    + logged.filter(move => not untimed_days.has(move.when.day)).reversed()
 }
 
 // A move with no time comes straight after the one that's listed before it for the same day.

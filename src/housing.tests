@@ -33,6 +33,28 @@ test "a day's moves go by their times, and otherwise by their lines" {
   expect housing.flags.is_empty() and housing.place.text() == "D"
 }
 
+test "a flagged history is tried once more, with all moves that share a time taken last row first" {
+  first: List<Str> = ["01 09:00,A,B", "01 09:00,outside,A"]
+  second: List<Str> = ["02 09:00,C,D", "02 09:00,B,C"]
+  housing = housing_of(first + second + ["03,D,E", "03,E,F"])
+  expect housing.flags.is_empty() and housing.place.text() == "F"
+
+  // No other order is tried, and a second try that still has a flag isn't used.
+  expect housing_of(first + second.reversed()).flags
+    is [:no_arrival(_), :broken(_, _), :broken(_, _)]
+  expect housing_of(first + ["02,C,D"]).flags is [:no_arrival(_), :broken(_, _), :broken(_, _)]
+}
+
+test "a day on which a move has no time keeps its order" {
+  expect housing_of(["01 09:00,A,B", "01 09:00,outside,A", "01,B,C"]).flags is [:no_arrival(_), ..]
+}
+
+test "a forgotten move goes unnoticed if the second try makes a whole history of the rest" {
+  rows: List<Str> = ["01 09:00,outside,A", "02 09:00,A,B", "03 09:00,B,A", "03 09:00,A,B"]
+  housing = housing_of(rows[..1] + rows[2..])
+  expect housing.flags.is_empty() and housing.summary() == "A 1-3, B 3-3, A 3-"
+}
+
 // In order, every way of giving the moves an hour from 0 to 5 that keeps the hours that are known.
 fn timetables(hours: [Int?]) -> List<List<Int>> {
   var tables: List<List<Int>> = [[]]
