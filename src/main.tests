@@ -69,6 +69,28 @@ test "a line break in a cell stops the run, whether it's from ditto marks or a n
   })
 }
 
+const stray = "2027-01-01,d#,Stray,P#"
+const adopted = "2027-01-01,d#,outside,P#\n2027-01-02,d#,P#,Adopted"
+
+// A log with these rows for each dog, whose number takes the place of #.
+fn log_of(rows: Str, dogs: Size) -> Text {
+  "date,dog,from,to\n" + List.filled_by(dogs, dog => rows.replace("#", "{dog}")).join("\n")
+}
+
+test "a pen that over 100 dogs start or end in stops the run, whatever the tests say"
+    with scenarios {
+  (rows, crowd) =
+    each((stray, "first moves come from \"Stray\""), (adopted, "last moves go to \"Adopted\""))
+  results = each("", "2027-01-01,d0,positive\n")
+  with_example(() => {
+    write_file("moves", log_of(rows, dogs: 101))
+    write_file("tests", "date,dog,result\n{results}")
+    message = "moves: more than 100 dogs' {crowd}: write outside for an intake or an adoption"
+    expect run_command(command) == CommandResult { exit_code: 1, stderr: "kennel: {message}\n" }
+    expect read_file("history") is none
+  })
+}
+
 test "a result whose timing is missing gives its line and that timing" with scenarios {
   (result, noun, missing, given) = each(
     ("vaccinated", "vaccination", "protected_after_vaccination", "protected_before_titer"),
