@@ -28,6 +28,7 @@
 - A row that can't be understood, or that's dated after the report, stops the run with its file and line. A row is blank if all of its cells are.
 - A CR by itself is a line break too. Other white space in a cell, even Unicode's line separator, is a space.
 - In a pen's name, any numeral counts as a digit, even ② or Ⅳ. A picture, such as an emoji, is neither a letter nor a digit.
+- For the limit of 100 dogs, a dog's first and last moves are those of the history that's used, after any second try.
 - Infectious days are whole calendar days. With `infectious_from_exposure` at 0, a dog counts as infectious for all of the day of its exposure, even the hours before it, so it can expose a dog that it had already left.
 - Times are the shelter's own clock, with no zones. A dog that enters a pen at the very time that another leaves hasn't met it.
 - An exposure can come back to a dog by a longer way round, through companions that met it on different days. That errs toward a longer quarantine, and also applies to a dog that tested positive.

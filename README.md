@@ -32,6 +32,8 @@ All three are CSV in UTF-8, with a header. Other columns are ignored. Capitals a
 
 **Moves** has `date,dog,from,to`. A date is `2027-01-06` or `2027-01-06 14:30`. Write `outside` for an intake, an adoption or a foster stay, and `unknown` if you don't know. A place with no letter or digit, of any script, reads just as `unknown` does: a ditto mark, `??`, `-` or nothing. Any other word is a pen, even `n/a` or `ditto`, so spell each pen the same way every time. Pens whose names match once capitals, spaces and hyphens are ignored, such as `Pen 1` and `Pen1`, are still different pens, but the report warns about them. Rows may be in any order, except that a dog's moves on one day go in the order they happened unless they have times.
 
+**`Stray` or `Adopted` in place of `outside`.** If more than 100 dogs' first moves come from one pen, or more than 100 dogs' last moves go to one pen, the run stops at once and names that pen, whatever the tests say. Write `outside` for an intake or an adoption. Up to 100 are accepted, and the word is then a pen like any other. The tool can't tell such a word from a real pen, so one that now holds more than 100 dogs is refused too.
+
 **Moves that share a time** are taken in the order of the file. If that gets a dog flagged, its history is tried once more, with every set of its moves that share a date and time taken last row first, so that a log may be listed newest first. A day on which one of its moves has no time is left alone. That history is used only if it has no flag at all, and no other order is tried. The second try can also cover up a forgotten move, if the dog's next moves share a time and make sense backward (NOTES.md has an example).
 
 **Tests** has `date,dog,result`. The date is when the sample was taken or the vaccine given. The result is `positive`, `negative`, `vaccinated` or `protective titer`, whatever its capitals. **Only a vet can judge which dogs' vaccinations and titers to enter, and for which illnesses.** The tool takes every such row as full protection against this disease.

@@ -1,6 +1,7 @@
 // What a report is made from, as the manager gave it.
 import time
 import ./assessment { Facts }
+import ./crowds
 import ./disease
 import ./records
 import ./sheet { Mistake, Origin }
@@ -14,6 +15,10 @@ pub fn Inputs.facts(self, origin: Origin = :manager) -> Facts {
   today = @date.day_number()
   moves = records.read_moves(@moves, today, origin) catch e {
     fail BadInput { source: :moves, mistake: e }
+  }
+
+  if origin is :manager {
+    crowds.check_crowds(moves) catch e { fail BadInput { source: :moves, mistake: e } }
   }
 
   results = records.read_results(@tests, today, origin) catch e {

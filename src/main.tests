@@ -248,6 +248,17 @@ test "a test isn't called new or withdrawn for a control character in the last r
   })
 }
 
+test "a history with over 100 strays still opens, and shows that their holds are lifted"
+    with scenarios {
+  (log, no_tests) = (log_of(stray, dogs: 101), "date,dog,result")
+  with_example(() => {
+    save_history(Inputs { ..example_inputs(), moves: log, tests: no_tests })
+    write_file("moves", log.replace("Stray", "outside"))
+    write_file("tests", no_tests)
+    expect run_command(command).stdout.contains("WHAT MOVED\n  101 dogs have been revised since")
+  })
+}
+
 test "a run that's refused, or whose report is lost, doesn't use up the changes" with scenarios {
   with_example(() => {
     _ = run_command(command)
