@@ -25,7 +25,7 @@
 - If quarantine is shorter than the time that an exposed dog may be infectious, the dog is kept for the longer of the two, and the report says so.
 - Release is the day after the last day of quarantine. The day of exposure is day 0, so 14 days of quarantine after 1 January cover all of 15 January, and the dog may leave on the 16th.
 - A dog that tested positive may leave the day after it stops counting as infectious, or later if an exposure of its own says so.
-- A row that can't be understood, or that's dated after the report, stops the run with its file and line. A row is blank if all of its cells are.
+- A row that can't be understood, or that's dated after the report, stops the run with its file and line. A line is blank if it's empty, or has a blank cell for each column.
 - A CR by itself is a line break too. Other white space in a cell, even Unicode's line separator, is a space.
 - In a pen's name, any numeral counts as a digit, even ② or Ⅳ. A picture, such as an emoji, is neither a letter nor a digit.
 - For the limit of 100 dogs, a dog's first and last moves are those of the history that's used, after any second try.

@@ -76,7 +76,8 @@ The proofs start from the rows of the three files, once those have been read, so
 
 **Proved**
 - **The files.** Each dog in them is listed once, with just its own moves. Every positive row counts, for its own dog and day, and no other row does. Putting a dog's moves in order loses none, and puts none before one that surely came earlier.
-- **Flags (5).** A dog is flagged just when its ordered moves don't make an unbroken history. A flagged dog's status is always HOLD.
+- **Flags (5).** A dog is flagged just when its ordered moves don't make an unbroken history. A flagged dog's status is always HOLD. The second try is only used where it turns a broken history into an unbroken one.
+- **Newest first (13).** A dog whose moves all have times isn't flagged if its rows make an unbroken history when they're listed the other way round. That its place, status and date stay the same is only tested.
 - **Contacts (1, 2).** A dog counts as being in a pen at just the times that its ordered moves say, doubtful stays included. Two dogs are in contact on just the days when their stays in one pen overlap.
 - **Protected days (8).** A dog is protected on just the days that the rules above give, from its own rows and positive tests.
 - **Exposure (1, 2).** Every exposure follows the rules above, by a chain that starts at a positive test, stays within that test's limit and reaches no dog on a protected day. No exposure that follows from them is left out. The contacts that don't count are just those that would come next in such a chain, but fall on a protected day. Within the limit, a second round reaches an unprotected dog that had no part in the first, whenever it joined the others.
@@ -93,7 +94,8 @@ The proofs start from the rows of the three files, once those have been read, so
 - **The history** is only saved after the report has been written out.
 
 **Only tested**
-- Reading the files, matching names whatever their capitals and spaces, and ordering a day's moves that have no times or the same time.
+- Reading the files: that no line is lost (11), which places are unknown, and which logs are refused for having over 100 dogs start or end in one pen.
+- Matching names whatever their capitals, spaces and invisible characters, and ordering a day's moves that have no times or the same time, on either try.
 - What's printed. The table, warnings, contacts, chains, advice and changes are read back from the report's text and compared with a slow model. That uses generated logs of five dogs, with mistakes and several moves a day, with and without vaccinations and titers. The rest of the wording is checked by examples.
 - That `--current` removes just those dogs' rows and details, counts them, and changes nothing else in the report or the history.
 - Finding the pens whose names look alike.
@@ -101,7 +103,7 @@ The proofs start from the rows of the three files, once those have been read, so
 - Which rows are named as set aside or as starting a dog's protection, which dogs are advised a titer, and that taking it ends their quarantine.
 - That the reason given for a change is the right one, that no row is wrongly called new or withdrawn, and that a contact names the right pen and is marked if it's in doubt.
 - That leaving out a move's time, or a move that the dog's next one gives away, hides no contact. A visit that took no time at all can be hidden that way.
-- That the command compares with the right report, and that the history survives a crash.
+- That the command compares with the right report, that the history survives a crash, and that it opens even if its files would now be refused (12).
 - Size: a year of 5,000 dogs and 32,000 moves, which takes a few seconds. A yard that 40 dogs share every day is slower, and more so with many positive tests close together, since each is traced to its own limit. Timed by hand, a year with four tests took about 15 seconds, and two months with one every day about 25. A year with 40 weekly tests took nearly three minutes, and the next morning's report took eight.
 
 **Checked as it runs**
