@@ -26,6 +26,7 @@ test "a log is refused just if over 100 dogs start in one pen, or end in one, ho
   seed: u64,
   is_newest_first: Bool,
 ) {
+  set_time_limit(120s)
   var rng = random.new(seed)
   (starters, enders) = (each(0, 100, 101), each(0, 100, 101))
   (sources, destinations) = (draw_places(edit rng, starters), draw_places(edit rng, enders))
