@@ -34,7 +34,7 @@ All three are CSV in UTF-8, with a header. Other columns are ignored. Capitals a
 
 **`Stray` or `Adopted` in place of `outside`.** If more than 100 dogs' first moves come from one pen, or more than 100 dogs' last moves go to one pen, the run stops at once and names that pen, whatever the tests say. Write `outside` for an intake or an adoption. Up to 100 are accepted, and the word is then a pen like any other. The tool can't tell such a word from a real pen, so one that now holds more than 100 dogs is refused too.
 
-**Moves that share a time** are taken in the order of the file. If that gets a dog flagged, its history is tried once more, with every set of its moves that share a date and time taken last row first, so that a log may be listed newest first. A day on which one of its moves has no time is left alone. That history is used only if it has no flag at all, and no other order is tried. The second try can also cover up a forgotten move, if the dog's next moves share a time and make sense backward (NOTES.md has an example).
+**Moves that share a time** are taken in the order of the file. If that gets a dog flagged, its history is tried once more, with every set of its moves that share a date and time taken last row first, so that a log may be listed newest first. A day on which one of its moves has no time is left alone. That history is used only if it has no flag at all, and no other order is tried.
 
 **Tests** has `date,dog,result`. The date is when the sample was taken or the vaccine given. The result is `positive`, `negative`, `vaccinated` or `protective titer`, whatever its capitals. **Only a vet can judge which dogs' vaccinations and titers to enter, and for which illnesses.** The tool takes every such row as full protection against this disease.
 
@@ -53,7 +53,7 @@ All three are CSV in UTF-8, with a header. Other columns are ignored. Capitals a
 
 ## The rules
 - **Exposure.** A dog is exposed on each day that it's in a pen at the same time as a dog that counts as infectious that day, by a test or by an exposure of its own, unless it's protected that day. A move with no time puts the dog in both pens for the whole day, as far as its timed moves allow. If the dog is on HOLD, or left the same place twice that day, its rows may be out of turn, so a stay is only shortened by the times of its own two moves.
-- **Release.** A dog may leave the day after its quarantine has run and it no longer counts as infectious. A negative test shortens nothing.
+- **Release.** A dog may leave the day after its quarantine has run and it no longer counts as infectious. The day of exposure is day 0, so 14 days of quarantine after 1 January cover all of 15 January, and the dog may leave on the 16th. A negative test shortens nothing.
 - **Protection.** It starts on the earliest day that any of the dog's vaccinations or titers gives, and doesn't lapse. Contacts on protected days bring no quarantine and aren't passed on, and are listed under `Contacts that don't count`. An earlier exposure counts in full, and is still passed on. A dog that has no date is `protected` if a contact would have exposed it but for its own protection, and otherwise `not exposed`. Protection lifts no hold, and doesn't change the rules against mutual exposure.
 - **A positive test outranks protection.** It counts in full, and sets aside that dog's vaccinations and titers dated up to its last infectious day, so the dog's earlier contacts count again. Later rows count, but protect no day up to then.
 - **Where a titer would help.** If titers have a timing, a dog in `quarantine` that has never tested positive is given the last day on which a protective titer would reach back to its first exposure that would, by itself, give a release date after the report's date. There's no advice if that last day has passed.
@@ -67,34 +67,35 @@ All three are CSV in UTF-8, with a header. Other columns are ignored. Capitals a
 - **Protection is all or nothing.** The tool can't tell whether a vaccine took, a course is complete or a titer came from a fresh infection, and it never lets protection run out. A row that shouldn't be there can free its dog and every dog further down the chain.
 - **The limit on tracing can miss an exposure.** The files can't tell when an illness has died out, and it may still be spreading after the last traced day. Get the number for `trace_after_infectious` from a vet.
 - **Other slips in a pen's name aren't caught.** A dog that's logged into `Pne 1` or `Pen 11` in place of `Pen 1` may be "not exposed", and nothing is flagged until its next move.
-- **An extra contact may bring a date forward.** It can turn a first round into a second, which then goes no further among those dogs (NOTES.md has an example). A new positive result never brings a date forward.
+- **The second try gets no warning, and can cover up a forgotten move.** Say that Bo's move from A to B isn't logged, and he later goes from B to A and back, with one time on both rows. The second try makes that a visit from A to B and back, so he's in A with no flag, and his stay in B is missed.
+- **An extra contact may bring a date forward.** It can turn a first round into a second, which then goes no further among those dogs. If Bo exposes Ann and Cy, Ann can pass that to Cy. But if Ann and Cy had both met the dog that exposed Bo, on the same day, then Bo's exposing her is already the second round, so she doesn't, and Cy leaves sooner. A contact that's in doubt can do this too, to a dog that isn't on HOLD. A new positive result never brings a date forward.
 - **A pen has two rounds.** An illness could take more, by going through the pen's dogs one after another. A dog that joins after the second round is "not exposed".
 - **A flagged dog's companions aren't held.** A dog may have been exposed while it was in an unknown place, but its next pen mate is still "not exposed", with no warning.
 
 ## What's proved, and what's only tested
-The proofs start from the rows of the three files, once those have been read, so they can't catch a row that's misread or lost in reading. They end at the dates, statuses, changes and lists of dogs, before those are printed. They cover every run that finishes, and don't show that a run does. The numbers are those of the rules in NOTES.md.
+The proofs start from the rows of the three files, once those have been read, so they can't catch a row that's misread or lost in reading. They end at the dates, statuses, changes and lists of dogs, before those are printed. They cover every run that finishes, and don't show that a run does.
 
 **Proved**
 - **The files.** Each dog in them is listed once, with just its own moves. Every positive row counts, for its own dog and day, and no other row does. Putting a dog's moves in order loses none, and puts none before one that surely came earlier.
-- **Flags (5).** A dog is flagged just when its ordered moves don't make an unbroken history. A flagged dog's status is always HOLD. The second try is only used where it turns a broken history into an unbroken one.
-- **Newest first (13).** A dog whose moves all have times isn't flagged if its rows make an unbroken history when they're listed the other way round. That its place, status and date stay the same is only tested.
-- **Contacts (1, 2).** A dog counts as being in a pen at just the times that its ordered moves say, doubtful stays included. Two dogs are in contact on just the days when their stays in one pen overlap.
-- **Protected days (8).** A dog is protected on just the days that the rules above give, from its own rows and positive tests.
-- **Exposure (1, 2).** Every exposure follows the rules above, by a chain that starts at a positive test, stays within that test's limit and reaches no dog on a protected day. No exposure that follows from them is left out. The contacts that don't count are just those that would come next in such a chain, but fall on a protected day. Within the limit, a second round reaches an unprotected dog that had no part in the first, whenever it joined the others.
-- **Release (3).** No release date comes before the dog's quarantine has run, or while it counts as infectious. None is later than one of the dog's own tests or exposures asks. The same holds of the date that it would have if it were housed alone, given its tests and its exposures so far.
-- **Status (3, 5).** A dog with no flag is "cleared" just when its date has come, and "positive" just while a positive test makes it infectious. With no positive test or exposure, it's "protected" if it has a contact that doesn't count, and otherwise "not exposed".
-- **Quarantine ends (4).** Whatever the log says, no date is later than an exposure on the last traced day of the latest positive test would give.
-- **A settled pen gets out (4),** however high the limit on tracing is, and whatever happens in other pens. Say that after some day, no dog enters or leaves a pen, and none of its dogs tests positive or has a stay in doubt. Then none of their dates is later than two more rounds of exposure and a quarantine would give. The first round takes the longer of `infectious_after_positive` and `infectious_through_exposure`, and the second takes `infectious_through_exposure`. With the example's timings, they may all leave within 32 days.
+- **Flags.** A dog is flagged just when its ordered moves don't make an unbroken history. A flagged dog's status is always HOLD. The second try is only used where it turns a broken history into an unbroken one.
+- **Newest first.** A dog whose moves all have times isn't flagged if its rows make an unbroken history when they're listed the other way round. That its place, status and date stay the same is only tested.
+- **Contacts.** A dog counts as being in a pen at just the times that its ordered moves say, doubtful stays included. Two dogs are in contact on just the days when their stays in one pen overlap.
+- **Protected days.** A dog is protected on just the days that the rules above give, from its own rows and positive tests.
+- **Exposure.** Every exposure follows the rules above, by a chain that starts at a positive test, stays within that test's limit and reaches no dog on a protected day. No exposure that follows from them is left out. The contacts that don't count are just those that would come next in such a chain, but fall on a protected day. Within the limit, a second round reaches an unprotected dog that had no part in the first, whenever it joined the others.
+- **Release.** No release date comes before the dog's quarantine has run, or while it counts as infectious. None is later than one of the dog's own tests or exposures asks. The same holds of the date that it would have if it were housed alone, given its tests and its exposures so far.
+- **Status.** A dog with no flag is "cleared" just when its date has come, and "positive" just while a positive test makes it infectious. With no positive test or exposure, it's "protected" if it has a contact that doesn't count, and otherwise "not exposed".
+- **Quarantine ends.** Whatever the log says, no date is later than an exposure on the last traced day of the latest positive test would give.
+- **A settled pen gets out,** however high the limit on tracing is, and whatever happens in other pens. Say that after some day, no dog enters or leaves a pen, and none of its dogs tests positive or has a stay in doubt. Then none of their dates is later than two more rounds of exposure and a quarantine would give. The first round takes the longer of `infectious_after_positive` and `infectious_through_exposure`, and the second takes `infectious_through_exposure`. With the example's timings, they may all leave within 32 days.
 - **The limit's warning** has just the dogs that are described under "The limit on tracing" in the rules.
-- **New results (6).** Adding positive or negative results, for any dogs and days, brings no date forward and lifts no hold.
-- **New vaccinations and titers (7).** Adding them, for any dogs and days, makes no date later, and gives none to a dog that had none. A chain that would count without protection still counts, unless it reaches a dog on one of its protected days.
+- **New results.** Adding positive or negative results, for any dogs and days, brings no date forward and lifts no hold.
+- **New vaccinations and titers.** Adding them, for any dogs and days, makes no date later, and gives none to a dog that had none. A chain that would count without protection still counts, unless it reaches a dog on one of its protected days.
 - **A titer's last day** is the last on which a titer would reach back to each of the dog's exposures whose quarantine isn't over. It's never before the report's date.
-- **The dogs that are shown (5, 9, 10).** Without `--current`, every dog is listed. With it, a dog is left out just when it's outside, has no flag and has no release date still to come. So none is left out while it has a day of infection or quarantine to run. The rest keep their order. That their rows and details stay the same is only tested.
-- **Changes (6).** The list of changes has just the dogs whose date or hold has moved, each with the old one and the new one. The old one is worked out again from the last report's files, so a date that a new version of the tool moves isn't listed. Each change has a reason, but the proof would accept any words for it.
+- **The dogs that are shown.** Without `--current`, every dog is listed. With it, a dog is left out just when it's outside, has no flag and has no release date still to come. So none is left out while it has a day of infection or quarantine to run. The rest keep their order. That their rows and details stay the same is only tested.
+- **Changes.** The list of changes has just the dogs whose date or hold has moved, each with the old one and the new one. The old one is worked out again from the last report's files, so a date that a new version of the tool moves isn't listed. Each change has a reason, but the proof would accept any words for it.
 - **The history** is only saved after the report has been written out.
 
 **Only tested**
-- Reading the files: that no line is lost (11), which places are unknown, and which logs are refused for having over 100 dogs start or end in one pen.
+- Reading the files: that no line is lost, which places are unknown, and which logs are refused for having over 100 dogs start or end in one pen.
 - Matching names whatever their capitals, spaces and invisible characters, and ordering a day's moves that have no times or the same time, on either try.
 - What's printed. The table, warnings, contacts, chains, advice and changes are read back from the report's text and compared with a slow model. That uses generated logs of five dogs, with mistakes and several moves a day, with and without vaccinations and titers. The rest of the wording is checked by examples.
 - That `--current` removes just those dogs' rows and details, counts them, and changes nothing else in the report or the history.
@@ -103,7 +104,7 @@ The proofs start from the rows of the three files, once those have been read, so
 - Which rows are named as set aside or as starting a dog's protection, which dogs are advised a titer, and that taking it ends their quarantine.
 - That the reason given for a change is the right one, that no row is wrongly called new or withdrawn, and that a contact names the right pen and is marked if it's in doubt.
 - That leaving out a move's time, or a move that the dog's next one gives away, hides no contact. A visit that took no time at all can be hidden that way.
-- That the command compares with the right report, that the history survives a crash, and that it opens even if its files would now be refused (12).
+- That the command compares with the right report, that the history survives a crash, and that it opens even if its files would now be refused.
 - Size: a year of 5,000 dogs and 32,000 moves, which takes a few seconds. A yard that 40 dogs share every day is slower, and more so with many positive tests close together, since each is traced to its own limit. Timed by hand, a year with four tests took about 15 seconds, and two months with one every day about 25. A year with 40 weekly tests took nearly three minutes, and the next morning's report took eight.
 
 **Checked as it runs**
