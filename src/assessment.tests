@@ -1,5 +1,5 @@
 import ./calendar { When }
-import ./samples { facts_of, guarded_facts, january }
+import ./tests/helpers/samples { facts_of, safeguard_facts, january }
 
 const pen_mates: List<Str> = ["01,Rex,outside,A", "01,Bo,outside,A", "01,Ann,outside,B"]
 
@@ -164,18 +164,18 @@ test "a contact on a protected day isn't passed on, and an earlier one is" {
     ("12,Bo,protective titer", "Ann not exposed, Bo protected"),
     ("13,Bo,protective titer", "Ann quarantine 22, Bo quarantine 17"),
   )
-  expect standings(guarded_facts(chain, ["10,Rex,positive", row], on: 14))
+  expect standings(safeguard_facts(chain, ["10,Rex,positive", row], on: 14))
     == "{expected}, Rex cleared 13"
 }
 
 test "a vaccinated dog that tests positive exposes others, and can be exposed" {
   results: List<Str> = ["01,Rex,vaccinated", "10,Rex,positive", "11,Bo,positive"]
-  expect standings(guarded_facts(pen_mates, results))
+  expect standings(safeguard_facts(pen_mates, results))
     == "Ann not exposed, Bo cleared 20, Rex quarantine 21"
 }
 
 test "protection lifts no hold" {
   results: List<Str> = ["10,Rex,positive", "01,Bo,vaccinated", "01,Zed,vaccinated"]
-  expect standings(guarded_facts(pen_mates + ["15,Bo,C,D"], results))
+  expect standings(safeguard_facts(pen_mates + ["15,Bo,C,D"], results))
     == "Ann not exposed, Bo HOLD, Rex cleared 13, Zed HOLD"
 }

@@ -1,4 +1,4 @@
-import ./samples { facts_of, guarded_facts, january }
+import ./tests/helpers/samples { facts_of, safeguard_facts, january }
 
 // Bo lives with Rex until the 10th, and then with Ann.
 const moves: List<Str> = ["01,Rex,outside,A", "01,Bo,outside,A", "01,Ann,outside,B", "10,Bo,A,B"]
@@ -128,7 +128,7 @@ test "a doubt that has been corrected by the next day isn't said to have lasted 
 }
 
 test "a timing of protection can be dropped along with its rows" {
-  old_facts = guarded_facts(moves, ["02,Bo,vaccinated", "02,Ann,protective titer"])
+  old_facts = safeguard_facts(moves, ["02,Bo,vaccinated", "02,Ann,protective titer"])
   expect summary(old_facts, facts_of(moves + ["01,Cy,A,B"], []))
     == ["Cy none > none!: A move was added: Cy from A to B on 2027-01-01."]
 }
@@ -136,7 +136,7 @@ test "a timing of protection can be dropped along with its rows" {
 // Rex exposes Bo on the 9th and the 10th, and Bo exposes Ann.
 fn outbreak_with(results: [Str]) -> Facts {
   rows: List<Str> = ["10,Rex,positive"]
-  guarded_facts(moves, rows + results)
+  safeguard_facts(moves, rows + results)
 }
 
 test "a vaccination or titer is a reason all down the chain, but isn't news" {
@@ -173,7 +173,7 @@ test "a positive test that only delays protection is named" {
 }
 
 test "a date that took two rows to move names both" {
-  expect summary(guarded_facts(moves, ["02,Bo,vaccinated"]), outbreak_with([]))[0]
+  expect summary(safeguard_facts(moves, ["02,Bo,vaccinated"]), outbreak_with([]))[0]
     == "Ann none > 23: Because of Rex's positive test of 2027-01-10, which is new. "
       + "Because Bo's vaccination of 2027-01-02 was withdrawn."
 }

@@ -1,4 +1,4 @@
-import ./records
+import ./tests/helpers/samples { housing_of }
 
 // Returns the days on which Ann shared a pen with Bo. Each row has a date in January 1970.
 fn days_together(ann: [Str], bo: [Str]) -> List<Span> {
@@ -7,11 +7,6 @@ fn days_together(ann: [Str], bo: [Str]) -> List<Span> {
   expect contacts[0].all(contact => contact.companion == 1)
   expect contacts[1].all(contact => contact.companion == 0)
   contacts[0].map(contact => contact.days)
-}
-
-fn housing_of(rows: [Str]) -> Housing {
-  log = "dog,date,from,to\n" + rows.map(row => "Rex,1970-01-{row}").join("\n")
-  Housing(records.read_moves(log, 30), 30)
 }
 
 test "dogs are in contact while their stays in one pen overlap" {

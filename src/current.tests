@@ -1,24 +1,7 @@
 // Whole reports with and without --current, as the owner wrote them out.
 import ./inputs { Inputs }
-import ./vaccines { Disease, both_timings, expect_report, files }
-
-pub const no_protection = Disease {
-  file: """
-    timing,days
-    infectious_before_positive,2
-    infectious_after_positive,10
-    infectious_from_exposure,3
-    infectious_through_exposure,7
-    quarantine,14
-    """,
-  timings: """
-    TIMINGS
-      A dog is infectious from 2 days before a positive test to 10 days after it.
-      It may be infectious from day 3 to day 7 after an exposure.
-      Quarantine runs for 14 days after the last exposure.
-      A positive test is traced for 56 days after the dog's last infectious day.
-    """,
-}
+import ./tests/helpers/files { example_disease, files_of, with_safeguards }
+import ./tests/helpers/reports { expect_report }
 
 const six_dogs = """
   2026-12-01 09:00,Rex,outside,Pen 1
@@ -40,7 +23,7 @@ const six_dogs = """
 
 const results: List<Str> = ["2026-12-01,Cy,vaccinated", "2026-12-19,Rex,positive"]
 
-fn first_report() -> Inputs { files(six_dogs, results, both_timings, on: 6) }
+fn first_report() -> Inputs { files_of(six_dogs, results, with_safeguards, on: 6) }
 
 test "dogs that have gone are only named in chains, and one that came back is shown" {
   rest = """
@@ -61,7 +44,7 @@ test "dogs that have gone are only named in chains, and one that came back is sh
         2026-12-19  Rex exposed Ann in Pen 1
         2026-12-24  Ann exposed Bo in Pen 2
     """
-  expect_report(none, first_report(), both_timings, rest, only_current: true)
+  expect_report(none, first_report(), with_safeguards, rest, only_current: true)
 }
 
 test "without the option, every dog is shown" {
@@ -101,11 +84,11 @@ test "without the option, every dog is shown" {
       Contacts that don't count:
         2026-12-17 to 2026-12-19  in Pen 1 with Rex (positive)
     """
-  expect_report(none, first_report(), both_timings, rest)
+  expect_report(none, first_report(), with_safeguards, rest)
 }
 
 test "a new positive brings a dog that has left back into the report" {
-  inputs = files(six_dogs, results + ["2027-01-04,Eve,positive"], both_timings, on: 6)
+  inputs = files_of(six_dogs, results + ["2027-01-04,Eve,positive"], with_safeguards, on: 6)
   rest = """
     WARNINGS
       Di has left the shelter, but should be kept apart until 2027-01-18.
@@ -147,7 +130,7 @@ test "a new positive brings a dog that has left back into the report" {
         2027-01-03  Eve exposed Di in Pen 4
       A protective titer taken by 2027-01-07 would end its quarantine.
     """
-  expect_report(first_report(), inputs, both_timings, rest, only_current: true)
+  expect_report(first_report(), inputs, with_safeguards, rest, only_current: true)
 }
 
 const three_dogs = """
@@ -159,7 +142,7 @@ const three_dogs = """
   """
 
 fn last_day_of_quarantine() -> Inputs {
-  files(three_dogs, ["2026-12-24,Rex,positive"], no_protection, on: 6)
+  files_of(three_dogs, ["2026-12-24,Rex,positive"], example_disease, on: 6)
 }
 
 test "a dog that has left is shown the day before its release date, but not on it" {
@@ -186,12 +169,12 @@ test "a dog that has left is shown the day before its release date, but not on i
     Rex: cleared since 2027-01-04
       Tested positive on 2026-12-24, so infectious 2026-12-22 to 2027-01-03.
     """
-  expect_report(none, last_day_of_quarantine(), no_protection, rest, only_current: true)
+  expect_report(none, last_day_of_quarantine(), example_disease, rest, only_current: true)
 }
 
 test "the table keeps its heading when every dog has gone" {
   moves = "{three_dogs}\n2027-01-07 09:00,Rex,Pen 1,outside"
-  inputs = files(moves, ["2026-12-24,Rex,positive"], no_protection, on: 7)
+  inputs = files_of(moves, ["2026-12-24,Rex,positive"], example_disease, on: 7)
   rest = """
     WHAT MOVED
       No release date has moved since the report of 2027-01-06.
@@ -200,7 +183,7 @@ test "the table keeps its heading when every dog has gone" {
       Dog  Place  Status  Last exposure  Release
       3 dogs that have left aren't shown.
     """
-  expect_report(last_day_of_quarantine(), inputs, no_protection, rest, only_current: true)
+  expect_report(last_day_of_quarantine(), inputs, example_disease, rest, only_current: true)
 }
 
 test "a titer is suggested once an earlier quarantine is over" {
@@ -215,7 +198,8 @@ test "a titer is suggested once an earlier quarantine is over" {
     2027-01-04 15:00,Max,Pen 2,Pen 3
     2027-01-05 09:00,Max,Pen 3,Isolation
     """
-  inputs = files(moves, ["2026-12-24,Rex,positive", "2027-01-05,Max,positive"], both_timings, on: 6)
+  inputs =
+    files_of(moves, ["2026-12-24,Rex,positive", "2027-01-05,Max,positive"], with_safeguards, on: 6)
   rest = """
     WHAT MOVED
       This is the first report.
@@ -250,5 +234,5 @@ test "a titer is suggested once an earlier quarantine is over" {
     Rex: cleared since 2027-01-04
       Tested positive on 2026-12-24, so infectious 2026-12-22 to 2027-01-03.
     """
-  expect_report(none, inputs, both_timings, rest, only_current: each(false, true))
+  expect_report(none, inputs, with_safeguards, rest, only_current: each(false, true))
 }

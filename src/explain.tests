@@ -1,4 +1,4 @@
-import ./samples { facts_of }
+import ./tests/helpers/samples { facts_of }
 
 fn contacts_of(found: Assessment, dog: DogId) -> List<Text> {
   contact_lines(

@@ -1,11 +1,4 @@
-const timings = Timings {
-  before_positive: 1,
-  after_positive: 2,
-  from_exposure: 3,
-  through_exposure: 5,
-  quarantine: 7,
-  trace_after_infectious: 40,
-}
+import ./tests/helpers/samples
 
 const for_good = Int.max_value()
 
@@ -25,7 +18,7 @@ fn links_of(meetings: [Meeting]) -> List<Link> {
     contacts,
     List.filled(5, Protection {}),
     [Positive { dog: 0, day: 10 }],
-    timings,
+    samples.timings,
   ).links
 }
 

@@ -1,10 +1,4 @@
-const today = 19  // 1970-01-20
-
-// Each row is a day of January 1970, perhaps with a time, and then two places.
-fn housing_of(rows: [Str]) -> Housing {
-  log = "dog,date,from,to\n" + rows.map(row => "Rex,1970-01-{row}").join("\n")
-  Housing(records.read_moves(log, today), today)
-}
+import ./tests/helpers/samples { housing_of }
 
 fn day_number(second: Second) -> Text {
   if second == always_before or second == from_now_on { return "" }

@@ -1,6 +1,5 @@
 import random
-import ./current { no_protection }
-import ./vaccines { files }
+import ./tests/helpers/files { example_disease, files_of }
 
 const dog_count = 210
 
@@ -43,7 +42,7 @@ test "a log is refused just if over 100 dogs start in one pen, or end in one, ho
   }
 
   if is_newest_first { rows.reverse() }
-  inputs = files(rows.join("\n"), [], no_protection, on: 6)
+  inputs = files_of(rows.join("\n"), [], example_disease, on: 6)
   expect inputs.facts(origin: :history) succeeds
 
   _ = inputs.facts() catch bad {

@@ -3,7 +3,7 @@ import server/scenarios {
   CommandResult, check_all_or_nothing, check_concurrent, read_file, run_command, start_command,
   write_file,
 }
-import ./samples { january, open_quote }
+import ./tests/helpers/samples { january, open_quote }
 
 const moves: [u8] = embed "../example/moves.csv"
 const tests: [u8] = embed "../example/tests.csv"

@@ -2,26 +2,9 @@
 import ./assessment { Assessment }
 import ./calendar { Day, When, day_text }
 import ./cases { Case, dog_name, draw_case, each_case, spot_name }
-import ./changes
 import ./model { Illness, Record, Step, Swab, dog_count, horizon, last_logged_day, steps_after }
 import ./records { Name, TestResult }
-import ./report
-
-// Returns the lines under a heading, without their first indent.
-pub fn section(text: Str, heading: Str) -> List<Text> {
-  block =
-    text.split_text("\n\n").first_where(each => each.starts_with("{heading}\n")) else return []
-  block.lines()[1..].map(line => "{line.trim_prefix("  ")}")
-}
-
-// Returns the lines that are indented under one line.
-pub fn lines_under(lines: [Text], line: Str) -> List<Text> {
-  at = lines.find_where(each => each == line) else return []
-  rest = lines[at + 1..]
-  rest[..rest.find_where(each => not each.starts_with("  ")) else rest.size].map(
-    each => "{each[2..]}"
-  )
-}
+import ./tests/helpers/reports { lines_under, report_of, section }
 
 fn read_day(text: Str) -> Day { (When.parse(text) else panic("{text} isn't a date")).day }
 
@@ -62,7 +45,7 @@ fn standing(case: Case, dog: Int, steps: [Step]) -> (Text, Text) {
 }
 
 fn details_of(case: Case, dog: Int, steps: [Step]) -> List<Text> {
-  section(report.render(case.assess(), none), standing(case, dog, steps).1)
+  section(report_of(case.inputs().facts()), standing(case, dog, steps).1)
 }
 
 test "the table has the model's row for each dog, with the most urgent first" (seed: u64) {
@@ -82,7 +65,7 @@ test "the table has the model's row for each dog, with the most urgent first" (s
     }
   }
 
-  printed = section(report.render(case.assess(), none), "RELEASE DATES")
+  printed = section(report_of(case.inputs().facts()), "RELEASE DATES")
   expect printed.map(cells) == rows
 }
 
@@ -107,10 +90,8 @@ test "a current report is the full one without the rows and details of the dogs 
     .filter(dog => standing(case, dog, steps).0 is "cleared" | "protected" | "not exposed")
     .map(dog_name)
 
-  found = case.assess()
-  old_facts = draw_case(seeds[1], percent_wrong: 15).inputs().facts()
-  moved = changes.compare(old_facts, case.inputs().facts(), found)
-  (full, current) = (report.render(found, moved), report.render(found, moved, only_current: true))
+  (facts, since) = (case.inputs().facts(), draw_case(seeds[1], percent_wrong: 15).inputs().facts())
+  (full, current) = (report_of(facts, since), report_of(facts, since, only_current: true))
   expect all_but_the_table(current)
     == all_but_the_table(full).filter(block => not gone.any(name => block.starts_with("{name}: ")))
 
@@ -160,7 +141,7 @@ test "the warnings are just those that the model calls for" (seed: u64) {
     }
   }
 
-  printed = section(report.render(case.assess(), none), "WARNINGS")
+  printed = section(report_of(case.inputs().facts()), "WARNINGS")
   expect printed.first_items(warnings.size).sorted() == warnings.keys().sorted()
   expect printed[warnings.size..] == limit_warning(case)
 }
@@ -168,7 +149,7 @@ test "the warnings are just those that the model calls for" (seed: u64) {
 test "the dogs that a tight limit leaves untraced are just the model's" (seed: u64) {
   var case = each_case(seed)
   case.illness = Illness { ..case.illness, after: 0, trace: each(0, 2) }
-  printed = section(report.render(case.assess(), none), "WARNINGS")
+  printed = section(report_of(case.inputs().facts()), "WARNINGS")
   expect printed.filter(line => line.starts_with("Tracing")) == limit_warning(case)
 }
 

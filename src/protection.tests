@@ -1,4 +1,4 @@
-import ./samples { facts_of, january, safeguard_timings }
+import ./tests/helpers/samples { facts_of, january, safeguard_timings }
 
 // Returns the day of January from which the rows protect their dog. A vaccination takes 4 days, a
 // titer reaches back 3, and a dog is infectious through 2 days after a positive test.

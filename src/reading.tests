@@ -1,11 +1,7 @@
 // Whole reports from files that are easy to misread, as the owner wrote them out.
-import ./current { no_protection }
 import ./inputs { Inputs }
-import ./vaccines { expect_report, files }
-
-fn outbreak(moves: Str) -> Inputs {
-  files(moves, ["2027-01-03,Rex,positive"], no_protection, on: 6)
-}
+import ./tests/helpers/files { example_disease, outbreak }
+import ./tests/helpers/reports { expect_report }
 
 test "a ditto mark, question marks or a dash for a place puts the dog on hold" {
   moves = """
@@ -38,7 +34,7 @@ test "a ditto mark, question marks or a dash for a place puts the dog on hold" {
     Rex: may leave on 2027-01-14
       Tested positive on 2027-01-03, so infectious 2027-01-01 to 2027-01-13.
     """
-  expect_report(none, outbreak(moves), no_protection, rest)
+  expect_report(none, outbreak(moves), example_disease, rest)
 }
 
 test "invisible characters make no other pen or dog, and a quoted cell on one line still works" {
@@ -71,7 +67,7 @@ test "invisible characters make no other pen or dog, and a quoted cell on one li
         2027-01-13  Rex exposed Bo in Pen 1 [expected]
       Expected contacts assume that nobody is moved. If it's housed alone from today, its date is 2027-01-21.
     """
-  expect_report(none, Inputs { ..outbreak(moves), tests }, no_protection, rest)
+  expect_report(none, Inputs { ..outbreak(moves), tests }, example_disease, rest)
 }
 
 test "a log that's listed newest first gets no hold, though two moves have the same time" {
@@ -93,5 +89,5 @@ test "a log that's listed newest first gets no hold, though two moves have the s
     Rex: may leave on 2027-01-14
       Tested positive on 2027-01-03, so infectious 2027-01-01 to 2027-01-13.
     """
-  expect_report(none, outbreak(moves), no_protection, rest)
+  expect_report(none, outbreak(moves), example_disease, rest)
 }

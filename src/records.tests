@@ -1,5 +1,5 @@
 import random
-import ./samples { open_quote }
+import ./tests/helpers/samples { open_quote }
 import ./sheet { Mistake }
 
 const today = 9  // 1970-01-10

@@ -2,23 +2,16 @@
 import random
 import ./calendar { day_text }
 import ./cases { Case, Entry, dog_name, draw_case, each_case, spot_name }
-import ./changes
 import ./model { Record, Spot, Swab, dog_count, last_logged_day }
-import ./printed { follow_chain, lines_under, record_text, release_text, section }
-import ./report
-
-fn what_moved(old_case: Case, case: Case) -> List<Text> {
-  found = case.assess()
-  moved = changes.compare(old_case.inputs().facts(), case.inputs().facts(), found)
-  section(report.render(found, moved), "WHAT MOVED")
-}
+import ./printed { follow_chain, record_text, release_text }
+import ./tests/helpers/reports { lines_under, what_moved }
 
 data Revision { dog: Int, was: Int?, now: Int?, reasons: List<Text> }
 
 // Checks that the report lists just the dogs whose date or hold has changed, each with the chain
 // behind its new date, and returns the reasons that it gives.
 fn revisions(old_case: Case, case: Case) -> List<Revision> {
-  lines = what_moved(old_case, case)
+  lines = what_moved(old_case.inputs(), case.inputs())
   (old_steps, steps) = (old_case.steps(old_case.meetings()), case.steps(case.meetings()))
   var revised = List<Revision>()
   for dog in 0..dog_count {
@@ -84,7 +77,7 @@ test "a result that's corrected is blamed on the new row if a date is later, or 
   var news = List<Text>()
   if not old_case.swabs.has(swab) { news.push("New: {test_text(swab)}.") }
   if not case.swabs.has(withdrawn) { news.push("Withdrawn: {test_text(withdrawn)}.") }
-  expect what_moved(old_case, case)
+  expect what_moved(old_case.inputs(), case.inputs())
       .filter(line => line.starts_with("New: ") or line.starts_with("Withdrawn: "))
     == news
 }

@@ -1,5 +1,5 @@
 import random
-import ./samples { open_quote }
+import ./tests/helpers/samples { open_quote }
 
 test "columns are found by name, in any order, and cells are tidied" {
   expect read_rows("\u{feff}note, B ,a\r\n\"x, y\", Pen   1 ,Rex\u{1b}\r\n,,\r\n\r\n,2,3\r\n", [

@@ -1,8 +1,6 @@
 import random
-import ./assessment { Assessment }
-import ./printed { section }
-import ./report
-import ./samples { facts_of }
+import ./tests/helpers/reports { report_of, section }
+import ./tests/helpers/samples { facts_of }
 
 // Spellings of one pen have the same number, and pens that look alike have the same family. Family
 // 0 isn't a pen.
@@ -43,6 +41,6 @@ test "each pen that looks like an earlier one gets one warning, after all the ot
     i => "{20 - i},dog{i % 3},{cells[2 * i].text},{cells[2 * i + 1].text}",
   )
   facts = facts_of(rows.map(row => row[..]), ["10,dog0,positive"])
-  warnings = section(report.render(Assessment(facts), none), "WARNINGS")
+  warnings = section(report_of(facts), "WARNINGS")
   expect warnings == warnings.filter(line => not line.contains("different pens")) + expected
 }

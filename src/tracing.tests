@@ -1,32 +1,18 @@
 // How far a positive test is traced, from the manager's files to the report.
-import time
 import ./assessment { Assessment }
 import ./calendar { When, day_text }
 import ./cases { draw_case }
-import ./changes
 import ./inputs { Inputs }
-import ./printed { lines_under, section }
 import ./records { Move }
-import ./report
-import ./samples { january }
+import ./tests/helpers/files { outbreak }
+import ./tests/helpers/reports { lines_under, report_of, section, what_moved }
+import ./tests/helpers/samples { january }
 
-const disease = """
-  timing,days
-  infectious_before_positive,2
-  infectious_after_positive,10
-  infectious_from_exposure,3
-  infectious_through_exposure,7
-  quarantine,14
-  """
-
-// Rex is infectious from 1 to 13 January. `on` counts from the start of that month.
-fn outbreak(moves: [Text], on: Int, limit: Int? = none) -> Inputs {
-  Inputs {
-    moves: "date,dog,from,to\n{moves.join("\n")}",
-    tests: "date,dog,result\n2027-01-03,Rex,positive\n",
-    disease: disease + (limit.map(days => "\ntrace_after_infectious,{days}") else ""),
-    date: time.Date.from_day_number(january(on)),
-  }
+// `limit` is the row for trace_after_infectious, if there is one.
+fn traced_outbreak(moves: [Text], on: Int, limit: Int? = none) -> Inputs {
+  var inputs = outbreak(moves.join("\n"), on)
+  if limit is some(days) { inputs.disease += "trace_after_infectious,{days}" }
+  inputs
 }
 
 fn arrival(dog: Str, pen: Str) -> Text { "2027-01-01,{dog},outside,{pen}" }
@@ -34,16 +20,6 @@ fn arrival(dog: Str, pen: Str) -> Text { "2027-01-01,{dog},outside,{pen}" }
 fn visit(day: Int, dog: Str, home: Str, pen: Str) -> Text {
   date = day_text(january(day))
   "{date} 14:00,{dog},{home},{pen}\n{date} 15:00,{dog},{pen},{home}"
-}
-
-fn report_of(inputs: Inputs) -> Text { report.render(Assessment(inputs.facts()), none) }
-
-fn what_moved(before: Inputs, inputs: Inputs) -> List<Text> {
-  found = Assessment(inputs.facts())
-  section(
-    report.render(found, changes.compare(before.facts(), inputs.facts(), found)),
-    "WHAT MOVED",
-  )
 }
 
 // Rex exposes Ann. Each week after that, Ann, Bo and Cy take turns to visit the next one.
@@ -60,13 +36,13 @@ fn weekly_visits(on: Int) -> Inputs {
     moves.push(visit(day, ["Ann", "Bo", "Cy"][turn], "Pen {turn + 1}", "Pen {(turn + 1) % 3 + 1}"))
   }
 
-  outbreak(moves, on)
+  traced_outbreak(moves, on)
 }
 
 const april_15 = 105
 
 test "weekly visits don't keep dogs in forever after one positive test" {
-  expect section(report_of(weekly_visits(on: each(april_15, 380))), "RELEASE DATES") == [
+  expect section(report_of(weekly_visits(on: each(april_15, 380)).facts()), "RELEASE DATES") == [
     "Dog  Place      Status   Last exposure  Release",
     "Ann  Pen 1      cleared  2027-03-01     2027-03-16",
     "Bo   Pen 2      cleared  2027-03-08     2027-03-23",
@@ -105,11 +81,11 @@ fn three_visitors(limit: Int?) -> Inputs {
     visit(18, "Di", "Pen 4", "Pen 1"),
     "2027-01-19,Di,Pen 4,outside",
   ]
-  outbreak(moves, on: 20, limit: limit)
+  traced_outbreak(moves, on: 20, limit: limit)
 }
 
 test "an exposure on the last traced day brings the full quarantine, and a later one none" {
-  expect section(report_of(three_visitors(limit: 3)), "RELEASE DATES") == [
+  expect section(report_of(three_visitors(limit: 3).facts()), "RELEASE DATES") == [
     "Dog  Place      Status       Last exposure  Release",
     "Ann  Pen 1      quarantine   2027-01-12     2027-01-27",
     "Bo   Pen 2      quarantine   2027-01-16     2027-01-31",
@@ -132,11 +108,11 @@ fn pen_mates() -> Inputs {
     arrival("Bo", "Pen 1"),
     visit(8, "Ann", "Pen 1", "Isolation"),
   ]
-  outbreak(moves, on: 11, limit: 0)
+  traced_outbreak(moves, on: 11, limit: 0)
 }
 
 test "expected contacts stop at the limit too" {
-  details = section(report_of(pen_mates()), "Bo: may leave on 2027-01-28")
+  details = section(report_of(pen_mates().facts()), "Bo: may leave on 2027-01-28")
   expect lines_under(details, "Contacts:") == [
     "2027-01-11  in Pen 1 with Ann (exposed earlier)",
     "2027-01-12 to 2027-01-13  in Pen 1 with Ann (exposed earlier) [expected]",
@@ -157,13 +133,13 @@ fn two_tests() -> Inputs {
     visit(12, "Ann", "Pen 1", "Isolation"),
     visit(18, "Bo", "Pen 2", "Pen 1"),
   ]
-  var inputs = outbreak(moves, on: 22, limit: 2)
+  var inputs = traced_outbreak(moves, on: 22, limit: 2)
   inputs.tests += "2027-01-09,Max,positive"
   inputs
 }
 
 test "a longer chain is shown when the shorter one is past its limit" {
-  text = report_of(two_tests())
+  text = report_of(two_tests().facts())
   heading = "The chain that sets its date:"
   expect lines_under(section(text, "Ann: may leave on 2027-01-27"), heading)
     == ["2027-01-03  Rex tested positive", "2027-01-12  Rex exposed Ann in Isolation"]
@@ -184,7 +160,7 @@ test "the dogs that the limit leaves untraced are named, unless they have left" 
     (three_visitors(limit: 2), "Bo, Cy"),
     (pen_mates(), "Bo"),
   )
-  expect section(report_of(inputs), "WARNINGS")
+  expect section(report_of(inputs.facts()), "WARNINGS")
     == ["Tracing reached its limit, so later contacts of these dogs aren't counted: {names}."]
 }
 
@@ -193,12 +169,12 @@ test "a contact on a protected day isn't warned of" {
   var inputs = three_visitors(limit: 2)
   inputs.disease += "\nprotected_before_titer,0"
   inputs.tests += "2027-01-{day},Cy,protective titer"
-  expect section(report_of(inputs), "WARNINGS")
+  expect section(report_of(inputs.facts()), "WARNINGS")
     == ["Tracing reached its limit, so later contacts of these dogs aren't counted: {names}."]
 }
 
 test "a contact that another test traces isn't warned of" {
-  expect section(report_of(two_tests()), "WARNINGS") == []
+  expect section(report_of(two_tests().facts()), "WARNINGS") == []
 }
 
 test "no routine keeps a dog in beyond the limit, however often it's repeated" (seed: u64) {

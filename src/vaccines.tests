@@ -1,78 +1,13 @@
 // Whole reports with vaccinations and titers, as the owner wrote them out.
-import time
-import ./assessment { Assessment }
-import ./changes
 import ./inputs { BadInput, Inputs }
-import ./report
-import ./samples { january }
 import ./sheet { Mistake }
-
-// A disease file, and what TIMINGS says of it.
-pub data Disease { file: Text, timings: Text }
-
-pub const both_timings = Disease {
-  file: """
-    timing,days
-    infectious_before_positive,2
-    infectious_after_positive,10
-    infectious_from_exposure,3
-    infectious_through_exposure,7
-    quarantine,14
-    protected_after_vaccination,7
-    protected_before_titer,5
-    """,
-  timings: """
-    TIMINGS
-      A dog is infectious from 2 days before a positive test to 10 days after it.
-      It may be infectious from day 3 to day 7 after an exposure.
-      Quarantine runs for 14 days after the last exposure.
-      A positive test is traced for 56 days after the dog's last infectious day.
-      A vaccination protects a dog from 7 days after it.
-      A protective titer protects a dog from 5 days before it.
-    """,
-}
+import ./tests/helpers/files { Disease, files_of, with_safeguards, with_vaccinations }
+import ./tests/helpers/reports { expect_report }
 
 const short_quarantine = Disease {
-  file: """
-    timing,days
-    infectious_before_positive,2
-    infectious_after_positive,10
-    infectious_from_exposure,3
-    infectious_through_exposure,7
-    quarantine,5
-    protected_after_vaccination,7
-    """,
-  timings: """
-    TIMINGS
-      A dog is infectious from 2 days before a positive test to 10 days after it.
-      It may be infectious from day 3 to day 7 after an exposure.
-      Quarantine runs for 5 days after the last exposure.
-      A positive test is traced for 56 days after the dog's last infectious day.
-      A vaccination protects a dog from 7 days after it.
-      Quarantine would end while a dog may be infectious, so it's kept for 7 days.
-    """,
-}
-
-pub fn files(moves: Str, tests: [Str], disease: Disease, on: Int) -> Inputs {
-  Inputs {
-    moves: "date,dog,from,to\n{moves}",
-    tests: "date,dog,result\n{tests.join("\n")}",
-    disease: disease.file,
-    date: time.Date.from_day_number(january(on)),
-  }
-}
-
-pub fn expect_report(
-  before: Inputs?,
-  inputs: Inputs,
-  disease: Disease,
-  rest: Str,
-  only_current: Bool = false,
-) {
-  found = Assessment(inputs.facts())
-  moved = before.map(was => changes.compare(was.facts(), inputs.facts(), found))
-  expect report.render(found, moved, only_current)
-    == "Kennel exposure report for {inputs.date}\n\n{disease.timings}\n\n{rest}\n"
+  file: with_vaccinations.file.replace("quarantine,14", "quarantine,5"),
+  timings: with_vaccinations.timings.replace("runs for 14 days", "runs for 5 days")
+    + "\n  Quarantine would end while a dog may be infectious, so it's kept for 7 days.",
 }
 
 const five_dogs = """
@@ -96,10 +31,10 @@ const four_dogs = """
   """
 
 fn first_report() -> Inputs {
-  files(
+  files_of(
     five_dogs,
     ["2026-12-20,Cy,vaccinated", "2026-12-20,Di,vaccinated", "2027-01-03,Rex,positive"],
-    both_timings,
+    with_safeguards,
     on: 6,
   )
 }
@@ -142,11 +77,11 @@ test "a vaccinated dog is protected, and titers are suggested for the others" {
       Contacts that don't count:
         2027-01-01 to 2027-01-03  in Pen 1 with Rex (positive)
     """
-  expect_report(none, first_report(), both_timings, rest)
+  expect_report(none, first_report(), with_safeguards, rest)
 }
 
 fn with_titer() -> Inputs {
-  files(
+  files_of(
     five_dogs,
     [
       "2026-12-20,Cy,vaccinated",
@@ -154,7 +89,7 @@ fn with_titer() -> Inputs {
       "2027-01-03,Rex,positive",
       "2027-01-06,Ann,protective titer",
     ],
-    both_timings,
+    with_safeguards,
     on: 7,
   )
 }
@@ -189,11 +124,11 @@ test "a titer frees its dog and the next one down the chain" {
       Contacts that don't count:
         2027-01-01 to 2027-01-03  in Pen 1 with Rex (positive)
     """
-  expect_report(first_report(), with_titer(), both_timings, rest)
+  expect_report(first_report(), with_titer(), with_safeguards, rest)
 }
 
 fn with_positive() -> Inputs {
-  files(
+  files_of(
     five_dogs,
     [
       "2026-12-20,Cy,vaccinated",
@@ -202,7 +137,7 @@ fn with_positive() -> Inputs {
       "2027-01-06,Ann,protective titer",
       "2027-01-09,Ann,positive",
     ],
-    both_timings,
+    with_safeguards,
     on: 9,
   )
 }
@@ -252,11 +187,11 @@ test "a positive test sets the titer aside again" {
       Contacts that don't count:
         2027-01-01 to 2027-01-03  in Pen 1 with Rex (positive)
     """
-  expect_report(with_titer(), with_positive(), both_timings, rest)
+  expect_report(with_titer(), with_positive(), with_safeguards, rest)
 }
 
 fn late_vaccination() -> Inputs {
-  files(
+  files_of(
     four_dogs,
     ["2026-12-20,Cy,vaccinated", "2026-12-26,Ann,vaccinated", "2027-01-03,Rex,positive"],
     short_quarantine,
@@ -308,7 +243,7 @@ test "an exposure before protection starts is still passed on" {
 }
 
 fn withdrawn_vaccination() -> Inputs {
-  files(
+  files_of(
     four_dogs,
     ["2026-12-26,Ann,vaccinated", "2027-01-03,Rex,positive"],
     short_quarantine,
@@ -377,7 +312,7 @@ test "only rows after the last infectious day count, and a late titer ends nothi
     2027-01-03 09:00,Bo,Pen 3,Pen 2
     2027-01-03 10:00,Bo,Pen 2,Pen 3
     """
-  inputs = files(
+  inputs = files_of(
     moves,
     [
       "2026-12-01,Ann,vaccinated",
@@ -388,7 +323,7 @@ test "only rows after the last infectious day count, and a late titer ends nothi
       "2027-01-03,Rex,positive",
       "2027-01-09,Bo,protective titer",
     ],
-    both_timings,
+    with_safeguards,
     on: 9,
   )
   rest = """
@@ -420,7 +355,7 @@ test "only rows after the last infectious day count, and a late titer ends nothi
       Contacts that don't count:
         2027-01-01 to 2027-01-02  in Pen 2 with Rex (positive)
     """
-  expect_report(none, inputs, both_timings, rest)
+  expect_report(none, inputs, with_safeguards, rest)
 }
 
 test "a protected dog stays on hold" {
@@ -428,8 +363,12 @@ test "a protected dog stays on hold" {
     2026-12-20 09:00,Rex,outside,Pen 1
     2026-12-20 09:00,Ann,Pen 9,Pen 1
     """
-  inputs =
-    files(moves, ["2026-12-20,Ann,Vaccinated", "2027-01-03,Rex,positive"], both_timings, on: 6)
+  inputs = files_of(
+    moves,
+    ["2026-12-20,Ann,Vaccinated", "2027-01-03,Rex,positive"],
+    with_safeguards,
+    on: 6,
+  )
   rest = """
     WHAT MOVED
       This is the first report.
@@ -449,7 +388,7 @@ test "a protected dog stays on hold" {
     Rex: may leave on 2027-01-14
       Tested positive on 2027-01-03, so infectious 2027-01-01 to 2027-01-13.
     """
-  expect_report(none, inputs, both_timings, rest)
+  expect_report(none, inputs, with_safeguards, rest)
 }
 
 test "a titer is refused if only vaccinations have a timing" {
@@ -457,13 +396,8 @@ test "a titer is refused if only vaccinations have a timing" {
     2026-12-20 09:00,Rex,outside,Pen 1
     2026-12-20 09:00,Ann,outside,Pen 1
     """
-  var inputs = files(
-    moves,
-    ["2027-01-03,Rex,positive", "2027-01-04,Ann,protective titer"],
-    both_timings,
-    on: 6,
-  )
-  inputs.disease = inputs.disease.replace("protected_before_titer,5", "")
+  tests: List<Str> = ["2027-01-03,Rex,positive", "2027-01-04,Ann,protective titer"]
+  inputs = files_of(moves, tests, with_vaccinations, on: 6)
   message = "a protective titer needs a row for protected_before_titer in the disease file"
   expect inputs.facts() fails BadInput { source: :tests, mistake: Mistake { line: 3, message } }
 }
