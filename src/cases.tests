@@ -2,12 +2,13 @@
 import random
 import time
 import ./assessment { Assessment }
-import ./calendar { day_text }
+import ./calendar { When, day_text }
 import ./inputs { Inputs }
 import ./model {
   Dog, FewDays, Hour, Illness, LoggedDay, Meetings, Record, Shield, Spot, Step, Swab, dog_count,
   horizon, last_logged_day, model_averted, model_release, model_steps,
 }
+import ./records { Move }
 
 const first_day = -4  // No dog is infectious before this.
 
@@ -408,5 +409,27 @@ test "forgetting a move hides no contact, and the dog's next move gets it held" 
 
     expect careless.assess().status(id) is :held
     expect days_together(careless).has_all(known)
+  }
+}
+
+test "no routine keeps a dog in beyond the limit, however often it's repeated" (seed: u64) {
+  case = draw_case(seed, percent_wrong: each(0, 15))
+  var facts = case.inputs().facts()
+  routine = copy facts.moves
+  for round in 1..8 {
+    facts.moves += routine.map(move => Move {
+      ..move,
+      when: When { day: move.when.day + 10 * round },
+    })
+
+    facts.today += 10
+  }
+
+  illness = case.illness
+  wait = max(illness.quarantine, illness.through())
+  for day in Assessment(facts).releases.filter_map(release => release?.day) {
+    expect case.swabs.any(
+      swab => day <= swab.day + illness.after + illness.traced_days() + wait + 1
+    )
   }
 }

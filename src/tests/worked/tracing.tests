@@ -1,12 +1,9 @@
-// How far a positive test is traced, from the manager's files to the report.
-import ./assessment { Assessment }
-import ./calendar { When, day_text }
-import ./cases { draw_case }
-import ./inputs { Inputs }
-import ./records { Move }
-import ./tests/helpers/files { outbreak }
-import ./tests/helpers/reports { lines_under, report_of, section, what_moved }
-import ./tests/helpers/samples { january }
+// How far exposure is followed along a chain of companions.
+import /src/calendar { day_text }
+import /src/inputs { Inputs }
+import ../helpers/files { outbreak }
+import ../helpers/reports { lines_under, report_of, section, what_moved }
+import ../helpers/samples { january }
 
 // `limit` is the row for trace_after_infectious, if there is one.
 fn traced_outbreak(moves: [Text], on: Int, limit: Int? = none) -> Inputs {
@@ -175,26 +172,4 @@ test "a contact on a protected day isn't warned of" {
 
 test "a contact that another test traces isn't warned of" {
   expect section(report_of(two_tests().facts()), "WARNINGS") == []
-}
-
-test "no routine keeps a dog in beyond the limit, however often it's repeated" (seed: u64) {
-  case = draw_case(seed, percent_wrong: each(0, 15))
-  var facts = case.inputs().facts()
-  routine = copy facts.moves
-  for round in 1..8 {
-    facts.moves += routine.map(move => Move {
-      ..move,
-      when: When { day: move.when.day + 10 * round },
-    })
-
-    facts.today += 10
-  }
-
-  illness = case.illness
-  wait = max(illness.quarantine, illness.through())
-  for day in Assessment(facts).releases.filter_map(release => release?.day) {
-    expect case.swabs.any(
-      swab => day <= swab.day + illness.after + illness.traced_days() + wait + 1
-    )
-  }
 }

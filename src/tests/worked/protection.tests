@@ -1,8 +1,7 @@
-// Whole reports with vaccinations and titers, as the owner wrote them out.
-import ./inputs { BadInput, Inputs }
-import ./sheet { Mistake }
-import ./tests/helpers/files { Disease, files_of, with_safeguards, with_vaccinations }
-import ./tests/helpers/reports { expect_report }
+// What vaccinations and titers do to a report, and when it suggests a titer.
+import /src/inputs { Inputs }
+import ../helpers/files { Disease, files_of, with_safeguards, with_vaccinations }
+import ../helpers/reports { expect_report }
 
 const short_quarantine = Disease {
   file: with_vaccinations.file.replace("quarantine,14", "quarantine,5"),
@@ -391,13 +390,53 @@ test "a protected dog stays on hold" {
   expect_report(none, inputs, with_safeguards, rest)
 }
 
-test "a titer is refused if only vaccinations have a timing" {
+test "a titer is suggested once an earlier quarantine is over" {
   moves = """
-    2026-12-20 09:00,Rex,outside,Pen 1
-    2026-12-20 09:00,Ann,outside,Pen 1
+    2026-12-01 09:00,Rex,outside,Pen 1
+    2026-12-01 09:00,Ann,outside,Pen 1
+    2026-12-01 09:00,Bo,outside,Pen 1
+    2026-12-01 09:00,Max,outside,Pen 4
+    2026-12-22 09:00,Ann,Pen 1,Pen 2
+    2026-12-23 09:00,Bo,Pen 1,Pen 3
+    2027-01-04 09:00,Max,Pen 4,Pen 2
+    2027-01-04 15:00,Max,Pen 2,Pen 3
+    2027-01-05 09:00,Max,Pen 3,Isolation
     """
-  tests: List<Str> = ["2027-01-03,Rex,positive", "2027-01-04,Ann,protective titer"]
-  inputs = files_of(moves, tests, with_vaccinations, on: 6)
-  message = "a protective titer needs a row for protected_before_titer in the disease file"
-  expect inputs.facts() fails BadInput { source: :tests, mistake: Mistake { line: 3, message } }
+  inputs =
+    files_of(moves, ["2026-12-24,Rex,positive", "2027-01-05,Max,positive"], with_safeguards, on: 6)
+  rest = """
+    WHAT MOVED
+      This is the first report.
+
+    RELEASE DATES
+      Dog  Place      Status      Last exposure  Release
+      Max  Isolation  positive    -              2027-01-16
+      Ann  Pen 2      quarantine  2027-01-04     2027-01-19
+      Bo   Pen 3      quarantine  2027-01-05     2027-01-20
+      Rex  Pen 1      cleared     -              2027-01-04
+
+    Max: may leave on 2027-01-16
+      Tested positive on 2027-01-05, so infectious 2027-01-03 to 2027-01-15.
+
+    Ann: may leave on 2027-01-19
+      Contacts:
+        2026-12-22  in Pen 1 with Rex (positive)
+        2027-01-04  in Pen 2 with Max (positive)
+      The chain that sets its date:
+        2027-01-05  Max tested positive
+        2027-01-04  Max exposed Ann in Pen 2
+      A protective titer taken by 2027-01-09 would end its quarantine.
+
+    Bo: may leave on 2027-01-20
+      Contacts:
+        2026-12-22 to 2026-12-23  in Pen 1 with Rex (positive)
+        2027-01-04 to 2027-01-05  in Pen 3 with Max (positive)
+      The chain that sets its date:
+        2027-01-05  Max tested positive
+        2027-01-05  Max exposed Bo in Pen 3
+
+    Rex: cleared since 2027-01-04
+      Tested positive on 2026-12-24, so infectious 2026-12-22 to 2027-01-03.
+    """
+  expect_report(none, inputs, with_safeguards, rest, only_current: each(false, true))
 }

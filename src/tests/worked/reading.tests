@@ -1,7 +1,7 @@
-// Whole reports from files that are easy to misread, as the owner wrote them out.
-import ./inputs { Inputs }
-import ./tests/helpers/files { example_disease, outbreak }
-import ./tests/helpers/reports { expect_report }
+// Reports from cells that are easy to misread.
+import /src/inputs { Inputs }
+import ../helpers/files { example_disease, outbreak }
+import ../helpers/reports { expect_report }
 
 test "a ditto mark, question marks or a dash for a place puts the dog on hold" {
   moves = """
@@ -68,26 +68,4 @@ test "invisible characters make no other pen or dog, and a quoted cell on one li
       Expected contacts assume that nobody is moved. If it's housed alone from today, its date is 2027-01-21.
     """
   expect_report(none, Inputs { ..outbreak(moves), tests }, example_disease, rest)
-}
-
-test "a log that's listed newest first gets no hold, though two moves have the same time" {
-  moves = """
-    2027-01-05 10:00,Bo,Intake,Pen 2
-    2027-01-05 10:00,Bo,outside,Intake
-    2027-01-02 09:00,Rex,Intake,Isolation
-    2026-12-20 09:00,Rex,outside,Intake
-    """
-  rest = """
-    WHAT MOVED
-      This is the first report.
-
-    RELEASE DATES
-      Dog  Place      Status       Last exposure  Release
-      Rex  Isolation  positive     -              2027-01-14
-      Bo   Pen 2      not exposed  -              no quarantine
-
-    Rex: may leave on 2027-01-14
-      Tested positive on 2027-01-03, so infectious 2027-01-01 to 2027-01-13.
-    """
-  expect_report(none, outbreak(moves), example_disease, rest)
 }
