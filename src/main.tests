@@ -3,6 +3,7 @@ import server/scenarios {
   CommandResult, check_all_or_nothing, check_concurrent, read_file, run_command, start_command,
   write_file,
 }
+import ./tests/helpers/files { example_disease, outbreak }
 import ./tests/helpers/samples { january, open_quote }
 
 const moves: [u8] = embed "../example/moves.csv"
@@ -11,12 +12,19 @@ const disease: [u8] = embed "../example/disease.csv"
 const first_report: [u8] = embed "../example/first-report.txt"
 const second_report: [u8] = embed "../example/second-report.txt"
 const old_history: [u8] = embed "../test/old-history.json"
+const history_with_note: [u8] = embed "../test/history-with-note.json"
 
 const command = "moves tests disease --history history --today 2027-01-06"
 
 fn with_example(scene: fn()) {
   files = [("moves", moves), ("tests", tests), ("disease", disease)]
   scenarios.run(main, autostart: false, files: files, scene)
+}
+
+fn write_files(inputs: Inputs) {
+  write_file("moves", inputs.moves)
+  write_file("tests", inputs.tests)
+  write_file("disease", inputs.disease)
 }
 
 test "the example's report" with scenarios {
@@ -201,6 +209,36 @@ test "a history whose files have notes of two lines still opens" with scenarios 
   })
 }
 
+test "a history that was saved with a note of two lines shows which moves were put in order"
+    with scenarios {
+  log = """
+    2026-12-20,Rex,outside,Pen 1
+    2026-12-20,Bo,outside,Pen 2
+    2027-01-04,Bo,Pen 2,Yard
+    2027-01-04,Bo,Yard,Pen 2
+    """
+  rest = """
+    WHAT MOVED
+      1 dog has been revised since the report of 2027-01-05.
+      Bo: on hold -> no quarantine
+        Bo's moves of 2027-01-04 were put in another order.
+
+    RELEASE DATES
+      Dog  Place  Status       Last exposure  Release
+      Rex  Pen 1  positive     -              2027-01-14
+      Bo   Pen 2  not exposed  -              no quarantine
+
+    Rex: may leave on 2027-01-14
+      Tested positive on 2027-01-03, so infectious 2027-01-01 to 2027-01-13.
+    """
+  with_example(() => {
+    write_files(outbreak(log))
+    write_file("history", history_with_note)
+    stdout = "Kennel exposure report for 2027-01-06\n\n{example_disease.timings}\n\n{rest}\n"
+    expect run_command(command) == CommandResult { stdout }
+  })
+}
+
 test "a positive test that the last report lost to ditto marks is new once they're removed"
     with scenarios {
   plain = example_inputs()
@@ -280,6 +318,17 @@ test "a file that isn't a history is left alone" with scenarios {
     expect run_command(command.replace("--history history", "--history moves"))
       == CommandResult { exit_code: 1, stderr: "kennel: {message}\n" }
     expect read_file("moves") == moves.utf8_lossy()
+  })
+}
+
+test "a note that's given as the history still holds just what it did" with scenarios {
+  with_example(() => {
+    write_files(outbreak("2026-12-20,Rex,outside,Pen 1\n2026-12-20,Bo,outside,Pen 2"))
+    write_file("h.json", "Order more bleach\n")
+    message = "h.json is damaged, or isn't a history: give --history a new name to start again"
+    expect run_command(command.replace("--history history", "--history h.json"))
+      == CommandResult { exit_code: 1, stderr: "kennel: {message}\n" }
+    expect read_file("h.json") == "Order more bleach\n"
   })
 }
 

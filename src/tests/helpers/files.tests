@@ -29,6 +29,13 @@ pub const with_safeguards = Disease {
   timings: "{with_vaccinations.timings}\n  A protective titer protects a dog from 5 days before it.",
 }
 
+pub fn Disease.with_quarantine(self, days: Int) -> Disease {
+  Disease {
+    file: @file.replace("quarantine,14", "quarantine,{days}"),
+    timings: @timings.replace("runs for 14 days", "runs for {days} days"),
+  }
+}
+
 // The report is for day `on`, counting from the start of January 2027.
 pub fn files_of(moves: Str, tests: [Str], disease: Disease, on: Int) -> Inputs {
   Inputs {

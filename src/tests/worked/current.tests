@@ -185,3 +185,37 @@ test "the table keeps its heading when every dog has gone" {
     """
   expect_report(last_day_of_quarantine(), inputs, example_disease, rest, only_current: true)
 }
+
+test "a dog on hold is shown, even if it has left or is only in the tests" {
+  moves = """
+    2026-12-01,Rex,outside,Pen 1
+    2026-12-01,Bo,outside,Pen 2
+    2026-12-01,Cy,outside,Pen 4
+    2026-12-09,Bo,Pen 3,outside
+    2026-12-09,Cy,Pen 4,outside
+    """
+  inputs = files_of(moves, ["2027-01-03,Rx,positive"], example_disease, on: 6)
+  rest = """
+    WARNINGS
+      Rx tested positive on 2027-01-03, when the log has it in no pen. Check the row.
+      Rx has a flagged history, and may have exposed dogs that the log can't show.
+
+    WHAT MOVED
+      This is the first report.
+
+    RELEASE DATES
+      Dog  Place    Status       Last exposure  Release
+      Bo   outside  HOLD         -              on hold
+      Rx   unknown  HOLD         -              on hold, 2027-01-14 or later
+      Rex  Pen 1    not exposed  -              no quarantine
+      1 dog that has left isn't shown.
+
+    Bo: HOLD until its housing history is corrected
+      Contradiction: it went to Pen 2 (2026-12-01, line 3), but next came from Pen 3 (2026-12-09, line 5).
+
+    Rx: HOLD until its housing history is corrected
+      Gap: it has a test result, but isn't in the move log. Is its name misspelled?
+      Tested positive on 2027-01-03, so infectious 2027-01-01 to 2027-01-13.
+    """
+  expect_report(none, inputs, example_disease, rest, only_current: true)
+}

@@ -3,9 +3,11 @@ import /src/inputs { Inputs }
 import ../helpers/files { Disease, files_of, with_safeguards, with_vaccinations }
 import ../helpers/reports { expect_report }
 
+const five_days = with_vaccinations.with_quarantine(5)
+
 const short_quarantine = Disease {
-  file: with_vaccinations.file.replace("quarantine,14", "quarantine,5"),
-  timings: with_vaccinations.timings.replace("runs for 14 days", "runs for 5 days")
+  ..five_days,
+  timings: five_days.timings
     + "\n  Quarantine would end while a dog may be infectious, so it's kept for 7 days.",
 }
 

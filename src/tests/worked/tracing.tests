@@ -1,8 +1,8 @@
 // How far exposure is followed along a chain of companions.
 import /src/calendar { day_text }
 import /src/inputs { Inputs }
-import ../helpers/files { outbreak }
-import ../helpers/reports { lines_under, report_of, section, what_moved }
+import ../helpers/files { example_disease, files_of, outbreak }
+import ../helpers/reports { expect_report, lines_under, report_of, section, what_moved }
 import ../helpers/samples { january }
 
 // `limit` is the row for trace_after_infectious, if there is one.
@@ -172,4 +172,59 @@ test "a contact on a protected day isn't warned of" {
 
 test "a contact that another test traces isn't warned of" {
   expect section(report_of(two_tests().facts()), "WARNINGS") == []
+}
+
+test "pen mates expose each other in a second round, which reaches a newcomer" {
+  moves = """
+    2026-12-20 09:00,Rex,outside,Pen 1
+    2026-12-20 09:00,Ann,outside,Pen 1
+    2026-12-20 09:00,Bo,outside,Pen 1
+    2027-01-03 10:00,Rex,Pen 1,Isolation
+    2027-01-11 09:00,Bo,Pen 1,Pen 2
+    2027-01-12 09:00,Cy,outside,Pen 1
+    """
+  inputs =
+    files_of(moves, ["2027-01-03,Rex,positive", "2027-01-09,Ann,negative"], example_disease, on: 20)
+  rest = """
+    WHAT MOVED
+      This is the first report.
+
+    RELEASE DATES
+      Dog  Place      Status      Last exposure  Release
+      Ann  Pen 1      quarantine  2027-01-10     2027-01-25
+      Bo   Pen 2      quarantine  2027-01-10     2027-01-25
+      Cy   Pen 1      quarantine  2027-01-17     2027-02-01
+      Rex  Isolation  cleared     -              2027-01-14
+
+    Ann: may leave on 2027-01-25
+      Contacts:
+        2027-01-01 to 2027-01-03  in Pen 1 with Rex (positive)
+        2027-01-04 to 2027-01-10  in Pen 1 with Bo (exposed earlier)
+      The chain that sets its date:
+        2027-01-03  Rex tested positive
+        2027-01-03  Rex exposed Bo in Pen 1
+        2027-01-10  Bo exposed Ann in Pen 1
+
+    Bo: may leave on 2027-01-25
+      Contacts:
+        2027-01-01 to 2027-01-03  in Pen 1 with Rex (positive)
+        2027-01-04 to 2027-01-10  in Pen 1 with Ann (exposed earlier)
+      The chain that sets its date:
+        2027-01-03  Rex tested positive
+        2027-01-03  Rex exposed Ann in Pen 1
+        2027-01-10  Ann exposed Bo in Pen 1
+
+    Cy: may leave on 2027-02-01
+      Contacts:
+        2027-01-12 to 2027-01-17  in Pen 1 with Ann (exposed earlier)
+      The chain that sets its date:
+        2027-01-03  Rex tested positive
+        2027-01-03  Rex exposed Bo in Pen 1
+        2027-01-10  Bo exposed Ann in Pen 1
+        2027-01-17  Ann exposed Cy in Pen 1
+
+    Rex: cleared since 2027-01-14
+      Tested positive on 2027-01-03, so infectious 2027-01-01 to 2027-01-13.
+    """
+  expect_report(none, inputs, example_disease, rest)
 }
