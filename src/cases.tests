@@ -5,8 +5,9 @@ import ./assessment { Assessment }
 import ./calendar { When, day_text }
 import ./inputs { Inputs }
 import ./model {
-  Dog, FewDays, Hour, Illness, LoggedDay, Meetings, Record, Shield, Spot, Step, Swab, dog_count,
-  horizon, last_logged_day, model_averted, model_release, model_steps,
+  Dog, FewDays, Hour, Illness, LoggedDay, Meeting, Meetings, Record, Shield, Spot, Step, Swab,
+  Venue, add_meetings, dog_count, horizon, last_logged_day, model_averted, model_release,
+  model_steps,
 }
 import ./records { Move }
 
@@ -259,32 +260,18 @@ pub fn Case.is_in_a_pen(self, dog: Int, day: Int) -> Bool {
   places.any(place => place.0 is some(spot) and spot is not :outside)
 }
 
-pub data Meeting { dog: Int, other: Int, day: Int, pen: Spot, is_doubtful: Bool }
-
-pub fn Case.meetings(self) -> Set<Meeting> {
+pub fn Case.meetings(self) -> Meetings {
   histories = List.filled_by(dog_count, dog => @history(dog))
-  var meetings = Set<Meeting>()
+  var meetings = Meetings()
   for part in first_day * parts_a_day..horizon * parts_a_day {
-    day = part.floor_div(parts_a_day)
-    var present = List<(Int, Spot, Bool)>()
+    var present = List<(Int, Venue)>()
     for dog, history in histories {
       for (place, is_doubtful) in whereabouts(history, part, @today) {
-        if place is some(pen) and pen is not :outside { present.push((dog, pen, is_doubtful)) }
+        if place is some(pen) { present.push((dog, Venue { pen, is_doubtful })) }
       }
     }
 
-    for (dog, pen, is_doubtful) in present {
-      for (other, other_pen, is_other_doubtful) in present {
-        if dog == other or pen != other_pen { continue }
-        meetings.add(Meeting {
-          dog,
-          other,
-          day,
-          pen,
-          is_doubtful: is_doubtful or is_other_doubtful,
-        })
-      }
-    }
+    add_meetings(edit meetings, part.floor_div(parts_a_day), present)
   }
 
   meetings
@@ -294,29 +281,28 @@ pub fn Case.shields(self) -> List<Shield> {
   @records.filter_map(record => (Int(record.dog), try record.start(@swabs, @illness)))
 }
 
-pub fn Case.steps(self, meetings: Set<Meeting>) -> List<Step> {
-  days: Meetings = Set.of(meetings.map(meeting => (meeting.dog, meeting.other, meeting.day)))
-  model_steps(days, @swabs, @illness, @shields())
+pub fn Case.steps(self, meetings: Meetings) -> List<Step> {
+  model_steps(meetings, @swabs, @illness, @shields())
 }
 
-pub fn Case.averted(self, meetings: Set<Meeting>) -> List<Step> {
-  days: Meetings = Set.of(meetings.map(meeting => (meeting.dog, meeting.other, meeting.day)))
-  model_averted(days, @swabs, @illness, @shields())
+pub fn Case.averted(self, meetings: Meetings) -> List<Step> {
+  model_averted(meetings, @swabs, @illness, @shields())
 }
 
 pub fn Case.release(self, dog: Int, steps: [Step]) -> Int? {
   model_release(dog, steps, @swabs, @illness)
 }
 
-fn meetings_found(case: Case) -> Set<Meeting> {
+fn meetings_found(case: Case) -> Meetings {
   (found, dogs) = (case.assess(), case.dogs())
-  var meetings = Set<Meeting>()
+  var meetings = Meetings()
   for id, contacts in found.contacts {
     for contact in contacts {
       pen = Spot.from_name(contact.pen) else panic("that's one of the case's pens")
       (dog, other) = (dogs[id], dogs[contact.companion])
       for day in max(contact.days.first, first_day)..min(contact.days.last + 1, horizon) {
-        meetings.add(Meeting { dog, other, day, pen, is_doubtful: contact.is_doubtful })
+        venue = Venue { pen, is_doubtful: contact.is_doubtful }
+        meetings.get_or_insert(Meeting { dog, other, day }, Set()).add(venue)
       }
     }
   }
@@ -335,9 +321,7 @@ test "contacts, flags and dates match the model, with mistakes and several moves
   if is_newest_first { case.entries.reverse() }
 
   meetings = case.meetings()
-  contacts = meetings_found(case)
-  expect contacts.difference(meetings).keys() == []
-  expect meetings.difference(contacts).keys() == []
+  expect meetings_found(case) == meetings
 
   (found, steps) = (case.assess(), case.steps(meetings))
   expect found.names.map(name => name.text) == case.dogs().map(dog_name)
@@ -347,16 +331,14 @@ test "contacts, flags and dates match the model, with mistakes and several moves
   }
 }
 
-fn days_together(case: Case) -> Meetings {
-  Set.of(meetings_found(case).map(meeting => (meeting.dog, meeting.other, meeting.day)))
-}
+fn days_together(case: Case) -> Set<Meeting> { Set.of(meetings_found(case).keys()) }
 
 // What really happened. The tests below use no model, and ask that a careless log hide none of it.
 fn perfect_log(seed: u64) -> Case { draw_case(seed, percent_wrong: 0, percent_untimed: 0) }
 
 // A visit that takes no time is only told by two timed rows. Without one of those, the dog left at
 // the very time that it came, and NOTES.md says that it hasn't met a dog that entered then.
-fn days_really_together(case: Case) -> Meetings {
+fn days_really_together(case: Case) -> Set<Meeting> {
   visits = case.entries.chunks_by(entry => (entry.dog, entry.day, entry.hour))
   entries = visits.map(rows => Entry { ..rows[0], to: rows[rows.size - 1].to })
   days_together(Case { ..case, entries })

@@ -110,19 +110,16 @@ fn shelter_with(first_spots: [Spot], trips: [Trip]) -> Shelter {
   shelter
 }
 
-fn Shelter.met(self, one: Int, other: Int, day: Int) -> Bool {
-  one != other and [0, 1].any(half => @spots[day][one][half].any(spot => {
-    spot is not :outside and @spots[day][other][half].has(spot)
-  }))
-}
-
 fn Shelter.meetings(self) -> Meetings {
   var meetings = Meetings()
   for day in 0..horizon {
-    for one in 0..dog_count {
-      for other in 0..dog_count {
-        if @met(one, other, day) { meetings.add((one, other, day)) }
+    for half in [0, 1] {
+      var present = List<(Int, Venue)>()
+      for dog in 0..dog_count {
+        for pen in @spots[day][dog][half] { present.push((dog, Venue { pen })) }
       }
+
+      add_meetings(edit meetings, day, present)
     }
   }
 
@@ -130,7 +127,26 @@ fn Shelter.meetings(self) -> Meetings {
 }
 
 // Two dogs, and a day on which they shared a pen.
-pub type Meetings = Set<(Int, Int, Int)>
+pub data Meeting { dog: Int, other: Int, day: Int }
+pub data Venue { pen: Spot, is_doubtful: Bool = false }
+
+// Each meeting, from the side of both of its dogs, with everywhere that it took place.
+pub type Meetings = Map<Meeting, Set<Venue>>
+
+// `present` has each place where a dog counts as being, at one time of the day.
+pub fn add_meetings(edit meetings: Meetings, day: Int, present: [(Int, Venue)]) {
+  for (dog, here) in present {
+    for (other, there) in present {
+      if dog == other or here.pen is :outside or here.pen != there.pen { continue }
+      venue = Venue { pen: here.pen, is_doubtful: here.is_doubtful or there.is_doubtful }
+      meetings.get_or_insert(Meeting { dog, other, day }, Set()).add(venue)
+    }
+  }
+}
+
+fn met(meetings: Meetings, dog: Int, other: Int, day: Int) -> Bool {
+  meetings.has(Meeting { dog, other, day })
+}
 
 // A second round has the giver and the day of its first.
 pub data Step { giver: Int, dog: Int, day: Int, first_round: (Int, Int)? = none }
@@ -144,14 +160,15 @@ pub fn Illness.limit(self, swab: Swab) -> Int { swab.day + @after + @traced_days
 // Where an exposure goes next, if no limit stops it.
 pub fn steps_after(earlier: Step, meetings: Meetings, illness: Illness) -> List<Step> {
   var steps = List<Step>()
-  for (giver, dog, day) in meetings {
+  for meeting, _ in meetings {
+    (giver, dog, day) = (meeting.dog, meeting.other, meeting.day)
     if earlier.dog != giver or dog == earlier.giver { continue }
     if not illness.from() <= day - earlier.day <= illness.through() { continue }
 
     var step = Step { giver, dog, day }
-    if meetings.has((earlier.giver, dog, earlier.day)) {
+    if met(meetings, earlier.giver, dog, earlier.day) {
       is_third = earlier.first_round is some((source, first_day))
-        and (dog == source or meetings.has((source, dog, first_day)))
+        and (dog == source or met(meetings, source, dog, first_day))
       if is_third { continue }
       step.first_round = (earlier.giver, earlier.day)
     }
@@ -184,7 +201,8 @@ pub fn Step.is_blocked(self, shields: [Shield]) -> Bool {
 
 fn first_steps(meetings: Meetings, swab: Swab, illness: Illness) -> List<Step> {
   var steps = List<Step>()
-  for (giver, dog, day) in meetings {
+  for meeting, _ in meetings {
+    (giver, dog, day) = (meeting.dog, meeting.other, meeting.day)
     if illness.is_shed(swab, giver, day) { steps.push(Step { giver, dog, day }) }
   }
 

@@ -2,7 +2,9 @@
 import ./assessment { Assessment }
 import ./calendar { Day, When, day_text }
 import ./cases { Case, dog_name, draw_case, each_case, spot_name }
-import ./model { Illness, Record, Step, Swab, dog_count, horizon, last_logged_day, steps_after }
+import ./model {
+  Illness, Meeting, Record, Step, Swab, dog_count, horizon, last_logged_day, steps_after,
+}
 import ./records { Name, TestResult }
 import ./tests/helpers/reports { lines_under, report_of, section }
 
@@ -104,9 +106,8 @@ test "a current report is the full one without the rows and details of the dogs 
 fn limit_warning(case: Case) -> List<Text> {
   meetings = case.meetings()
   steps = case.steps(meetings)
-  days = Set.of(meetings.map(meeting => (meeting.dog, meeting.other, meeting.day)))
   missed = steps
-    .flat_map(step => steps_after(step, days, case.illness))
+    .flat_map(step => steps_after(step, meetings, case.illness))
     .filter(next => not next.is_blocked(case.shields()))
     .filter(next => not steps.any(step => step.dog == next.dog and step.day >= next.day))
   dogs = case.dogs().filter(dog => {
@@ -171,14 +172,17 @@ test "a dog's contacts cover each day of exposure, real or averted, once, and no
     each(("Contacts:", steps), ("Contacts that don't count:", case.averted(meetings)))
   for dog in case.dogs() {
     var expected = List<Text>()
-    for meeting in meetings.filter(each => each.dog == dog) {
+    for meeting, venues in meetings {
+      if meeting.dog != dog { continue }
       (giver, day) = (meeting.other, meeting.day)
       if not listed.any(step => (step.giver, step.dog, step.day) == (giver, dog, day)) { continue }
       is_positive = case.swabs.any(swab => case.illness.is_shed(swab, giver, day))
       why = if is_positive { "positive" } else { "exposed earlier" }
-      doubt = if meeting.is_doubtful { " [housing in doubt]" } else { "" }
-      who = "in {meeting.pen.name} with {dog_name(giver)} ({why})"
-      expected.push("{day_text(day)}  {who}{doubt}{expected_mark(case, day)}")
+      for venue in venues {
+        doubt = if venue.is_doubtful { " [housing in doubt]" } else { "" }
+        who = "in {venue.pen.name} with {dog_name(giver)} ({why})"
+        expected.push("{day_text(day)}  {who}{doubt}{expected_mark(case, day)}")
+      }
     }
 
     contacts = lines_under(details_of(case, dog, steps), heading)
@@ -247,9 +251,9 @@ pub fn follow_chain(case: Case, lines: [Text]) -> (Int, Day?) {
     expect steps.any(step => (step.giver, step.dog, step.day) == (holder, dog, day))
 
     // The contact that's named is only a doubtful one if there's no other.
-    met = meetings.filter(each => (each.dog, each.other, each.day) == (holder, dog, day))
-    is_doubtful = met.all(each => each.is_doubtful)
-    expect met.any(each => each.pen.name == pen and each.is_doubtful == is_doubtful)
+    venues = meetings[Meeting { dog: holder, other: dog, day }]
+    is_doubtful = venues.all(each => each.is_doubtful)
+    expect venues.any(each => each.pen.name == pen and each.is_doubtful == is_doubtful)
     notes = "{if is_doubtful { " [housing in doubt]" } else { "" }}{expected_mark(case, day)}"
     expect line == "{day_text(day)}  {dog_name(holder)} exposed {dog_name(dog)} in {pen}{notes}"
 
@@ -284,8 +288,8 @@ test "what's said of housing a dog alone is what the model gives once it is" (se
       continue
     }
 
-    apart =
-      meetings.filter(each => each.day <= case.today or (each.dog != dog and each.other != dog))
+    var apart = copy meetings
+    apart.retain((each, _) => each.day <= case.today or (each.dog != dog and each.other != dog))
     date = case.release(dog, case.steps(apart))
     outcome = date.map(day => "its date is {day_text(day)}") else "it needs no quarantine"
     expect advice == [
