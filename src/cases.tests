@@ -22,10 +22,10 @@ pub data Entry { dog: Dog, day: LoggedDay, hour: Hour, from: Spot?, to: Spot? }
 pub data Case {
   entries: List<Entry>,
   swabs: List<Swab>,
-  negatives: List<Swab>,
+  negatives: List<Swab> = [],
   records: List<Record> = [],
   illness: Illness,
-  today: Int,
+  today: Int = last_logged_day,
 }
 
 // Generated lists are mostly too short for a chain, or for a history with just one mistake, so a
@@ -88,6 +88,30 @@ pub fn Case.with_records(self, seed: u64) -> Case {
 pub fn each_case(seed: u64) -> Case {
   case = draw_case(seed, percent_wrong: each(0, 15))
   if each(false, true) { case.with_records(seed) } else { case }
+}
+
+// Makes a faultless log. Each dog arrives on day 0, and on each later day it makes the move that
+// `destination(dog, day)` gives, if any.
+pub fn faultless_entries(
+  first_spots: [Spot],
+  destination: fn(Int, Int) -> (Hour, Spot)?,
+) -> List<Entry> {
+  var entries = List<Entry>(), places = List.filled(dog_count, Spot.outside)
+  for day in 0..=last_logged_day {
+    for dog in 0..dog_count {
+      plan: (Hour, Spot)? = if day == 0 {
+        (:midnight, first_spots[dog])
+      } else {
+        destination(dog, day)
+      }
+
+      (hour, to) = plan else continue
+      entries.push(Entry { dog, day, hour, from: places[dog], to })
+      places[dog] = to
+    }
+  }
+
+  entries
 }
 
 fn draw_record(edit rng: random.Rng) -> Record {
@@ -272,6 +296,32 @@ pub fn Case.meetings(self) -> Meetings {
     }
 
     add_meetings(edit meetings, part.floor_div(parts_a_day), present)
+  }
+
+  meetings
+}
+
+// A second model of meetings, which is short enough to trust at a glance. It's only right for a
+// faultless log in which no dog moves twice in a day.
+pub fn Case.simple_meetings(self) -> Meetings {
+  var meetings = Meetings()
+  for day in 0..horizon {
+    for is_morning in [true, false] {
+      var present = List<(Int, Venue)>()
+      for dog in 0..dog_count {
+        made = @entries.filter(entry => entry.dog == dog and entry.day <= day)
+        last = made.max_by(entry => entry.day) else continue
+        places: List<Spot?> = match last.hour {
+          :noon if last.day == day and is_morning => [last.from]
+          :not_given if last.day == day => [last.from, last.to]
+          else => [last.to]
+        }
+
+        for pen in places.filter_map(place => place) { present.push((dog, Venue { pen })) }
+      }
+
+      add_meetings(edit meetings, day, present)
+    }
   }
 
   meetings

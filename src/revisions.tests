@@ -1,8 +1,12 @@
 // Edits a shelter's files between two reports, and compares the printed changes with the model.
+import arrays
 import random
+import ./assessment { Assessment }
+import ./changes
+import ./report
 import ./calendar { day_text }
 import ./cases { Case, Entry, dog_name, draw_case, each_case, spot_name }
-import ./model { Record, Spot, Swab, dog_count, last_logged_day }
+import ./model { Illness, Record, Spot, Swab, dog_count, last_logged_day }
 import ./printed { follow_chain, record_text, release_text }
 import ./tests/helpers/reports { lines_under, what_moved }
 
@@ -189,5 +193,49 @@ test "a later report blames a lasting doubt only until the log is corrected" (se
   case.entries.retain(entry => not old_case.is_flagged(entry.dog))
   for revision in revisions(old_case, case) {
     expect revision.reasons.filter(each => not each.starts_with("A move was removed")) == []
+  }
+}
+
+test "a new positive brings no date forward, and is named for every date that it moves" (
+  entries: List<Entry>,
+  swabs: List<Swab>,
+  swab: Swab,
+  illness: Illness,
+) {
+  old_facts = Case { entries, swabs, illness }.inputs().facts()
+  facts = Case { entries, swabs: [swab] + swabs, illness }.inputs().facts()
+  (before, after) = (Assessment(old_facts), Assessment(facts))
+  moved = changes.compare(old_facts, facts, after)
+  reason = "Because of {test_text(swab)}, which is new."
+
+  for dog, name in after.names {
+    was = before.find(name).map(old_dog => before.outcome(old_dog))?.release
+    now = after.outcome(dog).release
+    if was is some(old_day) { expect now is some(new_day) and new_day >= old_day }
+
+    reasons =
+      moved.dogs.filter(change => change.dog == name.text).flat_map(change => change.reasons)
+    expect reasons == if was == now { List<Text>() } else { [reason] }
+  }
+}
+
+test "any two sets of files give a report, with a reason for each change" (
+  entries: [List<Entry>; 2],
+  swabs: [List<Swab>; 2],
+  illnesses: [Illness; 2],
+) {
+  [old_facts, facts] = arrays.map([0, 1], i => {
+    Case { entries: entries[i], swabs: swabs[i], illness: illnesses[i] }.inputs().facts()
+  })
+
+  found = Assessment(facts)
+  moved = changes.compare(old_facts, facts, found)
+  text = report.render(found, moved)
+  for change in moved.dogs {
+    expect not change.reasons.is_empty() and change.reasons.all(reason => text.contains(reason))
+  }
+
+  for dog, name in found.names {
+    expect text.contains("\n{name.text}: HOLD") == found.is_flagged(dog)
   }
 }
