@@ -1,9 +1,13 @@
 // Compares exposures and dates with the slow model, and tries their rules on logs full of mistakes.
 import random
-import /src/cases { Case, Entry, faultless_entries }
+import /src/assessment { Assessment }
+import /src/calendar { When }
 import /src/exposure { Exposure, chain_to }
-import /src/model {
-  Dog, Hour, Illness, LoggedDay, Spot, Swab, dog_count, last_logged_day, model_chains,
+import /src/records { Move }
+import ../helpers/drawing { draw_case, faultless_entries }
+import ../helpers/model
+import ../helpers/shelters {
+  Case, Dog, Entry, Hour, Illness, LoggedDay, Spot, Swab, dog_count, last_logged_day,
 }
 
 test "release dates match the model, whatever the order of the rows" (
@@ -21,12 +25,12 @@ test "release dates match the model, whatever the order of the rows" (
     illness,
   }
 
-  (found, meetings) = (case.assess(), case.simple_meetings())
-  expect meetings == case.meetings()
+  (found, meetings) = (case.assess(), model.simple_meetings(case))
+  expect meetings == model.meetings_of(case)
 
-  steps = case.steps(meetings)
+  steps = model.exposures(case, meetings)
   expect found.releases.map(release => release?.day)
-    == List.filled_by(dog_count, dog => case.release(dog, steps))
+    == List.filled_by(dog_count, dog => model.release(case, dog, steps))
   expect found.housings.all(housing => housing.flags.is_empty())
 }
 
@@ -41,8 +45,9 @@ test "exposures match the model when the dogs meet in new groups every day" (see
   illness = Illness { before: 0, after: 0, onset: [1, each(1, 2)], quarantine: 0 }
   case = Case { entries, swabs: [Swab { dog: 0, day: 1 }], illness }
   exposures = case.assess().links.map(link => link.exposure)
-  expect Set.of(exposures.map(step => (Int(step.giver), Int(step.dog), step.day)))
-    == Set.of(case.steps(case.simple_meetings()).map(step => (step.giver, step.dog, step.day)))
+  expect Set.of(exposures.map(step => (Int(step.giver), Int(step.dog), step.day))) == Set.of(
+    model.exposures(case, model.simple_meetings(case)).map(step => (step.giver, step.dog, step.day))
+  )
 }
 
 test "each test has its own limit, and a date's chain is a shortest of those that count" (
@@ -67,7 +72,7 @@ test "each test has its own limit, and a date's chain is a shortest of those tha
 
   var lengths = Map<Exposure, List<Int>>()
   for swab in swabs {
-    for step, length in model_chains(case.simple_meetings(), swab, illness) {
+    for step, length in model.chains(case, model.simple_meetings(case), swab) {
       lengths.get_or_insert(Exposure { dog: step.dog, giver: step.giver, day: step.day }, [])
         .push(length)
     }
@@ -79,7 +84,7 @@ test "each test has its own limit, and a date's chain is a shortest of those tha
     (positive, chain) = chain_to(found.links, at)
     day = found.links[at].exposure.day
     rivals = lengths.keys().filter(step => step.dog == dog and step.day == day)
-    expect day <= positive.day + illness.traced_days()
+    expect day <= positive.day + model.traced_days(illness)
     expect chain.size == rivals.flat_map(step => lengths[step]).min()
   }
 }
@@ -100,12 +105,34 @@ test "the rules against echoes never hide a companion of a dog that may be infec
 ) {
   found = Case { entries, swabs, illness }.assess()
   for at, link in found.links {
-    limit = chain_to(found.links, at).0.day + illness.after + illness.traced_days()
+    limit = chain_to(found.links, at).0.day + illness.after + model.traced_days(illness)
     for contact in found.contacts[link.exposure.dog] {
       if contact.days.last < link.exposure.day + illness.from() { continue }
       if contact.days.first > link.exposure.day + illness.through() { continue }
       if max(contact.days.first, link.exposure.day + illness.from()) > limit { continue }
       expect found.releases[contact.companion] is not none
     }
+  }
+}
+
+test "no routine keeps a dog in beyond the limit, however often it's repeated" (seed: u64) {
+  case = draw_case(seed, percent_wrong: each(0, 15))
+  var facts = case.facts()
+  routine = copy facts.moves
+  for round in 1..8 {
+    facts.moves += routine.map(move => Move {
+      ..move,
+      when: When { day: move.when.day + 10 * round },
+    })
+
+    facts.today += 10
+  }
+
+  illness = case.illness
+  wait = max(illness.quarantine, illness.through())
+  for day in Assessment(facts).releases.filter_map(release => release?.day) {
+    expect case.swabs.any(
+      swab => day <= swab.day + illness.after + model.traced_days(illness) + wait + 1
+    )
   }
 }

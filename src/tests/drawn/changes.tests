@@ -1,14 +1,17 @@
 // Edits a shelter's files between two reports, and compares the printed changes with the model.
 import arrays
 import random
-import ./assessment { Assessment }
-import ./changes
-import ./report
-import ./calendar { day_text }
-import ./cases { Case, Entry, dog_name, draw_case, each_case, spot_name }
-import ./model { Illness, Record, Spot, Swab, dog_count, last_logged_day }
-import ./printed { follow_chain, record_text, release_text }
-import ./tests/helpers/reports { lines_under, what_moved }
+import /src/assessment { Assessment }
+import /src/calendar { day_text }
+import /src/changes
+import /src/report
+import ../helpers/drawing { draw_case, each_case, with_records }
+import ../helpers/model
+import ../helpers/reports { lines_under, what_moved }
+import ../helpers/shelters {
+  Case, Entry, Illness, Record, Spot, Swab, dog_count, dog_name, last_logged_day, spot_name,
+}
+import ../helpers/wording { follow_chain, record_text, release_text }
 
 data Revision { dog: Int, was: Int?, now: Int?, reasons: List<Text> }
 
@@ -16,7 +19,10 @@ data Revision { dog: Int, was: Int?, now: Int?, reasons: List<Text> }
 // behind its new date, and returns the reasons that it gives.
 fn revisions(old_case: Case, case: Case) -> List<Revision> {
   lines = what_moved(old_case.inputs(), case.inputs())
-  (old_steps, steps) = (old_case.steps(old_case.meetings()), case.steps(case.meetings()))
+  (old_steps, steps) = (
+    model.exposures(old_case, model.meetings_of(old_case)),
+    model.exposures(case, model.meetings_of(case)),
+  )
   var revised = List<Revision>()
   for dog in 0..dog_count {
     (before, after) = (release_text(old_case, dog, old_steps), release_text(case, dog, steps))
@@ -26,7 +32,7 @@ fn revisions(old_case: Case, case: Case) -> List<Revision> {
       continue
     }
 
-    (was, now) = (old_case.release(dog, old_steps), case.release(dog, steps))
+    (was, now) = (model.release(old_case, dog, old_steps), model.release(case, dog, steps))
     expect listed == ["{dog_name(dog)}: {before} -> {after}{shift_text(was, now)}"]
 
     body = lines_under(lines, listed[0])
@@ -89,7 +95,7 @@ test "a result that's corrected is blamed on the new row if a date is later, or 
 fn row_text(record: Record) -> Text { "{dog_name(record.dog)}'s {record_text(record)}" }
 
 test "a vaccination or titer only brings dates forward, and is named for each" (seed: u64) {
-  full = draw_case(seed, percent_wrong: each(0, 15)).with_records(seed)
+  full = with_records(draw_case(seed, percent_wrong: each(0, 15)), seed)
   for at, record in full.records {
     var short = copy full
     _ = short.records.remove(at)
@@ -109,8 +115,8 @@ test "a vaccination or titer only brings dates forward, and is named for each" (
 test "however the results change, a row is only called new or withdrawn if it is" (
   seeds: [u64; 2],
 ) {
-  old_case = draw_case(seeds[0], percent_wrong: 0).with_records(seeds[0])
-  other = draw_case(seeds[1], percent_wrong: 0).with_records(seeds[1])
+  old_case = with_records(draw_case(seeds[0], percent_wrong: 0), seeds[0])
+  other = with_records(draw_case(seeds[1], percent_wrong: 0), seeds[1])
   case = Case {
     ..old_case,
     swabs: old_case.swabs[each(0, 1)..] + other.swabs[1..],
@@ -190,7 +196,7 @@ test "a later report blames a lasting doubt only until the log is corrected" (se
   var case = Case { ..old_case, today: old_case.today + 2 }
   for revision in revisions(old_case, case) { expect revision.reasons == [reason] }
 
-  case.entries.retain(entry => not old_case.is_flagged(entry.dog))
+  case.entries.retain(entry => not model.is_flagged(old_case, entry.dog))
   for revision in revisions(old_case, case) {
     expect revision.reasons.filter(each => not each.starts_with("A move was removed")) == []
   }
@@ -202,8 +208,8 @@ test "a new positive brings no date forward, and is named for every date that it
   swab: Swab,
   illness: Illness,
 ) {
-  old_facts = Case { entries, swabs, illness }.inputs().facts()
-  facts = Case { entries, swabs: [swab] + swabs, illness }.inputs().facts()
+  old_facts = Case { entries, swabs, illness }.facts()
+  facts = Case { entries, swabs: [swab] + swabs, illness }.facts()
   (before, after) = (Assessment(old_facts), Assessment(facts))
   moved = changes.compare(old_facts, facts, after)
   reason = "Because of {test_text(swab)}, which is new."
@@ -225,7 +231,7 @@ test "any two sets of files give a report, with a reason for each change" (
   illnesses: [Illness; 2],
 ) {
   [old_facts, facts] = arrays.map([0, 1], i => {
-    Case { entries: entries[i], swabs: swabs[i], illness: illnesses[i] }.inputs().facts()
+    Case { entries: entries[i], swabs: swabs[i], illness: illnesses[i] }.facts()
   })
 
   found = Assessment(facts)
