@@ -4,10 +4,10 @@ import /src/assessment { Assessment }
 import /src/calendar { When }
 import /src/exposure { Exposure, chain_to }
 import /src/records { Move }
-import ../helpers/drawing { draw_case, faultless_entries }
+import ../helpers/drawing { draw_shelter, faultless_entries }
 import ../helpers/model
 import ../helpers/shelters {
-  Case, Dog, Entry, Hour, Illness, LoggedDay, Spot, Swab, dog_count, last_logged_day,
+  Shelter, Dog, Entry, Hour, Illness, LoggedDay, Spot, Swab, dog_count, last_logged_day,
 }
 
 test "release dates match the model, whatever the order of the rows" (
@@ -19,18 +19,18 @@ test "release dates match the model, whatever the order of the rows" (
   is_newest_first: Bool,
 ) {
   entries = faultless_entries(first_spots, (dog, day) => destinations.get((dog, day)))
-  case = Case {
+  shelter = Shelter {
     entries: if is_newest_first { entries.reversed() } else { entries },
     swabs: [first_swab, other_swab else first_swab],
     illness,
   }
 
-  (found, meetings) = (case.assess(), model.simple_meetings(case))
-  expect meetings == model.meetings_of(case)
+  (found, meetings) = (shelter.assess(), model.simple_meetings(shelter))
+  expect meetings == model.meetings_of(shelter)
 
-  steps = model.exposures(case, meetings)
+  steps = model.exposures(shelter, meetings)
   expect found.releases.map(release => release?.day)
-    == List.filled_by(dog_count, dog => model.release(case, dog, steps))
+    == List.filled_by(dog_count, dog => model.release(shelter, dog, steps))
   expect found.housings.all(housing => housing.flags.is_empty())
 }
 
@@ -43,10 +43,11 @@ test "exposures match the model when the dogs meet in new groups every day" (see
   })
 
   illness = Illness { before: 0, after: 0, onset: [1, each(1, 2)], quarantine: 0 }
-  case = Case { entries, swabs: [Swab { dog: 0, day: 1 }], illness }
-  exposures = case.assess().links.map(link => link.exposure)
+  shelter = Shelter { entries, swabs: [Swab { dog: 0, day: 1 }], illness }
+  exposures = shelter.assess().links.map(link => link.exposure)
   expect Set.of(exposures.map(step => (Int(step.giver), Int(step.dog), step.day))) == Set.of(
-    model.exposures(case, model.simple_meetings(case)).map(step => (step.giver, step.dog, step.day))
+    model.exposures(shelter, model.simple_meetings(shelter))
+      .map(step => (step.giver, step.dog, step.day))
   )
 }
 
@@ -67,12 +68,12 @@ test "each test has its own limit, and a date's chain is a shortest of those tha
     trace: rng.below(7),
   }
 
-  case = Case { entries, swabs, illness }
-  found = case.assess()
+  shelter = Shelter { entries, swabs, illness }
+  found = shelter.assess()
 
   var lengths = Map<Exposure, List<Int>>()
   for swab in swabs {
-    for step, length in model.chains(case, model.simple_meetings(case), swab) {
+    for step, length in model.chains(shelter, model.simple_meetings(shelter), swab) {
       lengths.get_or_insert(Exposure { dog: step.dog, giver: step.giver, day: step.day }, [])
         .push(length)
     }
@@ -95,7 +96,7 @@ test "exposure dies out within two rounds of the last move or infectious day" (
   illness: Illness,
 ) {
   end = last_logged_day + max(illness.after, illness.through()) + illness.through()
-  expect Case { entries, swabs, illness }.assess().links.all(link => link.exposure.day <= end)
+  expect Shelter { entries, swabs, illness }.assess().links.all(link => link.exposure.day <= end)
 }
 
 test "the rules against echoes never hide a companion of a dog that may be infectious" (
@@ -103,7 +104,7 @@ test "the rules against echoes never hide a companion of a dog that may be infec
   swabs: List<Swab>,
   illness: Illness,
 ) {
-  found = Case { entries, swabs, illness }.assess()
+  found = Shelter { entries, swabs, illness }.assess()
   for at, link in found.links {
     limit = chain_to(found.links, at).0.day + illness.after + model.traced_days(illness)
     for contact in found.contacts[link.exposure.dog] {
@@ -116,8 +117,8 @@ test "the rules against echoes never hide a companion of a dog that may be infec
 }
 
 test "no routine keeps a dog in beyond the limit, however often it's repeated" (seed: u64) {
-  case = draw_case(seed, percent_wrong: each(0, 15))
-  var facts = case.facts()
+  shelter = draw_shelter(seed, percent_wrong: each(0, 15))
+  var facts = shelter.facts()
   routine = copy facts.moves
   for round in 1..8 {
     facts.moves += routine.map(move => Move {
@@ -128,10 +129,10 @@ test "no routine keeps a dog in beyond the limit, however often it's repeated" (
     facts.today += 10
   }
 
-  illness = case.illness
+  illness = shelter.illness
   wait = max(illness.quarantine, illness.through())
   for day in Assessment(facts).releases.filter_map(release => release?.day) {
-    expect case.swabs.any(
+    expect shelter.swabs.any(
       swab => day <= swab.day + illness.after + model.traced_days(illness) + wait + 1
     )
   }

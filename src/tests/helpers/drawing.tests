@@ -1,12 +1,13 @@
 // Draws shelters for the generated tests, with and without mistakes in their logs.
 import random
 import ./shelters {
-  Case, Entry, FewDays, Hour, Illness, Record, Spot, Swab, dog_count, last_logged_day,
+  Shelter, Entry, FewDays, Hour, Illness, Safeguard, Spot, Swab, dog_count, last_logged_day,
 }
 
 // Generated lists are mostly too short for a chain, or for a history with just one mistake, so a
-// case is drawn from a seed. Each dog's moves are in order, and fall on few enough days to clash.
-pub fn draw_case(seed: u64, percent_wrong: Int, percent_untimed: Int = 33) -> Case {
+// shelter is drawn from a seed. Each dog's moves are in order, and fall on few enough days to
+// clash.
+pub fn draw_shelter(seed: u64, percent_wrong: Int, percent_untimed: Int = 33) -> Shelter {
   var rng = random.new(seed), entries = List<Entry>()
   for dog in 0..dog_count {
     var place = Spot.outside, day = rng.below(3), is_afternoon = false
@@ -36,7 +37,7 @@ pub fn draw_case(seed: u64, percent_wrong: Int, percent_untimed: Int = 33) -> Ca
     }
   }
 
-  Case {
+  Shelter {
     entries,
     swabs: List.filled_by(1 + rng.below(2), _ => draw_swab(edit rng)),
     negatives: [draw_swab(edit rng)],
@@ -51,19 +52,19 @@ pub fn draw_case(seed: u64, percent_wrong: Int, percent_untimed: Int = 33) -> Ca
   }
 }
 
-// The same case, with some vaccinations and titers.
-pub fn with_records(plain: Case, seed: u64) -> Case {
-  var rng = random.new(~seed), case = copy plain
-  case.illness.after_vaccination = draw_days(edit rng)
-  case.illness.before_titer = draw_days(edit rng)
-  case.records = List.filled_by(1 + rng.below(6), _ => draw_record(edit rng))
-  case
+// The same shelter, with some vaccinations and titers.
+pub fn with_safeguards(plain: Shelter, seed: u64) -> Shelter {
+  var rng = random.new(~seed), shelter = copy plain
+  shelter.illness.after_vaccination = draw_days(edit rng)
+  shelter.illness.before_titer = draw_days(edit rng)
+  shelter.safeguards = List.filled_by(1 + rng.below(6), _ => draw_safeguard(edit rng))
+  shelter
 }
 
-// Tries a case with and without mistakes, and with and without protection.
-pub fn each_case(seed: u64) -> Case {
-  case = draw_case(seed, percent_wrong: each(0, 15))
-  if each(false, true) { with_records(case, seed) } else { case }
+// Tries a shelter with and without mistakes, and with and without protection.
+pub fn each_shelter(seed: u64) -> Shelter {
+  shelter = draw_shelter(seed, percent_wrong: each(0, 15))
+  if each(false, true) { with_safeguards(shelter, seed) } else { shelter }
 }
 
 // Makes a faultless log. Each dog arrives on day 0, and on each later day it makes the move that
@@ -90,9 +91,9 @@ pub fn faultless_entries(
   entries
 }
 
-fn draw_record(edit rng: random.Rng) -> Record {
+fn draw_safeguard(edit rng: random.Rng) -> Safeguard {
   swab = draw_swab(edit rng)
-  Record { dog: swab.dog, day: swab.day, is_titer: rng.below(2) == 0 }
+  Safeguard { dog: swab.dog, day: swab.day, is_titer: rng.below(2) == 0 }
 }
 
 fn draw_days(edit rng: random.Rng) -> FewDays { rng.below(5) }

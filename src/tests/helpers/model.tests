@@ -1,6 +1,6 @@
 // The slow model: what README.md says should follow from a shelter's files, worked out plainly. It
 // calls none of the program's code, so that one slip can't be in both.
-import ./shelters { Case, Entry, Illness, Record, Spot, Swab, dog_count, last_logged_day }
+import ./shelters { Shelter, Entry, Illness, Safeguard, Spot, Swab, dog_count, last_logged_day }
 
 pub const first_day = -4  // No dog is infectious before this.
 pub const horizon = 30    // Nothing can happen this late, with timings of at most 4 days.
@@ -9,18 +9,18 @@ pub const horizon = 30    // Nothing can happen this late, with timings of at mo
 const parts_a_day = 4
 
 // A flagged dog gets one more try, and keeps its first history unless that has no flag.
-pub fn history_of(case: Case, dog: Int) -> List<Entry> {
-  listed = history_in_turn(case, dog, last_row_first: false)
-  retried = history_in_turn(case, dog, last_row_first: true)
+pub fn history_of(shelter: Shelter, dog: Int) -> List<Entry> {
+  listed = history_in_turn(shelter, dog, last_row_first: false)
+  retried = history_in_turn(shelter, dog, last_row_first: true)
   if is_damaged(listed) and not is_damaged(retried) { retried } else { listed }
 }
 
 // A move with no time goes with the last time that's listed above it for the same dog and day.
-fn history_in_turn(case: Case, dog: Int, last_row_first: Bool) -> List<Entry> {
+fn history_in_turn(shelter: Shelter, dog: Int, last_row_first: Bool) -> List<Entry> {
   var history = List<Entry>()
   for day in 0..=last_logged_day {
     var morning = List<Entry>(), afternoon = List<Entry>(), is_afternoon = false
-    for entry in case.entries.filter(each => each.dog == dog and each.day == day) {
+    for entry in shelter.entries.filter(each => each.dog == dog and each.day == day) {
       if entry.hour is not :not_given { is_afternoon = entry.hour is :noon }
       if is_afternoon { afternoon.push(entry) } else { morning.push(entry) }
     }
@@ -35,7 +35,7 @@ fn history_in_turn(case: Case, dog: Int, last_row_first: Bool) -> List<Entry> {
   history
 }
 
-pub fn is_flagged(case: Case, dog: Int) -> Bool { is_damaged(history_of(case, dog)) }
+pub fn is_flagged(shelter: Shelter, dog: Int) -> Bool { is_damaged(history_of(shelter, dog)) }
 
 fn is_damaged(history: [Entry]) -> Bool {
   var place: Spot? = Spot.outside
@@ -99,9 +99,9 @@ fn whereabouts(history: [Entry], part: Int, today: Int) -> List<(Spot?, Bool)> {
   places
 }
 
-pub fn is_in_a_pen(case: Case, dog: Int, day: Int) -> Bool {
+pub fn is_in_a_pen(shelter: Shelter, dog: Int, day: Int) -> Bool {
   places = [0, 1, 2, 3].flat_map(
-    part => whereabouts(history_of(case, dog), day * parts_a_day + part, case.today)
+    part => whereabouts(history_of(shelter, dog), day * parts_a_day + part, shelter.today)
   )
   places.any(place => place.0 is some(spot) and spot is not :outside)
 }
@@ -128,13 +128,13 @@ fn met(meetings: Meetings, dog: Int, other: Int, day: Int) -> Bool {
   meetings.has(Meeting { dog, other, day })
 }
 
-pub fn meetings_of(case: Case) -> Meetings {
-  histories = List.filled_by(dog_count, dog => history_of(case, dog))
+pub fn meetings_of(shelter: Shelter) -> Meetings {
+  histories = List.filled_by(dog_count, dog => history_of(shelter, dog))
   var meetings = Meetings()
   for part in first_day * parts_a_day..horizon * parts_a_day {
     var present = List<(Int, Venue)>()
     for dog, history in histories {
-      for (place, is_doubtful) in whereabouts(history, part, case.today) {
+      for (place, is_doubtful) in whereabouts(history, part, shelter.today) {
         if place is some(pen) { present.push((dog, Venue { pen, is_doubtful })) }
       }
     }
@@ -147,13 +147,13 @@ pub fn meetings_of(case: Case) -> Meetings {
 
 // A second model of meetings, which is short enough to trust at a glance. It's only right for a
 // faultless log in which no dog moves twice in a day.
-pub fn simple_meetings(case: Case) -> Meetings {
+pub fn simple_meetings(shelter: Shelter) -> Meetings {
   var meetings = Meetings()
   for day in 0..horizon {
     for is_morning in [true, false] {
       var present = List<(Int, Venue)>()
       for dog in 0..dog_count {
-        made = case.entries.filter(entry => entry.dog == dog and entry.day <= day)
+        made = shelter.entries.filter(entry => entry.dog == dog and entry.day <= day)
         last = made.max_by(entry => entry.day) else continue
         places: List<Spot?> = match last.hour {
           :noon if last.day == day and is_morning => [last.from]
@@ -207,20 +207,22 @@ pub fn steps_after(earlier: Step, meetings: Meetings, illness: Illness) -> List<
 }
 
 // The first day that a vaccination or a titer protects, unless a positive test sets it aside.
-pub fn protected_from(case: Case, record: Record) -> Int? {
-  illness = case.illness
-  own = case.swabs.filter(swab => swab.dog == record.dog)
-  if own.any(swab => record.day <= swab.day + illness.after) { return none }
+pub fn protected_from(shelter: Shelter, safeguard: Safeguard) -> Int? {
+  illness = shelter.illness
+  own = shelter.swabs.filter(swab => swab.dog == safeguard.dog)
+  if own.any(swab => safeguard.day <= swab.day + illness.after) { return none }
 
-  var day = record.day
-    + if record.is_titer { -illness.before_titer } else { illness.after_vaccination }
+  var day = safeguard.day
+    + if safeguard.is_titer { -illness.before_titer } else { illness.after_vaccination }
   while own.any(swab => day <= swab.day + illness.after) { day += 1 }
   day
 }
 
-pub fn is_protected(case: Case, step: Step) -> Bool {
-  case.records.any(record => {
-    record.dog == step.dog and protected_from(case, record) is some(from) and from <= step.day
+pub fn is_protected(shelter: Shelter, step: Step) -> Bool {
+  shelter.safeguards.any(safeguard => {
+    safeguard.dog == step.dog
+      and protected_from(shelter, safeguard) is some(from)
+      and from <= step.day
   })
 }
 
@@ -231,41 +233,41 @@ fn first_steps(meetings: Meetings, swab: Swab, illness: Illness) -> List<Step> {
 }
 
 // Walks every chain of one test. Each step comes with the length of its shortest chain.
-pub fn chains(case: Case, meetings: Meetings, swab: Swab) -> Map<Step, Int> {
-  var steps = first_steps(meetings, swab, case.illness)
+pub fn chains(shelter: Shelter, meetings: Meetings, swab: Swab) -> Map<Step, Int> {
+  var steps = first_steps(meetings, swab, shelter.illness)
   var lengths = Map<Step, Int>(), length = 1
   while not steps.is_empty() {
-    steps.retain(step => not is_protected(case, step))
+    steps.retain(step => not is_protected(shelter, step))
     for step in steps { lengths[step] = length }
-    steps = Set.of(steps.flat_map(step => steps_after(step, meetings, case.illness)))
+    steps = Set.of(steps.flat_map(step => steps_after(step, meetings, shelter.illness)))
       .keys()
-      .filter(step => step.day <= limit(case.illness, swab) and not lengths.has(step))
+      .filter(step => step.day <= limit(shelter.illness, swab) and not lengths.has(step))
     length += 1
   }
 
   lengths
 }
 
-pub fn exposures(case: Case, meetings: Meetings) -> List<Step> {
-  Set.of(case.swabs.flat_map(swab => chains(case, meetings, swab).keys())).keys()
+pub fn exposures(shelter: Shelter, meetings: Meetings) -> List<Step> {
+  Set.of(shelter.swabs.flat_map(swab => chains(shelter, meetings, swab).keys())).keys()
 }
 
 // The steps that would come next in some test's chain, if their dogs weren't protected.
-pub fn averted(case: Case, meetings: Meetings) -> List<Step> {
-  case.swabs.flat_map(swab => {
-    later = chains(case, meetings, swab)
+pub fn averted(shelter: Shelter, meetings: Meetings) -> List<Step> {
+  shelter.swabs.flat_map(swab => {
+    later = chains(shelter, meetings, swab)
       .keys()
-      .flat_map(step => steps_after(step, meetings, case.illness))
-    (first_steps(meetings, swab, case.illness) + later).filter(
-      step => step.day <= limit(case.illness, swab) and is_protected(case, step)
+      .flat_map(step => steps_after(step, meetings, shelter.illness))
+    (first_steps(meetings, swab, shelter.illness) + later).filter(
+      step => step.day <= limit(shelter.illness, swab) and is_protected(shelter, step)
     )
   })
 }
 
-pub fn release(case: Case, dog: Int, steps: [Step]) -> Int? {
-  illness = case.illness
+pub fn release(shelter: Shelter, dog: Int, steps: [Step]) -> Int? {
+  illness = shelter.illness
   wait = max(illness.quarantine, illness.through())
-  last_days = case.swabs.filter(swab => swab.dog == dog).map(swab => swab.day + illness.after)
+  last_days = shelter.swabs.filter(swab => swab.dog == dog).map(swab => swab.day + illness.after)
     + steps.filter(step => step.dog == dog).map(step => step.day + wait)
   last_days.max().map(day => day + 1)
 }

@@ -15,6 +15,7 @@ pub type TracedDays = Int where 0 <= it <= 6
 pub type Spot = pen_a | pen_b | outside | yard
 pub type Hour = midnight | noon | not_given
 
+// The disease's timings. `onset` has the two that follow an exposure, in either order.
 pub data Illness {
   before: FewDays,
   after: FewDays,
@@ -26,16 +27,17 @@ pub data Illness {
 }
 
 pub data Swab { dog: Dog, day: LoggedDay }
-pub data Record { dog: Dog, day: LoggedDay, is_titer: Bool }  // Otherwise it's a vaccination.
+pub data Safeguard { dog: Dog, day: LoggedDay, is_titer: Bool }  // Otherwise it's a vaccination.
 
-// A place is none if it's unknown.
+// A row of the move log. A place is none if it's unknown.
 pub data Entry { dog: Dog, day: LoggedDay, hour: Hour, from: Spot?, to: Spot? }
 
-pub data Case {
+// `swabs` are the positive tests.
+pub data Shelter {
   entries: List<Entry>,
   swabs: List<Swab>,
   negatives: List<Swab> = [],
-  records: List<Record> = [],
+  safeguards: List<Safeguard> = [],
   illness: Illness,
   today: Int = last_logged_day,
 }
@@ -54,15 +56,15 @@ pub fn Entry.date(self) -> Text {
   }
 }
 
-pub fn Case.inputs(self) -> Inputs {
+pub fn Shelter.inputs(self) -> Inputs {
   moves = @entries.map(
     entry => "{entry.date()},{dog_name(entry.dog)},{spot_name(entry.from)},{spot_name(entry.to)}"
   )
   tests = @negatives.map(swab => "{day_text(swab.day)},{dog_name(swab.dog)},negative")
     + @swabs.map(swab => "{day_text(swab.day)},{dog_name(swab.dog)},positive")
-    + @records.map(record => {
-      result = if record.is_titer { "protective titer" } else { "vaccinated" }
-      "{day_text(record.day)},{dog_name(record.dog)},{result}"
+    + @safeguards.map(safeguard => {
+      result = if safeguard.is_titer { "protective titer" } else { "vaccinated" }
+      "{day_text(safeguard.day)},{dog_name(safeguard.dog)},{result}"
     })
 
   protection = """
@@ -80,21 +82,21 @@ pub fn Case.inputs(self) -> Inputs {
       infectious_through_exposure,{@illness.through()}
       quarantine,{@illness.quarantine}
       {@illness.trace.map(days => "trace_after_infectious,{days}") else ""}
-      {if @records.is_empty() { "" } else { protection }}
+      {if @safeguards.is_empty() { "" } else { protection }}
       """,
     date: time.Date.from_day_number(@today),
   }
 }
 
-pub fn Case.facts(self) -> Facts { @inputs().facts() }
-pub fn Case.assess(self) -> Assessment { Assessment(@facts()) }
+pub fn Shelter.facts(self) -> Facts { @inputs().facts() }
+pub fn Shelter.assess(self) -> Assessment { Assessment(@facts()) }
 
 // The dogs that are in the files, in order of their names.
-pub fn Case.dogs(self) -> List<Int> {
+pub fn Shelter.dogs(self) -> List<Int> {
   Set.of(
     @entries.map(entry => Int(entry.dog))
       + (@swabs + @negatives).map(swab => Int(swab.dog))
-      + @records.map(record => Int(record.dog))
+      + @safeguards.map(safeguard => Int(safeguard.dog))
   )
     .keys()
     .sorted()
