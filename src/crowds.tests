@@ -1,4 +1,5 @@
 import random
+import ./history
 import ./tests/helpers/files { example_disease, files_of }
 
 const dog_count = 210
@@ -43,7 +44,7 @@ test "a log is refused just if over 100 dogs start in one pen, or end in one, ho
 
   if is_newest_first { rows.reverse() }
   inputs = files_of(rows.join("\n"), [], example_disease, on: 6)
-  expect inputs.facts(origin: :history) succeeds
+  expect history.reread(inputs) succeeds
 
   _ = inputs.facts() catch bad {
     expect starters > 100 or enders > 100

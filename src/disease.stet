@@ -1,6 +1,6 @@
 // The disease's timings, and the days on which they make a dog count as infectious.
 import ./calendar { Day, Span }
-import ./sheet { Mistake, Origin }
+import ./sheet { Mistake, Row }
 
 // Exposure is traced a day at a time, so a slip of the keyboard mustn't ask for centuries of it.
 const max_days = 365
@@ -60,9 +60,13 @@ pub type Timing =
   | protected_after_vaccination
   | protected_before_titer
 
-pub fn read_timings(text: Str, origin: Origin = :manager) -> Timings {
+pub const timing_columns: List<Str> = ["timing", "days"]
+
+pub fn read_timings(text: Str) -> Timings { parse_timings(sheet.read_rows(text, timing_columns)) }
+
+pub fn parse_timings(rows: [Row]) -> Timings {
   var given = Map<Timing, Days>()
-  for row in sheet.read_rows(text, ["timing", "days"], origin) {
+  for row in rows {
     (name, number) = (row.cells[0], row.cells[1])
     timing = Timing.from_name(name.lower_ascii()) else fail row.mistake(
       "\"{name}\" isn't one of {Timing.all.map(known => known.name).join(", ")}"

@@ -4,28 +4,26 @@ import ./assessment { Facts }
 import ./crowds
 import ./disease
 import ./records
-import ./sheet { Mistake, Origin }
+import ./sheet { Mistake }
 
 pub data Inputs { moves: Text, tests: Text, disease: Text, date: time.Date }
 
 pub type Source = moves | tests | disease
 pub data BadInput { source: Source, mistake: Mistake }
 
-pub fn Inputs.facts(self, origin: Origin = :manager) -> Facts {
+// Reads the files for a new report. A history's are read by `history.reread`, which refuses less,
+// so see there before you add a refusal.
+pub fn Inputs.facts(self) -> Facts {
   today = @date.day_number()
-  moves = records.read_moves(@moves, today, origin) catch e {
-    fail BadInput { source: :moves, mistake: e }
-  }
+  moves = records.read_moves(@moves, today) catch e { fail BadInput { source: :moves, mistake: e } }
 
-  if origin is :manager {
-    crowds.check_crowds(moves) catch e { fail BadInput { source: :moves, mistake: e } }
-  }
+  crowds.check_crowds(moves) catch e { fail BadInput { source: :moves, mistake: e } }
 
-  results = records.read_results(@tests, today, origin) catch e {
+  results = records.read_results(@tests, today) catch e {
     fail BadInput { source: :tests, mistake: e }
   }
 
-  timings = disease.read_timings(@disease, origin) catch e {
+  timings = disease.read_timings(@disease) catch e {
     fail BadInput { source: :disease, mistake: e }
   }
 

@@ -73,7 +73,7 @@ fn read_history(file: cli.File) -> History? {
 }
 
 fn baseline_facts(file: cli.File, updated: History) -> Facts? {
-  (try updated.baseline()).facts(origin: :history) catch _ { fail bad_history(file) }
+  history.reread(try updated.baseline()) catch _ { fail bad_history(file) }
 }
 
 fn bad_history(file: cli.File) -> Failure {

@@ -2,7 +2,7 @@
 import unicode
 import ./calendar { Day, When, day_text }
 import ./disease { Safeguard, Timings }
-import ./sheet { Mistake, Origin, Row }
+import ./sheet { Mistake, Row }
 
 // The name of a dog or a pen. Names with the same key are the same, whatever their capitals.
 pub data Name { key: Text, text: Text }
@@ -34,23 +34,34 @@ pub data TestResult { line: Int, day: Day, dog: Name, finding: Finding }
 
 pub fn TestResult.is_positive(self) -> Bool { @finding is :positive }
 
-pub fn read_moves(text: Str, today: Day, origin: Origin = :manager) -> List<Move> {
-  sheet.read_rows(text, ["date", "dog", "from", "to"], origin).map(row => Move {
+pub const move_columns: List<Str> = ["date", "dog", "from", "to"]
+pub const result_columns: List<Str> = ["date", "dog", "result"]
+
+pub fn read_moves(text: Str, today: Day) -> List<Move> {
+  sheet.read_rows(text, move_columns).map(row => parse_move(row, today))
+}
+
+pub fn parse_move(row: Row, today: Day) -> Move {
+  Move {
     line: row.line,
     when: read_when(row, row.cells[0], today),
     dog: read_dog(row, row.cells[1]),
     from: read_place(row.cells[2]),
     to: read_place(row.cells[3]),
-  })
+  }
 }
 
-pub fn read_results(text: Str, today: Day, origin: Origin = :manager) -> List<TestResult> {
-  sheet.read_rows(text, ["date", "dog", "result"], origin).map(row => TestResult {
+pub fn read_results(text: Str, today: Day) -> List<TestResult> {
+  sheet.read_rows(text, result_columns).map(row => parse_result(row, today))
+}
+
+pub fn parse_result(row: Row, today: Day) -> TestResult {
+  TestResult {
     line: row.line,
     day: read_when(row, row.cells[0], today).day,
     dog: read_dog(row, row.cells[1]),
     finding: read_finding(row, row.cells[2]),
-  })
+  }
 }
 
 // Refuses a vaccination or a titer whose timing the disease file doesn't give.

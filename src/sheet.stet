@@ -12,27 +12,24 @@ pub data Row { line: Int, cells: List<Text> }
 
 pub fn Row.mistake(self, message: Str) -> Mistake { Mistake { line: @line, message } }
 
-// A file in a history was accepted when it was saved, perhaps by a version that refused less, and
-// the manager can't correct it now.
-pub type Origin = manager | history
-
 // Returns the rows that aren't blank, each with the cells of `columns` in that order. The file may
 // have its columns in any order, and others besides.
-pub fn read_rows(text: Str, columns: [Str], origin: Origin = :manager) -> List<Row> {
-  if origin is :manager { check_line_breaks(text) }
-  read_columns(text, columns, origin) catch csv.ParseError(e) {
+pub fn read_rows(text: Str, columns: [Str]) -> List<Row> {
+  check_line_breaks(text)
+  read_columns(text, columns, read_heading: tidy, read_cell: tidy) catch csv.ParseError(e) {
     fail Mistake { line: e.line, message: "{e.kind.message()}" }
   }
 }
 
-fn read_columns(text: Str, columns: [Str], origin: Origin) -> List<Row> {
+// The same, but a cell may have a line break, and the caller says how text is tidied.
+pub fn read_columns(
+  text: Str,
+  columns: [Str],
+  read_heading: fn(Str) -> Text,
+  read_cell: fn(Str) -> Text,
+) -> List<Row> {
   var reader = csv.named_reader(text, ',')
-  reader.rename_columns(name => tidy(name).lower_ascii()) catch e {
-    if origin is :manager { fail e }
-
-    // When this was saved, a control character may have told two headings apart.
-    reader.rename_columns(name => printable(name).lower_ascii())
-  }
+  reader.rename_columns(name => read_heading(name).lower_ascii())
 
   var positions = List<Int>()
   for column in columns {
@@ -46,10 +43,10 @@ fn read_columns(text: Str, columns: [Str], origin: Origin) -> List<Row> {
 
   var rows = List<Row>()
   while reader.next() {
-    if reader.row.all(cell => without_controls(cell).is_blank()) { continue }
+    if reader.row.all(cell => without_controls_or_placeholders(cell).is_blank()) { continue }
     rows.push(Row {
       line: reader.line,
-      cells: positions.map(position => read_cell(reader.row[position], origin)),
+      cells: positions.map(position => read_cell(reader.row[position])),
     })
   }
 
@@ -72,18 +69,13 @@ fn ends_inside_quotes(line: Str) -> Bool {
   false
 }
 
-fn read_cell(cell: Str, origin: Origin) -> Text {
-  text = tidy(cell)
+// Drops stray spaces and invisible characters, which would make two pens out of one. It takes the
+// two steps below, in that order.
+pub fn tidy(cell: Str) -> Text { printable_words(without_controls_or_placeholders(cell)) }
 
-  // When this was saved, a control character may have been all of a dog's name.
-  if origin is :history and text.is_empty() { printable(cell) } else { text }
-}
-
-// Drops stray spaces and invisible characters, which would make two pens out of one.
-fn tidy(cell: Str) -> Text { printable(without_controls(cell)) }
-
-// U+2800 is a blank in Braille, and U+FFFC stands for a picture in pasted text.
-fn without_controls(cell: Str) -> Text {
+// Drops the control characters that aren't spaces, and U+FFFC, which stands for a picture in pasted
+// text. U+2800, a blank in Braille, becomes a space. Unicode doesn't say to ignore any of these.
+fn without_controls_or_placeholders(cell: Str) -> Text {
   Text.from_chars(cell.chars.filter_map(char => match char {
     '\u{2800}' => ' '
     '\u{fffc}' => none
@@ -91,9 +83,10 @@ fn without_controls(cell: Str) -> Text {
   }))
 }
 
-// Leaves single spaces between the words, and nothing that Unicode says to ignore or that's unsafe
-// to print on a terminal.
-fn printable(cell: Str) -> Text {
+// Leaves single spaces between the words, and drops what Unicode says to ignore. A control
+// character that's still there isn't dropped, but becomes U+FFFD, so that it's safe to print on a
+// terminal.
+pub fn printable_words(cell: Str) -> Text {
   visible = Text.from_chars(cell.char_list().filter(char => not unicode.is_default_ignorable(char)))
   printf.replace_control_chars(unicode.words(visible).join(" "))
 }
