@@ -134,6 +134,22 @@ pub fn Assessment.outcome(self, dog: DogId) -> Outcome {
   Outcome { release: @releases[dog]?.day, is_flagged: @is_flagged(dog) }
 }
 
+// A dog that isn't in the files has no date and no flag.
+pub fn Assessment.outcome_of(self, name: Name) -> Outcome {
+  claim every dog, known in @names {
+    if known.key == name.key {
+      result.release == @releases[dog]?.day and result.is_flagged == (@housings[dog].flags.size > 0)
+    }
+  }
+
+  claim if every known in @names { known.key != name.key } { result == Outcome {} }
+
+  dog = @find(name) else return Outcome {}
+  @outcome(dog)
+}
+
+pub fn Assessment.release_of(self, name: Name) -> Release? { @releases[try @find(name)] }
+
 pub fn Assessment.status(self, dog: DogId) -> Status {
   claim (result is :held) == (@housings[dog].flags.size > 0)
   claim (result is :cleared)

@@ -22,6 +22,10 @@ pub fn flag_text(flag: Flag) -> Text {
 
 fn source(move: Move) -> Text { "({day_text(move.when.day)}, line {move.line})" }
 
+pub fn test_text(found: Assessment, positive: Positive) -> Text {
+  "{found.name(positive.dog)}'s positive test of {day_text(positive.day)}"
+}
+
 pub fn cover_text(cover: Cover) -> Text { "{cover.safeguard.text} of {day_text(cover.day)}" }
 
 pub fn protection_lines(protection: Protection) -> List<Text> {
