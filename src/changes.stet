@@ -1,8 +1,8 @@
 // Lists the release dates that have moved since an earlier report.
 import ./assessment { Assessment, Facts, Outcome }
 import ./calendar { Day }
-import ./edits { positives_only_in }
-import ./explain { chain_lines }
+import ./edits { test_edits }
+import ./explain { chain_lines, test_text }
 import ./reasons { find_reasons }
 import ./records { Name }
 
@@ -33,11 +33,12 @@ pub fn compare(old_facts: Facts, facts: Facts, latest: Assessment) -> Changes {
   earliest = Assessment(old_facts)
   dogs = revised_dogs(earliest, latest)
   reasons = find_reasons(dogs, old_facts, facts, earliest, latest)
+  tests = test_edits(earliest, latest)
 
   Changes {
     since: old_facts.today,
-    news: positives_only_in(latest, earliest).map(test => "New: {test}.")
-      + positives_only_in(earliest, latest).map(test => "Withdrawn: {test}."),
+    news: tests.added.map(test => "New: {test_text(latest, test)}.")
+      + tests.withdrawn.map(test => "Withdrawn: {test_text(earliest, test)}."),
     dogs: List.filled_by(dogs.size, i => Change {
       dog: dogs[i].text,
       before: earliest.outcome_of(dogs[i]),

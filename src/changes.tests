@@ -103,6 +103,21 @@ test "rows that only trade places in the file aren't blamed" {
     == ["Bo none > none!: A move was added: Bo from C to D on 2027-01-02."]
 }
 
+test "an edit that leaves a move's wording as it was is only called a change to the log" {
+  old_facts = facts_of(["01,Bo,outside,A", "03,Bo,A to B,C"], [])
+  expect summary(old_facts, facts_of(["01,Bo,outside,A", "03,Bo,A,B to C"], []))
+    == ["Bo none! > none: The move log changed."]
+}
+
+test "a move that's only spelled with other capitals is named along with the one that mattered" {
+  old_facts = facts_of(["01,Bo,outside,a", "03,Bo,B,C"], [])
+  expect summary(old_facts, facts_of(["01,Bo,outside,A"], [])) == [
+    "Bo none! > none: A move was removed: Bo from outside to a on 2027-01-01. "
+      + "A move was removed: Bo from B to C on 2027-01-03. "
+      + "A move was added: Bo from outside to A on 2027-01-01.",
+  ]
+}
+
 test "time alone moves a date only while a history is in doubt" {
   results: List<Str> = ["12,Bo,positive"]
   expect summary(facts_of(moves, results, on: 12), facts_of(moves, results, on: 30)).is_empty()

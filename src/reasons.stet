@@ -5,7 +5,7 @@
 import ./assessment { Assessment, Facts }
 import ./calendar { Day }
 import ./disease { Timings }
-import ./edits { move_edits }
+import ./edits { TestEdits, move_edits, test_edits }
 import ./explain { cover_text, origin, test_text }
 import ./exposure { Exposure, Positive }
 import ./protection { Cover }
@@ -45,6 +45,7 @@ pub fn find_reasons(
     if next_facts == facts_so_far { continue }
 
     after = if next_facts == facts { latest } else { Assessment(next_facts) }
+    tests = test_edits(before, after)
     for i, name in dogs {
       invariant every j, each in dogs {
         not reasons[j].is_empty()
@@ -55,7 +56,7 @@ pub fn find_reasons(
       reasons[i].append(match step {
         :new_timings => ["The disease's timings changed."]
         :new_housing => housing_reasons(before, after, name, edits)
-        :new_results => result_reasons(before, after, name)
+        :new_results => result_reasons(before, after, name, tests)
       })
     }
 
@@ -83,18 +84,27 @@ fn with_step(facts: Facts, step: Step, target: Facts) -> Facts {
 
 // When only the results differ, the chain that sets the later of a dog's two dates is missing from
 // the other report. The reasons are the rows that make it so.
-fn result_reasons(before: Assessment, after: Assessment, name: Name) -> List<Text> {
+fn result_reasons(
+  before: Assessment,
+  after: Assessment,
+  name: Name,
+  tests: TestEdits,
+) -> List<Text> {
   claim not result.is_empty()
 
   (was, now) = (before.release_of(name), after.release_of(name))
   reasons = if now is some(release) and is_later(release, was) {
-    differences(after, before, release).map(each => row_reason(each.row, is_new: each.is_added))
+    differences(after, before, tests.added, release)
+      .map(each => row_reason(each.row, is_new: each.is_added))
   } else if was is some(release) and is_later(release, now) {
-    differences(before, after, release).map(each => row_reason(each.row, is_new: not each.is_added))
+    differences(before, after, tests.withdrawn, release)
+      .map(each => row_reason(each.row, is_new: not each.is_added))
   } else {
     return ["A result was added or withdrawn for this dog, which isn't in the move log."]
   }
 
+  // No files are known to give this. Results can only break a chain by its test or by protection,
+  // and `differences` names both. That's tested but not proved, and a change must have a reason.
   if reasons.is_empty() { ["The results changed."] } else { reasons }
 }
 
@@ -107,10 +117,15 @@ data Difference { row: Text, is_added: Bool }
 
 // Why `other` lacks the chain behind this release of `found`: it doesn't have the chain's test, or
 // it protects one of the chain's dogs.
-fn differences(found: Assessment, other: Assessment, release: Release) -> List<Difference> {
+fn differences(
+  found: Assessment,
+  other: Assessment,
+  only_in_found: Set<Positive>,
+  release: Release,
+) -> List<Difference> {
   (positive, chain) = origin(found, release.cause)
   var rows = Set<Difference>()
-  if not has_test(other, found.names[positive.dog], positive.day) {
+  if only_in_found.has(positive) {
     rows.add(Difference { row: test_text(found, positive), is_added: true })
   }
 
@@ -142,10 +157,6 @@ fn why_unprotected(found: Assessment, step: Exposure, cover: Cover) -> List<Diff
     .map(test => Difference { row: test_text(found, test), is_added: true })
 }
 
-fn has_test(found: Assessment, name: Name, day: Day) -> Bool {
-  found.find(name) is some(dog) and found.positives.has(Positive { dog, day })
-}
-
 fn is_later(release: Release, other: Release?) -> Bool {
   if other is some(known) { release.day > known.day } else { true }
 }
@@ -168,6 +179,8 @@ fn housing_reasons(
     reasons.push(date_reason(before.today, after.today))
   }
 
+  // The only edit that's known to give this is one that leaves a move's wording as it was, such as
+  // from "A to B" to "C" in place of from "A" to "B to C". `move_edits` takes those for one move.
   if reasons.is_empty() { ["The move log changed."] } else { reasons }
 }
 
