@@ -41,8 +41,8 @@ pub fn History.baseline(self) -> Inputs? { @previous }
 // - two headings that differ only by a control character or a placeholder
 // - a dog whose name has nothing but those
 //
-// A new refusal has to be excused too. It is if it goes in `Inputs.facts` or `sheet.read_rows`,
-// which aren't called from here. In a function that is, it would lock a manager out of her history.
+// Put a new refusal in `Inputs.facts` or `sheet.read_rows`, which aren't called from here, and add
+// it to that list. In a function that's called below, it would lock a manager out of her history.
 pub fn reread(inputs: Inputs) -> Facts {
   today = inputs.date.day_number()
   moves = saved_rows(inputs.moves, move_columns).map(row => parse_move(row, today))
@@ -55,10 +55,8 @@ pub fn reread(inputs: Inputs) -> Facts {
 // Control characters and placeholders used to be kept. They still are where dropping them would
 // make two headings the same, or leave a cell empty.
 fn saved_rows(text: Str, columns: [Str]) -> List<Row> {
-  read_columns(text, columns, read_heading: tidy, read_cell: saved_cell) catch csv.ParseError {
-    kind: :duplicate_column,
-    ..,
-  } {
+  read_columns(text, columns, read_heading: tidy, read_cell: saved_cell) catch e {
+    if e is not csv.ParseError(csv.ParseError { kind: :duplicate_column, .. }) { fail e }
     read_columns(text, columns, read_heading: printable_words, read_cell: saved_cell)
   }
 }
