@@ -7,7 +7,7 @@ import ./disease { Timings }
 import ./exposure {
   Exposure, Link, Positive, Traced, is_averted, is_complete, is_founded, trace_exposures,
 }
-import ./housing { Housing, lasts_beyond, stays_put }
+import ./housing { Housing }
 import ./protection { Protection, protects }
 import ./records { Move, Name, TestResult }
 import ./release {
@@ -15,6 +15,7 @@ import ./release {
   status_of,
 }
 import ./spelling { LookAlike, find_look_alikes }
+import ./stays { lasts_beyond, stays_put }
 
 pub data Facts { moves: List<Move>, results: List<TestResult>, timings: Timings, today: Day }
 

@@ -4,6 +4,9 @@ import time
 pub type Day = Int     // This counts from 1970-01-01.
 pub type Second = Int  // This counts from the start of day 0.
 
+pub const always_before: Second = Int.min_value()
+pub const from_now_on: Second = Int.max_value()
+
 const seconds_per_day = 24 * 60 * 60
 const days_per_400_years = 146_097
 

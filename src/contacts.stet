@@ -1,6 +1,7 @@
 // Finds which dogs were in the same pen at the same time.
 import ./calendar { Day, Span, days_of }
-import ./housing { Housing, Stay }
+import ./housing { Housing }
+import ./stays { Stay }
 
 pub type DogId = Size  // A position in the list of all dogs.
 

@@ -2,7 +2,7 @@
 //
 // A dog counts as being in such a pen for all the time before it came, or after it left. So each
 // would meet all of the others, and tracing them would take too long for any report to say so.
-import ./housing { in_settled_order }
+import ./ordering { in_settled_order }
 import ./records { Move, Name, Place }
 import ./sheet { Mistake }
 

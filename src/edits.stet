@@ -2,7 +2,7 @@
 import ./assessment { Assessment }
 import ./calendar { Day, When, day_text }
 import ./exposure { Positive }
-import ./housing { in_time_order }
+import ./ordering { in_time_order }
 import ./records { Move, Name }
 
 // Each test has its dog's number in the report that has the test.

@@ -3,7 +3,7 @@ import ./assessment { Assessment }
 import ./calendar { Day, Span, day_text, days_text }
 import ./contacts { DogId }
 import ./exposure { Cause, Exposure, Positive, chain_to }
-import ./housing { Flag }
+import ./flags { Flag }
 import ./protection { Cover, Protection }
 import ./records { Move }
 

@@ -1,3 +1,5 @@
+// These try ordering, flags and stays together, as Housing uses them.
+import ./calendar { Second, Span, always_before, from_now_on }
 import ./tests/helpers/samples { housing_of }
 
 fn day_number(second: Second) -> Text {
