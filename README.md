@@ -85,7 +85,7 @@ The proofs start from the rows of the three files, once those have been read, so
 - **Release.** No release date comes before the dog's quarantine has run, or while it counts as infectious. None is later than one of the dog's own tests or exposures asks. The same holds of the date that it would have if it were housed alone, given its tests and its exposures so far.
 - **Status.** A dog with no flag is "cleared" just when its date has come, and "positive" just while a positive test makes it infectious. With no positive test or exposure, it's "protected" if it has a contact that doesn't count, and otherwise "not exposed".
 - **Quarantine ends.** Whatever the log says, no date is later than an exposure on the last traced day of the latest positive test would give.
-- **A settled pen gets out,** however high the limit on tracing is, and whatever happens in other pens. Say that after some day, no dog enters or leaves a pen, and none of its dogs tests positive or has a stay in doubt. Then none of their dates is later than two more rounds of exposure and a quarantine would give. The first round takes the longer of `infectious_after_positive` and `infectious_through_exposure`, and the second takes `infectious_through_exposure`. With the example's timings, they may all leave within 32 days.
+- **A quiet pen gets out,** however high the limit on tracing is, and whatever happens in other pens. Say that after some day, no dog enters or leaves a pen, and none of its dogs tests positive or has a stay in doubt. Then none of their dates is later than two more rounds of exposure and a quarantine would give. The first round takes the longer of `infectious_after_positive` and `infectious_through_exposure`, and the second takes `infectious_through_exposure`. With the example's timings, they may all leave within 32 days.
 - **The limit's warning** has just the dogs that are described under "The limit on tracing" in the rules.
 - **New results.** Adding positive or negative results, for any dogs and days, brings no date forward and lifts no hold.
 - **New vaccinations and titers.** Adding them, for any dogs and days, makes no date later, and gives none to a dog that had none. A chain that would count without protection still counts, unless it reaches a dog on one of its protected days.

@@ -2,14 +2,14 @@
 //
 // A dog counts as being in such a pen for all the time before it came, or after it left. So each
 // would meet all of the others, and tracing them would take too long for any report to say so.
-import ./ordering { in_settled_order }
+import ./ordering { in_history_order }
 import ./records { Move, Name, Place }
 import ./sheet { Mistake }
 
 const max_dogs = 100
 
 pub fn check_crowds(moves: [Move]) {
-  histories = moves.group_by(move => move.dog.key).map((_, logged) => in_settled_order(logged))
+  histories = moves.group_by(move => move.dog.key).map((_, logged) => in_history_order(logged))
   if crowded_pen(histories.map(own => own[0].from)) is some(pen) {
     fail crowd_mistake("first moves come from", pen)
   }

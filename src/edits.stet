@@ -65,8 +65,9 @@ fn kept_moves_by_day(moves: [Move], surplus: Map<MoveKey, Int>) -> Map<DogDay, L
 }
 
 // Takes one dog's moves of one day, and asks what the manager changed, so it gives them no second
-// try. That needs a whole history, and another day's edit can decide whether it's used. No change
-// is missed, since days that are in the same order on the first try are so on the second too.
+// try. That needs all of the dog's moves, and another day's edit can decide whether it's used. No
+// change is missed, since days that are in the same order on the first try are so on the second
+// too.
 fn is_reordered(old_moves: [Move], moves: [Move]) -> Bool {
   in_time_order(old_moves).map(key_of) != in_time_order(moves).map(key_of)
 }

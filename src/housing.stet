@@ -1,7 +1,7 @@
 // One dog's housing: where it has been, where it is, and what's wrong with its history.
 import ./calendar { Day, seconds_of }
 import ./flags { Flag, find_flags, is_unbroken }
-import ./ordering { in_settled_order, in_time_order }
+import ./ordering { in_history_order, in_time_order }
 import ./records { Move, Place }
 import ./stays { Stay, find_stays, match_moves, stays_put }
 
@@ -9,8 +9,8 @@ pub data Housing { stays: List<Stay>, flags: List<Flag>, place: Place }
 
 // Takes all of one dog's moves, in the order of the file.
 pub fn Housing.new(logged: [Move], today: Day) -> Housing {
-  claim result.flags.is_empty() == is_unbroken(in_settled_order(logged))
-  claim match_moves(result.stays, in_settled_order(logged), today)
+  claim result.flags.is_empty() == is_unbroken(in_history_order(logged))
+  claim match_moves(result.stays, in_history_order(logged), today)
   claim if logged.is_empty() { result.stays.is_empty() }
   claim every day: Day {
     if every move in logged { move.when.day <= day } { stays_put(result.stays, result.place, day) }
@@ -27,10 +27,10 @@ pub fn Housing.new(logged: [Move], today: Day) -> Housing {
     if stay.is_doubtful { not result.flags.is_empty() }
   }
 
-  moves = in_settled_order(logged)
+  moves = in_history_order(logged)
   place: Place = if moves.last() is some(last) { last.to } else { :unknown }
   flags = find_flags(moves)
-  Housing { stays: find_stays(moves, today, is_whole: flags.is_empty()), flags, place }
+  Housing { stays: find_stays(moves, today, is_unbroken: flags.is_empty()), flags, place }
 }
 
 pub fn Housing.is_in_a_pen_on(self, day: Day) -> Bool {

@@ -17,7 +17,7 @@ fn Housing.summary(self) -> Text {
     .join(", ")
 }
 
-test "a whole history has no flags, even with time away, and in any order" {
+test "an unbroken history has no flags, even with time away, and in any order" {
   rows: List<Str> = ["01,outside,A", "05,a,B", "07,B,outside", "09,outside,A"]
   housing = housing_of(each(rows, rows.reversed()))
   expect housing.summary() == "A 1-5, B 5-7, A 9-"
@@ -45,7 +45,7 @@ test "a day on which a move has no time keeps its order" {
   expect housing_of(["01 09:00,A,B", "01 09:00,outside,A", "01,B,C"]).flags is [:no_arrival(_), ..]
 }
 
-test "a forgotten move goes unnoticed if the second try makes a whole history of the rest" {
+test "a forgotten move goes unnoticed if the second try makes an unbroken history of the rest" {
   rows: List<Str> = ["01 09:00,outside,A", "02 09:00,A,B", "03 09:00,B,A", "03 09:00,A,B"]
   housing = housing_of(rows[..1] + rows[2..])
   expect housing.flags.is_empty() and housing.summary() == "A 1-3, B 3-3, A 3-"

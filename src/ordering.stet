@@ -9,9 +9,10 @@ pub spec fn latest(when: When) -> Int { when.second else when.day * 86_400 + 86_
 
 pub spec fn surely_precedes(one: When, other: When) -> Bool { latest(one) < earliest(other) }
 
-// The log may be listed newest first, so a history that would be flagged gets one more try, with
-// the moves that share a time taken last row first.
-pub fn in_settled_order(logged: [Move]) -> List<Move> {
+// The order that a dog's history is read in. The log may be listed newest first, so a history that
+// would be flagged in time order gets a second try, with the moves that share a time taken last row
+// first.
+pub fn in_history_order(logged: [Move]) -> List<Move> {
   claim result.size == logged.size
   claim is_permutation(result, logged)
   claim every i, move in result {

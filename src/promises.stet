@@ -69,7 +69,7 @@ spec fn is_quiet_after(facts: Facts, name: Name, housing: Housing, day: Day) -> 
 }
 
 // Dogs that stay together get out, whatever goes on in other pens and however late the report is.
-pub proof fn quarantine_ends(facts: Facts, found: Assessment, pen: Text, last: Day, dog: DogId) {
+pub proof fn quiet_pen_gets_out(facts: Facts, found: Assessment, pen: Text, last: Day, dog: DogId) {
   require found == Assessment(facts)
   require every id, housing in found.housings {
     if is_in_pen_after(housing, pen, last) { is_quiet_after(facts, found.names[id], housing, last) }

@@ -1,7 +1,7 @@
 // Works out from one dog's moves, once they're in order, when it counts as being in each pen. The
 // spec functions come first, and then the code that's proved to match them.
 import ./calendar { Day, Second, Span, When, always_before, from_now_on, seconds_of }
-import ./flags { are_one_known_place, is_unbroken }
+import ./flags { are_one_known_place }
 import ./ordering { earliest, latest, surely_precedes }
 import ./records { Move, Name, Place }
 
@@ -17,7 +17,7 @@ spec fn may_be_ahead(move: Move, second: Second) -> Bool {
 // Rows may be listed out of turn, so only their places can settle the order of a day's moves. They
 // do if the history is unbroken, and the dog leaves no place twice that day.
 spec fn has_one_order(moves: [Move], day: Day) -> Bool {
-  is_unbroken(moves) and every i in 0..moves.size {
+  flags.is_unbroken(moves) and every i in 0..moves.size {
     every j in 0..i {
       if moves[i].when.day == day and moves[j].when.day == day {
         not are_one_known_place(moves[i].from, moves[j].from)
@@ -70,7 +70,7 @@ spec fn puts_in(
 
   // The log disagrees with itself. The doubt lasts until a move that's surely later, or through
   // today.
-  is_unsettled = if moves[i + 1..].find_where(later => surely_precedes(move.when, later.when))
+  is_still_in_doubt = if moves[i + 1..].find_where(later => surely_precedes(move.when, later.when))
       is some(at) {
     may_be_ahead(moves[i + 1 + at], second)
   } else {
@@ -78,7 +78,7 @@ spec fn puts_in(
   }
 
   is_doubtful
-    and ((is_pen(move.to, pen) and (is_between or is_unsettled))
+    and ((is_pen(move.to, pen) and (is_between or is_still_in_doubt))
       or (is_pen(next.from, pen) and is_between))
 }
 
@@ -121,11 +121,11 @@ pub spec fn are_by_day(moves: [Move]) -> Bool {
   }
 }
 
-pub fn find_stays(moves: [Move], today: Day, is_whole: Bool) -> List<Stay> {
-  proved require are_by_day(moves), is_whole == is_unbroken(moves)
+pub fn find_stays(moves: [Move], today: Day, is_unbroken: Bool) -> List<Stay> {
+  proved require are_by_day(moves), is_unbroken == flags.is_unbroken(moves)
   claim match_moves(result, moves, today)
   claim every stay in result {
-    if stay.is_doubtful { not is_unbroken(moves) }
+    if stay.is_doubtful { not flags.is_unbroken(moves) }
   }
 
   claim every day: Day {
@@ -157,13 +157,13 @@ pub fn find_stays(moves: [Move], today: Day, is_whole: Bool) -> List<Stay> {
       }
     }
 
-    since = bounds_of(moves, i, is_whole).first_after
+    since = bounds_of(moves, i, is_unbroken).first_after
     next = moves.get(i + 1) else {
       add_stay(edit stays, move.to, since, from_now_on, is_doubtful: false)
       break
     }
 
-    until = bounds_of(moves, i + 1, is_whole).last_before
+    until = bounds_of(moves, i + 1, is_unbroken).last_before
     if move.to.is_same(next.from) {
       add_stay(edit stays, move.to, since, until, is_doubtful: false)
       continue
@@ -184,8 +184,8 @@ pub fn find_stays(moves: [Move], today: Day, is_whole: Bool) -> List<Stay> {
 // The first second that may have come after a move, and the last that may have come before it.
 data Bounds { first_after: Second, last_before: Second }
 
-fn bounds_of(moves: [Move], i: Size, is_whole: Bool) -> Bounds {
-  proved require i < moves.size, are_by_day(moves), is_whole == is_unbroken(moves)
+fn bounds_of(moves: [Move], i: Size, is_unbroken: Bool) -> Bounds {
+  proved require i < moves.size, are_by_day(moves), is_unbroken == flags.is_unbroken(moves)
   claim every second: Int {
     may_be_made(moves, i, second) == (second >= result.first_after)
   }
@@ -196,7 +196,7 @@ fn bounds_of(moves: [Move], i: Size, is_whole: Bool) -> Bounds {
 
   claim max(result.first_after, result.last_before) < (moves[i].when.day + 1) * 86_400
 
-  (start, end) = limiting_moves(moves, i, is_whole)
+  (start, end) = limiting_moves(moves, i, is_unbroken)
   Bounds {
     first_after: moves[start..i + 1].map(move => move.when.first_second_after()).max()
       else panic("a move limits itself"),
@@ -205,15 +205,19 @@ fn bounds_of(moves: [Move], i: Size, is_whole: Bool) -> Bounds {
   }
 }
 
-fn limiting_moves(moves: [Move], i: Size, is_whole: Bool) -> (Int, Int) {
-  proved require i < moves.size, are_by_day(moves), is_whole == is_unbroken(moves)
+fn limiting_moves(moves: [Move], i: Size, is_unbroken: Bool) -> (Int, Int) {
+  proved require i < moves.size, are_by_day(moves), is_unbroken == flags.is_unbroken(moves)
   claim 0 <= result.0 <= i < result.1 <= moves.size
   claim every j in 0..moves.size { limits(moves, j, i) == (result.0 <= j < result.1) }
 
   day = moves[i].when.day
   start = moves.partition_point(move => move.when.day < day)
   end = moves.partition_point(move => move.when.day <= day)
-  if is_whole and not leaves_a_place_twice(moves[start..end]) { (start, end) } else { (i, i + 1) }
+  if is_unbroken and not leaves_a_place_twice(moves[start..end]) {
+    (start, end)
+  } else {
+    (i, i + 1)
+  }
 }
 
 fn leaves_a_place_twice(moves: [Move]) -> Bool {

@@ -12,7 +12,7 @@ const parts_a_day = 4
 pub fn history_of(shelter: Shelter, dog: Int) -> List<Entry> {
   listed = history_in_turn(shelter, dog, last_row_first: false)
   retried = history_in_turn(shelter, dog, last_row_first: true)
-  if is_damaged(listed) and not is_damaged(retried) { retried } else { listed }
+  if not is_unbroken(listed) and is_unbroken(retried) { retried } else { listed }
 }
 
 // A move with no time goes with the last time that's listed above it for the same dog and day.
@@ -35,16 +35,16 @@ fn history_in_turn(shelter: Shelter, dog: Int, last_row_first: Bool) -> List<Ent
   history
 }
 
-pub fn is_flagged(shelter: Shelter, dog: Int) -> Bool { is_damaged(history_of(shelter, dog)) }
+pub fn is_flagged(shelter: Shelter, dog: Int) -> Bool { not is_unbroken(history_of(shelter, dog)) }
 
-fn is_damaged(history: [Entry]) -> Bool {
+fn is_unbroken(history: [Entry]) -> Bool {
   var place: Spot? = Spot.outside
   for entry in history {
-    if entry.from != place or entry.to is none { return true }
+    if entry.from != place or entry.to is none { return false }
     place = entry.to
   }
 
-  history.is_empty()
+  not history.is_empty()
 }
 
 fn earliest(entry: Entry) -> Int {
@@ -60,7 +60,7 @@ fn latest(entry: Entry) -> Int {
 fn window(history: [Entry], i: Int) -> (Int, Int) {
   var first = earliest(history[i]), last = latest(history[i])
   left = history.filter(entry => entry.day == history[i].day).map(entry => entry.from)
-  if is_damaged(history) or left.any(place => left.count(each => each == place) > 1) {
+  if not is_unbroken(history) or left.any(place => left.count(each => each == place) > 1) {
     return (first, last)
   }
 
@@ -91,8 +91,8 @@ fn whereabouts(history: [Entry], part: Int, today: Int) -> List<(Spot?, Bool)> {
     moved_on = history[i + 1..].first_where(
       later => earliest(later) >= max(latest(entry), earliest(entry) + 1)
     )
-    is_unsettled = part < (moved_on.map(latest) else (today + 1) * parts_a_day)
-    if is_between or is_unsettled { places.push((entry.to, true)) }
+    is_still_in_doubt = part < (moved_on.map(latest) else (today + 1) * parts_a_day)
+    if is_between or is_still_in_doubt { places.push((entry.to, true)) }
     if is_between { places.push((next.from, true)) }
   }
 
