@@ -1,5 +1,5 @@
 import ./calendar { When }
-import ./tests/helpers/samples { facts_of, safeguard_facts, january }
+import ./tests/helpers/samples { facts_of, january, safeguard_facts }
 
 const pen_mates: List<Str> = ["01,Rex,outside,A", "01,Bo,outside,A", "01,Ann,outside,B"]
 

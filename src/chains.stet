@@ -13,7 +13,7 @@ pub proof fn companion_is_exposed(
 ) {
   require is_complete(contacts, protections, positives, timings, links), positives.has(positive)
   require met(contacts, positive.dog, dog, day)
-  require not is_blocked(protections, Exposure { dog, giver: positive.dog, day })
+  require not is_protected(protections, Exposure { dog, giver: positive.dog, day })
   require -timings.before_positive <= day - positive.day <= timings.after_positive
   claim any link in links { link.exposure.dog == dog and link.exposure.day == day }
 }
@@ -38,8 +38,8 @@ pub proof fn newcomer_is_exposed(
   require mate != first.giver, newcomer != first.giver, newcomer != first.dog
   require not met(contacts, first.giver, newcomer, first.day)
   require met(contacts, first.dog, mate, mate_day), met(contacts, mate, newcomer, day)
-  require not is_blocked(protections, Exposure { dog: mate, giver: first.dog, day: mate_day })
-  require not is_blocked(protections, Exposure { dog: newcomer, giver: mate, day })
+  require not is_protected(protections, Exposure { dog: mate, giver: first.dog, day: mate_day })
+  require not is_protected(protections, Exposure { dog: newcomer, giver: mate, day })
   require timings.from_exposure <= mate_day - first.day <= timings.through_exposure
   require timings.from_exposure <= day - mate_day <= timings.through_exposure
   claim any link in links { link.exposure.dog == newcomer and link.exposure.day == day }
@@ -150,8 +150,8 @@ pub proof fn exposure_is_kept(
   }
 
   require every next: Exposure {
-    if next.dog < ids.size and is_blocked(new_protections, renumbered(next, ids)) {
-      is_blocked(protections, next)
+    if next.dog < ids.size and is_protected(new_protections, renumbered(next, ids)) {
+      is_protected(protections, next)
     }
   }
 
@@ -159,7 +159,7 @@ pub proof fn exposure_is_kept(
     and links[at].exposure.giver < ids.size
     and is_listed(new_links, renumbered(links[at].exposure, ids), links[at].limit)
   claim every dog, id in ids {
-    spares(contacts, links[at].exposure, links[at].first_round, dog)
+    is_third_round(contacts, links[at].exposure, links[at].first_round, dog)
       or can_reach(
         new_contacts,
         new_links,
@@ -176,7 +176,7 @@ pub proof fn exposure_is_kept(
     )
     (before, after) =
       (renumbered(links[earlier].exposure, ids), renumbered(links[at].exposure, ids))
-    prove is_covered(
+    prove is_traced(
       new_contacts,
       new_links,
       after,

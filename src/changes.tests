@@ -1,4 +1,4 @@
-import ./tests/helpers/samples { facts_of, safeguard_facts, january }
+import ./tests/helpers/samples { facts_of, january, safeguard_facts }
 
 // Bo lives with Rex until the 10th, and then with Ann.
 const moves: List<Str> = ["01,Rex,outside,A", "01,Bo,outside,A", "01,Ann,outside,B", "10,Bo,A,B"]
@@ -159,32 +159,32 @@ test "a vaccination or titer is a reason all down the chain, but isn't news" {
     ("02,Bo,vaccinated", "Bo's vaccination of 2027-01-02"),
     ("12,Bo,protective titer", "Bo's protective titer of 2027-01-12"),
   )
-  (bare, guarded) = (outbreak_with([]), outbreak_with([row]))
+  (bare, protected) = (outbreak_with([]), outbreak_with([row]))
   (added, removed) = ("Because of {text}, which is new.", "Because {text} was withdrawn.")
-  expect summary(bare, guarded) == ["Ann 23 > none: {added}", "Bo 18 > none: {added}"]
-  expect changes_between(bare, guarded).news == [] and changes_between(guarded, bare).news == []
+  expect summary(bare, protected) == ["Ann 23 > none: {added}", "Bo 18 > none: {added}"]
+  expect changes_between(bare, protected).news == [] and changes_between(protected, bare).news == []
 
   // The rows are blamed even if their timings come and go with them.
   untimed = facts_of(moves, ["10,Rex,positive"])
-  expect summary(untimed, guarded) == summary(bare, guarded)
-  expect summary(guarded, each(bare, untimed))
+  expect summary(untimed, protected) == summary(bare, protected)
+  expect summary(protected, each(bare, untimed))
     == ["Ann none > 23: {removed}", "Bo none > 18: {removed}"]
 }
 
 test "a positive test that sets protection aside is named, whether it's new or withdrawn" {
-  guarded = outbreak_with(["02,Bo,vaccinated"])
+  protected = outbreak_with(["02,Bo,vaccinated"])
   ill = outbreak_with(["02,Bo,vaccinated", "03,Bo,positive"])
   text = "Bo's positive test of 2027-01-03"
-  expect summary(guarded, ill)[0] == "Ann none > 23: Because of {text}, which is new."
-  expect summary(ill, guarded)[0] == "Ann 23 > none: Because {text} was withdrawn."
+  expect summary(protected, ill)[0] == "Ann none > 23: Because of {text}, which is new."
+  expect summary(ill, protected)[0] == "Ann 23 > none: Because {text} was withdrawn."
 }
 
 test "a positive test that only delays protection is named" {
-  guarded = outbreak_with(["11,Bo,protective titer"])
+  protected = outbreak_with(["11,Bo,protective titer"])
   ill = outbreak_with(["11,Bo,protective titer", "07,Bo,positive"])
   text = "Bo's positive test of 2027-01-07"
-  expect summary(guarded, ill)[0] == "Ann none > 22: Because of {text}, which is new."
-  expect summary(ill, guarded)[0] == "Ann 22 > none: Because {text} was withdrawn."
+  expect summary(protected, ill)[0] == "Ann none > 22: Because of {text}, which is new."
+  expect summary(ill, protected)[0] == "Ann 22 > none: Because {text} was withdrawn."
 }
 
 test "a date that took two rows to move names both" {

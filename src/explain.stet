@@ -4,7 +4,7 @@ import ./calendar { Day, Span, day_text, days_text }
 import ./contacts { DogId }
 import ./exposure { Cause, Exposure, Positive, chain_to }
 import ./flags { Flag }
-import ./protection { Cover, Protection }
+import ./protection { Protection, SafeguardRow }
 import ./records { Move }
 
 pub fn flag_text(flag: Flag) -> Text {
@@ -26,23 +26,23 @@ pub fn test_text(found: Assessment, positive: Positive) -> Text {
   "{found.name(positive.dog)}'s positive test of {day_text(positive.day)}"
 }
 
-pub fn cover_text(cover: Cover) -> Text { "{cover.safeguard.text} of {day_text(cover.day)}" }
+pub fn safeguard_text(row: SafeguardRow) -> Text { "{row.safeguard.text} of {day_text(row.day)}" }
 
 pub fn protection_lines(protection: Protection) -> List<Text> {
-  var lines = protection.covers
-    .filter(cover => cover.from is none)
-    .map(cover => "Its {cover_text(cover)} is set aside by a positive test.")
+  var lines = protection.rows
+    .filter(row => row.from is none)
+    .map(row => "Its {safeguard_text(row)} is set aside by a positive test.")
   if protection.from is some(day) {
-    first = protection.covers.first_where(cover => cover.from == day)
+    first = protection.rows.first_where(row => row.from == day)
       else panic("protection starts on a day that one of its rows gives")
-    lines.push("Protected from {day_text(day)}, by its {cover_text(first)}.")
+    lines.push("Protected from {day_text(day)}, by its {safeguard_text(first)}.")
   }
 
   lines
 }
 
 // Returns the positive test that the cause goes back to, and the exposures that lead from it.
-pub fn origin(found: Assessment, cause: Cause) -> (Positive, List<Exposure>) {
+pub fn chain_behind(found: Assessment, cause: Cause) -> (Positive, List<Exposure>) {
   match cause {
     :tested(positive) => (positive, [])
     :exposed(position) => chain_to(found.links, position)
@@ -51,7 +51,7 @@ pub fn origin(found: Assessment, cause: Cause) -> (Positive, List<Exposure>) {
 
 // Returns a line for the test, and one for each exposure after it.
 pub fn chain_lines(found: Assessment, cause: Cause) -> List<Text> {
-  (positive, chain) = origin(found, cause)
+  (positive, chain) = chain_behind(found, cause)
   var lines: List<Text> = ["{day_text(positive.day)}  {found.name(positive.dog)} tested positive"]
   for step in chain {
     contact = found.contacts[step.dog]

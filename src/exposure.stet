@@ -8,7 +8,8 @@
 // Dogs that keep parting and meeting again get past both, so each test also has a limit: the last
 // day on which its chains expose anyone.
 //
-// A dog isn't exposed on a day when it's protected. It's still there, for the two rules above.
+// A dog isn't exposed on a day when it's protected. The exposure is then averted, though the dog
+// is still there for the two rules above.
 part chains
 
 import ./calendar { Day, Span }
@@ -32,7 +33,8 @@ spec fn limit_of(timings: Timings, positive: Positive) -> Day {
   positive.day + timings.after_positive + timings.trace_after_infectious
 }
 
-pub spec fn is_blocked(protections: [Protection], exposure: Exposure) -> Bool {
+// The dog is protected on that day, whether or not any chain would reach it.
+pub spec fn is_protected(protections: [Protection], exposure: Exposure) -> Bool {
   protections.get(exposure.dog) is some(protection) and protection.has(exposure.day)
 }
 
@@ -53,7 +55,7 @@ spec fn round_before(contacts: [List<Contact>], earlier: Exposure, dog: DogId) -
 }
 
 // It would be a third round for a dog that was there for both the first and the second.
-spec fn spares(
+spec fn is_third_round(
   contacts: [List<Contact>],
   exposure: Exposure,
   first_round: Exposure?,
@@ -74,7 +76,7 @@ spec fn follows(
     and met(contacts, next.giver, next.dog, next.day)
     and timings.from_exposure <= next.day - earlier.exposure.day <= timings.through_exposure
     and next.dog != earlier.exposure.giver
-    and not spares(contacts, earlier.exposure, earlier.first_round, next.dog)
+    and not is_third_round(contacts, earlier.exposure, earlier.first_round, next.dog)
 }
 
 // Each link follows from a positive test or from an earlier link, so no chain rests on itself.
@@ -87,7 +89,7 @@ pub spec fn is_founded(
 ) -> Bool {
   every i, link in links {
     link.exposure.day <= link.limit
-      and not is_blocked(protections, link.exposure)
+      and not is_protected(protections, link.exposure)
       and match link.cause {
         :tested(positive) => positives.has(positive)
           and follows_test(contacts, timings, positive, link.exposure)
@@ -115,12 +117,12 @@ spec fn can_reach(
   any link in links {
     link.exposure == exposure
       and link.limit >= limit
-      and not spares(contacts, exposure, link.first_round, dog)
+      and not is_third_round(contacts, exposure, link.first_round, dog)
   }
 }
 
 // The exposure is listed, and can go on to every dog that it could with this first round and limit.
-spec fn is_covered(
+spec fn is_traced(
   contacts: [List<Contact>],
   links: [Link],
   exposure: Exposure,
@@ -128,7 +130,8 @@ spec fn is_covered(
   limit: Day,
 ) -> Bool {
   is_listed(links, exposure, limit) and every dog: DogId {
-    spares(contacts, exposure, first_round, dog) or can_reach(contacts, links, exposure, dog, limit)
+    is_third_round(contacts, exposure, first_round, dog)
+      or can_reach(contacts, links, exposure, dog, limit)
   }
 }
 
@@ -143,15 +146,15 @@ pub spec fn is_complete(
 ) -> Bool {
   every next: Exposure {
     every positive in positives {
-      if follows_test(contacts, timings, positive, next) and not is_blocked(protections, next) {
-        is_covered(contacts, links, next, none, limit_of(timings, positive))
+      if follows_test(contacts, timings, positive, next) and not is_protected(protections, next) {
+        is_traced(contacts, links, next, none, limit_of(timings, positive))
       }
     }
       and every link in links {
         if follows(contacts, timings, link, next)
             and next.day <= link.limit
-            and not is_blocked(protections, next) {
-          is_covered(
+            and not is_protected(protections, next) {
+          is_traced(
             contacts,
             links,
             next,
@@ -173,7 +176,7 @@ pub spec fn is_averted(
   links: [Link],
   next: Exposure,
 ) -> Bool {
-  is_blocked(protections, next)
+  is_protected(protections, next)
     and (any positive in positives { follows_test(contacts, timings, positive, next) }
       or any link in links {
         follows(contacts, timings, link, next) and next.day <= link.limit
@@ -212,8 +215,8 @@ pub fn trace_exposures(
   for at, positive in positives {
     invariant every next: Exposure {
       every test in positives[..at] {
-        if follows_test(contacts, timings, test, next) and not is_blocked(protections, next) {
-          is_covered(contacts, links, next, none, limit_of(timings, test))
+        if follows_test(contacts, timings, test, next) and not is_protected(protections, next) {
+          is_traced(contacts, links, next, none, limit_of(timings, test))
         }
       }
     }
@@ -236,8 +239,8 @@ pub fn trace_exposures(
       every link in links[..done] {
         if follows(contacts, timings, link, next)
             and next.day <= link.limit
-            and not is_blocked(protections, next) {
-          is_covered(
+            and not is_protected(protections, next) {
+          is_traced(
             contacts,
             links,
             next,
@@ -266,7 +269,7 @@ pub fn trace_exposures(
 fn add_averted(protections: [Protection], edit averted: Set<Exposure>, exposures: [Exposure]) {
   claim every next: Exposure {
     averted.has(next)
-      == ((old averted).has(next) or (exposures.has(next) and is_blocked(protections, next)))
+      == ((old averted).has(next) or (exposures.has(next) and is_protected(protections, next)))
   }
 
   for exposure in exposures {
@@ -296,7 +299,7 @@ spec fn is_summary(contacts: [List<Contact>], links: [Link], seen: Map<Exposure,
     }
 }
 
-spec fn covers_as_much(contacts: [List<Contact>], links: [Link], old_links: [Link]) -> Bool {
+spec fn traces_as_much(contacts: [List<Contact>], links: [Link], old_links: [Link]) -> Bool {
   every exposure: Exposure, limit: Day {
     if is_listed(old_links, exposure, limit) { is_listed(links, exposure, limit) }
   }
@@ -319,17 +322,17 @@ fn add_links(
   proved require is_summary(contacts, links, seen), has_its_newcomers(contacts, caused)
   claim is_summary(contacts, links, seen)
   claim every next in caused.exposures {
-    is_blocked(protections, next)
-      or is_covered(contacts, links, next, caused.first_round(next.dog), limit)
+    is_protected(protections, next)
+      or is_traced(contacts, links, next, caused.first_round(next.dog), limit)
   }
 
-  claim covers_as_much(contacts, links, old links)
+  claim traces_as_much(contacts, links, old links)
   claim links.size >= old links.size and every i in 0..old links.size { links[i] == (old links)[i] }
   claim every i in old links.size..links.size {
     links[i].cause == cause
       and links[i].limit == limit
       and caused.exposures.has(links[i].exposure)
-      and not is_blocked(protections, links[i].exposure)
+      and not is_protected(protections, links[i].exposure)
       and links[i].first_round == caused.first_round(links[i].exposure.dog)
   }
 
@@ -350,8 +353,8 @@ fn add_link(
   proved require is_summary(contacts, links, seen)
   proved require are_newcomers(contacts, link.exposure, link.first_round, newcomers)
   claim is_summary(contacts, links, seen)
-  claim is_covered(contacts, links, link.exposure, link.first_round, link.limit)
-  claim covers_as_much(contacts, links, old links)
+  claim is_traced(contacts, links, link.exposure, link.first_round, link.limit)
+  claim traces_as_much(contacts, links, old links)
   claim links == old links or links == old links + [link]
 
   (is_first, limit) = (link.first_round is none, link.limit)
@@ -381,7 +384,7 @@ spec fn are_newcomers(
 ) -> Bool {
   every dog: DogId {
     if first_round is not none and met(contacts, exposure.giver, dog, exposure.day) {
-      newcomers.has(dog) == not spares(contacts, exposure, first_round, dog)
+      newcomers.has(dog) == not is_third_round(contacts, exposure, first_round, dog)
     }
   }
 }
@@ -494,7 +497,7 @@ pub spec fn is_cut_off(
 ) -> Bool {
   any next: Exposure {
     next.dog == dog
-      and not is_blocked(protections, next)
+      and not is_protected(protections, next)
       and is_after_its_last(links, next)
       and any link in links {
         follows(contacts, timings, link, next) and next.day > link.limit
@@ -525,7 +528,7 @@ pub fn find_cut_off(
       every done in links[..at] {
         if follows(contacts, timings, done, next)
             and next.day > done.limit
-            and not is_blocked(protections, next)
+            and not is_protected(protections, next)
             and is_after_its_last(links, next) {
           dogs.has(next.dog)
         }

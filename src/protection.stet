@@ -5,10 +5,10 @@ import ./records { TestResult }
 
 // A vaccination or a titer, and the first day that it protects, which is none if a positive test
 // sets it aside.
-pub data Cover { safeguard: Safeguard, day: Day, from: Day? }
+pub data SafeguardRow { safeguard: Safeguard, day: Day, from: Day? }
 
-// `covers` go by date, then vaccination first. `from` is the earliest day that any of them gives.
-pub data Protection { covers: List<Cover> = [], from: Day? = none }
+// `rows` go by date, then vaccination first. `from` is the earliest day that any of them gives.
+pub data Protection { rows: List<SafeguardRow> = [], from: Day? = none }
 
 pub fn Protection.has(self, day: Day) -> Bool { @from is some(first) and first <= day }
 
@@ -36,17 +36,17 @@ pub fn Protection.new(own: [TestResult], timings: Timings) -> Protection {
   claim every day: Day { result.has(day) == protects(own, timings, day) }
 
   last_infectious = last_infectious_day(own, timings)
-  var covers = own.filter_map(row => cover_of(row, timings, last_infectious))
-  from = covers.filter_map(cover => cover.from).min()
+  var rows = own.filter_map(row => safeguard_row_of(row, timings, last_infectious))
+  from = rows.filter_map(each => each.from).min()
   prove every day: Day {
     (from is some(first) and first <= day) == any row in own {
       has_begun(row, timings, day) and is_over(last_infectious, min(row.day, day))
     }
   }
 
-  covers.sort_by(cover => (cover.day, Int(cover.safeguard)))
-  covers.dedup()
-  Protection { covers, from }
+  rows.sort_by(each => (each.day, Int(each.safeguard)))
+  rows.dedup()
+  Protection { rows, from }
 }
 
 spec fn is_over(last_infectious: Day?, day: Day) -> Bool {
@@ -63,15 +63,19 @@ fn last_infectious_day(own: [TestResult], timings: Timings) -> Day? {
   own.filter(row => row.is_positive()).map(row => timings.infectious_around(row.day).last).max()
 }
 
-fn cover_of(row: TestResult, timings: Timings, last_infectious: Day?) -> Cover? {
+fn safeguard_row_of(row: TestResult, timings: Timings, last_infectious: Day?) -> SafeguardRow? {
   claim every day: Day {
-    (result is some(cover) and cover.from is some(first) and first <= day)
+    (result is some(made) and made.from is some(first) and first <= day)
       == (has_begun(row, timings, day) and is_over(last_infectious, min(row.day, day)))
   }
 
   :protective(safeguard) = row.finding else return none
   from = timings.protected_from(safeguard, row.day)
     else panic("a row without its timing is refused when it's read")
-  last = last_infectious else return Cover { safeguard, day: row.day, from }
-  Cover { safeguard, day: row.day, from: if row.day <= last { none } else { max(from, last + 1) } }
+  last = last_infectious else return SafeguardRow { safeguard, day: row.day, from }
+  SafeguardRow {
+    safeguard,
+    day: row.day,
+    from: if row.day <= last { none } else { max(from, last + 1) },
+  }
 }

@@ -6,9 +6,9 @@ import ./assessment { Assessment, Facts }
 import ./calendar { Day }
 import ./disease { Timings }
 import ./edits { TestEdits, move_edits, test_edits }
-import ./explain { cover_text, origin, test_text }
+import ./explain { chain_behind, safeguard_text, test_text }
 import ./exposure { Exposure, Positive }
-import ./protection { Cover }
+import ./protection { SafeguardRow }
 import ./records { Name }
 import ./release { Release }
 
@@ -123,36 +123,36 @@ fn differences(
   only_in_found: Set<Positive>,
   release: Release,
 ) -> List<Difference> {
-  (positive, chain) = origin(found, release.cause)
-  var rows = Set<Difference>()
+  (positive, chain) = chain_behind(found, release.cause)
+  var blamed = Set<Difference>()
   if only_in_found.has(positive) {
-    rows.add(Difference { row: test_text(found, positive), is_added: true })
+    blamed.add(Difference { row: test_text(found, positive), is_added: true })
   }
 
   for step in chain {
     dog = other.find(found.names[step.dog]) else panic("both have the same moves")
-    for cover in other.protections[dog].covers {
-      if cover.from is some(day) and day <= step.day {
-        rows.extend(why_unprotected(found, step, cover))
+    for row in other.protections[dog].rows {
+      if row.from is some(day) and day <= step.day {
+        blamed.extend(why_unprotected(found, step, row))
       }
     }
   }
 
-  rows.into_list()
+  blamed.into_list()
 }
 
-// `cover` would have stopped the exposure. Either `found` doesn't have its row, or it has a
+// `row` would have stopped the exposure. Either `found` doesn't have it, or it has a
 // positive test that sets the row aside or delays it.
-fn why_unprotected(found: Assessment, step: Exposure, cover: Cover) -> List<Difference> {
-  own = found.protections[step.dog].covers
-  if not own.any(each => each.safeguard == cover.safeguard and each.day == cover.day) {
-    return [Difference { row: "{found.name(step.dog)}'s {cover_text(cover)}", is_added: false }]
+fn why_unprotected(found: Assessment, step: Exposure, row: SafeguardRow) -> List<Difference> {
+  own = found.protections[step.dog].rows
+  if not own.any(each => each.safeguard == row.safeguard and each.day == row.day) {
+    return [Difference { row: "{found.name(step.dog)}'s {safeguard_text(row)}", is_added: false }]
   }
 
   found.positives
     .filter(
       test => test.dog == step.dog
-        and found.timings.infectious_around(test.day).last >= min(cover.day, step.day)
+        and found.timings.infectious_around(test.day).last >= min(row.day, step.day)
     )
     .map(test => Difference { row: test_text(found, test), is_added: true })
 }
@@ -190,7 +190,7 @@ fn is_in_doubt(found: Assessment, name: Name) -> Bool {
 
 fn givers(found: Assessment, name: Name) -> List<Name> {
   release = found.release_of(name) else return []
-  origin(found, release.cause).1.map(step => found.names[step.giver])
+  chain_behind(found, release.cause).1.map(step => found.names[step.giver])
 }
 
 // The report's date only matters to a doubt that no later move has ended.

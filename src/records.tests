@@ -1,6 +1,6 @@
 import random
-import ./tests/helpers/samples { open_quote }
 import ./sheet { Mistake }
+import ./tests/helpers/samples { open_quote }
 
 const today = 9  // 1970-01-10
 

@@ -146,10 +146,10 @@ pub fn status_of(
   release: Release?,
   is_flagged: Bool,
   is_ill: Bool,
-  was_spared: Bool,
+  has_averted_exposure: Bool,
   today: Day,
 ) -> Status {
   if is_flagged { return :held }
-  due = release else return if was_spared { :protected } else { :not_exposed }
+  due = release else return if has_averted_exposure { :protected } else { :not_exposed }
   if due.day <= today { :cleared } else if is_ill { :positive } else { :quarantined }
 }

@@ -11,7 +11,7 @@ import ../helpers/reports { lines_under, what_moved }
 import ../helpers/shelters {
   Shelter, Entry, Illness, Safeguard, Spot, Swab, dog_count, dog_name, last_logged_day, spot_name,
 }
-import ../helpers/wording { follow_chain, safeguard_text, release_text }
+import ../helpers/wording { follow_chain, release_text, safeguard_text }
 
 data Revision { dog: Int, was: Int?, now: Int?, reasons: List<Text> }
 
@@ -101,7 +101,7 @@ test "a vaccination or titer only brings dates forward, and is named for each" (
   for at, safeguard in full.safeguards {
     var short = copy full
     _ = short.safeguards.remove(at)
-    if short.dogs() != full.dogs() { continue }  // That's a hold, which changes.tests covers.
+    if short.dogs() != full.dogs() { continue }  // That's a hold, which src/changes.tests covers.
 
     for revision in revisions(short, full) {
       expect (revision.now else -1) < (revision.was else -1)

@@ -2,7 +2,7 @@
 import random
 import ../helpers/drawing { draw_shelter, with_safeguards }
 import ../helpers/model { Meeting, Meetings, Venue, first_day, horizon }
-import ../helpers/shelters { Shelter, Entry, Spot, dog_name }
+import ../helpers/shelters { Entry, Shelter, Spot, dog_name }
 
 fn meetings_found(shelter: Shelter) -> Meetings {
   (found, dogs) = (shelter.assess(), shelter.dogs())

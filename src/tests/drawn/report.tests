@@ -5,8 +5,8 @@ import /src/records { Name, TestResult }
 import ../helpers/drawing { draw_shelter, each_shelter, with_safeguards }
 import ../helpers/model { Step, horizon, steps_after }
 import ../helpers/reports { lines_under, report_of, section }
-import ../helpers/shelters { Shelter, Illness, dog_name, last_logged_day, spot_name }
-import ../helpers/wording { expected_mark, follow_chain, read_day, safeguard_text, release_text }
+import ../helpers/shelters { Illness, Shelter, dog_name, last_logged_day, spot_name }
+import ../helpers/wording { expected_mark, follow_chain, read_day, release_text, safeguard_text }
 
 // Returns the dog's status in the table, and the heading of its own section.
 fn standing(shelter: Shelter, dog: Int, steps: [Step]) -> (Text, Text) {
@@ -22,9 +22,9 @@ fn standing(shelter: Shelter, dog: Int, steps: [Step]) -> (Text, Text) {
       safeguards: shelter.safeguards.filter(safeguard => safeguard.dog != dog),
     }
 
-    is_spared = bare != shelter
+    has_averted_exposure = bare != shelter
       and model.exposures(bare, model.meetings_of(shelter)).any(step => step.dog == dog)
-    status = if is_spared { "protected" } else { "not exposed" }
+    status = if has_averted_exposure { "protected" } else { "not exposed" }
     return (status, "{name}: {status}")
   }
 

@@ -1,6 +1,6 @@
 // The slow model: what README.md says should follow from a shelter's files, worked out plainly. It
 // calls none of the program's code, so that one slip can't be in both.
-import ./shelters { Shelter, Entry, Illness, Safeguard, Spot, Swab, dog_count, last_logged_day }
+import ./shelters { Entry, Illness, Safeguard, Shelter, Spot, Swab, dog_count, last_logged_day }
 
 pub const first_day = -4  // No dog is infectious before this.
 pub const horizon = 30    // Nothing can happen this late, with timings of at most 4 days.

@@ -1,7 +1,7 @@
 // Puts the slow model's answers in the report's words, and reads the report's words back.
 import /src/calendar { Day, When, day_text }
 import ./model { Meeting, Step }
-import ./shelters { Shelter, Safeguard, Swab, dog_count, dog_name }
+import ./shelters { Safeguard, Shelter, Swab, dog_count, dog_name }
 
 pub fn read_day(text: Str) -> Day { (When.parse(text) else panic("{text} isn't a date")).day }
 
