@@ -29,8 +29,7 @@
 
 ### Flagged dogs
 - A flag holds a dog even if the gap is nowhere near the outbreak. A dog that's only in the tests file is held whatever its row is, even a vaccination or a titer, and WHAT MOVED says that it isn't in the log.
-- A dog with no arrival counts as having been in its first pen all along. One that's sent to two pens at once counts as being in both until its next move, or else through the report's date. One that arrives twice is taken to leave its first pen at the second arrival.
-- Time in an unknown place exposes nobody, not even the dog itself, since no pen is known.
+- A dog with no arrival counts as having been in its first pen all along. Time in an unknown place exposes nobody.
 
 ### Warnings
 - The warnings about single dogs come first. There's one for each flagged dog that was positive or exposed, and one for a dog that has left, until its release date.

@@ -20,7 +20,7 @@ test "$code" = 3
 grep -q 'the report is incomplete' err
 test ! -e lost.json
 
-# The README's example.
+# The example's two reports, with its tests edited in place.
 for report in first second; do
   "$PROGRAM" moves.csv tests.csv disease.csv --history history.json --today 2027-01-06 > out
   diff "$(dirname "$0")/../example/$report-report.txt" out
