@@ -141,8 +141,8 @@ fn differences(
   blamed.into_list()
 }
 
-// `row` would have stopped the exposure. Either `found` doesn't have it, or it has a
-// positive test that sets the row aside or delays it.
+// `row` would have stopped the exposure. Either `found` doesn't have it, or it has a positive test
+// that sets the row aside or delays it.
 fn why_unprotected(found: Assessment, step: Exposure, row: SafeguardRow) -> List<Difference> {
   own = found.protections[step.dog].rows
   if not own.any(each => each.safeguard == row.safeguard and each.day == row.day) {

@@ -1,5 +1,4 @@
 // Edits a shelter's files between two reports, and compares the printed changes with the model.
-import arrays
 import random
 import /src/assessment { Assessment }
 import /src/calendar { day_text }
@@ -238,10 +237,11 @@ test "any two sets of files give a report, with a reason for each change" (
   swabs: [List<Swab>; 2],
   illnesses: [Illness; 2],
 ) {
-  [old_facts, facts] = arrays.map([0, 1], i => {
+  both = [0, 1].map(i => {
     Shelter { entries: entries[i], swabs: swabs[i], illness: illnesses[i] }.facts()
   })
 
+  (old_facts, facts) = (both[0], both[1])
   found = Assessment(facts)
   moved = changes.compare(old_facts, facts, found)
   text = report.render(found, moved)
